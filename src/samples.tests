@@ -1,0 +1,22 @@
+// A small valley that many tests share: three cells in a row, each 600 m wide.
+
+pub const valley_json = """
+  \{
+    "grid": \{ "columns": 3, "rows": 1, "cell_m": 600 },
+    "air": \{ "top_m": 1000, "mixing_m2_s": 0, "lid_leak_m_s": 0, "settling_m_s": 0 },
+    "hookups": ["power", "gas"],
+    "stoves": \{
+      "coal": \{ "heat_kw": 8, "smoke_g_per_hour": 36, "needs": [] },
+      "clean": \{ "heat_kw": 8, "smoke_g_per_hour": 9, "lighting_smoke_g": 0, "needs": [] },
+      "electric": \{ "heat_kw": 5, "smoke_g_per_hour": 0, "needs": ["power"] }
+    },
+    "firings": \{
+      "always": [\{ "from": 0, "to": 24 }],
+      "night": [\{ "from": 22, "to": 2 }, \{ "from": 5, "to": 6 }]
+    },
+    "upgrades": \{
+      "Clean stove": \{ "replaces": ["coal"], "stove": "clean", "cost": 1000000 },
+      "Heater": \{ "replaces": ["coal", "clean"], "stove": "electric", "cost": 3000000 }
+    }
+  }
+  """
