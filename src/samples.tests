@@ -20,3 +20,11 @@ pub const valley_json = """
     }
   }
   """
+
+pub fn homes_csv(rows: [Str]) -> Text {
+  "district,column,row,households,residents,stove,firing,heat_kw,hookups\n" + rows.join("\n")
+}
+
+pub fn weather_csv(rows: [Str]) -> Text {
+  "date,hour,lid_m,wind_from_deg,wind_m_s,upper_wind_from_deg,upper_wind_m_s\n" + rows.join("\n")
+}

@@ -1,0 +1,88 @@
+import ./samples { homes_csv, valley_json, weather_csv }
+
+const good_home = "Ger,1,1,10,40,coal,always,5,power"
+const good_hour = "2027-01-07,23,100,270,1,,"
+
+fn refusal(homes: Str, weather: Str) -> Text {
+  _ = parse(valley_json, homes, weather) catch e { return e.message }
+  "accepted"
+}
+
+fn home_refusal(row: Str) -> Text {
+  refusal(homes_csv([good_home, row]), weather_csv([good_hour]))
+}
+
+fn hour_refusal(row: Str) -> Text {
+  refusal(homes_csv([good_home]), weather_csv([good_hour, row]))
+}
+
+test "homes are read as a spreadsheet saves them" {
+  rows = [
+    "Чингэлтэй,3,1,10,40,coal,night,4.5,gas power\r",
+    ",,,,,,,,\r",
+    good_home,
+    " Ger , 2,1,0,0,coal,night,5,",
+  ]
+  valley = parse(valley_json, "\u{feff}" + homes_csv(rows), weather_csv([good_hour]))
+  expect valley.districts == ["Чингэлтэй", "Ger"]
+  expect valley.homes.map(home => (home.line, home.district, home.cell))
+    == [(2, 0, 2), (4, 1, 0), (5, 1, 1)]
+  expect valley.homes[0].hookups == ["gas", "power"]
+  expect valley.homes[2].hookups.is_empty()
+}
+
+test "the upper wind is the lower one unless it's given" {
+  weather = weather_csv(["2026-12-31,23,100,270,1,,", "2027-01-01,0,90,270,1,300,4.5"])
+  hours = parse(valley_json, homes_csv([good_home]), weather).hours
+  expect hours[0].upper_wind == Wind { from_deg: 270.0, speed_m_s: 1.0 }
+  expect hours[1].upper_wind == Wind { from_deg: 300.0, speed_m_s: 4.5 }
+}
+
+test "a bad home is refused, with its line" {
+  expect home_refusal("Ger,4,1,10,40,coal,always,5,")
+    == "homes.csv: line 3: column 4, row 1 is outside the grid"
+  expect home_refusal("Ger,1,1,0,40,coal,always,5,")
+    == "homes.csv: line 3: residents need a household"
+  expect home_refusal("Ger,1,1,10,40,wood,always,5,")
+    == `homes.csv: line 3: valley.json has no stove called "wood"`
+  expect home_refusal("Ger,1,1,10,40,coal,often,5,")
+    == `homes.csv: line 3: valley.json has no firing called "often"`
+  expect home_refusal("Ger,1,1,10,40,coal,always,5,power steam")
+    == `homes.csv: line 3: valley.json has no hookup called "steam"`
+  expect home_refusal("Ger,1,1,2.5,40,coal,always,5,")
+    == "homes.csv: households: must be a whole number, on line 3"
+  expect home_refusal("Ger,1,1,-1,40,coal,always,5,")
+    == "homes.csv: households: must be 0 to 10000000, on line 3"
+  expect home_refusal("Ger,1,1,10,40,coal,always,,")
+    == "homes.csv: heat_kw: is empty, but must be a number with at most 3 decimal places, on line 3"
+  expect home_refusal(" ,1,1,10,40,coal,always,5,")
+    == "homes.csv: district: can't be blank, on line 3"
+  expect home_refusal("Ger,1,1")
+    == "homes.csv: a row has a different number of cells than the header, on line 3"
+}
+
+test "a gap, a repeat or a step back in the weather is refused" {
+  time = each("2027-01-08,1", "2027-01-07,23", "2027-01-07,0", "2027-01-09,0")
+  expect hour_refusal("{time},100,270,1,,")
+    == "weather.csv: line 3: expected the hour after 2027-01-07 23:00"
+}
+
+test "bad weather is refused, with its line" {
+  expect hour_refusal("2027-01-08,0,1000,270,1,,")
+    == "weather.csv: line 3: the lid must be below top_m in valley.json, which is 1000"
+  expect hour_refusal("2027-01-08,0,100,270,1,,3")
+    == "weather.csv: line 3: give both the upper wind's direction and its speed, or neither"
+  expect hour_refusal("2027-01-08,0,0,270,1,,")
+    == "weather.csv: lid_m: must be 1 to 20000, on line 3"
+  expect hour_refusal("2027-01-08,0,100,270,NaN,,")
+    == "weather.csv: wind_m_s: must be 0.0 to 100.0, on line 3"
+  expect hour_refusal("2027-01-08,0,100,999,1,,")
+    == "weather.csv: wind_from_deg: must be 0.0 to 360.0, on line 3"
+}
+
+test "a file with no rows, or a missing column, is refused" {
+  expect refusal(each("", homes_csv([])), "") == "homes.csv: there are no rows"
+  expect refusal(homes_csv([good_home]), weather_csv([])) == "weather.csv: there are no rows"
+  expect refusal(homes_csv([good_home]).replace("heat_kw", "heat"), "")
+    == "homes.csv: heat_kw: there's no column with this name (no field matches 'heat'), on line 2"
+}
