@@ -28,3 +28,14 @@ pub fn homes_csv(rows: [Str]) -> Text {
 pub fn weather_csv(rows: [Str]) -> Text {
   "date,hour,lid_m,wind_from_deg,wind_m_s,upper_wind_from_deg,upper_wind_m_s\n" + rows.join("\n")
 }
+
+// Weather from midnight on, where each item is an hour's row from its lid onward.
+pub fn hourly(rows: [Text]) -> Text {
+  dated =
+    List.filled_by(rows.size, at => "2027-01-{(1 + at / 24).zero_pad(2)},{at % 24},{rows[at]}")
+  weather_csv(dated.map(row => row[..]))
+}
+
+pub fn is_close(a: F64, b: F64, relative: F64 = 1e-5) -> Bool {
+  (a - b).abs() <= relative * b.abs()
+}
