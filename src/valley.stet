@@ -16,6 +16,18 @@ pub data Valley {
   hours: List<Hour>,
 }
 
+pub fn Valley.residents(self) -> Int { @homes.sum(home => Int(home.residents)) }
+
+pub fn Valley.residents_by_district(self) -> List<Int> {
+  var residents = List.filled(@districts.size, 0)
+  for home in @homes { residents[home.district] += home.residents }
+  residents
+}
+
+pub fn Valley.period(self) -> Text {
+  "over {@hours.size.with_noun("hour", "hours")} from {@hours[0].label()}"
+}
+
 type DistrictName = Text where not it.is_blank(), "can't be blank"
 
 data HomeRow is csv.Csv {
@@ -57,7 +69,7 @@ pub fn parse(valley_json: Str, homes_csv: Str, weather_csv: Str) -> Valley {
   each_row<WeatherRow>("weather.csv", weather_csv, (row, _) => {
     hour = to_hour(row, given.atmosphere)
     if hours.last() is some(last) and start_of(hour) != start_of(last) + 1h {
-      fail BadRow { reason: "expected the hour after {last.date} {last.clock.zero_pad(2)}:00" }
+      fail BadRow { reason: "expected the hour after {last.label()}" }
     }
 
     hours.push(hour)

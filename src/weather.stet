@@ -24,6 +24,8 @@ pub data Wind { from_deg: Degrees, speed_m_s: WindSpeed }
 
 pub data Hour { date: time.Date, clock: ClockHour, wind: Wind, upper_wind: Wind, lid_m: Meters }
 
+pub fn Hour.label(self) -> Text { "{@date} {@clock.zero_pad(2)}:00" }
+
 // An hour is cut into `steps` equal steps, and the rest says what moves in each.
 pub data Flow { steps: Int, lower: Drift, upper: Drift, leak: Exchange, settling: Share }
 

@@ -1,0 +1,80 @@
+// A table of results, which is printed either for a terminal or as CSV.
+import csv
+import unicode
+
+pub type Cell = words(Text) | whole(Int) | measure(F64) | blank
+
+// `title` is for the terminal, and `name` is for CSV.
+pub data Column { title: Text, name: Text }
+
+pub data Sheet { columns: List<Column>, rows: List<List<Cell>> = [] }
+
+pub fn column(title: Str, name: Str) -> Column { Column { title, name } }
+
+// Lines up the columns, with any `totals` as a last row.
+pub fn Sheet.to_text(self, totals: [Cell] = []) -> Text {
+  var lines: List<List<Text>> = [@columns.map(each => each.title)]
+  for row in @rows { lines.push(row.map(cell => cell.for_terminal())) }
+  if not totals.is_empty() { lines.push(totals.map(cell => cell.for_terminal())) }
+
+  alignments: List<unicode.Align> = List.filled_by(@columns.size, at => {
+    if @rows.any(row => row[at] is :words(_)) { :left } else { :right }
+  })
+
+  unicode.format_table(lines, alignments)
+}
+
+pub fn Sheet.to_csv(self) -> Text {
+  var writer = csv.Writer.for_people(',', line_ending: :lf)
+  writer.write_row(@columns.map(each => each.name))
+  for row in @rows { writer.write_row(row.map(cell => cell.for_csv())) }
+  text = writer.take_text()
+
+  // Excel needs this mark to show Cyrillic names. Other programs may trip on it, so it's only
+  // there when it's needed.
+  if text.is_ascii() { text } else { "\u{feff}{text}" }
+}
+
+fn Cell.for_terminal(self) -> Text {
+  match self {
+    :words(text) => text
+    :whole(number) => number.with_commas()
+    :measure(number) => rounded(number)
+    :blank => "-"
+  }
+}
+
+fn Cell.for_csv(self) -> Text {
+  match self {
+    :words(text) => text
+    :whole(number) => "{number}"
+    :measure(number) => number.to_fixed(6)
+    :blank => ""
+  }
+}
+
+// Shows one decimal place, or two significant digits of a number below 1, up to six places.
+pub fn rounded(number: F64) -> Text {
+  size = number.abs()
+  if size < 0.000_000_5 { return "0.0" }
+
+  places = (1.0 - size.log10().floor()).to_int_clamped(1, 6)
+  var text = size.to_fixed(places)
+  whole_digits = text.size - places - 1
+  for group in 1..whole_digits.ceil_div(3) { text.insert(whole_digits - 3 * group, ",") }
+  if number < 0.0 { "-{text}" } else { text }
+}
+
+expect [0.0, -1e-9, 0.0123, 0.5, 999.96, -123_456.78, 1_234_567.0].map(number => rounded(number))
+  == ["0.0", "0.0", "0.012", "0.50", "1,000.0", "-123,456.8", "1,234,567.0"]
+
+test "names can't break the table or run in a spreadsheet" {
+  sheet = Sheet {
+    columns: [column("District", "district"), column("People", "people")],
+    rows: [[:words("=Зүүн,\n"), :whole(1200)], [:words("B"), :measure(-2.0)]],
+  }
+
+  expect sheet.to_text([:words("All"), :blank])
+    == "District  People\n=Зүүн,\u{fffd}    1,200\nB           -2.0\nAll            -\n"
+  expect sheet.to_csv() == "\u{feff}district,people\n\"'=Зүүн,\n\",\"1200\"\n\"B\",\"-2.000000\"\n"
+}
