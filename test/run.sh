@@ -18,6 +18,11 @@ expect_text() {
   grep -qF -- "$2" "$1" || { echo "expected '$2' in $1, but got: $(cat "$1")"; exit 1; }
 }
 
+example=$(dirname "$0")/../example
+
+expect_exit 0 "$PROGRAM" exposure "$example"
+expect_text out 'Whole valley'
+
 expect_exit 2 "$PROGRAM" exposure missing
 expect_text err 'no such file or folder'
 
