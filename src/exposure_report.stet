@@ -80,9 +80,7 @@ fn by_hour(valley: Valley, outcome: Outcome) -> Sheet {
 }
 
 fn by_cell(valley: Valley, outcome: Outcome) -> Sheet {
-  var residents = List.filled(outcome.cells.size, 0)
-  for home in valley.homes { residents[home.cell] += home.residents }
-
+  residents = valley.residents_by_cell()
   var sheet = Sheet {
     columns: [
       column("Column", "column"),

@@ -1,5 +1,9 @@
-// A small valley that many tests share: three cells in a row, each 600 m wide.
+// Valleys that several tests share.
+import random
+import ./grid { Side }
+import ./valley { Valley }
 
+// Three cells in a row, each 600 m wide.
 pub const valley_json = """
   \{
     "grid": \{ "columns": 3, "rows": 1, "cell_m": 600 },
@@ -38,4 +42,44 @@ pub fn hourly(rows: [Text]) -> Text {
 
 pub fn is_close(a: F64, b: F64, relative: F64 = 1e-5) -> Bool {
   (a - b).abs() <= relative * b.abs()
+}
+
+// A small valley in which everything varies, with up to 30 hours of weather that starts at any
+// hour.
+pub fn random_valley(seed: u32) -> Valley {
+  var rng = random.new(seed)
+  (columns, rows) = (1 + rng.below(4), 1 + rng.below(4))
+  walls = Side.all.filter(_ => rng.below(5) == 0).map(side => "\"{side.name}\"").join(", ")
+  json = valley_json
+    .replace(
+      `"columns": 3, "rows": 1`,
+      "\"columns\": {columns}, \"rows\": {rows}, \"walls\": [{walls}]",
+    )
+    .replace(`"mixing_m2_s": 0`, "\"mixing_m2_s\": {rng.below(3) * 150}")
+    .replace(`"lid_leak_m_s": 0`, "\"lid_leak_m_s\": 0.0{rng.below(3)}")
+    .replace(`"settling_m_s": 0`, "\"settling_m_s\": 0.00{rng.below(3)}")
+    .replace(`"lighting_smoke_g": 0`, "\"lighting_smoke_g\": {rng.below(3) * 100}")
+
+  homes = List.filled_by(1 + rng.below(5), _ => {
+    place = "D{rng.below(3)},{1 + rng.below(columns)},{1 + rng.below(rows)}"
+    stove = ["coal", "coal", "clean", "electric"][rng.below(4)]
+    firing = ["always", "night"][rng.below(2)]
+    hookups = ["", "gas", "power", "gas power"][rng.below(4)]
+    "{place},{1 + rng.below(4)},{rng.below(20)},{stove},{firing},{[4, 5, 8, 9][rng.below(4)]},{hookups}"
+  })
+
+  start = rng.below(24)
+  hours = List.filled_by(1 + rng.below(30), at => {
+    time = "2027-01-0{1 + (start + at) / 24},{(start + at) % 24}"
+    lid_m = [1, 40, 100, 450, 999][rng.below(5)]
+    "{time},{lid_m},{rng.below(361)},{rng.below(4)},{rng.below(361)},{rng.below(6)}"
+  })
+
+  valley.parse(
+    json,
+    homes_csv(homes.map(row => row[..])),
+    weather_csv(hours.map(row => row[..])),
+  ) catch e {
+    panic("{e.message}")
+  }
 }

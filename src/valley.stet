@@ -24,6 +24,12 @@ pub fn Valley.residents_by_district(self) -> List<Int> {
   residents
 }
 
+pub fn Valley.residents_by_cell(self) -> List<Int> {
+  var residents = List.filled(@grid.cell_count(), 0)
+  for home in @homes { residents[home.cell] += home.residents }
+  residents
+}
+
 pub fn Valley.period(self) -> Text {
   "over {@hours.size.with_noun("hour", "hours")} from {@hours[0].label()}"
 }
