@@ -3,6 +3,8 @@ import cli
 import io
 import system
 import ./exposure_report { Breakdown }
+import ./harm { Harm }
+import ./ranking { Order }
 import ./setup { BadInput }
 import ./simulation
 import ./sources { Sources, TooMuchSmoke }
@@ -12,14 +14,21 @@ import ./valley { Valley }
 // FOLDER holds valley.json, homes.csv and weather.csv.
 type Command =
   | exposure(folder: cli.File, ExposureOptions)  // report the smoke that residents breathe
+  | rank(folder: cli.File, RankOptions)  // rank each district's upgrades by the smoke they avoid
 
 data ExposureOptions {
   by: Breakdown = :district,  // what each row is about
   csv: Bool,                  // print just the table, as CSV
 }
 
+data RankOptions {
+  by: Order = :benefit,  // what to rank by
+  csv: Bool,             // print just the table, as CSV
+}
+
 Command is cli.Cli
 ExposureOptions is cli.Cli { by as "--by" }
+RankOptions is cli.Cli { by as "--by" }
 
 fn read_valley(folder: Path) -> Valley {
   valley.parse(
@@ -38,9 +47,19 @@ fn exposure(given: Valley, options: ExposureOptions) -> Text {
   }
 }
 
+fn rank(given: Valley, options: RankOptions) -> Text {
+  harm = Harm.of(given)
+  if options.csv {
+    ranking.to_sheet(given, harm, options.by).to_csv()
+  } else {
+    ranking.to_text(given, harm, options.by)
+  }
+}
+
 fn run(command: Command) -> Text {
   match command {
     :exposure(folder, options) => exposure(read_valley(folder.path()), options)
+    :rank(folder, options) => rank(read_valley(folder.path()), options)
   }
 }
 

@@ -71,6 +71,30 @@ test "exposure by hour and by cell" with scenarios {
   })
 }
 
+test "upgrades are ranked" with scenarios {
+  with_tool(() => {
+    expect printed("rank v") == """
+      Upgrades ranked by the exposure that they avoid, over 3 hours from 2027-01-01 00:00
+
+      Rank  District  Upgrade      Households  Unfit  Million ₮  Benefit  Per million ₮
+         1  West      Heater               10      0       30.0    885.2           29.5
+         2  West      Clean stove          10      0       10.0    663.9           66.4
+         3  East      Clean stove          15      0       15.0    162.5           10.8
+         4  East      Heater               10      5       30.0    144.4            4.8
+
+      Benefit is the drop in mean µg/m³, summed over everyone in the valley.
+      Each row stands alone: a home can appear in several, but can only get one upgrade.
+      Unfit households are left out, since the upgrade couldn't heat them.
+
+      """
+
+    expect printed("rank v --by benefit-per-cost --csv").lines()[..2] == [
+      "rank,district,upgrade,households,unfit_households,cost_million_mnt,benefit,benefit_per_million_mnt",
+      "1,West,Clean stove,10,0,10.000000,663.888980,66.388898",
+    ]
+  })
+}
+
 test "a valley with nobody in it has no averages" with scenarios {
   with_tool(() => {
     write_file("v/homes.csv", homes_csv(["Sheds,1,1,2,0,coal,always,5,"]))

@@ -1,0 +1,91 @@
+// Ranks the upgrades of each district by what they'd do if every home that can take one got it.
+import cli
+import ./harm { Harm }
+import ./sheet { Cell, Sheet, column }
+import ./valley { Valley }
+
+pub type Order = benefit | value
+
+pub Order is cli.Cli { value as "benefit-per-cost" }
+
+// One upgrade in one district.
+data Entry {
+  district: Size,
+  upgrade: Size,
+  households: Int = 0,
+  unfit: Int = 0,   // households that have a stove it replaces, but that it couldn't heat
+  cost: F64 = 0.0,  // in millions
+  benefit: F64 = 0.0,
+}
+
+pub fn to_text(valley: Valley, harm: Harm, order: Order) -> Text {
+  """
+    Upgrades ranked by the exposure that they avoid, {valley.period()}
+
+    {to_sheet(valley, harm, order).to_text()}
+    Benefit is the drop in mean µg/m³, summed over everyone in the valley.
+    Each row stands alone: a home can appear in several, but can only get one upgrade.
+    Unfit households are left out, since the upgrade couldn't heat them.
+
+    """
+}
+
+pub fn to_sheet(valley: Valley, harm: Harm, order: Order) -> Sheet {
+  var sheet = Sheet {
+    columns: [
+      column("Rank", "rank"),
+      column("District", "district"),
+      column("Upgrade", "upgrade"),
+      column("Households", "households"),
+      column("Unfit", "unfit_households"),
+      column("Million ₮", "cost_million_mnt"),
+      column("Benefit", "benefit"),
+      column("Per million ₮", "benefit_per_million_mnt"),
+    ],
+  }
+
+  for at, entry in rank(valley, harm, order) {
+    value: Cell = if entry.households == 0 { :blank } else { :measure(entry.score(:value)) }
+    sheet.rows.push([
+      :whole(at + 1),
+      :words(valley.districts[entry.district]),
+      :words(valley.upgrades[entry.upgrade].name),
+      :whole(entry.households),
+      :whole(entry.unfit),
+      :measure(entry.cost),
+      :measure(entry.benefit),
+      value,
+    ])
+  }
+
+  sheet
+}
+
+// The best comes first. Ties keep the order of the input.
+fn rank(valley: Valley, harm: Harm, order: Order) -> List<Entry> {
+  var entries = Map<(Size, Size), Entry>()
+  for home in valley.homes {
+    for at, upgrade in valley.upgrades {
+      if not upgrade.applies_to(home) { continue }
+      edit entry =
+        entries.get_or_insert((home.district, at), Entry { district: home.district, upgrade: at })
+      if upgrade.stove.can_heat(home) {
+        entry.households += home.households
+        entry.cost += F64(home.households) * F64(upgrade.cost) / 1e6
+        entry.benefit += F64(home.households) * harm.avoided(home, upgrade.stove)
+      } else {
+        entry.unfit += home.households
+      }
+    }
+  }
+
+  entries.values().sorted_by(entry => (-entry.score(order), entry.district, entry.upgrade))
+}
+
+fn Entry.score(self, order: Order) -> F64 {
+  if @households == 0 { return -F64.infinity() }
+  match order {
+    :benefit => @benefit
+    :value => @benefit / @cost
+  }
+}

@@ -1,0 +1,42 @@
+import ./samples { homes_csv, hourly, valley_json }
+import ./valley
+
+fn ranked(json: Str, homes: [Str], order: Order) -> List<Text> {
+  given = valley.parse(json, homes_csv(homes), hourly(["100,270,1,,"]))
+  rank(given, Harm.of(given), order).map(entry => {
+    name = "{given.districts[entry.district]} {given.upgrades[entry.upgrade].name}"
+    "{name} {entry.households}/{entry.unfit}"
+  })
+}
+
+const big_and_small: [Str] = [
+  "Big,1,1,100,400,coal,always,5,power", "Small,1,1,2,8,coal,always,5,power",
+]
+
+test "upgrades are ranked by benefit, or by benefit per cost" {
+  expect ranked(valley_json, big_and_small, :benefit)
+    == ["Big Heater 100/0", "Big Clean stove 100/0", "Small Heater 2/0", "Small Clean stove 2/0"]
+
+  apart = ["Big,1,1,100,0,coal,always,5,power", "Small,2,1,2,8,coal,always,5,power"]
+  expect ranked(valley_json, apart, :value)
+    == ["Small Clean stove 2/0", "Big Clean stove 100/0", "Small Heater 2/0", "Big Heater 100/0"]
+}
+
+test "homes that an upgrade couldn't heat are counted apart" {
+  mixed = [
+    "A,1,1,1,4,coal,always,5,power",
+    "A,1,1,20,4,coal,always,5.001,power",
+    "A,1,1,300,4,coal,always,5,gas",
+    "A,1,1,4000,4,electric,always,5,power",
+    "B,1,1,7,4,clean,always,5,",
+  ]
+
+  expect ranked(valley_json, mixed, each(Order.all))
+    == ["A Clean stove 321/0", "A Heater 1/320", "B Heater 0/7"]
+}
+
+test "an upgrade that makes more smoke comes last" {
+  json = valley_json.replace(`"smoke_g_per_hour": 9`, `"smoke_g_per_hour": 90`)
+  expect ranked(json, big_and_small, :benefit)[2..]
+    == ["Small Clean stove 2/0", "Big Clean stove 100/0"]
+}
