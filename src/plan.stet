@@ -1,0 +1,102 @@
+// Which households get which upgrade. The rules are claims on these types, so they hold for every
+// plan, however its upgrades were chosen.
+import ./harm { Harm }
+import ./heating { Headcount, Home, Upgrade }
+import ./valley { Valley }
+
+pub type Money = Int where it >= 0
+
+// An upgrade that's open to a home, and how many of its households get it. The benefit is for one.
+pub data Offer { upgrade: read Upgrade, benefit: F64, households: Headcount = 0 }
+
+// What one row of homes.csv gets.
+pub type Allotment { pub readonly home: read Home, pub readonly offers: List<Offer> }
+  // No more households are upgraded than there are.
+  claim @offers.sum(offer => offer.households) <= @home.households
+  // No home is left without heat.
+  claim every offer in @offers { offer.upgrade.stove.heat_kw >= @home.heat_kw }
+  claim every offer in @offers {
+    every hookup in offer.upgrade.stove.needs { @home.hookups.has(hookup) }
+  }
+  // An upgrade only goes to a stove that it's meant to replace, and only where it helps.
+  claim every offer in @offers { offer.upgrade.replaces.has(@home.stove.name) }
+  claim every offer in @offers { offer.benefit > 0.0 }
+
+pub type Plan {
+  pub readonly allotments: List<Allotment>,
+  pub readonly budget: Money,
+  pub readonly spent: Money = 0,
+}
+  // The plan never costs more than the budget.
+  claim @spent == @allotments.sum(allotment => total_cost(allotment.offers))
+  claim @spent <= @budget
+
+spec fn total_cost(offers: [Offer]) -> Int {
+  offers.sum(offer => offer.households * offer.upgrade.cost)
+}
+
+// A change for some of an allotment's households, from one of its offers to a dearer one. `from` is
+// none for households that have no upgrade yet.
+pub data Move { allotment: Size, from: Size?, to: Size }
+
+// A plan that has every offer, and hasn't bought any.
+pub fn Plan.empty(valley: Valley, harm: Harm, budget: Money) -> Plan {
+  claim result.budget == budget and result.spent == 0
+  claim result.allotments.size == valley.homes.size
+  claim every at, home in valley.homes { result.allotments[at].home == home }
+
+  Plan {
+    allotments: valley.homes.map(home => Allotment.empty(home, valley.upgrades, harm)),
+    budget,
+  }
+}
+
+// Makes the move for as many households as there's money for, and returns how many that was.
+pub fn Plan.make(edit self, move: Move) -> Int {
+  claim @budget == old @budget
+
+  extra_cost = @allotments[move.allotment].extra_cost(move.from, move.to)
+  if extra_cost <= 0 { panic("a move is always to a dearer upgrade") }
+
+  count = @allotments[move.allotment].move(move.from, move.to, (@budget - @spent) / extra_cost)
+  @spent += count * extra_cost
+  count
+}
+
+fn Allotment.empty(home: Home, upgrades: [Upgrade], harm: Harm) -> Allotment {
+  claim result.home == home and total_cost(result.offers) == 0
+
+  var offers = List<Offer>()
+  for upgrade in upgrades {
+    if not (upgrade.applies_to(home) and upgrade.stove.can_heat(home)) { continue }
+    benefit = harm.avoided(home, upgrade.stove)
+    if benefit > 0.0 { offers.push(Offer { upgrade, benefit }) }
+  }
+
+  Allotment { home, offers }
+}
+
+// The households that keep the stove that they have.
+pub fn Allotment.unchanged(self) -> Headcount {
+  @home.households - @offers.sum(offer => Int(offer.households))
+}
+
+pub fn Allotment.extra_cost(self, from: Size?, to: Size) -> Int {
+  @offers[to].upgrade.cost - if from is some(at) { @offers[at].upgrade.cost } else { 0 }
+}
+
+pub fn Allotment.extra_benefit(self, from: Size?, to: Size) -> F64 {
+  @offers[to].benefit - if from is some(at) { @offers[at].benefit } else { 0.0 }
+}
+
+fn Allotment.move(edit self, from: Size?, to: Size, limit: Int) -> Int {
+  require limit >= 0
+  claim 0 <= result <= limit
+  claim @home == old @home
+  claim total_cost(@offers) == total_cost(old @offers) + result * (old self).extra_cost(from, to)
+
+  count = min(limit, if from is some(at) { @offers[at].households } else { @unchanged() })
+  if from is some(at) { @offers[at].households -= count }
+  @offers[to].households += count
+  count
+}
