@@ -1,0 +1,118 @@
+import ./heating { Home, Upgrade }
+import ./samples { homes_csv, hourly, random_valley, valley_json }
+import ./valley
+
+const million = 1_000_000
+
+// For each row, the households that get each of its offers.
+fn bought(homes: [Str], budget: Money, json: Str = valley_json) -> List<List<Int>> {
+  given = valley.parse(json, homes_csv(homes), hourly(["100,270,1,,"]))
+  allocate(given, Harm.of(given), budget).allotments
+    .map(each => { each.offers.map(offer => Int(offer.households)) })
+}
+
+const three_gers: [Str] = ["A,1,1,3,12,coal,always,5,power"]
+
+test "money that's short of a whole household is left over" {
+  expect bought(three_gers, each(0, million - 1)) == [[0, 0]]
+  expect bought(three_gers, each(2 * million, 3 * million - 1)) == [[2, 0]]
+}
+
+test "a larger budget trades cheap upgrades for better ones" {
+  expect bought(three_gers, 3 * million) == [[3, 0]]
+  expect bought(three_gers, 5 * million) == [[2, 1]]
+  expect bought(three_gers, each(9 * million, Int.max_value())) == [[0, 3]]
+}
+
+test "prices in proportion to benefits don't strand any money" (extra: u16) {
+  price = 1 + Int(extra)
+  json = valley_json.replace("1000000", "{3 * price}").replace("3000000", "{4 * price}")
+  expect bought(three_gers, 12 * price, json) == [[0, 3]]
+}
+
+test "a better upgrade upwind comes before a cheap one downwind" {
+  homes = [
+    "Up,1,1,1,0,coal,always,5,power", "Flats,2,1,9,900,electric,always,5,",
+    "Down,3,1,5,4,coal,always,5,",
+  ]
+  expect bought(homes, 3 * million) == [[0, 1], [], [0]]
+  expect bought(homes, 2 * million) == [[1, 0], [], [1]]
+}
+
+test "a tie goes to the row that's listed first" {
+  homes = ["B,1,1,2,4,coal,always,5,", "A,1,1,2,4,coal,always,5,"]
+  expect bought(homes, 3 * million) == [[2], [1]]
+}
+
+// The rules, from the brief's words.
+fn is_allowed(home: Home, upgrade: Upgrade) -> Bool {
+  upgrade.replaces.has(home.stove.name)
+    and upgrade.stove.heat_kw >= home.heat_kw
+    and upgrade.stove.needs.all(need => home.hookups.has(need))
+}
+
+// The most benefit that any plan can buy, found by trying each household with each amount.
+fn best_possible(given: Valley, harm: Harm, budget: Int) -> F64 {
+  var best = List.filled(budget + 1, 0.0)
+  for home in given.homes {
+    for _ in 0..home.households {
+      before = best
+      for upgrade in given.upgrades.filter(each => is_allowed(home, each)) {
+        benefit = harm.avoided(home, upgrade.stove)
+        for money in upgrade.cost..=budget {
+          best[money] = max(best[money], before[money - upgrade.cost] + benefit)
+        }
+      }
+    }
+  }
+
+  best[budget]
+}
+
+type SmallPrice = Int where 1 <= it <= 9
+
+// With a second clean stove, so that homes have up to three offers.
+fn priced_valley(seed: u32, prices: [SmallPrice; 3]) -> Valley {
+  var given = random_valley(seed)
+  given.upgrades.push(Upgrade { ..given.upgrades[0], name: "Other" })
+  for at, price in prices { given.upgrades[at].cost = price }
+  given
+}
+
+test "a plan is within one household's benefit of the best possible" (
+  seed: u32,
+  prices: [SmallPrice; 3],
+  budget: u8,
+) {
+  given = priced_valley(seed, prices)
+  harm = Harm.of(given)
+  offers = allocate(given, harm, budget).allotments.flat_map(each => each.offers)
+  benefit = offers.map(offer => F64(offer.households) * offer.benefit).sum()
+  one_household = offers.map(offer => offer.benefit).max() else 0.0
+  best = best_possible(given, harm, budget)
+  expect benefit <= best * (1.0 + 1e-9)
+  expect benefit + one_household >= best * (1.0 - 1e-9)
+}
+
+test "what's left over can't buy any household something better" (
+  seed: u32,
+  prices: [SmallPrice; 3],
+  budget: u8,
+) {
+  given = priced_valley(seed, prices)
+  harm = Harm.of(given)
+  chosen = allocate(given, harm, budget)
+  for allotment in chosen.allotments {
+    var held = allotment.offers
+      .filter(offer => offer.households > 0)
+      .map(offer => (Int(offer.upgrade.cost), offer.benefit))
+    if allotment.unchanged() > 0 { held.push((0, 0.0)) }
+
+    for upgrade in given.upgrades.filter(each => is_allowed(allotment.home, each)) {
+      for (cost, benefit) in held {
+        is_affordable = upgrade.cost - cost <= budget - chosen.spent
+        expect not (is_affordable and harm.avoided(allotment.home, upgrade.stove) > benefit)
+      }
+    }
+  }
+}
