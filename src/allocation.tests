@@ -1,5 +1,7 @@
 import ./heating { Home, Upgrade }
 import ./samples { homes_csv, hourly, random_valley, valley_json }
+import ./simulation
+import ./sources { Sources }
 import ./valley
 
 const million = 1_000_000
@@ -115,4 +117,18 @@ test "what's left over can't buy any household something better" (
       }
     }
   }
+}
+
+test "carrying out a plan avoids the exposure that it promised" (
+  seed: u32,
+  prices: [SmallPrice; 3],
+  budget: u8,
+) {
+  given = priced_valley(seed, prices)
+  chosen = allocate(given, Harm.of(given), budget)
+  offers = chosen.allotments.flat_map(each => each.offers)
+  promised = offers.map(offer => F64(offer.households) * offer.benefit).sum()
+  before = simulation.run(given, Sources.today(given)).whole_valley.mean
+  after = simulation.run(given, Sources.after(given, chosen)).whole_valley.mean
+  expect (before - after).is_near(promised, 1e-4 * before + 1e-6)
 }

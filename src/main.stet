@@ -2,8 +2,11 @@
 import cli
 import io
 import system
+import ./allocation
 import ./exposure_report { Breakdown }
 import ./harm { Harm }
+import ./plan { Money }
+import ./plan_report { Grouping }
 import ./ranking { Order }
 import ./setup { BadInput }
 import ./simulation
@@ -15,6 +18,7 @@ import ./valley { Valley }
 type Command =
   | exposure(folder: cli.File, ExposureOptions)  // report the smoke that residents breathe
   | rank(folder: cli.File, RankOptions)  // rank each district's upgrades by the smoke they avoid
+  | plan(folder: cli.File, PlanOptions)  // spend a budget on upgrades, by benefit per cost
 
 data ExposureOptions {
   by: Breakdown = :district,  // what each row is about
@@ -26,9 +30,16 @@ data RankOptions {
   csv: Bool,             // print just the table, as CSV
 }
 
+data PlanOptions {
+  budget: Money,             // the most to spend, in whole tögrög
+  by: Grouping = :district,  // what each row is about
+  csv: Bool,                 // print just the upgrades, as CSV
+}
+
 Command is cli.Cli
 ExposureOptions is cli.Cli { by as "--by" }
 RankOptions is cli.Cli { by as "--by" }
+PlanOptions is cli.Cli { budget as "--budget N", by as "--by" }
 
 fn read_valley(folder: Path) -> Valley {
   valley.parse(
@@ -56,10 +67,22 @@ fn rank(given: Valley, options: RankOptions) -> Text {
   }
 }
 
+fn make_plan(given: Valley, options: PlanOptions) -> Text {
+  chosen = allocation.allocate(given, Harm.of(given), options.budget)
+  if options.csv {
+    return plan_report.to_sheet(given, chosen, options.by).to_csv()
+  }
+
+  before = simulation.run(given, Sources.today(given))
+  after = simulation.run(given, Sources.after(given, chosen))
+  plan_report.to_text(given, chosen, options.by, before, after)
+}
+
 fn run(command: Command) -> Text {
   match command {
     :exposure(folder, options) => exposure(read_valley(folder.path()), options)
     :rank(folder, options) => rank(read_valley(folder.path()), options)
+    :plan(folder, options) => make_plan(read_valley(folder.path()), options)
   }
 }
 

@@ -95,6 +95,64 @@ test "upgrades are ranked" with scenarios {
   })
 }
 
+test "a plan lists its upgrades, and the smoke before and after" with scenarios {
+  with_tool(() => {
+    expect printed("plan v --budget 25500000") == """
+      Upgrades for a budget of 25,500,000 ₮
+
+      District  Upgrade      Households    Cost (₮)  Benefit  Per million ₮
+      West      Clean stove           3   3,000,000    199.2           66.4
+      West      Heater                7  21,000,000    619.6           29.5
+      East      Clean stove           1   1,000,000     10.8           10.8
+      Total                          11  25,000,000    829.6           33.2
+
+      Left over: 500,000 ₮
+
+      Smoke that residents breathe, in µg/m³, over 3 hours from 2027-01-01 00:00
+
+      District      Residents  Mean now  After  % less  Worst hour now  After
+      West                 40       2.4   0.18    92.5             3.3   0.25
+      Flats               300       2.2   0.17    92.5             3.3   0.25
+      East                 60       5.6    3.6    36.6             8.3    5.0
+      Whole valley        400       2.8   0.68    75.3             4.1   0.96
+
+      """
+  })
+}
+
+test "a plan can be listed by the rows of homes.csv" with scenarios {
+  with_tool(() => {
+    expect printed("plan v --budget 50000000 --by home --csv") == """
+      district,homes_csv_line,column,row,stove,upgrade,households,cost_mnt,benefit,benefit_per_million_mnt
+      West,2,1,1,coal,Heater,10,30000000,885.185307,29.506177
+      East,4,3,1,coal,Clean stove,8,8000000,86.666667,10.833333
+      East,4,3,1,coal,Heater,2,6000000,28.888889,4.814815
+      East,5,3,1,coal,Clean stove,5,5000000,54.166667,10.833333
+
+      """
+  })
+}
+
+test "a plan with no upgrades says why" with scenarios {
+  with_tool(() => {
+    expect printed("plan v --budget 999999").lines()[2]
+      == "None: the budget is too small for any upgrade that would help."
+
+    write_file("v/homes.csv", homes_csv(["Hall,1,1,2,9,coal,always,20,power"]))
+    expect printed("plan v --budget 99000000").lines()[2]
+      == "None: no upgrade would both cut the smoke that people breathe and keep a home warm."
+  })
+}
+
+test "a budget has to be a whole number that isn't negative" with scenarios {
+  with_tool(() => {
+    for budget in ["", "--budget -1", "--budget 2.5", "--budget 99999999999999999999"] {
+      outcome = run_command("plan v {budget}")
+      expect outcome.exit_code == 2 and outcome.stdout == "" and outcome.stderr.contains("--budget")
+    }
+  })
+}
+
 test "a valley with nobody in it has no averages" with scenarios {
   with_tool(() => {
     write_file("v/homes.csv", homes_csv(["Sheds,1,1,2,0,coal,always,5,"]))

@@ -1,6 +1,7 @@
 // The smoke that each cell gives off in each hour of the day.
 import ./air { Micrograms }
 import ./heating { Headcount, Home, Stove }
+import ./plan { Plan }
 import ./valley { Valley }
 import ./weather { ClockHour, Hour }
 
@@ -17,6 +18,18 @@ pub fn Sources.empty(cell_count: Size) -> Sources {
 pub fn Sources.today(valley: Valley) -> Sources {
   var sources = Sources.empty(valley.grid.cell_count())
   for home in valley.homes { sources.add(home, home.stove, home.households) }
+  sources
+}
+
+// The smoke once the plan has been carried out.
+pub fn Sources.after(valley: Valley, plan: Plan) -> Sources {
+  var sources = Sources.empty(valley.grid.cell_count())
+  for allotment in plan.allotments {
+    home = allotment.home
+    sources.add(home, home.stove, allotment.unchanged())
+    for offer in allotment.offers { sources.add(home, offer.upgrade.stove, offer.households) }
+  }
+
   sources
 }
 

@@ -23,6 +23,12 @@ example=$(dirname "$0")/../example
 expect_exit 0 "$PROGRAM" exposure "$example"
 expect_text out 'Whole valley'
 
+expect_exit 0 "$PROGRAM" rank "$example"
+expect_text out 'Clean stove'
+
+expect_exit 0 "$PROGRAM" plan "$example" --budget 100000000000
+expect_text out 'Left over: 400,000 ₮'
+
 expect_exit 2 "$PROGRAM" exposure missing
 expect_text err 'no such file or folder'
 
