@@ -188,3 +188,34 @@ test "a reader that goes away ends the tool with 141" with scenarios {
     expect process.wait_for_exit(1m) == 141
   })
 }
+
+type InputFile = setup | homes | weather
+
+test "damaged input is refused or planned for, and never crashes the program" (
+  file: InputFile,
+  position: u16,
+  new_byte: u8?,
+) {
+  var texts: List<List<u8>> = [
+    copy valley_json.bytes,
+    homes_csv(homes).into_bytes(),
+    hourly(["50,270,1,,", "200,270,1,300,4"]).into_bytes(),
+  ]
+
+  edit damaged = texts[Int(file)]
+  at = Int(position) % damaged.size
+  if new_byte is some(byte) { damaged[at] = byte } else { damaged.truncate(at) }
+
+  given = valley.parse(
+    texts[0].utf8_lossy(),
+    texts[1].utf8_lossy(),
+    texts[2].utf8_lossy(),
+  ) catch e {
+    expect ["valley.json: ", "homes.csv: ", "weather.csv: "].any(
+      name => e.message.starts_with(name)
+    )
+    return
+  }
+
+  expect make_plan(given, PlanOptions { budget: 25_000_000, csv: false }).contains("Left over")
+}
