@@ -20,3 +20,27 @@
    reached, downwind too.
 6. Money goes first to where it buys the most benefit, and never to an upgrade that doesn't help.
 7. A mistake in the input is refused, and we're told where it is. Nothing is guessed or skipped.
+
+## Other rules
+- Weather holds for its whole hour, and the lid moves at the start of the hour.
+- A lid at or above `top_m` is refused. For an hour with no inversion, give a lid just below it.
+- A wall on the north or the south stops the lower wind's north-south part in the whole grid, and
+  likewise for east and west. Eddies still cross the valley, and the upper wind passes over.
+- Air that blows in is clean, and smoke that blows out never comes back or counts as exposure.
+- Smoke that's still in the air after the last hour counts for nothing more.
+- Smoke moves in whole micrograms, rounded down, so a trace may stay behind in a cell.
+- A fire is lit at the start of each of its times, so one from 0 to 24 is lit every midnight. Times
+  may run past midnight, but may not overlap.
+- An upgraded home keeps its firing times.
+- A home whose stove is already too small only gets an upgrade that meets its whole need.
+- In a plan, a tie goes to the row that's first in homes.csv, and then to the upgrade that's first.
+- The ranking includes upgrades that make things worse, with a negative benefit. Those that no home
+  in the district can take come last.
+- A district's mean and worst hour are averages over its residents, and are blank if it has none.
+- Names must match exactly. Spaces around a CSV cell, blank rows and extra columns are ignored, but
+  an unknown field in valley.json is refused.
+- Numbers outside generous physical ranges are refused, with the range. A grid has at most 2,000
+  cells a side, a cell is at least 50 m wide, and an upgrade costs at least 1 ₮.
+- A simulation with over 9 million tonnes of smoke is refused, since it can't be counted exactly.
+- CSV output starts with a byte-order mark only if it has non-ASCII text, and a name that a
+  spreadsheet would run as a formula gets a ' before it.
