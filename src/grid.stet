@@ -1,7 +1,5 @@
 // The valley's square cells. They're numbered row by row, from the northwest corner.
 
-import arrays
-
 pub type Side = north | east | south | west
 pub type Extent = Int where 1 <= it <= 2000
 pub type CellMeters = Int where 50 <= it <= 100_000
@@ -33,10 +31,13 @@ pub fn Grid.lower_exits(self) -> List<Exits> { @exits(@walls) }
 pub fn Grid.upper_exits(self) -> List<Exits> { @exits([]) }
 
 fn Grid.exits(self, walls: [Side]) -> List<Exits> {
-  List.filled_by(@cell_count(), cell => arrays.map(sides, side => @exit(cell, side, walls)))
-}
+  var exits: List<Exits> = List.filled(@cell_count(), [none; 4])
+  for cell in 0..exits.size {
+    for side in Side.all { exits[cell][Int(side)] = @exit(cell, side, walls) }
+  }
 
-const sides: [Side; 4] = [:north, :east, :south, :west]
+  exits
+}
 
 fn Grid.exit(self, cell: Size, side: Side, walls: [Side]) -> u32? {
   (column, row) = @column_and_row(cell)

@@ -3,7 +3,6 @@
 // Every move of smoke is a fixed share of what's there, so each microgram does the same harm
 // whatever other smoke is around it. That lets one pass backward through the hours (the adjoint of
 // simulation.stet) do the work of a separate simulation for every cell and every hour of the day.
-import arrays
 import ./air { Drift, Exchange, Share, whole_share }
 import ./grid { Exits }
 import ./heating { Home, Stove }
@@ -82,7 +81,7 @@ fn Ahead.before_exchange(edit self, exchange: Exchange) {
 }
 
 fn before_drift(after: [F64], exits: [Exits], drift: Drift) -> List<F64> {
-  leaving = arrays.map(drift, share => fraction(share))
+  leaving = [fraction(drift[0]), fraction(drift[1]), fraction(drift[2]), fraction(drift[3])]
   staying = 1.0 - leaving.sum()
   List.filled_by(after.size, cell => {
     var exposure = staying * after[cell]

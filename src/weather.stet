@@ -1,5 +1,4 @@
 // Turns an hour's wind and lid into the shares of smoke that move in each step of that hour.
-import arrays
 import time
 import ./air { Drift, Exchange, Share, whole_share }
 import ./grid { Grid }
@@ -72,8 +71,8 @@ pub fn Hour.flow(self, grid: Grid, atmosphere: Atmosphere) -> Flow {
   seconds = seconds_per_hour / F64(steps)
   Flow {
     steps,
-    lower: arrays.map(lower, rate => to_share(rate * seconds)),
-    upper: arrays.map(upper, rate => to_share(rate * seconds)),
+    lower: to_drift(lower, seconds),
+    upper: to_drift(upper, seconds),
     leak: Exchange { up: to_share(up * seconds), down: to_share(down * seconds) },
     settling: to_share(settling * seconds),
   }
@@ -97,10 +96,15 @@ fn channeled(velocity: Velocity, grid: Grid) -> Velocity {
 }
 
 // Eddies carry smoke out by every side, and wind by the sides that it blows toward.
-fn drift_rates(velocity: Velocity, grid: Grid, atmosphere: Atmosphere) -> [F64; 4] {
+fn drift_rates(velocity: Velocity, grid: Grid, atmosphere: Atmosphere) -> List<F64> {
   eddies = atmosphere.mixing_m2_s / grid.cell_area_m2()
   outward = [velocity.north, velocity.east, -velocity.north, -velocity.east]
-  arrays.map(outward, speed => max(speed, 0.0) / F64(grid.cell_m) + eddies)
+  outward.map(speed => max(speed, 0.0) / F64(grid.cell_m) + eddies)
+}
+
+fn to_drift(rates: [F64], seconds: F64) -> Drift {
+  shares = rates.map(rate => to_share(rate * seconds))
+  [shares[0], shares[1], shares[2], shares[3]]
 }
 
 fn to_share(fraction: F64) -> Share {
