@@ -50,6 +50,15 @@ pub fn Air.exchange(edit self, exchange: Exchange) {
     @lower[cell] + @upper[cell] == (old @lower)[cell] + (old @upper)[cell]
   }
 
+  claim every cell in 0..@lower.size {
+    @lower[cell]
+      == (old @lower)[cell]
+        - portion((old @lower)[cell], exchange.up)
+        + portion((old @upper)[cell], exchange.down)
+  }
+
+  claim @emitted == old @emitted and @settled == old @settled
+
   for cell in 0..@lower.size {
     rising = portion(@lower[cell], exchange.up) - portion(@upper[cell], exchange.down)
     @lower[cell] -= rising
@@ -59,6 +68,8 @@ pub fn Air.exchange(edit self, exchange: Exchange) {
 
 // Drops a share of the lower smoke on the ground.
 pub fn Air.settle(edit self, share: Share) {
+  claim @emitted == old @emitted
+
   for cell in 0..@lower.size {
     amount = portion(@lower[cell], share)
     @lower[cell] -= amount
@@ -67,10 +78,14 @@ pub fn Air.settle(edit self, share: Share) {
 }
 
 pub fn Air.drift_lower(edit self, exits: [Exits], drift: Drift) {
+  claim @emitted == old @emitted
+
   @blown_out += drift_layer(edit @lower, exits, drift)
 }
 
 pub fn Air.drift_upper(edit self, exits: [Exits], drift: Drift) {
+  claim @emitted == old @emitted
+
   @blown_out += drift_layer(edit @upper, exits, drift)
 }
 
@@ -102,5 +117,7 @@ fn drift_layer(edit layer: List<Micrograms>, exits: [Exits], drift: Drift) -> Mi
 
 // Rounds down, so portions never add up to more than there is.
 fn portion(smoke: Micrograms, share: Share) -> Micrograms {
+  claim result == smoke * share / whole_share
+
   Int((i128(smoke) * i128(share)) >> share_bits)
 }
