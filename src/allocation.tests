@@ -1,5 +1,5 @@
 import ./heating { Home, Upgrade }
-import ./samples { homes_csv, hourly, random_valley, valley_json }
+import ./samples { homes_csv, hourly, random_valley, rounding_allowance, valley_json }
 import ./simulation
 import ./sources { Sources }
 import ./valley
@@ -130,5 +130,5 @@ test "carrying out a plan avoids the exposure that it promised" (
   promised = offers.map(offer => F64(offer.households) * offer.benefit).sum()
   before = simulation.run(given, Sources.today(given)).whole_valley.mean
   after = simulation.run(given, Sources.after(given, chosen)).whole_valley.mean
-  expect (before - after).is_near(promised, 1e-4 * before + 1e-6)
+  expect (before - after).is_near(promised, 1e-4 * before + rounding_allowance(given))
 }

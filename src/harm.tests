@@ -1,6 +1,7 @@
-import ./samples { homes_csv, hourly, is_close, random_valley, valley_json }
+import ./samples { homes_csv, hourly, is_close, random_valley, rounding_allowance, valley_json }
 import ./simulation
 import ./sources { Sources }
+import ./heating { Stove }
 import ./valley
 
 // What each home avoids by a heater with no smoke, per household.
@@ -39,22 +40,37 @@ test "smoke that travels above the lid counts for the people it comes down on" {
   expect avoided_by_heaters(homes, ["400,0,0,0,0", "50,0,0,270,0.3", "50,0,0,0,0"])[0] == 0.0
 }
 
-test "a benefit is what a second simulation, with that one stove changed, shows" (seed: u32) {
-  given = random_valley(seed)
-  harm = Harm.of(given)
-  before = simulation.run(given, Sources.today(given)).whole_valley.mean
+// The mean exposure if one household of the first home uses `stove`, and every household makes
+// `scale` times its smoke.
+fn simulated(given: Valley, stove: Stove, scale: Int) -> F64 {
   changed = given.homes[0]
-  for upgrade in given.upgrades {
-    var sources = Sources.empty(given.grid.cell_count())
-    sources.add(changed, upgrade.stove, 1)
-    sources.add(changed, changed.stove, changed.households - 1)
-    for home in given.homes[1..] { sources.add(home, home.stove, home.households) }
-    after = simulation.run(given, sources).whole_valley.mean
+  var sources = Sources.empty(given.grid.cell_count())
+  sources.add(changed, stove, scale)
+  sources.add(changed, changed.stove, (changed.households - 1) * scale)
+  for home in given.homes[1..] { sources.add(home, home.stove, home.households * scale) }
+  simulation.run(given, sources).whole_valley.mean
+}
 
-    // The simulations round to whole micrograms.
-    expect (before - after).is_near(
-      harm.avoided(changed, upgrade.stove),
-      1e-4 * max(before, after) + 1e-6,
-    )
+fn expect_benefits_match(given: Valley) {
+  harm = Harm.of(given)
+  changed = given.homes[0]
+
+  // The simulation's rounding doesn't grow with the smoke, so the large scale is the sharper check.
+  for scale in [1, 1_000_000] {
+    before = simulated(given, changed.stove, scale)
+    for upgrade in given.upgrades {
+      after = simulated(given, upgrade.stove, scale)
+      relative = if scale == 1 { 1e-4 } else { 1e-9 }
+      tolerance = relative * max(before, after) + rounding_allowance(given)
+      expect (before - after).is_near(F64(scale) * harm.avoided(changed, upgrade.stove), tolerance)
+    }
   }
+}
+
+test "a benefit is what a second simulation, with that one stove changed, shows" (seed: u32) {
+  expect_benefits_match(random_valley(seed))
+}
+
+test "benefits match where a microgram of rounding shows, under a lid of 1 m" {
+  expect_benefits_match(random_valley(4_271_051_597))
 }
