@@ -1,5 +1,7 @@
 import ./heating { Home, Upgrade }
-import ./samples { homes_csv, hourly, random_valley, rounding_allowance, valley_json }
+import ./samples {
+  homes_csv, hourly, is_close, random_valley, rounding_allowance, valley_json, with_upgrade,
+}
 import ./simulation
 import ./sources { Sources }
 import ./valley
@@ -41,9 +43,44 @@ test "a better upgrade upwind comes before a cheap one downwind" {
   expect bought(homes, 2 * million) == [[1, 0], [], [1]]
 }
 
+test "a trade competes on its extra benefit per extra cost" {
+  // The homes share a cell, so benefits are in proportion to grams an hour. After the first home's
+  // clean stove, a heater would save it 9 more for 2 million. That's less than the 27 for 3 million
+  // of a boiler for the second home, though the heater's whole 36 for 3 million is more.
+  json = with_upgrade(`"Boiler": { "replaces": ["wood"], "stove": "clean", "cost": 3000000 }`)
+    .replace(
+      `"stoves": {`,
+      `"stoves": { "wood": { "heat_kw": 8, "smoke_g_per_hour": 36, "needs": [] },`,
+    )
+  homes = ["A,1,1,1,4,coal,always,5,power", "A,1,1,1,4,wood,always,5,"]
+  expect bought(homes, 4 * million, json) == [[1, 0], [1]]
+
+  // For 7 million, the boiler is worse than the trade, but still better than no upgrade.
+  dearer = json.replace(`"clean", "cost": 3000000`, `"clean", "cost": 7000000`)
+  expect bought(homes, 8 * million, dearer) == [[0, 1], [0]]
+  expect bought(homes, 10 * million, dearer) == [[0, 1], [1]]
+}
+
+test "money isn't spent on a dearer upgrade that helps no more" {
+  json = with_upgrade(`"Deluxe": { "replaces": ["coal"], "stove": "electric", "cost": 4000000 }`)
+  expect bought(three_gers, Int.max_value(), json) == [[0, 0, 3]]
+}
+
 test "a tie goes to the row that's listed first" {
   homes = ["B,1,1,2,4,coal,always,5,", "A,1,1,2,4,coal,always,5,"]
   expect bought(homes, 3 * million) == [[2], [1]]
+}
+
+test "a tie within a row goes to the upgrade that's listed first" {
+  json = with_upgrade(`"Twin": { "replaces": ["coal"], "stove": "clean", "cost": 1000000 }`)
+  expect bought(three_gers, 3 * million, json) == [[3, 0, 0]]
+}
+
+test "the row decides a tie before the upgrade does" {
+  // The clean stove is the first row's second offer, and the second row's first.
+  json = with_upgrade(`"Dear": { "replaces": ["coal"], "stove": "electric", "cost": 9000000 }`)
+  homes = ["A,1,1,1,4,coal,always,5,power", "A,1,1,1,4,coal,always,5,"]
+  expect bought(homes, million, json) == [[0, 1, 0], [0]]
 }
 
 // The rules, from the brief's words.
@@ -94,6 +131,35 @@ test "a plan is within one household's benefit of the best possible" (
   best = best_possible(given, harm, budget)
   expect benefit <= best * (1.0 + 1e-9)
   expect benefit + one_household >= best * (1.0 - 1e-9)
+}
+
+// Suppose that a tögrög is worth `rate` of benefit, and each household takes the upgrade that gains
+// it the most. No plan does better for what they spend, so with just that much, ours has to match.
+test "a budget that needs no household split buys the best possible plan" (
+  seed: u32,
+  prices: [SmallPrice; 3],
+) {
+  given = priced_valley(seed, prices)
+  harm = Harm.of(given)
+  choices = given.homes.map(home => {
+    allowed = given.upgrades.filter(each => is_allowed(home, each))
+    [(0, 0.0)] + allowed.map(each => (Int(each.cost), harm.avoided(home, each.stove)))
+  })
+
+  most = choices.flat_map(each => each.map(choice => choice.1)).max() else panic("there's a home")
+  for step in 1..=40 {
+    rate = most * 0.87.powi(step)
+    var budget = 0, best = 0.0
+    for at, home in given.homes {
+      (cost, benefit) = choices[at].max_by(choice => choice.1 - rate * F64(choice.0))
+        else panic("a home can keep its stove")
+      budget += home.households * cost
+      best += F64(home.households) * benefit
+    }
+
+    offers = allocate(given, harm, budget).allotments.flat_map(each => each.offers)
+    expect is_close(offers.map(offer => F64(offer.households) * offer.benefit).sum(), best, 1e-8)
+  }
 }
 
 test "what's left over can't buy any household something better" (

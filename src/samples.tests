@@ -25,6 +25,11 @@ pub const valley_json = """
   }
   """
 
+// The same, with one more upgrade, which is listed first.
+pub fn with_upgrade(entry: Str) -> Text {
+  valley_json.replace(`"upgrades": {`, `"upgrades": { ` + entry + ",")
+}
+
 pub fn homes_csv(rows: [Str]) -> Text {
   "district,column,row,households,residents,stove,firing,heat_kw,hookups\n" + rows.join("\n")
 }
