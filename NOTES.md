@@ -34,6 +34,9 @@
 - An upgraded home keeps its firing times.
 - A home whose stove is already too small only gets an upgrade that meets its whole need.
 - In a plan, a tie goes to the row that's first in homes.csv, and then to the upgrade that's first.
+- In the ranking, a tie goes to the district that's first in homes.csv, and then to the upgrade.
+- Benefits and benefits per cost are rounded to about nine digits before they're compared, so that
+  two that are equal on paper tie, unless they happen to round apart (about one in a million).
 - The ranking includes upgrades that make things worse, with a negative benefit. Those that no home
   in the district can take come last.
 - A district's mean and worst hour are averages over its residents, and are blank if it has none.

@@ -5,10 +5,11 @@
 // competes on its extra benefit per extra cost.
 import ./harm { Harm }
 import ./plan { Money, Move, Plan }
+import ./ties
 import ./valley { Valley }
 
-// `value` is the move's extra benefit per extra cost.
-data Candidate { move: Move, value: F64 }
+// `value` is the level of the move's extra benefit per extra cost.
+data Candidate { move: Move, value: Int }
 
 pub fn allocate(valley: Valley, harm: Harm, budget: Money) -> Plan {
   // The plan is for this budget and these homes, each of them once.
@@ -35,8 +36,8 @@ fn add_moves(edit candidates: Heap<Candidate>, chosen: Plan, allotment: Size, fr
   for to in 0..homes.offers.size {
     (cost, benefit) = (homes.extra_cost(from, to), homes.extra_benefit(from, to))
     if cost > 0 and benefit > 0.0 {
-      candidate = Candidate { move: Move { allotment, from, to }, value: benefit / F64(cost) }
-      candidates.push(candidate, goes_before)
+      value = ties.level(benefit / F64(cost))
+      candidates.push(Candidate { move: Move { allotment, from, to }, value }, goes_before)
     }
   }
 }

@@ -76,6 +76,15 @@ test "a tie within a row goes to the upgrade that's listed first" {
   expect bought(three_gers, 3 * million, json) == [[3, 0, 0]]
 }
 
+test "upgrades with prices in proportion to their benefits tie" {
+  for price in 1..=30 {
+    json = valley_json.replace("1000000", "{3 * price}").replace("3000000", "{4 * price}")
+    for residents in 1..=12 {
+      expect bought(["A,1,1,3,{residents},coal,always,5,power"], 9 * price, json) == [[3, 0]]
+    }
+  }
+}
+
 test "the row decides a tie before the upgrade does" {
   // The clean stove is the first row's second offer, and the second row's first.
   json = with_upgrade(`"Dear": { "replaces": ["coal"], "stove": "electric", "cost": 9000000 }`)

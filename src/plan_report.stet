@@ -3,6 +3,7 @@ import ./exposure_report { per_resident, percent }
 import ./plan { Offer, Plan }
 import ./sheet { Cell, Column, Sheet, column }
 import ./simulation { Exposure, Outcome }
+import ./ties
 import ./valley { Valley }
 
 pub type Grouping = district | home
@@ -85,9 +86,10 @@ fn by_district(valley: Valley, plan: Plan) -> Sheet {
     }
   }
 
+  entries = tallies.entry_list().sorted_by(entry => -ties.level(entry.value.per_million()))
   Sheet {
     columns: [column("District", "district"), column("Upgrade", "upgrade")] + tally_columns,
-    rows: tallies.entry_list().sorted_by(entry => -entry.value.per_million()).map(entry => {
+    rows: entries.map(entry => {
       (district, upgrade) = entry.key
       [Cell.words(valley.districts[district]), :words(upgrade)] + entry.value.cells()
     }),

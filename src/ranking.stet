@@ -2,6 +2,7 @@
 import cli
 import ./harm { Harm }
 import ./sheet { Cell, Sheet, column }
+import ./ties
 import ./valley { Valley }
 
 pub type Order = benefit | value
@@ -79,7 +80,8 @@ fn rank(valley: Valley, harm: Harm, order: Order) -> List<Entry> {
     }
   }
 
-  entries.values().sorted_by(entry => (-entry.score(order), entry.district, entry.upgrade))
+  entries.values()
+    .sorted_by(entry => (-ties.level(entry.score(order)), entry.district, entry.upgrade))
 }
 
 fn Entry.score(self, order: Order) -> F64 {

@@ -1,4 +1,4 @@
-import ./samples { homes_csv, hourly, valley_json }
+import ./samples { homes_csv, hourly, valley_json, with_upgrade }
 import ./valley
 
 fn ranked(json: Str, homes: [Str], order: Order) -> List<Text> {
@@ -39,4 +39,26 @@ test "an upgrade that makes more smoke comes last" {
   json = valley_json.replace(`"smoke_g_per_hour": 9`, `"smoke_g_per_hour": 90`)
   expect ranked(json, big_and_small, :benefit)[2..]
     == ["Small Clean stove 2/0", "Big Clean stove 100/0"]
+}
+
+test "upgrades that no home can take come after even those that make things worse" {
+  json = valley_json.replace(`"smoke_g_per_hour": 9`, `"smoke_g_per_hour": 90`)
+  expect ranked(json, ["A,1,1,2,8,coal,always,5,"], each(Order.all))
+    == ["A Clean stove 2/0", "A Heater 0/2"]
+}
+
+test "a tie goes to the district that's listed first, and then to the upgrade that is" {
+  json = with_upgrade(`"Twin": { "replaces": ["coal"], "stove": "clean", "cost": 1000000 }`)
+  homes = ["B,1,1,2,8,coal,always,5,", "A,1,1,2,8,coal,always,5,"]
+  expect ranked(json, homes, each(Order.all)) == [
+    "B Twin 2/0", "B Clean stove 2/0", "A Twin 2/0", "A Clean stove 2/0", "B Heater 0/2",
+    "A Heater 0/2",
+  ]
+}
+
+test "like homes tie on benefit per cost, however many of them there are" {
+  json = valley_json.replace("1000000", each("1000000", "1200000", "7"))
+  homes = List.filled_by(30, at => "D{at},1,1,{at + 1},7,coal,always,5,")
+  expect ranked(json, homes.map(row => row[..]), :value)[..30]
+    == List.filled_by(30, at => "D{at} Clean stove {at + 1}/0")
 }
