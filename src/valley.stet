@@ -6,15 +6,28 @@ import ./heating { Headcount, Heat, Home, Upgrade }
 import ./setup { BadInput, Setup }
 import ./weather { Atmosphere, ClockHour, Degrees, Hour, Meters, Wind, WindSpeed }
 
-// There's at least one hour, the hours have no gaps, and every lid is below the top of the air.
-pub data Valley {
-  grid: Grid,
-  atmosphere: Atmosphere,
-  upgrades: List<Upgrade>,
-  districts: List<Text>,
-  homes: List<Home>,
-  hours: List<Hour>,
+pub type Valley {
+  pub readonly grid: Grid,
+  pub readonly atmosphere: Atmosphere,
+  pub upgrades: List<Upgrade>,
+  pub readonly districts: List<Text>,
+  pub readonly homes: List<Home>,
+  pub readonly hours: List<Hour>,
 }
+  // There's at least one hour, and each comes just after the one before it.
+  claim @hours.size > 0
+  claim has_no_gaps(@hours)
+  // There's always some air above the lid.
+  claim every hour in @hours { hour.lid_m < @atmosphere.top_m }
+  // Every home is on the grid, and in one of the districts.
+  claim every home in @homes { home.cell < @grid.columns * @grid.rows }
+  claim every home in @homes { home.district < @districts.size }
+
+spec fn has_no_gaps(hours: [Hour]) -> Bool {
+  every at in 1..hours.size { hour_number(hours[at]) == hour_number(hours[at - 1]) + 1 }
+}
+
+spec fn hour_number(hour: Hour) -> Int { 24 * hour.date.day_number() + hour.clock }
 
 pub fn Valley.residents(self) -> Int { @homes.sum(home => Int(home.residents)) }
 
@@ -66,13 +79,22 @@ pub fn parse(valley_json: Str, homes_csv: Str, weather_csv: Str) -> Valley {
 
   var districts = Map<Text, Size>(), homes = List<Home>()
   each_row<HomeRow>("homes.csv", homes_csv, (row, line) => {
+    invariant every _, district in districts { district < districts.size }
+    invariant every home in homes { home.cell < given.grid.columns * given.grid.rows }
+    invariant every home in homes { home.district < districts.size }
+
     next_district = districts.size
     district = districts.get_or_insert(row.district, next_district)
     homes.push(to_home(row, line, district, given))
   })
 
+  if homes.is_empty() { fail no_rows("homes.csv") }
+
   var hours = List<Hour>()
   each_row<WeatherRow>("weather.csv", weather_csv, (row, _) => {
+    invariant has_no_gaps(hours)
+    invariant every hour in hours { hour.lid_m < given.atmosphere.top_m }
+
     hour = to_hour(row, given.atmosphere)
     if hours.last() is some(last) and start_of(hour) != start_of(last) + 1h {
       fail BadRow { reason: "expected the hour after {last.label()}" }
@@ -81,19 +103,19 @@ pub fn parse(valley_json: Str, homes_csv: Str, weather_csv: Str) -> Valley {
     hours.push(hour)
   })
 
+  if hours.is_empty() { fail no_rows("weather.csv") }
+
   Setup { grid, atmosphere, upgrades, .. } = given
   Valley { grid, atmosphere, upgrades, districts: districts.keys(), homes, hours }
 }
 
-// Passes each row and its line number to `handle`. A file with no rows is refused.
+// Passes each row and its line number to `handle`.
 fn each_row<Row: csv.Csv + Owned>(file: Str, text: Str, handle: fn(Row, Size) fails BadRow) {
   var reader = csv.named_reader(text, ',') catch e { fail BadInput { message: "{file}: {e}" } }
-  var has_rows = false
   {
     while reader.next() {
       if reader.row.all(cell => cell.is_blank()) { continue }
       handle(reader.decode<Row>(csv.RecordOptions { trim_cells: true }), reader.line)
-      has_rows = true
     }
   } catch failure {
     message = match failure {
@@ -104,9 +126,9 @@ fn each_row<Row: csv.Csv + Owned>(file: Str, text: Str, handle: fn(Row, Size) fa
 
     fail BadInput { message: "{file}: {message}" }
   }
-
-  if not has_rows { fail BadInput { message: "{file}: there are no rows" } }
 }
+
+fn no_rows(file: Str) -> BadInput { BadInput { message: "{file}: there are no rows" } }
 
 fn to_home(entry: HomeRow, line: Size, district: Size, given: Setup) -> Home {
   HomeRow { column, row, households, residents, heat_kw, .. } = entry

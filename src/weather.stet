@@ -40,6 +40,7 @@ const max_share_per_step = 0.8
 // falling lid leaves smoke aloft, and a rising one brings it back down.
 pub fn lid_move(from_m: Meters, to_m: Meters, top_m: Meters) -> Exchange {
   require from_m < top_m, to_m < top_m
+  proved require from_m < top_m, to_m < top_m
   claim if to_m >= from_m { result.up == 0 }
   claim if to_m <= from_m { result.down == 0 }
   claim if to_m < from_m { result.up == whole_share * (from_m - to_m) / from_m }
@@ -56,6 +57,7 @@ pub fn lid_move(from_m: Meters, to_m: Meters, top_m: Meters) -> Exchange {
 
 pub fn Hour.flow(self, grid: Grid, atmosphere: Atmosphere) -> Flow {
   require @lid_m < atmosphere.top_m
+  proved require @lid_m < atmosphere.top_m
 
   // Each of these rates is a fraction of a cell's smoke per second.
   lower = drift_rates(channeled(@wind.velocity(), grid), grid, atmosphere)
