@@ -28,6 +28,8 @@ pub type Air {
   claim @emitted == @lower.sum() + @upper.sum() + @settled + @blown_out
 
 pub fn Air.clean(cell_count: Size) -> Air {
+  claim result.emitted == 0
+
   Air { lower: List.filled(cell_count, 0), upper: List.filled(cell_count, 0) }
 }
 

@@ -3,7 +3,6 @@ import ./samples {
   homes_csv, hourly, is_close, random_valley, rounding_allowance, valley_json, with_upgrade,
 }
 import ./simulation
-import ./sources { Sources }
 import ./valley
 
 const million = 1_000_000
@@ -203,7 +202,7 @@ test "carrying out a plan avoids the exposure that it promised" (
   chosen = allocate(given, Harm.of(given), budget)
   offers = chosen.allotments.flat_map(each => each.offers)
   promised = offers.map(offer => F64(offer.households) * offer.benefit).sum()
-  before = simulation.run(given, Sources.today(given)).whole_valley.mean
-  after = simulation.run(given, Sources.after(given, chosen)).whole_valley.mean
+  before = simulation.today(given).whole_valley.mean
+  after = simulation.after(given, chosen).whole_valley.mean
   expect (before - after).is_near(promised, 1e-4 * before + rounding_allowance(given))
 }

@@ -41,7 +41,19 @@ pub data Home {
 // The cost is for one household.
 pub data Upgrade { name: Text, replaces: List<Text>, stove: Frozen<Stove>, cost: Price }
 
+// The micrograms that one household gives off in an hour of the day: an hour's smoke if its fire
+// is alight, and a cold start's if that has just been lit.
+pub spec fn smoke_from(stove: Stove, firing: Firing, clock: ClockHour) -> Int {
+  claim result >= 0
+
+  burning = if firing[clock] is :out { 0 } else { stove.smoke_g_per_hour.units }
+  lighting = if firing[clock] is :just_lit { stove.lighting_smoke_g.units } else { 0 }
+  burning + lighting
+}
+
 pub fn Stove.smoke_in_hour(self, firing: Firing, clock: ClockHour) -> Micrograms {
+  claim result == smoke_from(self, firing, clock)
+
   match firing[clock] {
     :out => 0
     :just_lit => @smoke_g_per_hour.units + @lighting_smoke_g.units

@@ -10,7 +10,7 @@ import ./plan_report { Grouping }
 import ./ranking { Order }
 import ./setup { BadInput }
 import ./simulation
-import ./sources { Sources, TooMuchSmoke }
+import ./sources { TooMuchSmoke }
 import ./valley { Valley }
 
 // Simulates stove smoke under a winter inversion, and ranks and allocates heating upgrades.
@@ -50,7 +50,7 @@ fn read_valley(folder: Path) -> Valley {
 }
 
 fn exposure(given: Valley, options: ExposureOptions) -> Text {
-  outcome = simulation.run(given, Sources.today(given))
+  outcome = simulation.today(given)
   if options.csv {
     exposure_report.to_sheet(given, outcome, options.by).to_csv()
   } else {
@@ -73,8 +73,8 @@ fn make_plan(given: Valley, options: PlanOptions) -> Text {
     return plan_report.to_sheet(given, chosen, options.by).to_csv()
   }
 
-  before = simulation.run(given, Sources.today(given))
-  after = simulation.run(given, Sources.after(given, chosen))
+  before = simulation.today(given)
+  after = simulation.after(given, chosen)
   plan_report.to_text(given, chosen, options.by, before, after)
 }
 

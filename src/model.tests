@@ -4,7 +4,6 @@
 import ./grid { Side }
 import ./samples { random_valley }
 import ./simulation
-import ./sources { Sources }
 import ./valley { Valley }
 import ./weather { Hour, Wind }
 
@@ -112,7 +111,7 @@ test "each district's exposure matches a plain model" (seed: u32) {
     }
   }
 
-  outcome = simulation.run(given, Sources.today(given))
+  outcome = simulation.today(given)
   for district, hours in hourly {
     expect agrees(outcome.districts[district].mean, hours.sum() / F64(hours.size))
     expect agrees(outcome.districts[district].worst_hour, hours.max() else panic("there's an hour"))

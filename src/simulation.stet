@@ -3,7 +3,8 @@
 // harm.stet runs these same steps backward, so a change to one needs the same change in the other.
 import ./air { Air, Micrograms }
 import ./grid { Exits }
-import ./sources { Sources, TooMuchSmoke }
+import ./plan { Plan }
+import ./sources { Sources, TooMuchSmoke, smoke_after, smoke_today }
 import ./valley { Valley }
 import ./weather { Flow, lid_move }
 
@@ -18,7 +19,36 @@ pub data Outcome {
   air: Air,          // as it is at the end
 }
 
+// With the stoves that the homes have now.
+pub fn today(valley: Valley) -> Outcome {
+  // What's reported as given off is what those stoves give off in the valley's hours.
+  claim if succeeds {
+    result.air.emitted
+      == valley.hours.sum(hour => valley.homes.sum(home => smoke_today(home, hour.clock)))
+  }
+
+  run(valley, Sources.today(valley))
+}
+
+// With the stoves that they'd have once the plan has been carried out.
+pub fn after(valley: Valley, plan: Plan) -> Outcome {
+  // What's reported as given off is what those stoves give off in the valley's hours.
+  claim if succeeds {
+    result.air.emitted
+      == valley.hours.sum(hour => plan.allotments.sum(each => smoke_after(each, hour.clock)))
+  }
+
+  run(valley, Sources.after(valley, plan))
+}
+
 pub fn run(valley: Valley, sources: Sources) -> Outcome {
+  // Every hour's smoke is given off once, unless there's too much of it to count.
+  claim if succeeds {
+    result.air.emitted == valley.hours.sum(hour => sources.total(hour.clock))
+  }
+
+  claim fails == (valley.hours.sum(hour => sources.total(hour.clock)) > Int.max_value())
+
   if not sources.can_be_counted(valley.hours) { fail TooMuchSmoke {} }
 
   grid = valley.grid
@@ -33,7 +63,10 @@ pub fn run(valley: Valley, sources: Sources) -> Outcome {
   }
 
   var lid_m = valley.hours[0].lid_m
-  for hour in valley.hours {
+  for at, hour in valley.hours {
+    invariant outcome.air.emitted == valley.hours[..at].sum(each => sources.total(each.clock))
+    invariant lid_m < valley.atmosphere.top_m
+
     outcome.air.exchange(lid_move(lid_m, hour.lid_m, valley.atmosphere.top_m))
     lid_m = hour.lid_m
 
@@ -50,12 +83,19 @@ data LayerExits { lower: List<Exits>, upper: List<Exits> }
 
 // Returns the mean mass of smoke in each cell's lower air over the hour.
 fn run_hour(edit air: Air, smoke: [Micrograms], flow: Flow, exits: LayerExits) -> List<F64> {
+  claim air.emitted == old air.emitted + smoke.sum()
+
+  proof parts_add_up(smoke, flow.steps)
+
   // The few micrograms that don't divide evenly among the steps are given off first.
   air.emit(smoke.map(amount => amount % flow.steps))
   smoke_per_step: List<Micrograms> = smoke.map(amount => amount / flow.steps)
 
   var totals = List.filled(smoke.size, 0.0)
-  for _ in 0..flow.steps {
+  spec at_start = air.emitted
+  for step in 0..flow.steps {
+    invariant air.emitted == at_start + step * smoke_per_step.sum()
+
     air.emit(smoke_per_step)
     for cell, mass in air.lower { totals[cell] += F64(mass) }
 
@@ -66,6 +106,14 @@ fn run_hour(edit air: Air, smoke: [Micrograms], flow: Flow, exits: LayerExits) -
   }
 
   totals.map(total => total / F64(flow.steps))
+}
+
+proof fn parts_add_up(smoke: [Micrograms], steps: Int) {
+  require steps >= 1
+  claim smoke.sum()
+    == smoke.sum(amount => amount % steps) + steps * smoke.sum(amount => amount / steps)
+
+  if smoke.size > 0 { parts_add_up(smoke[..smoke.size - 1], steps) }
 }
 
 // A cell may lie in several districts.

@@ -7,7 +7,7 @@ const ten_stoves = "Ger,1,1,10,40,coal,always,5,"
 
 fn simulate_valley(json: Str, homes: [Str], weather: [Text]) -> Outcome {
   given = valley.parse(json, homes_csv(homes), hourly(weather))
-  run(given, Sources.today(given))
+  today(given)
 }
 
 test "in steady wind, the smoke downwind is the source divided by the air that passes" {

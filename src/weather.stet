@@ -26,7 +26,9 @@ pub data Hour { date: time.Date, clock: ClockHour, wind: Wind, upper_wind: Wind,
 pub fn Hour.label(self) -> Text { "{@date} {@clock.zero_pad(2)}:00" }
 
 // An hour is cut into `steps` equal steps, and the rest says what moves in each.
-pub data Flow { steps: Int, lower: Drift, upper: Drift, leak: Exchange, settling: Share }
+pub data Flow { steps: Steps, lower: Drift, upper: Drift, leak: Exchange, settling: Share }
+
+pub type Steps = Int where it >= 1
 
 const seconds_per_hour = 3600.0
 
