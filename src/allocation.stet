@@ -16,12 +16,19 @@ pub fn allocate(valley: Valley, harm: Harm, budget: Money) -> Plan {
   claim result.budget == budget
   claim result.allotments.size == valley.homes.size
   claim every at, home in valley.homes { result.allotments[at].home == home }
+  claim every allotment in result.allotments { allotment.has_right_offers(valley.upgrades, harm) }
 
   var chosen = Plan.empty(valley, harm, budget), candidates = Heap<Candidate>()
+  spec start = chosen
   for allotment in 0..chosen.allotments.size { add_moves(edit candidates, chosen, allotment, none) }
 
   // A move that there's no money for is passed over, since a cheaper one may still fit.
   while candidates.pop(goes_before) is some(best) {
+    invariant chosen.allotments.size == start.allotments.size
+    invariant every at in 0..start.allotments.size {
+      chosen.allotments[at].has_offers_of(start.allotments[at])
+    }
+
     if chosen.make(best.move) > 0 {
       add_moves(edit candidates, chosen, best.move.allotment, best.move.to)
     }

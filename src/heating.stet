@@ -61,7 +61,13 @@ pub fn Stove.smoke_in_hour(self, firing: Firing, clock: ClockHour) -> Micrograms
   }
 }
 
+pub spec fn keeps_warm(stove: Stove, home: Home) -> Bool {
+  stove.heat_kw >= home.heat_kw and every hookup in stove.needs { home.hookups.has(hookup) }
+}
+
 pub fn Stove.can_heat(self, home: Home) -> Bool {
+  claim result == keeps_warm(self, home)
+
   @heat_kw >= home.heat_kw and @needs.all(hookup => home.hookups.has(hookup))
 }
 

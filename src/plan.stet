@@ -1,7 +1,7 @@
 // Which households get which upgrade. The rules are claims on these types, so they hold for every
 // plan, however its upgrades were chosen.
 import ./harm { Harm }
-import ./heating { Headcount, Home, Upgrade }
+import ./heating { Headcount, Home, Upgrade, keeps_warm }
 import ./valley { Valley }
 
 pub type Money = Int where it >= 0
@@ -35,6 +35,59 @@ spec fn total_cost(offers: [Offer]) -> Int {
   offers.sum(offer => offer.households * offer.upgrade.cost)
 }
 
+// The offers are the upgrades that suit the home and would help, with their own prices and
+// benefits.
+pub spec fn Allotment.has_right_offers(self, upgrades: [Upgrade], harm: Harm) -> Bool {
+  are_real = every offer in @offers {
+    upgrades.has(offer.upgrade) and offer.benefit == harm.avoided(@home, offer.upgrade.stove)
+  }
+
+  are_complete = every upgrade in upgrades {
+    suits = upgrade.replaces.has(@home.stove.name) and keeps_warm(upgrade.stove, @home)
+    if suits and harm.avoided(@home, upgrade.stove) > 0.0 {
+      any offer in @offers { offer.upgrade == upgrade }
+    }
+  }
+
+  are_real and are_complete
+}
+
+// The households that have the offer `from`, or no upgrade if that's none.
+pub spec fn Allotment.holders(self, from: Size?) -> Int {
+  if from is some(at) {
+    @offers[at].households
+  } else {
+    @home.households - @offers.sum(offer => offer.households)
+  }
+}
+
+// The two differ at most in how many households get each offer.
+pub spec fn Allotment.has_offers_of(self, other: Allotment) -> Bool {
+  identical(@home, other.home)
+    and @offers.size == other.offers.size
+    and every at in 0..@offers.size {
+      identical(@offers[at].upgrade, other.offers[at].upgrade)
+        and identical(@offers[at].benefit, other.offers[at].benefit)
+    }
+}
+
+pub spec fn Allotment.is_after_move(
+  self,
+  before: Allotment,
+  from: Size?,
+  to: Size,
+  count: Int,
+) -> Bool {
+  @has_offers_of(before)
+    and @holders(none) == before.holders(none) - (if from is none { count } else { 0 })
+    and every at in 0..@offers.size {
+      @offers[at].households
+        == before.offers[at].households
+          - (if from == at { count } else { 0 })
+          + (if to == at { count } else { 0 })
+    }
+}
+
 // A change for some of an allotment's households, from one of its offers to a dearer one. `from` is
 // none for households that have no upgrade yet.
 pub data Move { allotment: Size, from: Size?, to: Size }
@@ -44,6 +97,7 @@ pub fn Plan.empty(valley: Valley, harm: Harm, budget: Money) -> Plan {
   claim result.budget == budget and result.spent == 0
   claim result.allotments.size == valley.homes.size
   claim every at, home in valley.homes { result.allotments[at].home == home }
+  claim every allotment in result.allotments { allotment.has_right_offers(valley.upgrades, harm) }
 
   Plan {
     allotments: valley.homes.map(home => Allotment.empty(home, valley.upgrades, harm)),
@@ -53,7 +107,18 @@ pub fn Plan.empty(valley: Valley, harm: Harm, budget: Money) -> Plan {
 
 // Makes the move for as many households as there's money for, and returns how many that was.
 pub fn Plan.make(edit self, move: Move) -> Int {
-  claim @budget == old @budget
+  spec before = (old @allotments)[move.allotment]
+  spec price = before.extra_cost(move.from, move.to)
+  claim result == min(before.holders(move.from), (@budget - old @spent) / price)
+  claim @budget == old @budget and @spent == old @spent + result * price
+
+  // Those households move, and nothing else changes.
+  claim @allotments.size == (old @allotments).size
+  claim every at in 0..@allotments.size {
+    at == move.allotment or identical(@allotments[at], (old @allotments)[at])
+  }
+
+  claim @allotments[move.allotment].is_after_move(before, move.from, move.to, result)
 
   extra_cost = @allotments[move.allotment].extra_cost(move.from, move.to)
   if extra_cost <= 0 { panic("a move is always to a dearer upgrade") }
@@ -65,6 +130,7 @@ pub fn Plan.make(edit self, move: Move) -> Int {
 
 fn Allotment.empty(home: Home, upgrades: [Upgrade], harm: Harm) -> Allotment {
   claim result.home == home and total_cost(result.offers) == 0
+  claim result.has_right_offers(upgrades, harm)
 
   var offers = List<Offer>()
   for upgrade in upgrades {
@@ -91,8 +157,8 @@ pub fn Allotment.extra_benefit(self, from: Size?, to: Size) -> F64 {
 
 fn Allotment.move(edit self, from: Size?, to: Size, limit: Int) -> Int {
   require limit >= 0
-  claim 0 <= result <= limit
-  claim @home == old @home
+  claim result == min((old self).holders(from), limit)
+  claim @is_after_move(old self, from, to, result)
   claim total_cost(@offers) == total_cost(old @offers) + result * (old self).extra_cost(from, to)
 
   count = min(limit, if from is some(at) { @offers[at].households } else { @unchanged() })
