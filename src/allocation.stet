@@ -3,8 +3,10 @@
 // Giving each home its best-value upgrade and stopping there would leave a large budget unspent.
 // So a household that has been given one can still trade it for a dearer one, and that trade
 // competes on its extra benefit per extra cost.
+part proofs/allocation
+
 import ./harm { Harm }
-import ./plan { Money, Move, Plan }
+import ./plan { Allotment, Money, Move, Plan }
 import ./ties
 import ./valley { Valley }
 
@@ -18,18 +20,38 @@ pub fn allocate(valley: Valley, harm: Harm, budget: Money) -> Plan {
   claim every at, home in valley.homes { result.allotments[at].home == home }
   claim every allotment in result.allotments { allotment.has_right_offers(valley.upgrades, harm) }
 
+  // Money goes first to where it buys the most benefit.
+  claim before Plan.make(plan, move) { is_best(plan, move) }
+
+  // What's left over can't buy any household a step up.
+  claim every move: Move { not is_open(result, move) }
+
   var chosen = Plan.empty(valley, harm, budget), candidates = Heap<Candidate>()
   spec start = chosen
-  for allotment in 0..chosen.allotments.size { add_moves(edit candidates, chosen, allotment, none) }
+  for allotment in 0..chosen.allotments.size {
+    invariant is_in_order(candidates, chosen)
+    invariant every move: Move {
+      if is_open(chosen, move) and move.allotment < allotment {
+        is_queued(candidates.items(), move)
+      }
+    }
+
+    add_moves(edit candidates, chosen, allotment, none)
+  }
 
   // A move that there's no money for is passed over, since a cheaper one may still fit.
   while candidates.pop(goes_before) is some(best) {
-    invariant chosen.allotments.size == start.allotments.size
-    invariant every at in 0..start.allotments.size {
-      chosen.allotments[at].has_offers_of(start.allotments[at])
+    invariant chosen.has_offers_of(start)
+    invariant is_in_order(candidates, chosen)
+    invariant every move: Move {
+      if is_open(chosen, move) { is_queued(candidates.items(), move) }
     }
 
-    if chosen.make(best.move) > 0 {
+    spec earlier = chosen
+    moved = chosen.make(best.move)
+    proof keeps_values(earlier, chosen, candidates.items())
+    proof opens_only_trades(earlier, chosen, best.move, moved)
+    if moved > 0 {
       add_moves(edit candidates, chosen, best.move.allotment, best.move.to)
     }
   }
@@ -39,8 +61,26 @@ pub fn allocate(valley: Valley, harm: Harm, budget: Money) -> Plan {
 
 // Adds each move that costs more and helps more, for the households that now have the offer `from`.
 fn add_moves(edit candidates: Heap<Candidate>, chosen: Plan, allotment: Size, from: Size?) {
+  proved require is_in_order(candidates, chosen)
+  claim is_in_order(candidates, chosen)
+  claim every move: Move {
+    is_new = move.allotment == allotment
+      and move.from == from
+      and is_step_up(chosen.allotments[allotment], move)
+    if is_new or is_queued((old candidates).items(), move) { is_queued(candidates.items(), move) }
+  }
+
   homes = chosen.allotments[allotment]
   for to in 0..homes.offers.size {
+    invariant is_in_order(candidates, chosen)
+    invariant every move: Move {
+      is_new = move.allotment == allotment
+        and move.from == from
+        and move.to < to
+        and is_step_up(homes, move)
+      if is_new or is_queued((old candidates).items(), move) { is_queued(candidates.items(), move) }
+    }
+
     (cost, benefit) = (homes.extra_cost(from, to), homes.extra_benefit(from, to))
     if cost > 0 and benefit > 0.0 {
       value = ties.level(benefit / F64(cost))
@@ -53,4 +93,52 @@ fn add_moves(edit candidates: Heap<Candidate>, chosen: Plan, allotment: Size, fr
 fn goes_before(a: Candidate, b: Candidate) -> Bool {
   if a.value != b.value { return a.value > b.value }
   (a.move.allotment, a.move.to) < (b.move.allotment, b.move.to)
+}
+
+// The rest is for the claims. It says what the best move is, apart from the code that finds it.
+
+// What the move adds to one household's cost, and to its benefit.
+spec fn price(homes: Allotment, move: Move) -> Int {
+  paid = if move.from is some(from) { homes.offers[from].upgrade.cost } else { 0 }
+  homes.offers[move.to].upgrade.cost - paid
+}
+
+spec fn gain(homes: Allotment, move: Move) -> F64 {
+  had = if move.from is some(from) { homes.offers[from].benefit } else { 0.0 }
+  homes.offers[move.to].benefit - had
+}
+
+// The move is between offers that the homes have, and both costs more and helps more.
+spec fn is_step_up(homes: Allotment, move: Move) -> Bool {
+  move.to < homes.offers.size
+    and (if move.from is some(from) { from < homes.offers.size })
+    and price(homes, move) > 0
+    and gain(homes, move) > 0.0
+}
+
+// The level of the move's extra benefit per extra cost.
+spec fn worth(homes: Allotment, move: Move) -> Int {
+  if is_step_up(homes, move) { ties.level(gain(homes, move) / F64(price(homes, move))) } else { 0 }
+}
+
+// The move is a step up that some household could take, and there's money for it.
+spec fn is_open(plan: Plan, move: Move) -> Bool {
+  plan.allotments.get(move.allotment) is some(homes)
+    and is_step_up(homes, move)
+    and homes.holders(move.from) > 0
+    and price(homes, move) <= plan.budget - plan.spent
+}
+
+// No open move is worth more than this one, or as much and listed before it.
+spec fn is_best(plan: Plan, move: Move) -> Bool {
+  plan.allotments.get(move.allotment) is some(homes)
+    and is_step_up(homes, move)
+    and every other: Move {
+      if is_open(plan, other) {
+        (ours, theirs) = (worth(homes, move), worth(plan.allotments[other.allotment], other))
+        is_listed_first = move.allotment < other.allotment
+          or (move.allotment == other.allotment and move.to <= other.to)
+        ours > theirs or (ours == theirs and is_listed_first)
+      }
+    }
 }

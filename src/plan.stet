@@ -71,6 +71,12 @@ pub spec fn Allotment.has_offers_of(self, other: Allotment) -> Bool {
     }
 }
 
+pub spec fn Plan.has_offers_of(self, other: Plan) -> Bool {
+  @allotments.size == other.allotments.size
+    and every at in 0..@allotments.size { @allotments[at].has_offers_of(other.allotments[at]) }
+}
+
+// `count` households have moved from one offer to another, and nothing else has changed.
 pub spec fn Allotment.is_after_move(
   self,
   before: Allotment,
@@ -97,6 +103,10 @@ pub fn Plan.empty(valley: Valley, harm: Harm, budget: Money) -> Plan {
   claim result.budget == budget and result.spent == 0
   claim result.allotments.size == valley.homes.size
   claim every at, home in valley.homes { result.allotments[at].home == home }
+  claim every allotment in result.allotments {
+    every offer in allotment.offers { offer.households == 0 }
+  }
+
   claim every allotment in result.allotments { allotment.has_right_offers(valley.upgrades, harm) }
 
   Plan {
@@ -130,6 +140,7 @@ pub fn Plan.make(edit self, move: Move) -> Int {
 
 fn Allotment.empty(home: Home, upgrades: [Upgrade], harm: Harm) -> Allotment {
   claim result.home == home and total_cost(result.offers) == 0
+  claim every offer in result.offers { offer.households == 0 }
   claim result.has_right_offers(upgrades, harm)
 
   var offers = List<Offer>()
