@@ -111,7 +111,8 @@ pub fn parse(valley_json: Str, homes_csv: Str, weather_csv: Str) -> Valley {
 
 // Passes each row and its line number to `handle`.
 fn each_row<Row: csv.Csv + Owned>(file: Str, text: Str, handle: fn(Row, Size) fails BadRow) {
-  var reader = csv.named_reader(text, ',') catch e { fail BadInput { message: "{file}: {e}" } }
+  tidied = with_blank_rows_emptied(text)
+  var reader = csv.named_reader(tidied, ',') catch e { fail BadInput { message: "{file}: {e}" } }
   {
     while reader.next() {
       if reader.row.all(cell => cell.is_blank()) { continue }
@@ -126,6 +127,21 @@ fn each_row<Row: csv.Csv + Owned>(file: Str, text: Str, handle: fn(Row, Size) fa
 
     fail BadInput { message: "{file}: {message}" }
   }
+}
+
+const spaces_and_commas = ascii_set(" \t\r,")
+
+// The reader skips an empty line, but would take one of just spaces and commas for the header, or
+// for a row of the wrong length. Each line keeps its number.
+fn with_blank_rows_emptied(text: Str) -> Text {
+  var tidied = "", is_in_quotes = false
+  for line in text.trim_prefix("\u{feff}").split('\n') {
+    if is_in_quotes or not line.trim_chars(spaces_and_commas).is_empty() { tidied.add(line) }
+    tidied.add("\n")
+    if line.count("\"") % 2 == 1 { is_in_quotes = not is_in_quotes }
+  }
+
+  tidied
 }
 
 fn no_rows(file: Str) -> BadInput { BadInput { message: "{file}: there are no rows" } }

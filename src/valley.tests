@@ -31,6 +31,22 @@ test "homes are read as a spreadsheet saves them" {
   expect valley.homes[2].hookups.is_empty()
 }
 
+test "a blank row is ignored wherever it is, however many cells it has" {
+  blank = each("", "  ", "\t\r", ",,", " , ,,,,,,, ", ",,,,,,,,,,,,")
+  homes =
+    each("", "\u{feff}") + blank + "\n" + homes_csv([blank, good_home, blank, good_home, blank])
+  valley = parse(valley_json, homes, weather_csv([blank, good_hour, blank]))
+  expect valley.homes.map(home => home.line) == [4, 6]
+  expect valley.hours.size == 1
+}
+
+test "a row of blank cells in quotes is ignored, but a blank line inside a cell is kept" {
+  rows = [`""," ","","","","","","",""`, "\"A\n , \nB\",1,1,10,40,coal,always,5,", " ", good_home]
+  valley = parse(valley_json, homes_csv(rows), weather_csv([good_hour]))
+  expect valley.districts == ["A\n , \nB", "Ger"]
+  expect valley.homes.map(home => home.line) == [3, 7]
+}
+
 test "the upper wind is the lower one unless it's given" {
   weather = weather_csv(["2026-12-31,23,100,270,1,,", "2027-01-01,0,90,270,1,300,4.5"])
   hours = parse(valley_json, homes_csv([good_home]), weather).hours
