@@ -20,9 +20,9 @@ test "lighting a stove adds smoke in that hour only" {
 }
 
 test "a name that isn't declared is refused" {
-  expect refusal(`"needs": ["power"]`, `"needs": ["Power"]`)
+  expect refusal(`"needs": ["power"]`, each(`"needs": ["Power"]`, `"needs": ["gas", "Power"]`))
     == `valley.json: "stoves.electric.needs": there's no hookup called "Power"`
-  expect refusal(`["coal"]`, `["cole"]`)
+  expect refusal(`["coal"]`, each(`["cole"]`, `["coal", "cole"]`))
     == `valley.json: "upgrades.Clean stove.replaces": there's no stove called "cole"`
   expect refusal(`"stove": "electric"`, `"stove": "none"`)
     == `valley.json: "upgrades.Heater.stove": there's no stove called "none"`
@@ -33,6 +33,46 @@ test "firing times that overlap or are empty are refused" {
     == `valley.json: "firings.night": two fires overlap at 1:00`
   expect refusal(`"from": 5`, `"from": 6`)
     == `valley.json: "firings.*[1], line 12": can't end when it starts (all day is from 0 to 24)`
+}
+
+// How many hours the fire has burned by this time of day, if it's alight then.
+fn age_of_fire(burn: Burn, clock: Int) -> Int? {
+  age = (clock - burn.from).floor_mod(24)
+  is_all_day = (burn.to - burn.from) % 24 == 0
+  if is_all_day or age < (burn.to - burn.from).floor_mod(24) { age } else { none }
+}
+
+test "any fires are refused if two share an hour, and otherwise burn just when they say" (
+  burns: List<Burn>,
+) {
+  for count in 0..=min(burns.size, 3) {
+    ages = List.filled_by(24, clock => burns[..count].filter_map(burn => age_of_fire(burn, clock)))
+    if ages.any(hour => hour.size > 1) {
+      expect to_firing("any", burns[..count]) fails BadInput { .. }
+    } else {
+      expect to_firing("any", burns[..count]) == ages.map(hour => match hour {
+        [] => Fire.out
+        [0] => :just_lit
+        else => :burning
+      })
+    }
+  }
+}
+
+test "a number is accepted up to the ends of its range, and no further" {
+  (field, was, allowed, refused) = each(
+    ("columns", "3", "2000", "2001"),
+    ("rows", "1", "1", "0"),
+    ("cell_m", "600", "50", "49"),
+    ("cost", "1000000", "1", "0"),
+    ("smoke_g_per_hour", "36", "0", "-0.000001"),
+    ("to", "24", "24", "25"),
+  )
+
+  given = "\"{field}\": {was}"
+  expect valley_json.contains(given)
+  expect refusal(given, "\"{field}\": {allowed}") == "accepted"
+  expect refusal(given, "\"{field}\": {refused}").contains(field)
 }
 
 test "a number out of range is refused" {

@@ -57,7 +57,7 @@ test "the upper wind is the lower one unless it's given" {
 test "a bad home is refused, with its line" {
   expect home_refusal("Ger,4,1,10,40,coal,always,5,")
     == "homes.csv: line 3: column 4, row 1 is outside the grid"
-  expect home_refusal("Ger,1,1,0,40,coal,always,5,")
+  expect home_refusal("Ger,1,1,0,{each(1, 40)},coal,always,5,")
     == "homes.csv: line 3: residents need a household"
   expect home_refusal("Ger,1,1,10,40,wood,always,5,")
     == `homes.csv: line 3: valley.json has no stove called "wood"`
@@ -75,6 +75,38 @@ test "a bad home is refused, with its line" {
     == "homes.csv: district: can't be blank, on line 3"
   expect home_refusal("Ger,1,1")
     == "homes.csv: a row has a different number of cells than the header, on line 3"
+}
+
+test "a row with any one needed cell left blank is refused, and not skipped or filled in" {
+  at = each(0..8)
+  var home = good_home.split(',').list(), hour = "2027-01-08,0,100,270,1,90,2".split(',').list()
+  home[at] = ""
+  expect home_refusal(home.join(",")).contains("line 3")
+  if at < hour.size {
+    hour[at] = ""
+    expect hour_refusal(hour.join(",")).contains("line 3")
+  }
+}
+
+test "extra columns are ignored, but one that's repeated or misspelled is refused" {
+  (homes, weather) = (homes_csv([good_home + ",coal"]), weather_csv([good_hour]))
+  expect refusal(homes.replace("hookups", "hookups,notes"), weather) == "accepted"
+  expect refusal(homes.replace("hookups", "hookups,stove"), weather)
+    == "homes.csv: two columns have the same name, on line 1"
+  expect refusal(homes_csv([good_home]), weather.replace("upper_wind", "high_wind"))
+    .starts_with("weather.csv: upper_wind_from_deg: there's no column with this name")
+}
+
+test "the next hour is accepted across midnight, a leap day and the end of a year" {
+  (last, next) = each(
+    ("2027-01-07,9", "2027-01-07,10"),
+    ("2027-02-28,23", "2027-03-01,0"),
+    ("2028-02-28,23", "2028-02-29,0"),
+    ("9998-12-31,23", "9999-01-01,0"),
+  )
+
+  weather = weather_csv(["{last},999,270,1,,", "{next},1,270,1,,"])
+  expect refusal(homes_csv([good_home]), weather) == "accepted"
 }
 
 test "a gap, a repeat or a step back in the weather is refused" {
