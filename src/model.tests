@@ -3,7 +3,7 @@
 // the same length as the simulation, so the two should differ only by rounding.
 import ./grid { Side }
 import ./samples { random_valley }
-import ./simulation
+import ./simulation { Exposure }
 import ./valley { Valley }
 import ./weather { Hour, Wind }
 
@@ -44,7 +44,8 @@ fn blown(given: Valley, layer: Layer, wind: Wind, walls: [Side], seconds: F64) -
   next
 }
 
-data Model { lower: Layer, upper: Layer, lid: F64 }
+// `settled` is the micrograms on the ground.
+data Model { lower: Layer, upper: Layer, lid: F64, settled: F64 = 0.0 }
 
 fn Model.move_lid(edit self, to: F64, top: F64) {
   for row in 0..@lower.size {
@@ -61,8 +62,8 @@ fn Model.move_lid(edit self, to: F64, top: F64) {
   @lid = to
 }
 
-// Returns the exposure of each district during the step.
-fn Model.step(edit self, given: Valley, hour: Hour, seconds: F64) -> List<F64> {
+// Returns the lower air that people breathe during the step.
+fn Model.step(edit self, given: Valley, hour: Hour, seconds: F64) -> Layer {
   columns = given.grid.columns
   for home in given.homes {
     grams = match home.firing[hour.clock] {
@@ -75,12 +76,7 @@ fn Model.step(edit self, given: Valley, hour: Hour, seconds: F64) -> List<F64> {
     @lower[home.cell / columns][home.cell % columns] += micrograms / (@lid * 600.0 * 600.0)
   }
 
-  var exposures = List.filled(given.districts.size, 0.0)
-  for home in given.homes {
-    exposures[home.district] += F64(home.residents)
-      * @lower[home.cell / columns][home.cell % columns]
-  }
-
+  breathed = copy @lower
   @lower = blown(given, @lower, hour.wind, given.grid.walls, seconds)
   @upper = blown(given, @upper, hour.upper_wind, [], seconds)
   air = given.atmosphere
@@ -89,33 +85,56 @@ fn Model.step(edit self, given: Valley, hour: Hour, seconds: F64) -> List<F64> {
       leaked = air.lid_leak_m_s * (@lower[row][column] - @upper[row][column]) * seconds
       @lower[row][column] -= leaked / @lid
       @upper[row][column] += leaked / (F64(air.top_m) - @lid)
-      @lower[row][column] *= 1.0 - air.settling_m_s * seconds / @lid
+      fallen = @lower[row][column] * air.settling_m_s * seconds
+      @lower[row][column] -= fallen / @lid
+      @settled += fallen * 600.0 * 600.0
     }
   }
 
-  exposures
+  breathed
 }
 
-test "each district's exposure matches a plain model" (seed: u32) {
+test "exposure, and where the smoke ends up, match a plain model" (seed: u32) {
   given = random_valley(seed)
   clean = List.filled(given.grid.rows, List.filled(given.grid.columns, 0.0))
   var model = Model { lower: clean, upper: clean, lid: F64(given.hours[0].lid_m) }
   var hourly = List.filled(given.districts.size, List.filled(given.hours.size, 0.0))
+  var cells = List.filled(given.grid.rows * given.grid.columns, 0.0)
   for index, hour in given.hours {
     model.move_lid(F64(hour.lid_m), F64(given.atmosphere.top_m))
     steps = hour.flow(given.grid, given.atmosphere).steps
     for _ in 0..steps {
-      for district, exposure in model.step(given, hour, 3600.0 / F64(steps)) {
-        hourly[district][index] += exposure / F64(steps)
+      breathed = model.step(given, hour, 3600.0 / F64(steps)).flat_map(row => row)
+      for cell, smoke in breathed { cells[cell] += smoke / F64(steps * given.hours.size) }
+      for home in given.homes {
+        hourly[home.district][index] += F64(home.residents) * breathed[home.cell] / F64(steps)
       }
     }
   }
 
   outcome = simulation.today(given)
-  for district, hours in hourly {
-    expect agrees(outcome.districts[district].mean, hours.sum() / F64(hours.size))
-    expect agrees(outcome.districts[district].worst_hour, hours.max() else panic("there's an hour"))
-  }
+  for district, hours in hourly { expect_exposure(outcome.districts[district], hours) }
+
+  whole_valley = List.filled_by(given.hours.size, index => hourly.map(hours => hours[index]).sum())
+  expect_exposure(outcome.whole_valley, whole_valley)
+  for index, exposure in whole_valley { expect agrees(outcome.hours[index], exposure) }
+  for cell, mean in cells { expect agrees(outcome.cells[cell], mean) }
+
+  air = outcome.air
+  upper_m = F64(given.atmosphere.top_m) - model.lid
+  tolerance = 1e-4 * F64(air.emitted)
+  expect F64(air.lower.sum()).is_near(micrograms_in(model.lower, model.lid), tolerance)
+  expect F64(air.upper.sum()).is_near(micrograms_in(model.upper, upper_m), tolerance)
+  expect F64(air.settled).is_near(model.settled, tolerance)
+}
+
+fn expect_exposure(simulated: Exposure, hours: [F64]) {
+  expect agrees(simulated.mean, hours.sum() / F64(hours.size))
+  expect agrees(simulated.worst_hour, hours.max() else panic("there's an hour"))
+}
+
+fn micrograms_in(layer: Layer, depth_m: F64) -> F64 {
+  layer.flat_map(row => row).sum() * depth_m * 600.0 * 600.0
 }
 
 // The simulation may leave a few micrograms behind in a cell. Under a lid of 1 m, 10 µg is an
