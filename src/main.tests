@@ -133,12 +133,41 @@ test "a plan can be listed by the rows of homes.csv" with scenarios {
   })
 }
 
+test "--by changes the table for a terminal too" with scenarios {
+  with_tool(() => {
+    expect printed("exposure v --by cell").lines()[2..7] == [
+      "Column  Row  Residents  Mean",
+      "     1    1         40   2.4",
+      "     2    1        300   2.2",
+      "     3    1         60   5.6",
+      "",
+    ]
+
+    expect printed("rank v --by benefit-per-cost").lines()[3].words().list()
+      == ["1", "West", "Clean", "stove", "10", "0", "10.0", "663.9", "66.4"]
+    expect printed("plan v --budget 2000000 --by home").lines()[2..5] == [
+      "District  Line  Column  Row  Stove  Upgrade      Households   Cost (₮)  Benefit  Per million ₮",
+      "West         2       1    1  coal   Clean stove           2  2,000,000    132.8           66.4",
+      "Total                                                     2  2,000,000    132.8           66.4",
+    ]
+  })
+}
+
+test "an upgrade that no home can take has no benefit per cost" with scenarios {
+  with_tool(() => {
+    write_file("v/homes.csv", homes_csv(["Gers,1,1,2,9,clean,always,5,"]))
+    expect printed("rank v --csv").lines()[1..] == ["1,Gers,Heater,0,2,0.000000,0.000000,"]
+  })
+}
+
 test "a plan with no upgrades says why" with scenarios {
   with_tool(() => {
     expect printed("plan v --budget 999999").lines()[2]
       == "None: the budget is too small for any upgrade that would help."
 
-    write_file("v/homes.csv", homes_csv(["Hall,1,1,2,9,coal,always,20,power"]))
+    write_file("v/homes.csv", homes_csv([
+      "Hall,1,1,2,9,coal,always,20,power", "Empty,1,1,0,0,coal,always,5,",
+    ]))
     expect printed("plan v --budget 99000000").lines()[2]
       == "None: no upgrade would both cut the smoke that people breathe and keep a home warm."
   })

@@ -32,5 +32,10 @@ expect_text out 'Left over: 400,000 ₮'
 expect_exit 2 "$PROGRAM" exposure missing
 expect_text err 'no such file or folder'
 
+if [ -w /dev/full ]; then
+  expect_exit 3 sh -c '"$0" exposure "$1" > /dev/full' "$PROGRAM" "$example"
+  expect_text err 'the output is incomplete'
+fi
+
 expect_exit 0 "$PROGRAM" --help
 expect_text out usage
