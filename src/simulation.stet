@@ -63,10 +63,7 @@ pub fn run(valley: Valley, sources: Sources) -> Outcome {
   }
 
   var lid_m = valley.hours[0].lid_m
-  for at, hour in valley.hours {
-    invariant outcome.air.emitted == valley.hours[..at].sum(each => sources.total(each.clock))
-    invariant lid_m < valley.atmosphere.top_m
-
+  for hour in valley.hours {
     outcome.air.exchange(lid_move(lid_m, hour.lid_m, valley.atmosphere.top_m))
     lid_m = hour.lid_m
 

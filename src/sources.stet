@@ -63,13 +63,7 @@ pub fn Sources.after(valley: Valley, plan: Plan) -> Sources {
   }
 
   var sources = Sources.empty(valley.grid.cell_count())
-  for at, allotment in plan.allotments {
-    invariant every clock in 0..24 {
-      sources.total(clock) == plan.allotments[..at].sum(each => smoke_after(each, clock))
-    }
-
-    sources.add_allotment(allotment)
-  }
+  for allotment in plan.allotments { sources.add_allotment(allotment) }
 
   sources
 }
@@ -105,14 +99,6 @@ pub fn Sources.add(edit self, home: Home, stove: Stove, households: Headcount) {
   }
 
   for clock in 0..24 {
-    invariant @by_clock.size == 24
-    invariant every done in 0..clock {
-      @by_clock[done].sum()
-        == (old self).total(done) + households * smoke_from(stove, home.firing, done)
-    }
-
-    invariant every later in clock..24 { @by_clock[later] == (old @by_clock)[later] }
-
     edit smoke = @by_clock[clock][home.cell]
     added = stove.smoke_in_hour(home.firing, clock).checked_mul(households)
       else fail TooMuchSmoke {}

@@ -92,6 +92,7 @@ pub fn parse(valley_json: Str, homes_csv: Str, weather_csv: Str) -> Valley {
 
   var hours = List<Hour>()
   each_row<WeatherRow>("weather.csv", weather_csv, (row, _) => {
+    // Each row is checked against the last, so the hours so far already keep Valley's claims.
     invariant has_no_gaps(hours)
     invariant every hour in hours { hour.lid_m < given.atmosphere.top_m }
 

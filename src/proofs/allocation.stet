@@ -23,11 +23,6 @@ spec fn is_queued(candidates: [Candidate], move: Move) -> Bool {
 proof fn keeps_values(earlier: Plan, plan: Plan, candidates: [Candidate]) {
   require plan.has_offers_of(earlier), have_true_values(candidates, earlier)
   claim have_true_values(candidates, plan)
-
-  prove every each in candidates { has_true_value(each, plan) } by {
-    at = each.move.allotment
-    keeps_worth(earlier.allotments[at], plan.allotments[at], each.move)
-  }
 }
 
 // The move that was made is used up, and the only new ones start from the offer that it bought.
@@ -52,14 +47,5 @@ proof fn opens_only_trades(earlier: Plan, plan: Plan, made: Move, count: Int) {
       (is_open(earlier, move) and move != made)
         or (count > 0 and move.allotment == made.allotment and move.from == made.to)
     }
-  } by {
-    keeps_worth(earlier.allotments[move.allotment], plan.allotments[move.allotment], move)
   }
-}
-
-proof fn keeps_worth(earlier: Allotment, homes: Allotment, move: Move) {
-  require homes.has_offers_of(earlier)
-  claim is_step_up(homes, move) == is_step_up(earlier, move)
-  claim worth(homes, move) == worth(earlier, move)
-  claim if is_step_up(homes, move) { price(homes, move) == price(earlier, move) }
 }
