@@ -20,6 +20,7 @@
    reached, downwind too.
 6. Money goes first to where it buys the most benefit, and never to an upgrade that doesn't help.
 7. A mistake in the input is refused, and we're told where it is. Nothing is guessed or skipped.
+8. A valley has at least one hour of weather, with no gaps, and every lid is below `top_m`.
 
 ## Other rules
 - Weather holds for its whole hour, and the lid moves at the start of the hour.

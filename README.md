@@ -60,20 +60,41 @@ A plan for 200,000 separate households, 3,200 cells and 120 days takes about 15 
 cells and strong winds need shorter steps, and take longer.
 
 ## What's proved, and what's tested
-Proved, for every input:
-- A plan's upgrades never cost more than the budget.
+The proofs cover every input. They start from the values that were read from the files, and stop
+before the tables are made.
+
+Proved of a plan:
+- Its upgrades never cost more than the budget.
 - They go to whole households, and to no more of them than a row of homes.csv has.
 - Each new heater gives at least the heat that the home needs, the home has every hookup for it, and
   it replaces a stove that it's meant to. Its benefit, as calculated, is above zero.
-- No smoke is made or lost, to the microgram. All that was put in the air is still there, on the
-  ground or blown out. When the lid moves, each cell keeps all its smoke, in one layer or the other.
+- Every upgrade that meets those rules is considered, at its own price and calculated benefit.
+- Each purchase has the most extra benefit per extra cost of all the changes that cost more, help
+  more and can be afforded, compared after rounding. A tie goes to the first row, and then to the
+  first of that row's offers.
+- What's left over can't pay for any such change, for any household.
+
+Proved of the smoke:
+- What a simulation reports as given off is what the homes' stoves give off in the valley's hours,
+  to the microgram. That holds before a plan and after it, unless the simulation is refused.
+- No smoke is made or lost. All that was given off is still in the air, on the ground or blown out.
+  When the lid moves, each cell keeps all its smoke, in one layer or the other.
+
+Proved of a valley that's accepted: it has at least one hour, its hours have no gaps, every lid is
+below `top_m`, and every home is on the grid.
 
 Only tested:
-- That the right amount of smoke is given off, and moves to the right places: against answers worked
-  out by hand, and a separate plain model on random valleys.
+- That smoke is given off in the right cell at the right hour, moves to the right places, and adds
+  up to the right exposure: against answers worked out by hand, and a separate plain model on random
+  valleys. Neither has been compared with real measurements.
 - That a benefit, downwind included, is what a second simulation with that stove changed shows.
-- That the plan spends what it usefully can, and is as near the best possible as is said above.
-- Reading the files, the ranking and the printed tables. One test checks the printed plan for
-  200,000 households against its input.
+- That the rounding keeps values in order and treats equal ones as a tie, and that a row's offers
+  are in the order of valley.json.
+- That a plan is as near the best possible as is said above, against an exact search.
+- That good input is accepted and read rightly, that other mistakes are refused with their place,
+  and that a simulation is only refused for too much smoke.
+- The ranking and the printed tables. One test checks the printed plan for 200,000 households
+  against its input.
 
-Checked as it runs: no amount of smoke is ever negative, and no count overflows.
+Checked as it runs: no amount of smoke is ever negative, no count overflows, and no step moves more
+smoke than a cell holds.
