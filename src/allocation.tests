@@ -91,6 +91,22 @@ test "the row decides a tie before the upgrade does" {
   expect bought(homes, million, json) == [[0, 1, 0], [0]]
 }
 
+// Two neighbors burn coal and wood, and there's money for a clean stove each and one trade of that
+// for a heater. The trade is the same for both. The smoke is in grams an hour.
+fn bought_for_neighbors(wood_smoke: Str, clean_smoke: Str, residents: Int) -> List<List<Int>> {
+  wood = "\"wood\": \{ \"heat_kw\": 8, \"smoke_g_per_hour\": {wood_smoke}, \"needs\": [] },"
+  json = valley_json
+    .replace(`"smoke_g_per_hour": 9`, `"smoke_g_per_hour": ` + clean_smoke)
+    .replace(`"stoves": {`, `"stoves": { ` + wood)
+    .replace(`["coal"`, `["wood", "coal"`)
+  homes = ["A,3,1,1,{residents},coal,always,5,power"[..], "A,3,1,1,4,wood,always,5,power"]
+  bought(homes, 4 * million, json)
+}
+
+test "a tie between two small trades goes to the row that's listed first" {
+  expect bought_for_neighbors("15", "0.0001", 41) == [[0, 1], [1, 0]]
+}
+
 // The rules, from the brief's words.
 fn is_allowed(home: Home, upgrade: Upgrade) -> Bool {
   upgrade.replaces.has(home.stove.name)
