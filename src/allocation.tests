@@ -107,6 +107,15 @@ test "a tie between two small trades goes to the row that's listed first" {
   expect bought_for_neighbors("15", "0.0001", 41) == [[0, 1], [1, 0]]
 }
 
+test "a trade is worth the same, whatever stove the home began with" (
+  wood_grams: u8,
+  clean_micrograms: u8,
+  residents: u16,
+) {
+  (wood, clean) = ("{1 + Int(wood_grams)}", "0.{(1 + Int(clean_micrograms)).zero_pad(6)}")
+  expect bought_for_neighbors(wood, clean, residents) == [[0, 1], [1, 0]]
+}
+
 // The rules, from the brief's words.
 fn is_allowed(home: Home, upgrade: Upgrade) -> Bool {
   upgrade.replaces.has(home.stove.name)
