@@ -21,38 +21,38 @@ pub fn allocate(valley: Valley, harm: Harm, budget: Money) -> Plan {
   claim every allotment in result.allotments { allotment.has_right_offers(valley.upgrades, harm) }
 
   // Money goes first to where it buys the most benefit.
-  claim before Plan.make(plan, move) { is_best(plan, move) }
+  claim before Plan.make(plan, move) { is_best(harm, plan, move) }
 
   // What's left over can't buy any household a step up.
-  claim every move: Move { not is_open(result, move) }
+  claim every move: Move { not is_open(harm, result, move) }
 
   var chosen = Plan.empty(valley, harm, budget), candidates = Heap<Candidate>()
   spec start = chosen
   for allotment in 0..chosen.allotments.size {
-    invariant is_in_order(candidates, chosen)
+    invariant is_in_order(harm, candidates, chosen)
     invariant every move: Move {
-      if is_open(chosen, move) and move.allotment < allotment {
+      if is_open(harm, chosen, move) and move.allotment < allotment {
         is_queued(candidates.items(), move)
       }
     }
 
-    add_moves(edit candidates, chosen, allotment, none)
+    add_moves(harm, edit candidates, chosen, allotment, none)
   }
 
   // A move that there's no money for is passed over, since a cheaper one may still fit.
   while candidates.pop(goes_before) is some(best) {
     invariant chosen.has_offers_of(start)
-    invariant is_in_order(candidates, chosen)
+    invariant is_in_order(harm, candidates, chosen)
     invariant every move: Move {
-      if is_open(chosen, move) { is_queued(candidates.items(), move) }
+      if is_open(harm, chosen, move) { is_queued(candidates.items(), move) }
     }
 
     spec earlier = chosen
     moved = chosen.make(best.move)
-    proof keeps_values(earlier, chosen, candidates.items())
-    proof opens_only_trades(earlier, chosen, best.move, moved)
+    proof keeps_values(harm, earlier, chosen, candidates.items())
+    proof opens_only_trades(harm, earlier, chosen, best.move, moved)
     if moved > 0 {
-      add_moves(edit candidates, chosen, best.move.allotment, best.move.to)
+      add_moves(harm, edit candidates, chosen, best.move.allotment, best.move.to)
     }
   }
 
@@ -60,28 +60,34 @@ pub fn allocate(valley: Valley, harm: Harm, budget: Money) -> Plan {
 }
 
 // Adds each move that costs more and helps more, for the households that now have the offer `from`.
-fn add_moves(edit candidates: Heap<Candidate>, chosen: Plan, allotment: Size, from: Size?) {
-  proved require is_in_order(candidates, chosen)
-  claim is_in_order(candidates, chosen)
+fn add_moves(
+  harm: Harm,
+  edit candidates: Heap<Candidate>,
+  chosen: Plan,
+  allotment: Size,
+  from: Size?,
+) {
+  proved require is_in_order(harm, candidates, chosen)
+  claim is_in_order(harm, candidates, chosen)
   claim every move: Move {
     is_new = move.allotment == allotment
       and move.from == from
-      and is_step_up(chosen.allotments[allotment], move)
+      and is_step_up(harm, chosen.allotments[allotment], move)
     if is_new or is_queued((old candidates).items(), move) { is_queued(candidates.items(), move) }
   }
 
   homes = chosen.allotments[allotment]
   for to in 0..homes.offers.size {
-    invariant is_in_order(candidates, chosen)
+    invariant is_in_order(harm, candidates, chosen)
     invariant every move: Move {
       is_new = move.allotment == allotment
         and move.from == from
         and move.to < to
-        and is_step_up(homes, move)
+        and is_step_up(harm, homes, move)
       if is_new or is_queued((old candidates).items(), move) { is_queued(candidates.items(), move) }
     }
 
-    (cost, benefit) = (homes.extra_cost(from, to), homes.extra_benefit(from, to))
+    (cost, benefit) = (homes.extra_cost(from, to), homes.extra_benefit(harm, from, to))
     if cost > 0 and benefit > 0.0 {
       value = ties.level(benefit / F64(cost))
       candidates.push(Candidate { move: Move { allotment, from, to }, value }, goes_before)
@@ -103,39 +109,45 @@ spec fn price(homes: Allotment, move: Move) -> Int {
   homes.offers[move.to].upgrade.cost - paid
 }
 
-spec fn gain(homes: Allotment, move: Move) -> F64 {
-  had = if move.from is some(from) { homes.offers[from].benefit } else { 0.0 }
-  homes.offers[move.to].benefit - had
+spec fn gain(harm: Harm, homes: Allotment, move: Move) -> F64 {
+  offer = homes.offers[move.to]
+  from = move.from else return offer.benefit
+  harm.avoided_by_trade(homes.home, homes.offers[from].upgrade.stove, offer.upgrade.stove)
 }
 
 // The move is between offers that the homes have, and both costs more and helps more.
-spec fn is_step_up(homes: Allotment, move: Move) -> Bool {
+spec fn is_step_up(harm: Harm, homes: Allotment, move: Move) -> Bool {
   move.to < homes.offers.size
     and (if move.from is some(from) { from < homes.offers.size })
     and price(homes, move) > 0
-    and gain(homes, move) > 0.0
+    and gain(harm, homes, move) > 0.0
 }
 
 // The level of the move's extra benefit per extra cost.
-spec fn worth(homes: Allotment, move: Move) -> Int {
-  if is_step_up(homes, move) { ties.level(gain(homes, move) / F64(price(homes, move))) } else { 0 }
+spec fn worth(harm: Harm, homes: Allotment, move: Move) -> Int {
+  if is_step_up(harm, homes, move) {
+    ties.level(gain(harm, homes, move) / F64(price(homes, move)))
+  } else {
+    0
+  }
 }
 
 // The move is a step up that some household could take, and there's money for it.
-spec fn is_open(plan: Plan, move: Move) -> Bool {
+spec fn is_open(harm: Harm, plan: Plan, move: Move) -> Bool {
   plan.allotments.get(move.allotment) is some(homes)
-    and is_step_up(homes, move)
+    and is_step_up(harm, homes, move)
     and homes.holders(move.from) > 0
     and price(homes, move) <= plan.budget - plan.spent
 }
 
 // No open move is worth more than this one, or as much and listed before it.
-spec fn is_best(plan: Plan, move: Move) -> Bool {
+spec fn is_best(harm: Harm, plan: Plan, move: Move) -> Bool {
   plan.allotments.get(move.allotment) is some(homes)
-    and is_step_up(homes, move)
+    and is_step_up(harm, homes, move)
     and every other: Move {
-      if is_open(plan, other) {
-        (ours, theirs) = (worth(homes, move), worth(plan.allotments[other.allotment], other))
+      if is_open(harm, plan, other) {
+        (ours, theirs) =
+          (worth(harm, homes, move), worth(harm, plan.allotments[other.allotment], other))
         is_listed_first = move.allotment < other.allotment
           or (move.allotment == other.allotment and move.to <= other.to)
         ours > theirs or (ours == theirs and is_listed_first)

@@ -53,9 +53,15 @@ pub fn Harm.of(valley: Valley) -> Harm {
 // The exposure that's avoided, all over the valley, if one of a home's households changes to
 // `stove`. It's negative if the new stove is worse.
 pub fn Harm.avoided(self, home: Home, stove: Stove) -> F64 {
+  @avoided_by_trade(home, home.stove, stove)
+}
+
+// The same, if that household has been given the stove `from`. Subtracting one benefit from another
+// would lose the digits that ties are decided by.
+pub fn Harm.avoided_by_trade(self, home: Home, from: Stove, to: Stove) -> F64 {
   var avoided = 0.0
   for clock in 0..24 {
-    less = home.stove.smoke_in_hour(home.firing, clock) - stove.smoke_in_hour(home.firing, clock)
+    less = from.smoke_in_hour(home.firing, clock) - to.smoke_in_hour(home.firing, clock)
     avoided += F64(less) * @by_clock[clock][home.cell]
   }
 

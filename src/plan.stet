@@ -162,8 +162,9 @@ pub fn Allotment.extra_cost(self, from: Size?, to: Size) -> Int {
   @offers[to].upgrade.cost - if from is some(at) { @offers[at].upgrade.cost } else { 0 }
 }
 
-pub fn Allotment.extra_benefit(self, from: Size?, to: Size) -> F64 {
-  @offers[to].benefit - if from is some(at) { @offers[at].benefit } else { 0.0 }
+pub fn Allotment.extra_benefit(self, harm: Harm, from: Size?, to: Size) -> F64 {
+  at = from else return @offers[to].benefit
+  harm.avoided_by_trade(@home, @offers[at].upgrade.stove, @offers[to].upgrade.stove)
 }
 
 fn Allotment.move(edit self, from: Size?, to: Size, limit: Int) -> Int {
