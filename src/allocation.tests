@@ -65,6 +65,43 @@ test "money isn't spent on a dearer upgrade that helps no more" {
   expect bought(three_gers, Int.max_value(), json) == [[0, 0, 3]]
 }
 
+// One home, in a steady wind that clears the valley between fires, so every gram does the same
+// harm. Its fire is lit at 6:00.
+fn bought_in_steady_wind(json: Str, fire_hours: Int, residents: Int) -> List<Text> {
+  given = valley.parse(
+    json.replace(`"from": 0, "to": 24`, "\"from\": 6, \"to\": {6 + fire_hours}"),
+    homes_csv(["A,1,1,1,{residents},coal,always,5,power"]),
+    hourly(List.filled(24, "100,270,1,,")),
+  )
+
+  allocate(given, Harm.of(given), 100 * million).allotments[0].offers
+    .filter(offer => offer.households > 0)
+    .map(offer => offer.upgrade.name)
+}
+
+// Gives the two new stoves this much smoke in each hour, and when they're lit, in grams.
+fn with_smoke(clean: (Int, Int), heater: (Int, Int)) -> Text {
+  valley_json
+    .replace(`0, "needs": ["power"]`, "{heater.0}, \"lighting_smoke_g\": {heater.1}, \"needs\": []")
+    .replace(
+      `8, "smoke_g_per_hour": 9, "lighting_smoke_g": 0`,
+      "8, \"smoke_g_per_hour\": {clean.0}, \"lighting_smoke_g\": {clean.1}",
+    )
+}
+
+test "money isn't spent on a stove whose cold start undoes all that it saves" {
+  // In four hours, coal gives off 4 × 36 g, and so does this: 4 × 29 g + 28 g.
+  json = with_smoke((29, 28), (36, 0))
+  for residents in 1..=40 { expect bought_in_steady_wind(json, 4, residents) == [] }
+}
+
+test "money isn't spent on a trade whose cold start undoes all that it saves" {
+  json = with_smoke((9, 0), (2, 28))
+  for residents in 1..=40 {
+    expect bought_in_steady_wind(json, 4, residents) == ["Clean stove"]
+  }
+}
+
 test "a tie goes to the row that's listed first" {
   homes = ["B,1,1,2,4,coal,always,5,", "A,1,1,2,4,coal,always,5,"]
   expect bought(homes, 3 * million) == [[2], [1]]
