@@ -102,6 +102,34 @@ test "money isn't spent on a trade whose cold start undoes all that it saves" {
   }
 }
 
+type Few = Int where 1 <= it <= 9
+
+test "where each gram does the same harm, money is spent just if it saves a gram" (
+  fire_hours: Few,
+  clean_hourly: Few,
+  heater_hourly: Few,
+  others: u16,
+) {
+  // These are the grams from a whole fire, however they're split between lighting and burning.
+  coal = 36 * fire_hours
+  clean = coal + each(-1, 0, 1)
+  heater = clean + each(-1, 0, 1)
+  json = with_smoke(
+    (clean_hourly, clean - clean_hourly * fire_hours),
+    (heater_hourly, heater - heater_hourly * fire_hours),
+  )
+
+  expected: List<Text> = if heater < min(clean, coal) {
+    ["Heater"]
+  } else if clean < coal {
+    ["Clean stove"]
+  } else {
+    []
+  }
+
+  expect bought_in_steady_wind(json, fire_hours, 1 + Int(others)) == expected
+}
+
 test "a tie goes to the row that's listed first" {
   homes = ["B,1,1,2,4,coal,always,5,", "A,1,1,2,4,coal,always,5,"]
   expect bought(homes, 3 * million) == [[2], [1]]
