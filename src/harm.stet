@@ -6,6 +6,7 @@
 import ./air { Drift, Exchange, Share, whole_share }
 import ./grid { Exits }
 import ./heating { Home, Stove }
+import ./ties
 import ./valley { Valley }
 import ./weather { Flow, lid_move }
 
@@ -59,13 +60,14 @@ pub fn Harm.avoided(self, home: Home, stove: Stove) -> F64 {
 // The same, if that household has been given the stove `from`. Subtracting one benefit from another
 // would lose the digits that ties are decided by.
 pub fn Harm.avoided_by_trade(self, home: Home, from: Stove, to: Stove) -> F64 {
-  var avoided = 0.0
+  var saved = 0.0, added = 0.0
   for clock in 0..24 {
     less = from.smoke_in_hour(home.firing, clock) - to.smoke_in_hour(home.firing, clock)
-    avoided += F64(less) * @by_clock[clock][home.cell]
+    exposure = F64(less.abs()) * @by_clock[clock][home.cell]
+    if less > 0 { saved += exposure } else { added += exposure }
   }
 
-  avoided
+  ties.difference(saved, added)
 }
 
 // Goes back over one step's moves, last first.

@@ -15,6 +15,15 @@ pub fn level(value: F64) -> Int {
   if value < 0.0 { -size } else { size }
 }
 
+// `a - b`, or zero if the two agree to nine digits, since what's left then may be just noise.
+pub fn difference(a: F64, b: F64) -> F64 {
+  if (a - b).abs() <= 1e-9 * max(a.abs(), b.abs()) { 0.0 } else { a - b }
+}
+
+expect difference(0.1 + 0.2, 0.3) == 0.0 and difference(0.3, 0.1 + 0.2) == 0.0
+expect difference(100_000_000.0, 100_000_001.0) == -1.0
+expect difference(1e-200, 0.0) == 1e-200
+
 expect level(0.1 + 0.2) == level(0.3)
 expect level(0.999_999_999_999) == level(1.0)
 expect level(F64.from_bits(0x414a_3a04_259f_ffff)) == level(F64.from_bits(0x414a_3a04_25a0_0001))
