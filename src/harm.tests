@@ -40,6 +40,13 @@ test "smoke that travels above the lid counts for the people it comes down on" {
   expect avoided_by_heaters(homes, ["400,0,0,0,0", "50,0,0,270,0.3", "50,0,0,0,0"])[0] == 0.0
 }
 
+test "a wind that blows straight at a wall takes no smoke to the people along it" {
+  json = valley_json.replace(`"cell_m": 600`, `"cell_m": 50, "walls": ["north"]`)
+  homes = ["Sheds,2,1,1,0,coal,always,5,", "Flats,1,1,1,100,electric,always,5,"]
+  given = valley.parse(json, homes_csv(homes), hourly(["100,180,5,0,0"]))
+  expect Harm.of(given).avoided(given.homes[0], given.upgrades[0].stove) == 0.0
+}
+
 // The mean exposure if one household of the first home uses `stove`, and every household makes
 // `scale` times its smoke.
 fn simulated(given: Valley, stove: Stove, scale: Int) -> F64 {
