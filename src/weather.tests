@@ -34,6 +34,20 @@ test "a wall channels the lower wind along it, and the upper wind passes over" {
   expect percents(flow.upper) == [0.0, 35.0, 35.0, 0.0]
 }
 
+test "a wind from due north, east, south or west moves nothing across its path" (
+  grid: Grid,
+  speed_m_s: WindSpeed,
+) {
+  quarter = each(0..=4)
+  hour = Hour {
+    ..hour_with(Wind { from_deg: 90.0 * F64(quarter), speed_m_s }),
+    upper_wind: Wind { from_deg: 0.0, speed_m_s: 0.0 },
+  }
+
+  drift = hour.flow(grid, still).lower
+  expect (drift[(quarter + 1) % 4], drift[(quarter + 3) % 4]) == (0, 0)
+}
+
 test "no weather moves more smoke than a cell holds" (
   grid: Grid,
   atmosphere: Atmosphere,
