@@ -85,9 +85,13 @@ pub fn Hour.flow(self, grid: Grid, atmosphere: Atmosphere) -> Flow {
 // Where the air is going, in meters per second.
 data Velocity { east: F64, north: F64 }
 
+// A wind along the grid has no part across it, though a float's sine or cosine isn't quite zero.
 fn Wind.velocity(self) -> Velocity {
   angle = @from_deg.to_radians()
-  Velocity { east: -@speed_m_s * angle.sin(), north: -@speed_m_s * angle.cos() }
+  Velocity {
+    east: if @from_deg % 180.0 == 0.0 { 0.0 } else { -@speed_m_s * angle.sin() },
+    north: if @from_deg % 180.0 == 90.0 { 0.0 } else { -@speed_m_s * angle.cos() },
+  }
 }
 
 // The lower air can only blow along a wall. If it blew toward one, smoke would pile up there to
