@@ -62,3 +62,16 @@ test "like homes tie on benefit per cost, however many of them there are" {
   expect ranked(json, homes.map(row => row[..]), :value)[..30]
     == List.filled_by(30, at => "D{at} Clean stove {at + 1}/0")
 }
+
+// The clean stove's cost, as CSV gives it, for a district with one large row and many of one home.
+fn printed_cost(price: Int, large_row: Int, small_rows: Size) -> Text {
+  homes = ["A,1,1,{large_row},0,coal,always,5,"[..]]
+    + List.filled(small_rows, "A,1,1,1,4,coal,always,5,"[..])
+  json = valley_json.replace("1000000", "{price}")
+  given = valley.parse(json, homes_csv(homes), hourly(["100,270,1,,"]))
+  to_sheet(given, Harm.of(given), :benefit).to_csv().lines()[1].split(',').list()[5]
+}
+
+test "a large district's cost is right to the tögrög" {
+  expect printed_cost(1_200_000, 10_000_000, 1000) == "12001200.000000"
+}
