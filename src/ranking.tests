@@ -1,3 +1,4 @@
+import random
 import ./samples { homes_csv, hourly, valley_json, with_upgrade }
 import ./valley
 
@@ -74,4 +75,13 @@ fn printed_cost(price: Int, large_row: Int, small_rows: Size) -> Text {
 
 test "a large district's cost is right to the tögrög" {
   expect printed_cost(1_200_000, 10_000_000, 1000) == "12001200.000000"
+}
+
+test "a cost is exactly the households times the price" (seed: u32) {
+  var rng = random.new(seed)
+  (price, large_row) = (1 + rng.below(100_000_000), rng.below(10_000_001))
+  small_rows = rng.below(100)
+  cost = price * (large_row + small_rows)
+  expect printed_cost(price, large_row, small_rows)
+    == "{cost / 1_000_000}.{(cost % 1_000_000).zero_pad(6)}"
 }
