@@ -14,8 +14,8 @@ data Entry {
   district: Size,
   upgrade: Size,
   households: Int = 0,
-  unfit: Int = 0,   // households that have a stove it replaces, but that it couldn't heat
-  cost: F64 = 0.0,  // in millions
+  unfit: Int = 0,  // households that have a stove it replaces, but that it couldn't heat
+  cost: i128 = 0,
   benefit: F64 = 0.0,
 }
 
@@ -53,7 +53,7 @@ pub fn to_sheet(valley: Valley, harm: Harm, order: Order) -> Sheet {
       :words(valley.upgrades[entry.upgrade].name),
       :whole(entry.households),
       :whole(entry.unfit),
-      :measure(entry.cost),
+      :measure(entry.millions()),
       :measure(entry.benefit),
       value,
     ])
@@ -72,7 +72,7 @@ fn rank(valley: Valley, harm: Harm, order: Order) -> List<Entry> {
         entries.get_or_insert((home.district, at), Entry { district: home.district, upgrade: at })
       if upgrade.stove.can_heat(home) {
         entry.households += home.households
-        entry.cost += F64(home.households) * F64(upgrade.cost) / 1e6
+        entry.cost += i128(home.households) * upgrade.cost
         entry.benefit += F64(home.households) * harm.avoided(home, upgrade.stove)
       } else {
         entry.unfit += home.households
@@ -84,10 +84,12 @@ fn rank(valley: Valley, harm: Harm, order: Order) -> List<Entry> {
     .sorted_by(entry => (-ties.level(entry.score(order)), entry.district, entry.upgrade))
 }
 
+fn Entry.millions(self) -> F64 { F64(@cost) / 1e6 }
+
 fn Entry.score(self, order: Order) -> F64 {
   if @households == 0 { return -F64.infinity() }
   match order {
     :benefit => @benefit
-    :value => @benefit / @cost
+    :value => @benefit / @millions()
   }
 }
