@@ -93,3 +93,21 @@ test "a field that's misspelled, missing or repeated is refused" {
   expect refusal(`"clean": `, `"coal": `) == `valley.json: "stoves.*, line 7": appears twice`
   expect refusal(`"gas"`, `"piped gas"`) == `valley.json: "hookups[1]": must be one word`
 }
+
+test "a refusal names the stove, firing or upgrade at fault" {
+  (before, after, name) = each(
+    (`36, "needs": []`, "36", "stoves.coal"),
+    (`"from": 5`, `"from": 50`, "firings.night"),
+    ("3000000", "0", "upgrades.Heater"),
+  )
+
+  text = valley_json.replace(before, after).replace("\n", each("\n", ""))
+  message = {
+    _ = parse(text)
+    "accepted"
+  } catch e {
+    e.message
+  }
+
+  expect message.contains(name)
+}
