@@ -44,7 +44,7 @@ data Burn { from: ClockHour, to: EndHour }
 type EndHour = Int where 0 <= it <= 24
 
 pub fn parse(text: Str) -> Setup {
-  file = json.decode_strict<SetupFile>(text) catch e { fail mistake("{e}") }
+  file = json.decode_strict<SetupFile>(text) catch e { fail mistake(e.public_message()) }
 
   var stoves = Map<Text, Frozen<Stove>>()
   for name, entry in file.stoves {

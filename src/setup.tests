@@ -32,7 +32,7 @@ test "firing times that overlap or are empty are refused" {
   expect refusal(`"from": 5`, `"from": 1`)
     == `valley.json: "firings.night": two fires overlap at 1:00`
   expect refusal(`"from": 5`, `"from": 6`)
-    == `valley.json: "firings.*[1], line 12": can't end when it starts (all day is from 0 to 24)`
+    == `valley.json: "firings.night[1]": can't end when it starts (all day is from 0 to 24)`
 }
 
 // How many hours the fire has burned by this time of day, if it's alight then.
@@ -77,9 +77,9 @@ test "a number is accepted up to the ends of its range, and no further" {
 
 test "a number out of range is refused" {
   expect refusal(`"cost": 1000000`, `"cost": 0`)
-    == `valley.json: "upgrades.*.cost, line 15": must be at least 1`
+    == `valley.json: "upgrades.Clean stove.cost": must be at least 1`
   expect refusal(`"heat_kw": 5`, `"heat_kw": 0`)
-    == `valley.json: "stoves.*.heat_kw, line 8": must be more than 0 and at most 100000`
+    == `valley.json: "stoves.electric.heat_kw": must be more than 0 and at most 100000`
   expect refusal(`"mixing_m2_s": 0`, `"mixing_m2_s": -1`)
     == `valley.json: "air.mixing_m2_s": must be 0.0 to 10000.0`
   expect refusal(`"mixing_m2_s": 0`, `"mixing_m2_s": "NaN"`)
@@ -88,9 +88,9 @@ test "a number out of range is refused" {
 
 test "a field that's misspelled, missing or repeated is refused" {
   expect refusal("lighting_smoke_g", "lighting")
-    == `valley.json: "stoves.*": line 7: the name at column 53 isn't allowed here. Did you mean lighting_smoke_g?`
-  expect refusal(`, "needs": ["power"]`, "") == `valley.json: "stoves.*.needs, line 9": is needed`
-  expect refusal(`"clean": `, `"coal": `) == `valley.json: "stoves.*, line 7": appears twice`
+    == `valley.json: "stoves.clean.lighting": line 7: the name at column 53 isn't allowed here. Did you mean lighting_smoke_g?`
+  expect refusal(`, "needs": ["power"]`, "") == `valley.json: "stoves.electric.needs": is needed`
+  expect refusal(`"clean": `, `"coal": `) == `valley.json: "stoves.coal": appears twice`
   expect refusal(`"gas"`, `"piped gas"`) == `valley.json: "hookups[1]": must be one word`
 }
 
@@ -110,4 +110,9 @@ test "a refusal names the stove, firing or upgrade at fault" {
   }
 
   expect message.contains(name)
+}
+
+test "broken JSON is refused, with its line and column" {
+  expect refusal(`"columns": 3,`, `"columns": 3`)
+    == "valley.json: must be JSON, but has a syntax error at line 2, column 26"
 }
