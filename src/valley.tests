@@ -47,6 +47,22 @@ test "a row of blank cells in quotes is ignored, but a blank line inside a cell 
   expect valley.homes.map(home => home.line) == [3, 7]
 }
 
+test "a no-break space after a name doesn't make a second district" {
+  homes = homes_csv([good_home, good_home.replace("Ger", "Ger\u{a0}")])
+  expect parse(valley_json, homes, weather_csv([good_hour])).districts == ["Ger"]
+}
+
+test "spaces around a quoted cell are ignored" {
+  expect home_refusal(`Ger, 1, 1, 10, 40, coal, always, 5, "gas power" `) == "accepted"
+}
+
+test "a short row of blank cells in quotes is ignored" { expect home_refusal(`""`) == "accepted" }
+
+test "two extra columns may have the same name" {
+  homes = homes_csv([good_home + ",a,b"]).replace("hookups", "hookups,note,note")
+  expect refusal(homes, weather_csv([good_hour])) == "accepted"
+}
+
 test "the upper wind is the lower one unless it's given" {
   weather = weather_csv(["2026-12-31,23,100,270,1,,", "2027-01-01,0,90,270,1,300,4.5"])
   hours = parse(valley_json, homes_csv([good_home]), weather).hours
