@@ -1,3 +1,4 @@
+import random
 import ./samples { homes_csv, valley_json, weather_csv }
 
 const good_home = "Ger,1,1,10,40,coal,always,5,power"
@@ -61,6 +62,45 @@ test "a short row of blank cells in quotes is ignored" { expect home_refusal(`""
 test "two extra columns may have the same name" {
   homes = homes_csv([good_home + ",a,b"]).replace("hookups", "hookups,note,note")
   expect refusal(homes, weather_csv([good_hour])) == "accepted"
+}
+
+fn any_space(edit rng: random.Rng) -> Text {
+  ["", "", " ", "\t", "\u{a0}", "\u{202f}"][rng.below(6)]
+}
+
+fn untidy_line(edit rng: random.Rng, cells: [Str]) -> Text {
+  var written = List<Text>()
+  for cell in cells {
+    padded = "{any_space(edit rng)}{cell}{any_space(edit rng)}"
+    outside = ["", " ", "\t"][rng.below(3)]
+    written.push(if rng.below(2) == 0 { padded } else { "{outside}\"{padded}\"{outside}" })
+  }
+
+  written.join(",") + ["\n", "\r\n"][rng.below(2)]
+}
+
+// The same table with spaces, quotes and extra columns, and a blank row before each of its own.
+fn untidy(edit rng: random.Rng, text: Str) -> Text {
+  extra_count = rng.below(4)
+  var written = ""
+  for line in text.lines() {
+    blanks = List.filled(rng.below(12), ""[..])
+    extras = List.filled_by(extra_count, _ => ["note", "id", ""][rng.below(3)][..])
+    written.add(untidy_line(edit rng, blanks))
+    written.add(untidy_line(edit rng, extras + line.split(',').list()))
+  }
+
+  written
+}
+
+test "spaces, quotes, blank rows and extra columns change nothing but line numbers" (seed: u32) {
+  var rng = random.new(seed)
+  homes = homes_csv([good_home, "Хан Уул,3,1,2,7,clean,night,4.5,gas power", good_home])
+  weather = weather_csv([good_hour, "2027-01-08,0,90,270,1,300,4.5"])
+  tidy = parse(valley_json, homes, weather)
+  other = parse(valley_json, untidy(edit rng, homes), untidy(edit rng, weather))
+  expect other.districts == tidy.districts and other.hours == tidy.hours
+  expect other.homes == tidy.homes.map(home => Home { ..home, line: 2 * home.line })
 }
 
 test "the upper wind is the lower one unless it's given" {
