@@ -1,6 +1,7 @@
 // Reads homes.csv and weather.csv, and checks them against valley.json.
 import csv
 import time
+import unicode
 import ./grid { Grid }
 import ./heating { Headcount, Heat, Home, Upgrade }
 import ./setup { BadInput, Setup }
@@ -112,13 +113,10 @@ pub fn parse(valley_json: Str, homes_csv: Str, weather_csv: Str) -> Valley {
 
 // Passes each row and its line number to `handle`.
 fn each_row<Row: csv.Csv + Owned>(file: Str, text: Str, handle: fn(Row, Size) fails BadRow) {
-  tidied = with_blank_rows_emptied(text)
+  tidied = tidy(text, csv.column_names<Row>()) catch e { fail BadInput { message: "{file}: {e}" } }
   var reader = csv.named_reader(tidied, ',') catch e { fail BadInput { message: "{file}: {e}" } }
   {
-    while reader.next() {
-      if reader.row.all(cell => cell.is_blank()) { continue }
-      handle(reader.decode<Row>(csv.RecordOptions { trim_cells: true }), reader.line)
-    }
+    while reader.next() { handle(reader.decode<Row>(), reader.line) }
   } catch failure {
     message = match failure {
       BadRow(bad) => "line {reader.line}: {bad.reason}"
@@ -130,19 +128,33 @@ fn each_row<Row: csv.Csv + Owned>(file: Str, text: Str, handle: fn(Row, Size) fa
   }
 }
 
-const spaces_and_commas = ascii_set(" \t\r,")
+// Rewrites a file without its blank rows, the spaces around its cells, or the repeats of an extra
+// column's name. Each row keeps its line number.
+fn tidy(text: Str, needed_columns: [Text]) -> Text {
+  repaired = csv.repair(text.trim_end(), ',', csv.Leniency { trim_around_quotes: true })
+  var reader = csv.reader(repaired, ','), tidied = "", line = 1
+  while reader.next() {
+    if reader.row.all(cell => cell.is_blank()) { continue }
 
-// The reader skips an empty line, but would take one of just spaces and commas for the header, or
-// for a row of the wrong length. Each line keeps its number.
-fn with_blank_rows_emptied(text: Str) -> Text {
-  var tidied = "", is_in_quotes = false
-  for line in text.trim_prefix("\u{feff}").split('\n') {
-    if is_in_quotes or not line.trim_chars(spaces_and_commas).is_empty() { tidied.add(line) }
-    tidied.add("\n")
-    if line.count("\"") % 2 == 1 { is_in_quotes = not is_in_quotes }
+    var cells = reader.row.map(cell => Text(unicode.trim(cell)))
+    is_header = tidied.is_empty()
+    if is_header { clear_repeated_extras(edit cells, needed_columns) }
+
+    var lines = "\n".repeat(reader.line - line)
+    csv.add_exact_row(edit lines, cells, ',')
+    line += lines.count("\n")
+    tidied.add(lines)
   }
 
   tidied
+}
+
+// A needed column that's repeated is left for the reader to refuse.
+fn clear_repeated_extras(edit names: List<Text>, needed_columns: [Text]) {
+  var seen = Set<Text>()
+  for edit name in names {
+    if not seen.add(name) and not needed_columns.has(name) { name.clear() }
+  }
 }
 
 fn no_rows(file: Str) -> BadInput { BadInput { message: "{file}: there are no rows" } }

@@ -97,10 +97,10 @@ test "spaces, quotes, blank rows and extra columns change nothing but line numbe
   var rng = random.new(seed)
   homes = homes_csv([good_home, "Хан Уул,3,1,2,7,clean,night,4.5,gas power", good_home])
   weather = weather_csv([good_hour, "2027-01-08,0,90,270,1,300,4.5"])
-  tidy = parse(valley_json, homes, weather)
+  plain = parse(valley_json, homes, weather)
   other = parse(valley_json, untidy(edit rng, homes), untidy(edit rng, weather))
-  expect other.districts == tidy.districts and other.hours == tidy.hours
-  expect other.homes == tidy.homes.map(home => Home { ..home, line: 2 * home.line })
+  expect other.districts == plain.districts and other.hours == plain.hours
+  expect other.homes == plain.homes.map(home => Home { ..home, line: 2 * home.line })
 }
 
 test "the upper wind is the lower one unless it's given" {
