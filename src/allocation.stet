@@ -41,6 +41,8 @@ pub fn allocate(valley: Valley, harm: Harm, budget: Money) -> Plan {
 
   // A move that there's no money for is passed over, since a cheaper one may still fit.
   while candidates.pop(goes_before) is some(best) {
+    // The queue doesn't grow with the number of upgrades.
+    invariant candidates.items().size <= chosen.allotments.size
     invariant chosen.has_offers_of(start)
     invariant is_in_order(harm, candidates, chosen)
     invariant every move: Move {
