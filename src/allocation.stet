@@ -29,72 +29,100 @@ pub fn allocate(valley: Valley, harm: Harm, budget: Money) -> Plan {
   var chosen = Plan.empty(valley, harm, budget), candidates = Heap<Candidate>()
   spec start = chosen
   for allotment in 0..chosen.allotments.size {
+    invariant candidates.items().size <= allotment
     invariant is_in_order(harm, candidates, chosen)
     invariant every move: Move {
       if is_open(harm, chosen, move) and move.allotment < allotment {
-        is_queued(candidates.items(), move)
+        is_covered(harm, candidates.items(), chosen, move)
       }
     }
 
-    add_moves(harm, edit candidates, chosen, allotment, none)
+    add_best_move(harm, edit candidates, chosen, allotment)
   }
 
-  // A move that there's no money for is passed over, since a cheaper one may still fit.
+  // Each row has just its best move in the queue. If the money for that has since been spent, no
+  // household makes it, and the row's best move of those that still fit takes its place.
   while candidates.pop(goes_before) is some(best) {
     // The queue doesn't grow with the number of upgrades.
     invariant candidates.items().size <= chosen.allotments.size
     invariant chosen.has_offers_of(start)
     invariant is_in_order(harm, candidates, chosen)
     invariant every move: Move {
-      if is_open(harm, chosen, move) { is_queued(candidates.items(), move) }
+      if is_open(harm, chosen, move) { is_covered(harm, candidates.items(), chosen, move) }
     }
 
     spec earlier = chosen
-    moved = chosen.make(best.move)
+    _ = chosen.make(best.move)
     proof keeps_values(harm, earlier, chosen, candidates.items())
-    proof opens_only_trades(harm, earlier, chosen, best.move, moved)
-    if moved > 0 {
-      add_moves(harm, edit candidates, chosen, best.move.allotment, best.move.to)
-    }
+    proof keeps_others_covered(harm, earlier, chosen, candidates.items(), best.move.allotment)
+    add_best_move(harm, edit candidates, chosen, best.move.allotment)
   }
 
   chosen
 }
 
-// Adds each move that costs more and helps more, for the households that now have the offer `from`.
-fn add_moves(
-  harm: Harm,
-  edit candidates: Heap<Candidate>,
-  chosen: Plan,
-  allotment: Size,
-  from: Size?,
-) {
+fn add_best_move(harm: Harm, edit candidates: Heap<Candidate>, chosen: Plan, allotment: Size) {
   proved require is_in_order(harm, candidates, chosen)
   claim is_in_order(harm, candidates, chosen)
+  claim candidates.items().size <= (old candidates).items().size + 1
   claim every move: Move {
-    is_new = move.allotment == allotment
-      and move.from == from
-      and is_step_up(harm, chosen.allotments[allotment], move)
-    if is_new or is_queued((old candidates).items(), move) { is_queued(candidates.items(), move) }
+    is_new = move.allotment == allotment and is_open(harm, chosen, move)
+    if is_new or is_covered(harm, (old candidates).items(), chosen, move) {
+      is_covered(harm, candidates.items(), chosen, move)
+    }
+  }
+
+  if best_move(harm, chosen, allotment) is some(best) { candidates.push(best, goes_before) }
+}
+
+// The best of a row's moves that cost more, help more and can be afforded.
+fn best_move(harm: Harm, chosen: Plan, allotment: Size) -> Candidate? {
+  claim if result is some(found) { has_true_value(harm, found, chosen) }
+  claim every move: Move {
+    if move.allotment == allotment and is_open(harm, chosen, move) {
+      result is some(found) and covers(harm, found, chosen, move)
+    }
   }
 
   homes = chosen.allotments[allotment]
-  for to in 0..homes.offers.size {
-    invariant is_in_order(harm, candidates, chosen)
-    invariant every move: Move {
-      is_new = move.allotment == allotment
-        and move.from == from
-        and move.to < to
-        and is_step_up(harm, homes, move)
-      if is_new or is_queued((old candidates).items(), move) { is_queued(candidates.items(), move) }
+  held = homes.held_offers()
+  var best: Candidate? = none
+  for at, from in held {
+    invariant if best is some(found) {
+      found.move.allotment == allotment and has_true_value(harm, found, chosen)
     }
 
-    (cost, benefit) = (homes.extra_cost(from, to), homes.extra_benefit(harm, from, to))
-    if cost > 0 and benefit > 0.0 {
+    invariant every move: Move {
+      if move.allotment == allotment and is_open(harm, chosen, move) and held[..at].has(move.from) {
+        best is some(found) and covers(harm, found, chosen, move)
+      }
+    }
+
+    for to in 0..homes.offers.size {
+      invariant if best is some(found) {
+        found.move.allotment == allotment and has_true_value(harm, found, chosen)
+      }
+
+      invariant every move: Move {
+        is_tried = held[..at].has(move.from) or (move.from == from and move.to < to)
+        if move.allotment == allotment and is_open(harm, chosen, move) and is_tried {
+          best is some(found) and covers(harm, found, chosen, move)
+        }
+      }
+
+      cost = homes.extra_cost(from, to)
+      if not (0 < cost <= chosen.budget - chosen.spent) { continue }
+      benefit = homes.extra_benefit(harm, from, to)
+      if not (benefit > 0.0) { continue }
+
       value = ties.level(benefit / F64(cost))
-      candidates.push(Candidate { move: Move { allotment, from, to }, value }, goes_before)
+      candidate = Candidate { move: Move { allotment, from, to }, value }
+      if best is some(leader) and not goes_before(candidate, leader) { continue }
+      best = candidate
     }
   }
+
+  best
 }
 
 // Ties go to the home that's listed first, and then to the upgrade that is.

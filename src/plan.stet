@@ -158,6 +158,20 @@ pub fn Allotment.unchanged(self) -> Headcount {
   @home.households - @offers.sum(offer => Int(offer.households))
 }
 
+// The offers that some household has, with none for any that have no upgrade yet.
+pub fn Allotment.held_offers(self) -> List<Size?> {
+  claim result.has(none) == (@holders(none) > 0)
+  claim every at in 0..@offers.size { result.has(at) == (@holders(at) > 0) }
+
+  var held = List<Size?>()
+  if @unchanged() > 0 { held.push(none) }
+  for at, offer in @offers {
+    if offer.households > 0 { held.push(at) }
+  }
+
+  held
+}
+
 pub fn Allotment.extra_cost(self, from: Size?, to: Size) -> Int {
   @offers[to].upgrade.cost - if from is some(at) { @offers[at].upgrade.cost } else { 0 }
 }

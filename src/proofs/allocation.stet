@@ -1,5 +1,5 @@
-// Why the first candidate is always the best move: every open move is in the heap, at its true
-// value, and buying one changes no values and opens only the moves that are added next.
+// Why the first candidate is always the best move: for every open move, the heap has one as good
+// from the same row, and a purchase changes no values and opens no other row's moves.
 part of allocation
 
 spec fn is_in_order(harm: Harm, candidates: Heap<Candidate>, plan: Plan) -> Bool {
@@ -16,8 +16,16 @@ spec fn has_true_value(harm: Harm, candidate: Candidate, plan: Plan) -> Bool {
     and candidate.value == worth(harm, homes, candidate.move)
 }
 
-spec fn is_queued(candidates: [Candidate], move: Move) -> Bool {
-  any candidate in candidates { candidate.move == move }
+// The candidate is for the move's row, and the move wouldn't go before it.
+spec fn covers(harm: Harm, candidate: Candidate, plan: Plan, move: Move) -> Bool {
+  homes = plan.allotments.get(move.allotment) else return false
+  value = worth(harm, homes, move)
+  candidate.move.allotment == move.allotment
+    and (candidate.value > value or (candidate.value == value and candidate.move.to <= move.to))
+}
+
+spec fn is_covered(harm: Harm, candidates: [Candidate], plan: Plan, move: Move) -> Bool {
+  any candidate in candidates { covers(harm, candidate, plan, move) }
 }
 
 proof fn keeps_values(harm: Harm, earlier: Plan, plan: Plan, candidates: [Candidate]) {
@@ -25,27 +33,28 @@ proof fn keeps_values(harm: Harm, earlier: Plan, plan: Plan, candidates: [Candid
   claim have_true_values(harm, candidates, plan)
 }
 
-// The move that was made is used up, and the only new ones start from the offer that it bought.
-proof fn opens_only_trades(harm: Harm, earlier: Plan, plan: Plan, made: Move, count: Int) {
-  require made.allotment < earlier.allotments.size,
-    plan.has_offers_of(earlier),
-    plan.budget == earlier.budget
-
-  spec homes = earlier.allotments[made.allotment]
-
-  require is_step_up(harm, homes, made)
-  require count
-    == min(homes.holders(made.from), (earlier.budget - earlier.spent) / price(homes, made))
-  require plan.spent == earlier.spent + count * price(homes, made)
-  require plan.allotments[made.allotment].is_after_move(homes, made.from, made.to, count)
+proof fn keeps_others_covered(
+  harm: Harm,
+  earlier: Plan,
+  plan: Plan,
+  candidates: [Candidate],
+  changed: Size,
+) {
+  require plan.allotments.size == earlier.allotments.size
+  require plan.budget == earlier.budget, plan.spent >= earlier.spent
   require every at in 0..plan.allotments.size {
-    at == made.allotment or identical(plan.allotments[at], earlier.allotments[at])
+    at == changed or identical(plan.allotments[at], earlier.allotments[at])
+  }
+
+  require every move: Move {
+    if move.allotment != changed and is_open(harm, earlier, move) {
+      is_covered(harm, candidates, earlier, move)
+    }
   }
 
   claim every move: Move {
-    if is_open(harm, plan, move) {
-      (is_open(harm, earlier, move) and move != made)
-        or (count > 0 and move.allotment == made.allotment and move.from == made.to)
+    if move.allotment != changed and is_open(harm, plan, move) {
+      is_covered(harm, candidates, plan, move)
     }
   }
 }
