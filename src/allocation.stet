@@ -92,17 +92,7 @@ fn best_move(harm: Harm, chosen: Plan, allotment: Size) -> Candidate? {
       found.move.allotment == allotment and has_true_value(harm, found, chosen)
     }
 
-    invariant every move: Move {
-      if move.allotment == allotment and is_open(harm, chosen, move) and held[..at].has(move.from) {
-        best is some(found) and covers(harm, found, chosen, move)
-      }
-    }
-
     for to in 0..homes.offers.size {
-      invariant if best is some(found) {
-        found.move.allotment == allotment and has_true_value(harm, found, chosen)
-      }
-
       invariant every move: Move {
         is_tried = held[..at].has(move.from) or (move.from == from and move.to < to)
         if move.allotment == allotment and is_open(harm, chosen, move) and is_tried {
