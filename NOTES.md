@@ -8,6 +8,17 @@
   family can pay for the new fuel aren't known to the program.
 - **Should benefit count smoke indoors, or favor children or the worst-off districts?** Here it's
   outdoor smoke where people live, at all hours, and each resident counts the same.
+- **Should one wall stop the wind across the whole valley?** Here it does, so with walls on two
+  adjacent sides the lower wind is ignored. An east wall raises the example's mean from 343 to 525
+  µg/m³. The alternative is wind that turns or rises only near a wall, or refusing such walls.
+- **Should smoke that outlasts the weather count?** Here it doesn't, so short runs favor early fires.
+  Over one windless day, a morning fire's upgrade gets eight times the benefit of an evening one's.
+  The alternative is to repeat the weather until the smoke has cleared.
+- **Should a plan ever pass over the best value, to get more benefit in all?** Here it doesn't, so a
+  cheap upgrade can leave too little for a far better one. That matters for budgets of a few homes.
+- **Should input that's valid but suspicious be refused?** Here a row may have 800 households and 4
+  residents. A quoted cell may span lines, so two hand-typed ditto marks (") in a notes column make
+  the rows after the first, up to the second, part of one note, and those homes aren't counted.
 
 ## Rules that must always hold
 1. The plan never costs more than the budget.
@@ -37,12 +48,17 @@
 - In a plan, a tie goes to the row that's first in homes.csv, and then to the upgrade that's first.
 - In the ranking, a tie goes to the district that's first in homes.csv, and then to the upgrade.
 - Benefits and benefits per cost are rounded to about nine digits before they're compared, so that
-  two that are equal on paper tie, unless they happen to round apart (about one in a million).
+  two that are equal on paper tie, unless they happen to round apart. That's rare, but gets likelier
+  for sums of very many rows, or where an upgrade adds nearly as much smoke as it saves.
+- An upgrade or a trade has no benefit if the exposure that it saves in some hours and adds in
+  others agree to nine digits.
 - The ranking includes upgrades that make things worse, with a negative benefit. Those that no home
   in the district can take come last.
 - A district's mean and worst hour are averages over its residents, and are blank if it has none.
-- Names must match exactly. Spaces around a CSV cell, blank rows and extra columns are ignored, but
-  an unknown field in valley.json is refused.
+- Names must match exactly. Spaces around a CSV cell's text (even no-break ones), plain spaces
+  around its quotes, blank rows and extra columns are ignored. A needed column that's repeated is
+  refused, and so is an unknown field in valley.json.
+- An input file that's a link to somewhere outside its folder is refused.
 - Numbers outside generous physical ranges are refused, with the range. A grid has at most 2,000
   cells a side, a cell is at least 50 m wide, and an upgrade costs at least 1 ₮.
 - A simulation with over 9 million tonnes of smoke is refused, since it can't be counted exactly.

@@ -17,7 +17,8 @@ Build it with `stet build -o tmp/winter-smoke`, and try it on example/, whose nu
 | `plan` | the upgrades to buy for `--budget` tögrög, and the smoke before and after | `district`, `home` |
 
 `--csv` prints just the main table. The exit code is 1 for a mistake in the input, 2 for a wrong
-option or a file that can't be read as UTF-8, and 3 if the output was lost.
+option or a file that can't be read as UTF-8, 3 if the output was lost, and 141 if its reader went
+away, as with `| head`.
 
 **Benefit** is the drop in mean µg/m³, summed over everyone in the valley. So 2 µg/m³ less for 500
 people is a benefit of 1,000, wherever they live.
@@ -50,14 +51,16 @@ Each cell has lower air, which people breathe, and upper air. Both start clean. 
 smoke between cells and out of the valley. A falling lid leaves smoke aloft, and a rising lid thins
 the lower air and takes back the smoke that it meets. Between walls, the lower wind only blows along
 the valley. The floor is flat, and each layer of a cell is evenly mixed, so plumes spread more than
-real ones, and a street's hot spots don't show.
+real ones, and a street's hot spots don't show. Time moves in steps of up to five minutes, which puts
+the example's means about 0.5% above those from steps of one second.
 
 The plan keeps buying the change with the most extra benefit per extra cost that it can afford. That
 may be a household's first upgrade, or a better one in its place. It can fall short of the best
 possible plan by up to the benefit of one household's upgrade.
 
-A plan for 200,000 separate households, 3,200 cells and 120 days takes about 15 s and 160 MB. Small
-cells and strong winds need shorter steps, and take longer.
+A plan for 200,000 separate households, 3,200 cells and 120 days takes about 15 s and 60 MB. Small
+cells and strong winds need shorter steps, and take longer. A list of 24 upgrades can add 7 s and
+140 MB.
 
 ## What's proved, and what's tested
 The proofs cover every input. They start from the values that were read from the files, and stop
@@ -70,7 +73,7 @@ Proved of a plan:
   it replaces a stove that it's meant to. Its benefit, as calculated, is above zero.
 - Every upgrade that meets those rules is considered, at its own price and calculated benefit.
 - Each purchase has the most extra benefit per extra cost of all the changes that cost more, help
-  more and can be afforded, compared after rounding. A tie goes to the first row, and then to the
+  more and can be afforded, as calculated and rounded. A tie goes to the first row, and then to the
   first of that row's offers.
 - What's left over can't pay for any such change, for any household.
 
@@ -88,6 +91,7 @@ Only tested:
   up to the right exposure: against answers worked out by hand, and a separate plain model on random
   valleys. Neither has been compared with real measurements.
 - That a benefit, downwind included, is what a second simulation with that stove changed shows.
+- That float noise isn't taken for a benefit, so nothing is spent on a change that removes no smoke.
 - That the rounding keeps values in order and treats equal ones as a tie, and that a row's offers
   are in the order of valley.json.
 - That a plan is as near the best possible as is said above, against an exact search.
