@@ -1,21 +1,9 @@
 # Notes
 
 ## Open questions
-- **Does the valley need real terrain?** The brief lists no ground heights, so the floor is flat, and
-  mountains are walls along the grid's edges. A home on a slope has the same lid as one by the river.
-- **What does "without heat" cover?** Here it's a heater that's too small for the home, or one that
-  needs a hookup that the home lacks. The capacity of a shared power line, outages and whether a
-  family can pay for the new fuel aren't known to the program.
-- **Should benefit count smoke indoors, or favor children or the worst-off districts?** Here it's
-  outdoor smoke where people live, at all hours, and each resident counts the same.
 - **Should one wall stop the wind across the whole valley?** Here it does, so with walls on two
   adjacent sides the lower wind is ignored. An east wall raises the example's mean from 343 to 525
   µg/m³. The alternative is wind that turns or rises only near a wall, or refusing such walls.
-- **Should smoke that outlasts the weather count?** Here it doesn't, so short runs favor early fires.
-  Over one windless day, a morning fire's upgrade gets eight times the benefit of an evening one's.
-  The alternative is to repeat the weather until the smoke has cleared.
-- **Should a plan ever pass over the best value, to get more benefit in all?** Here it doesn't, so a
-  cheap upgrade can leave too little for a far better one. That matters for budgets of a few homes.
 - **Should input that's valid but suspicious be refused?** Here a row may have 800 households and 4
   residents. A quoted cell may span lines, so two hand-typed ditto marks (") in a notes column make
   the rows after the first, up to the second, part of one note, and those homes aren't counted.
@@ -34,6 +22,11 @@
 8. A valley has at least one hour of weather, with no gaps, and every lid is below `top_m`.
 
 ## Other rules
+- The floor is flat, so a home on a slope has the same lid as one by the river.
+- "Without heat" covers just a heater's size and its hookups, and not a shared power line's
+  capacity, outages or the price of fuel.
+- Benefit counts outdoor smoke where people live, at all hours, and every resident counts the same.
+- A plan never passes over the best value that it can afford, even to get more benefit in all.
 - Weather holds for its whole hour, and the lid moves at the start of the hour.
 - A lid at or above `top_m` is refused. For an hour with no inversion, give a lid just below it.
 - A wall on the north or the south stops the lower wind's north-south part in the whole grid, and

@@ -46,6 +46,9 @@ spaces). List apartment blocks too, with a stove that has no smoke, so that thei
 `wind_from_deg` (270 is from the west), `wind_m_s`, `upper_wind_from_deg` and `upper_wind_m_s`.
 Leave the last two blank if the wind is the same above the lid.
 
+Give weeks of weather. Smoke that outlasts the record doesn't count, so a short one favors early
+fires: over one windless day, a morning fire's upgrade can score eight times an evening one's.
+
 ## How it works
 Each cell has lower air, which people breathe, and upper air. Both start clean. Wind and eddies move
 smoke between cells and out of the valley. A falling lid leaves smoke aloft, and a rising lid thins
