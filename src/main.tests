@@ -1,6 +1,7 @@
 // These tests run the real main on a simulated machine.
 import server/scenarios { CommandResult, run_command, start_command, write_file }
-import ./samples { homes_csv, hourly, valley_json }
+import ./grid { Side }
+import ./samples { homes_csv, hourly, valley_json, with_walls }
 
 // The wind blows from the gers in the west, over the flats, to the gers in the east.
 const homes: [Str] = [
@@ -196,6 +197,69 @@ test "a mistake in the input exits with 1, and a missing file with 2" with scena
       == refused(1, "homes.csv: line 2: column 9, row 1 is outside the grid")
     expect run_command("exposure w") == refused(2, `"w/valley.json": no such file or folder`)
     expect run_command("exposure v --by street").exit_code == 2
+  })
+}
+
+// One cell, 1 km wide.
+const one_cell_json = """
+  \{
+    "grid": \{ "columns": 1, "rows": 1, "cell_m": 1000 },
+    "air": \{ "top_m": 1000, "mixing_m2_s": 0, "lid_leak_m_s": 0, "settling_m_s": 0 },
+    "hookups": ["power"],
+    "stoves": \{
+      "coal": \{ "heat_kw": 7, "smoke_g_per_hour": 48, "needs": [] },
+      "clean": \{ "heat_kw": 7, "smoke_g_per_hour": 12, "needs": [] },
+      "electric": \{ "heat_kw": 5, "smoke_g_per_hour": 0, "needs": ["power"] }
+    },
+    "firings": \{
+      "always": [\{ "from": 0, "to": 24 }],
+      "early": [\{ "from": 0, "to": 1 }],
+      "late": [\{ "from": 1, "to": 2 }]
+    },
+    "upgrades": \{
+      "Clean stove": \{ "replaces": ["coal"], "stove": "clean", "cost": 1000000 },
+      "Heater": \{ "replaces": ["coal"], "stove": "electric", "cost": 3000000 }
+    }
+  }
+  """
+
+// That cell, with ten households and two calm hours.
+fn with_one_cell(walls: [Side], scene: fn()) {
+  with_tool(() => {
+    write_file("v/valley.json", with_walls(one_cell_json, walls))
+    write_file("v/homes.csv", homes_csv(["West,1,1,10,40,coal,always,4,"]))
+    write_file("v/weather.csv", hourly(["100,270,0,,", "100,270,0,,"]))
+    scene()
+  })
+}
+
+fn expect_all_commands_refuse(message: Str) {
+  for command in ["exposure v", "rank v", "plan v --budget 5000000"] {
+    for format in ["", " --csv"] { expect run_command(command + format) == refused(1, message) }
+  }
+}
+
+test "the first wind between walls on adjacent sides is refused" with scenarios {
+  with_one_cell([:north, :east], () => {
+    write_file("v/weather.csv", hourly(["100,270,0,,", "100,45,0.1,,", "100,270,2,,"]))
+    expect_all_commands_refuse(
+      "weather.csv: line 3: the walls in valley.json are on adjacent sides, which stops the lower "
+        + "wind, so leave the valley's ends open or give calm air (a wind_m_s of 0)"
+    )
+  })
+}
+
+test "four walls are accepted in calm air, under an upper wind" with scenarios {
+  with_one_cell(Side.all, () => {
+    write_file("v/weather.csv", hourly(["100,270,0,270,2", "100,90,0,,"]))
+    expect printed("exposure v --csv").lines()[1..] == ["West,40,5.000000,7.400000,100.000000"]
+  })
+}
+
+test "a wind blows along two opposite walls" with scenarios {
+  with_one_cell([:north, :south], () => {
+    write_file("v/weather.csv", hourly(["100,330,1,,"]))
+    expect printed("exposure v --csv").lines()[1..] == ["West,40,1.586527,1.586527,100.000000"]
   })
 }
 

@@ -30,6 +30,11 @@ pub fn with_upgrade(entry: Str) -> Text {
   valley_json.replace(`"upgrades": {`, `"upgrades": { ` + entry + ",")
 }
 
+pub fn with_walls(json: Str, walls: [Side]) -> Text {
+  names = walls.map(side => "\"{side.name}\"").join(", ")
+  json.replace(`"cell_m"`, "\"walls\": [{names}], \"cell_m\"")
+}
+
 pub fn homes_csv(rows: [Str]) -> Text {
   "district,column,row,households,residents,stove,firing,heat_kw,hookups\n" + rows.join("\n")
 }
