@@ -20,6 +20,8 @@ pub type Valley {
   claim has_no_gaps(@hours)
   // There's always some air above the lid.
   claim every hour in @hours { hour.lid_m < @atmosphere.top_m }
+  // There's never a lower wind together with walls on two adjacent sides.
+  claim every hour in @hours { not has_blocked_wind(hour, @grid) }
   // Every home is on the grid, and in one of the districts.
   claim every home in @homes { home.cell < @grid.columns * @grid.rows }
   claim every home in @homes { home.district < @districts.size }
@@ -29,6 +31,12 @@ spec fn has_no_gaps(hours: [Hour]) -> Bool {
 }
 
 spec fn hour_number(hour: Hour) -> Int { 24 * hour.date.day_number() + hour.clock }
+
+spec fn has_blocked_wind(hour: Hour, grid: Grid) -> Bool {
+  hour.wind.speed_m_s > 0.0
+    and (grid.walls.has(:north) or grid.walls.has(:south))
+    and (grid.walls.has(:east) or grid.walls.has(:west))
+}
 
 pub fn Valley.residents(self) -> Int { @homes.sum(home => Int(home.residents)) }
 

@@ -1,11 +1,12 @@
 import random
-import ./samples { homes_csv, valley_json, weather_csv }
+import ./grid { Side }
+import ./samples { homes_csv, hourly, valley_json, weather_csv, with_walls }
 
 const good_home = "Ger,1,1,10,40,coal,always,5,power"
 const good_hour = "2027-01-07,23,100,270,1,,"
 
-fn refusal(homes: Str, weather: Str) -> Text {
-  _ = parse(valley_json, homes, weather) catch e { return e.message }
+fn refusal(homes: Str, weather: Str, json: Str = valley_json) -> Text {
+  _ = parse(json, homes, weather) catch e { return e.message }
   "accepted"
 }
 
@@ -182,6 +183,21 @@ test "bad weather is refused, with its line" {
     == "weather.csv: wind_m_s: must be 0.0 to 100.0, on line 3"
   expect hour_refusal("2027-01-08,0,100,999,1,,")
     == "weather.csv: wind_from_deg: must be 0.0 to 360.0, on line 3"
+}
+
+test "a slanting lower wind is refused just if the walls would leave none of it" {
+  walls = Side.all.filter(_ => each(false, true))
+  (json, homes) = (with_walls(valley_json, walls), homes_csv([good_home]))
+  calm = "100,45,0,270,5"
+  weather = hourly([calm, "100,{each(45, 200)},{each("0.001", "100")},0,0"])
+  expect parse(json, homes, hourly([calm])) succeeds
+
+  open = parse(valley_json, homes, weather)
+  if open.hours[1].flow(Grid { ..open.grid, walls }, open.atmosphere).lower.sum() > 0 {
+    expect parse(json, homes, weather) succeeds
+  } else {
+    expect refusal(homes, weather, json).starts_with("weather.csv: line 3: the walls")
+  }
 }
 
 test "a file with no rows, or a missing column, is refused" {
