@@ -1,9 +1,6 @@
 # Notes
 
 ## Open questions
-- **Should one wall stop the wind across the whole valley?** Here it does, so with walls on two
-  adjacent sides the lower wind is ignored. An east wall raises the example's mean from 343 to 525
-  µg/m³. The alternative is wind that turns or rises only near a wall, or refusing such walls.
 - **Should input that's valid but suspicious be refused?** Here a row may have 800 households and 4
   residents. A quoted cell may span lines, so two hand-typed ditto marks (") in a notes column make
   the rows after the first, up to the second, part of one note, and those homes aren't counted.
@@ -20,6 +17,7 @@
 6. Money goes first to where it buys the most benefit, and never to an upgrade that doesn't help.
 7. A mistake in the input is refused, and we're told where it is. Nothing is guessed or skipped.
 8. A valley has at least one hour of weather, with no gaps, and every lid is below `top_m`.
+9. No accepted valley has a lower wind together with walls on two adjacent sides.
 
 ## Other rules
 - The floor is flat, so a home on a slope has the same lid as one by the river.

@@ -46,6 +46,10 @@ spaces). List apartment blocks too, with a stove that has no smoke, so that thei
 `wind_from_deg` (270 is from the west), `wind_m_s`, `upper_wind_from_deg` and `upper_wind_m_s`.
 Leave the last two blank if the wind is the same above the lid.
 
+A wall on the north or south, together with one on the east or west, would stop the lower wind. So
+with such walls, the first hour whose `wind_m_s` is above 0 is refused. Leave the valley's ends open,
+or give calm air. The upper wind may be anything.
+
 Give weeks of weather. Smoke that outlasts the record doesn't count, so a short one favors early
 fires: over one windless day, a morning fire's upgrade can score eight times an evening one's.
 
@@ -87,7 +91,8 @@ Proved of the smoke:
   When the lid moves, each cell keeps all its smoke, in one layer or the other.
 
 Proved of a valley that's accepted: it has at least one hour, its hours have no gaps, every lid is
-below `top_m`, and every home is on the grid.
+below `top_m`, and every home is on the grid. It never has a lower wind together with walls on two
+adjacent sides.
 
 Only tested:
 - That smoke is given off in the right cell at the right hour, moves to the right places, and adds

@@ -25,6 +25,10 @@ pub fn Grid.column_and_row(self, cell: Size) -> (Int, Int) {
   (cell % @columns + 1, cell / @columns + 1)
 }
 
+pub fn Grid.has_north_or_south_wall(self) -> Bool { @walls.any(side => side is :north | :south) }
+
+pub fn Grid.has_east_or_west_wall(self) -> Bool { @walls.any(side => side is :east | :west) }
+
 pub fn Grid.lower_exits(self) -> List<Exits> { @exits(@walls) }
 
 // The upper air passes over the walls.

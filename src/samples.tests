@@ -59,12 +59,9 @@ pub fn is_close(a: F64, b: F64, relative: F64 = 1e-5) -> Bool {
 pub fn random_valley(seed: u32) -> Valley {
   var rng = random.new(seed)
   (columns, rows) = (1 + rng.below(4), 1 + rng.below(4))
-  walls = Side.all.filter(_ => rng.below(5) == 0).map(side => "\"{side.name}\"").join(", ")
-  json = valley_json
-    .replace(
-      `"columns": 3, "rows": 1`,
-      "\"columns\": {columns}, \"rows\": {rows}, \"walls\": [{walls}]",
-    )
+  walls = Side.all.filter(_ => rng.below(5) == 0)
+  json = with_walls(valley_json, walls)
+    .replace(`"columns": 3, "rows": 1`, "\"columns\": {columns}, \"rows\": {rows}")
     .replace(`"mixing_m2_s": 0`, "\"mixing_m2_s\": {rng.below(3) * 150}")
     .replace(`"lid_leak_m_s": 0`, "\"lid_leak_m_s\": 0.0{rng.below(3)}")
     .replace(`"settling_m_s": 0`, "\"settling_m_s\": 0.00{rng.below(3)}")
@@ -78,11 +75,13 @@ pub fn random_valley(seed: u32) -> Valley {
     "{place},{1 + rng.below(4)},{rng.below(20)},{stove},{firing},{[4, 5, 8, 9][rng.below(4)]},{hookups}"
   })
 
+  must_be_calm = (walls.has(:north) or walls.has(:south)) and (walls.has(:east) or walls.has(:west))
   start = rng.below(24)
   hours = List.filled_by(1 + rng.below(30), at => {
     time = "2027-01-0{1 + (start + at) / 24},{(start + at) % 24}"
     lid_m = [1, 40, 100, 450, 999][rng.below(5)]
-    "{time},{lid_m},{rng.below(361)},{rng.below(4)},{rng.below(361)},{rng.below(6)}"
+    wind = "{rng.below(361)},{if must_be_calm { 0 } else { rng.below(4) }}"
+    "{time},{lid_m},{wind},{rng.below(361)},{rng.below(6)}"
   })
 
   valley.parse(

@@ -104,8 +104,9 @@ pub fn parse(valley_json: Str, homes_csv: Str, weather_csv: Str) -> Valley {
     // Each row is checked against the last, so the hours so far already keep Valley's claims.
     invariant has_no_gaps(hours)
     invariant every hour in hours { hour.lid_m < given.atmosphere.top_m }
+    invariant every hour in hours { not has_blocked_wind(hour, given.grid) }
 
-    hour = to_hour(row, given.atmosphere)
+    hour = to_hour(row, given.grid, given.atmosphere)
     if hours.last() is some(last) and start_of(hour) != start_of(last) + 1h {
       fail BadRow { reason: "expected the hour after {last.label()}" }
     }
@@ -187,10 +188,17 @@ fn undeclared(kind: Str, name: Str) -> BadRow {
   BadRow { reason: "valley.json has no {kind} called \"{name}\"" }
 }
 
-fn to_hour(row: WeatherRow, atmosphere: Atmosphere) -> Hour {
+fn to_hour(row: WeatherRow, grid: Grid, atmosphere: Atmosphere) -> Hour {
   if row.lid_m >= atmosphere.top_m {
     fail BadRow {
       reason: "the lid must be below top_m in valley.json, which is {atmosphere.top_m}",
+    }
+  }
+
+  if row.wind_m_s > 0.0 and grid.has_north_or_south_wall() and grid.has_east_or_west_wall() {
+    fail BadRow {
+      reason: "the walls in valley.json are on adjacent sides, which stops the lower wind, "
+        + "so leave the valley's ends open or give calm air (a wind_m_s of 0)",
     }
   }
 

@@ -98,8 +98,8 @@ fn Wind.velocity(self) -> Velocity {
 // more than its concentration anywhere upwind, which real air can't do.
 fn channeled(velocity: Velocity, grid: Grid) -> Velocity {
   Velocity {
-    east: if grid.walls.any(side => side is :east | :west) { 0.0 } else { velocity.east },
-    north: if grid.walls.any(side => side is :north | :south) { 0.0 } else { velocity.north },
+    east: if grid.has_east_or_west_wall() { 0.0 } else { velocity.east },
+    north: if grid.has_north_or_south_wall() { 0.0 } else { velocity.north },
   }
 }
 
