@@ -263,6 +263,38 @@ test "a wind blows along two opposite walls" with scenarios {
   })
 }
 
+const spans_lines = "a cell must stay on one line, but a quote isn't closed on this one"
+
+fn homes_with_notes(rows: [Str]) -> Text { homes_csv(rows).replace("hookups", "hookups,notes") }
+
+test "ditto marks in homes.csv are refused" with scenarios {
+  with_one_cell([], () => {
+    write_file("v/homes.csv", homes_with_notes([
+      "West,1,1,10,40,coal,always,4,,surveyed",
+      `West,1,1,10,40,coal,always,4,,"`,
+      `East,1,1,10,40,coal,always,4,,"`,
+      "",
+    ]))
+    expect_all_commands_refuse("homes.csv: line 3: {spans_lines}")
+  })
+}
+
+test "ditto marks in weather.csv are refused, and a blank line counts as a line" with scenarios {
+  with_one_cell([], () => {
+    lines = [
+      "date,hour,lid_m,wind_from_deg,wind_m_s,upper_wind_from_deg,upper_wind_m_s,notes",
+      "2027-01-04,0,100,270,0,,,fog",
+      "",
+      `2027-01-04,1,100,270,0,,,"`,
+      `2027-01-04,2,100,270,0,,,"`,
+      "",
+    ]
+
+    write_file("v/weather.csv", lines.join("\r\n"))
+    expect_all_commands_refuse("weather.csv: line 4: {spans_lines}")
+  })
+}
+
 test "too much smoke to count exits with 1" with scenarios {
   with_tool(() => {
     write_file("v/valley.json", valley_json.replace("36", "100000"))
