@@ -104,6 +104,64 @@ test "spaces, quotes, blank rows and extra columns change nothing but line numbe
   expect other.homes == plain.homes.map(home => Home { ..home, line: 2 * home.line })
 }
 
+table Note     | written: Str   | is_good: Bool {
+  blank        | ""             | true
+  words        | "as above"     | true
+  comma        | `"old, small"` | true
+  quoted_ditto | `""""`         | true
+  ditto        | `"`            | false
+  spaced_ditto | ` " `          | false
+  three_quotes | `"""`          | false
+  left_open    | `"old`         | false
+  inches       | `5"`           | false
+}
+
+// Adds a first or a last column. The header gets the first note, and any spare lines get none.
+fn with_notes(text: Str, notes: [Note], is_first: Bool, ending: Str) -> Text {
+  var written = ""
+  for at, line in text.lines() {
+    note = (notes.get(at) else Note.blank).written
+    written.add(if is_first { "{note},{line}{ending}" } else { "{line},{note}{ending}" })
+  }
+
+  written
+}
+
+test "whatever the notes, every line is counted, or the first wrong one is named" (
+  notes: [Note; 6],
+  is_first: Bool,
+) {
+  (file, ending) = (each("homes.csv", "weather.csv"), each("\n", "\r\n"))
+  used = notes[..each(1..=6)]
+  var homes = homes_csv(List.filled(5, good_home)), weather = hourly(List.filled(5, "100,270,1,,"))
+  edit noted = if file == "homes.csv" { homes } else { weather }
+  noted = with_notes(noted, used, is_first, ending)
+
+  if used.find_where(note => not note.is_good) is some(at) {
+    message = refusal(homes, weather)
+    expect message.starts_with(file) and message.contains("line {at + 1}")
+  } else {
+    valley = parse(valley_json, homes, weather)
+    expect valley.homes.map(home => home.line) == [2, 3, 4, 5, 6] and valley.hours.size == 5
+  }
+}
+
+test "a line break is refused in any cell of the header, a row or a blank row" {
+  (file, line_break) = (each("homes.csv", "weather.csv"), each("\n", "\r\n", "\r"))
+  var homes = homes_csv([good_home, ",,"]), weather = weather_csv([good_hour, ",,"])
+  rows = csv.rows(if file == "homes.csv" { homes } else { weather }, ',')
+  for row, cells in rows {
+    for column, cell in cells {
+      var broken = copy rows
+      broken[row][column] = "\"{cell}{line_break}\""
+      text = broken.map(line => line.join(",")).join("\n")
+      if file == "homes.csv" { homes = text } else { weather = text }
+      expect refusal(homes, weather)
+        .starts_with("{file}: line {row + 1}: a cell must stay on one line")
+    }
+  }
+}
+
 test "the upper wind is the lower one unless it's given" {
   weather = weather_csv(["2026-12-31,23,100,270,1,,", "2027-01-01,0,90,270,1,300,4.5"])
   hours = parse(valley_json, homes_csv([good_home]), weather).hours
