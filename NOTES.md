@@ -2,8 +2,7 @@
 
 ## Open questions
 - **Should input that's valid but suspicious be refused?** Here a row may have 800 households and 4
-  residents. A quoted cell may span lines, so two hand-typed ditto marks (") in a notes column make
-  the rows after the first, up to the second, part of one note, and those homes aren't counted.
+  residents.
 
 ## Rules that must always hold
 1. The plan never costs more than the budget.
@@ -16,6 +15,7 @@
    reached, downwind too.
 6. Money goes first to where it buys the most benefit, and never to an upgrade that doesn't help.
 7. A mistake in the input is refused, and we're told where it is. Nothing is guessed or skipped.
+   Every line of homes or weather is counted, or we're told which line is wrong.
 8. A valley has at least one hour of weather, with no gaps, and every lid is below `top_m`.
 9. No accepted valley has a lower wind together with walls on two adjacent sides.
 
@@ -49,6 +49,8 @@
 - Names must match exactly. Spaces around a CSV cell's text (even no-break ones), plain spaces
   around its quotes, blank rows and extra columns are ignored. A needed column that's repeated is
   refused, and so is an unknown field in valley.json.
+- A cell counts as spanning lines if its quote is still open at the end of its line, even if it's
+  never closed, or if it holds a lone CR. That goes for a row that's otherwise blank too.
 - An input file that's a link to somewhere outside its folder is refused.
 - Numbers outside generous physical ranges are refused, with the range. A grid has at most 2,000
   cells a side, a cell is at least 50 m wide, and an upgrade costs at least 1 ₮.

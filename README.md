@@ -53,6 +53,10 @@ or give calm air. The upper wind may be anything.
 Give weeks of weather. Smoke that outlasts the record doesn't count, so a short one favors early
 fires: over one windless day, a morning fire's upgrade can score eight times an evening one's.
 
+In both CSV files, a cell must stay on one line, even in the header or an extra column. So a note of
+two lines is refused, and so is a ditto mark typed as a lone `"`. Quoted commas and doubled quotes
+within a line are fine.
+
 ## How it works
 Each cell has lower air, which people breathe, and upper air. Both start clean. Wind and eddies move
 smoke between cells and out of the valley. A falling lid leaves smoke aloft, and a rising lid thins
@@ -105,6 +109,8 @@ Only tested:
 - That a plan is as near the best possible as is said above, against an exact search.
 - That good input is accepted and read rightly, that other mistakes are refused with their place,
   and that a simulation is only refused for too much smoke.
+- That every line of homes.csv and weather.csv is counted, or a wrong one is named, and that a cell
+  that spans lines is refused.
 - The ranking and the printed tables. One test checks the printed plan for 200,000 households
   against its input.
 

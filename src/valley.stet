@@ -83,6 +83,15 @@ data WeatherRow is csv.Csv {
 // What's wrong with a row. The reader adds the file and the line.
 data BadRow { reason: Text }
 
+// The row that starts on this line has a cell that runs on to the next.
+data CellSpansLines { line: Int }
+
+CellSpansLines is Shown {
+  fn text(self) -> Text {
+    "line {@line}: a cell must stay on one line, but a quote isn't closed on this one"
+  }
+}
+
 pub fn parse(valley_json: Str, homes_csv: Str, weather_csv: Str) -> Valley {
   given = setup.parse(valley_json)
 
@@ -138,12 +147,13 @@ fn each_row<Row: csv.Csv + Owned>(file: Str, text: Str, handle: fn(Row, Size) fa
 }
 
 // Rewrites a file without its blank rows, the spaces around its cells, or the repeats of an extra
-// column's name. Each row keeps its line number.
+// column's name. Each row has to be one line, and keeps its line number.
 fn tidy(text: Str, needed_columns: [Text]) -> Text {
   repaired = csv.repair(text.trim_end(), ',', csv.Leniency { trim_around_quotes: true })
-  var reader = csv.reader(repaired, ','), tidied = "", line = 1
-  while reader.next() {
-    if reader.row.all(cell => cell.is_blank()) { continue }
+  var reader = csv.line_reader(','), tidied = "", line = 1
+  reader.max_row_bytes = repaired.size + 1  // A line may be of any length.
+  for written in repaired.lines() {
+    if not read_row(edit reader, written) or reader.row.all(cell => cell.is_blank()) { continue }
 
     var cells = reader.row.map(cell => Text(unicode.trim(cell)))
     is_header = tidied.is_empty()
@@ -156,6 +166,19 @@ fn tidy(text: Str, needed_columns: [Text]) -> Text {
   }
 
   tidied
+}
+
+// Reads a line as one whole row, into `reader.row`. Returns false if the line is empty.
+fn read_row(edit reader: csv.LineReader, line: Str) -> Bool {
+  has_row = match reader.add_line(line) {
+    :row => true
+    :need_input => false
+    :invalid(kind) => fail csv.ParseError { line: reader.line, kind }
+  }
+
+  // Editors show a lone CR as a line break too.
+  if reader.is_mid_row() or line.has('\r') { fail CellSpansLines { line: reader.line } }
+  has_row
 }
 
 // A needed column that's repeated is left for the reader to refuse.

@@ -42,11 +42,19 @@ test "a blank row is ignored wherever it is, however many cells it has" {
   expect valley.hours.size == 1
 }
 
-test "a row of blank cells in quotes is ignored, but a blank line inside a cell is kept" {
+test "a row of blank cells in quotes is ignored, but a blank line inside a cell is refused" {
   rows = [`""," ","","","","","","",""`, "\"A\n , \nB\",1,1,10,40,coal,always,5,", " ", good_home]
-  valley = parse(valley_json, homes_csv(rows), weather_csv([good_hour]))
-  expect valley.districts == ["A\n , \nB", "Ger"]
-  expect valley.homes.map(home => home.line) == [3, 7]
+  (homes, weather) = (homes_csv(rows), weather_csv([good_hour]))
+  expect refusal(homes, weather).starts_with("homes.csv: line 3: a cell must stay on one line")
+
+  valley = parse(valley_json, homes.replace("\n , \n", " , "), weather)
+  expect valley.districts == ["A , B", "Ger"]
+  expect valley.homes.map(home => home.line) == [3, 5]
+}
+
+test "a note of over a megabyte is accepted" {
+  homes = homes_csv([good_home + "," + "a".repeat(1 << 20)]).replace("hookups", "hookups,notes")
+  expect refusal(homes, weather_csv([good_hour])) == "accepted"
 }
 
 test "a no-break space after a name doesn't make a second district" {
