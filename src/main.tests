@@ -295,6 +295,31 @@ test "ditto marks in weather.csv are refused, and a blank line counts as a line"
   })
 }
 
+test "a family's size isn't taken for the whole row's residents" with scenarios {
+  residents = each(4, 799)
+  with_one_cell([], () => {
+    write_file("v/homes.csv", homes_csv([
+      "West,1,1,10,40,coal,always,4,",
+      "East,1,1,800,{residents},coal,always,4,",
+    ]))
+    expect_all_commands_refuse(
+      "homes.csv: line 3: residents is for the whole row, so with 800 households it must be at "
+        + "least 800, or 0 if nobody lives there"
+    )
+  })
+}
+
+test "people living alone, sheds, quoted commas and doubled quotes are accepted" with scenarios {
+  with_one_cell([], () => {
+    write_file("v/homes.csv", homes_with_notes([
+      `West,1,1,6,6,coal,always,4,,"single, elderly"`,
+      `Sheds,1,1,4,0,coal,always,4,,""""`,
+    ]))
+    expect printed("exposure v --csv").lines()[1..]
+      == ["West,6,5.000000,7.400000,100.000000", "Sheds,0,,,0.000000"]
+  })
+}
+
 test "too much smoke to count exits with 1" with scenarios {
   with_tool(() => {
     write_file("v/valley.json", valley_json.replace("36", "100000"))
