@@ -25,6 +25,8 @@ pub type Valley {
   // Every home is on the grid, and in one of the districts.
   claim every home in @homes { home.cell < @grid.columns * @grid.rows }
   claim every home in @homes { home.district < @districts.size }
+  // No row has fewer residents than households, unless it has none.
+  claim every home in @homes { home.residents == 0 or home.residents >= home.households }
 
 spec fn has_no_gaps(hours: [Hour]) -> Bool {
   every at in 1..hours.size { hour_number(hours[at]) == hour_number(hours[at - 1]) + 1 }

@@ -200,6 +200,13 @@ test "a bad home is refused, with its line" {
     == "homes.csv: a row has a different number of cells than the header, on line 3"
 }
 
+test "a row is accepted just if nobody lives there, or it has households and someone for each" {
+  counts = [0, 1, 2, 4, 799, 800, 9_999_999, 10_000_000]
+  (households, residents) = (each(counts), each(counts))
+  is_accepted = home_refusal("Ger,1,1,{households},{residents},coal,always,5,") == "accepted"
+  expect is_accepted == (residents == 0 or (households > 0 and residents / households >= 1))
+}
+
 test "a row with any one needed cell left blank is refused, and not skipped or filled in" {
   at = each(0..8)
   var home = good_home.split(',').list(), hour = "2027-01-08,0,100,270,1,90,2".split(',').list()
