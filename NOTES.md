@@ -1,8 +1,7 @@
 # Notes
 
 ## Open questions
-- **Should input that's valid but suspicious be refused?** Here a row may have 800 households and 4
-  residents.
+None.
 
 ## Rules that must always hold
 1. The plan never costs more than the budget.
@@ -18,6 +17,7 @@
    Every line of homes or weather is counted, or we're told which line is wrong.
 8. A valley has at least one hour of weather, with no gaps, and every lid is below `top_m`.
 9. No accepted valley has a lower wind together with walls on two adjacent sides.
+10. No accepted row has fewer residents than households, unless it has none.
 
 ## Other rules
 - The floor is flat, so a home on a slope has the same lid as one by the river.

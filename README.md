@@ -41,6 +41,7 @@ A valley is a folder of three files. Start from a copy of example/.
 `district`, `column` and `row` (from 1, at the northwest corner), `households`, `residents` (of the
 whole row), `stove`, `firing`, `heat_kw` (what one household needs) and `hookups` (separated by
 spaces). List apartment blocks too, with a stove that has no smoke, so that their residents count.
+A row with fewer residents than households is refused, unless it has 0, as for sheds and shops.
 
 **weather.csv** has a row for each hour, with no gaps. Its columns are `date`, `hour`, `lid_m`,
 `wind_from_deg` (270 is from the west), `wind_m_s`, `upper_wind_from_deg` and `upper_wind_m_s`.
@@ -96,7 +97,7 @@ Proved of the smoke:
 
 Proved of a valley that's accepted: it has at least one hour, its hours have no gaps, every lid is
 below `top_m`, and every home is on the grid. It never has a lower wind together with walls on two
-adjacent sides.
+adjacent sides, and no row has fewer residents than households, unless it has none.
 
 Only tested:
 - That smoke is given off in the right cell at the right hour, moves to the right places, and adds

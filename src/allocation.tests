@@ -36,7 +36,7 @@ test "prices in proportion to benefits don't strand any money" (extra: u16) {
 test "a better upgrade upwind comes before a cheap one downwind" {
   homes = [
     "Up,1,1,1,0,coal,always,5,power", "Flats,2,1,9,900,electric,always,5,",
-    "Down,3,1,5,4,coal,always,5,",
+    "Down,3,1,5,5,coal,always,5,",
   ]
   expect bought(homes, 3 * million) == [[0, 1], [], [0]]
   expect bought(homes, 2 * million) == [[1, 0], [], [1]]
@@ -143,7 +143,7 @@ test "a tie within a row goes to the upgrade that's listed first" {
 test "upgrades with prices in proportion to their benefits tie" {
   for price in 1..=30 {
     json = valley_json.replace("1000000", "{3 * price}").replace("3000000", "{4 * price}")
-    for residents in 1..=12 {
+    for residents in 3..=14 {
       expect bought(["A,1,1,3,{residents},coal,always,5,power"], 9 * price, json) == [[3, 0]]
     }
   }

@@ -323,7 +323,10 @@ test "people living alone, sheds, quoted commas and doubled quotes are accepted"
 test "too much smoke to count exits with 1" with scenarios {
   with_tool(() => {
     write_file("v/valley.json", valley_json.replace("36", "100000"))
-    write_file("v/homes.csv", homes_csv(List.filled(4, "West,1,1,10000000,1,coal,always,5,")))
+    write_file(
+      "v/homes.csv",
+      homes_csv(List.filled(4, "West,1,1,10000000,10000000,coal,always,5,")),
+    )
     expect run_command("exposure v") == refused(
       1,
       "the stoves give off over 9 million tonnes of smoke, which is too much to count",

@@ -26,10 +26,10 @@ test "upgrades are ranked by benefit, or by benefit per cost" {
 test "homes that an upgrade couldn't heat are counted apart" {
   mixed = [
     "A,1,1,1,4,coal,always,5,power",
-    "A,1,1,20,4,coal,always,5.001,power",
-    "A,1,1,300,4,coal,always,5,gas",
-    "A,1,1,4000,4,electric,always,5,power",
-    "B,1,1,7,4,clean,always,5,",
+    "A,1,1,20,80,coal,always,5.001,power",
+    "A,1,1,300,1200,coal,always,5,gas",
+    "A,1,1,4000,16000,electric,always,5,power",
+    "B,1,1,7,28,clean,always,5,",
   ]
 
   expect ranked(valley_json, mixed, each(Order.all))
@@ -59,7 +59,7 @@ test "a tie goes to the district that's listed first, and then to the upgrade th
 
 test "like homes tie on benefit per cost, however many of them there are" {
   json = valley_json.replace("1000000", each("1000000", "1200000", "7"))
-  homes = List.filled_by(30, at => "D{at},1,1,{at + 1},7,coal,always,5,")
+  homes = List.filled_by(30, at => "D{at},1,1,{at + 1},70,coal,always,5,")
   expect ranked(json, homes.map(row => row[..]), :value)[..30]
     == List.filled_by(30, at => "D{at} Clean stove {at + 1}/0")
 }

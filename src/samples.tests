@@ -72,7 +72,9 @@ pub fn random_valley(seed: u32) -> Valley {
     stove = ["coal", "coal", "clean", "electric"][rng.below(4)]
     firing = ["always", "night"][rng.below(2)]
     hookups = ["", "gas", "power", "gas power"][rng.below(4)]
-    "{place},{1 + rng.below(4)},{rng.below(20)},{stove},{firing},{[4, 5, 8, 9][rng.below(4)]},{hookups}"
+    (households, people) = (1 + rng.below(4), rng.below(20))
+    residents = if people == 0 { 0 } else { max(people, households) }
+    "{place},{households},{residents},{stove},{firing},{[4, 5, 8, 9][rng.below(4)]},{hookups}"
   })
 
   must_be_calm = (walls.has(:north) or walls.has(:south)) and (walls.has(:east) or walls.has(:west))

@@ -11,9 +11,9 @@ fn simulate_valley(json: Str, homes: [Str], weather: [Text]) -> Outcome {
 }
 
 test "in steady wind, the smoke downwind is the source divided by the air that passes" {
-  homes = ["Ger,2,1,10,1,coal,always,5,", "East,3,1,1,100,electric,always,5,"]
+  homes = ["Ger,2,1,10,10,coal,always,5,", "East,3,1,1,100,electric,always,5,"]
   outcome = simulate_valley(valley_json, homes, List.filled(6, "100,270,2,,"))
-  expect is_close(outcome.hours[5], 101.0 * 100_000.0 / (2.0 * 600.0 * 100.0))
+  expect is_close(outcome.hours[5], 110.0 * 100_000.0 / (2.0 * 600.0 * 100.0))
   expect is_close(outcome.districts[1].worst_hour, 100.0 * 100_000.0 / (2.0 * 600.0 * 100.0))
   expect outcome.cells[0] == 0.0
 }
@@ -30,10 +30,10 @@ test "in still air smoke builds up, and twice as fast under a lid that's half as
 test "a rising lid thins the smoke, and a falling one leaves it as thick" {
   // The fire is out from 2:00 to 5:00.
   weather: List<Text> = ["100,0,0,,", "100,0,0,,", "100,0,0,,", "400,0,0,,", "50,0,0,,"]
-  outcome = simulate_valley(valley_json, ["Ger,1,1,10,1,coal,night,5,"], weather)
-  expect is_close(outcome.hours[2], 20.0)
-  expect is_close(outcome.hours[3], 5.0)
-  expect is_close(outcome.hours[4], 5.0)
+  outcome = simulate_valley(valley_json, ["Ger,1,1,10,10,coal,night,5,"], weather)
+  expect is_close(outcome.hours[2], 10.0 * 20.0)
+  expect is_close(outcome.hours[3], 10.0 * 5.0)
+  expect is_close(outcome.hours[4], 10.0 * 5.0)
   expect outcome.air.upper == [720_000_000 * 7 / 8, 0, 0]
 }
 
@@ -45,8 +45,8 @@ test "settling balances the stoves in the end" {
 
 test "a leaky lid evens out the layers" {
   json = valley_json.replace(`"lid_leak_m_s": 0`, `"lid_leak_m_s": 0.1`)
-  outcome = simulate_valley(json, ["Ger,1,1,10,1,coal,night,5,"], List.filled(21, "100,0,0,,"))
-  expect is_close(outcome.hours[20], 3.0 * 360_000_000.0 / (360_000.0 * 1000.0))
+  outcome = simulate_valley(json, ["Ger,1,1,10,10,coal,night,5,"], List.filled(21, "100,0,0,,"))
+  expect is_close(outcome.hours[20], 10.0 * 3.0 * 360_000_000.0 / (360_000.0 * 1000.0))
 }
 
 test "eddies spread a puff with a variance of 2Kt" {
@@ -56,7 +56,7 @@ test "eddies spread a puff with a variance of 2Kt" {
   variances = [2, 5].map(hours => {
     air = simulate_valley(
       json,
-      ["Ger,21,1,10,1,coal,night,5,"],
+      ["Ger,21,1,10,10,coal,night,5,"],
       List.filled(hours, "100,0,0,,"),
     ).air
     moments = List.filled_by(41, cell => F64(air.lower[cell]) * F64((cell - 20) * 600).powi(2))
@@ -74,7 +74,7 @@ test "every microgram is given off, even if the steps don't divide it" {
 
 test "more smoke than can be counted is refused" {
   json = valley_json.replace("36", "100000")
-  crowd = "Ger,1,1,10000000,1,coal,always,5,"
+  crowd = "Ger,1,1,10000000,10000000,coal,always,5,"
   expect simulate_valley(json, [crowd], List.filled(9, "100,270,1,,")).air.emitted == 9 * 10.pow(18)
   expect simulate_valley(json, [crowd], List.filled(10, "100,270,1,,")) fails TooMuchSmoke {}
   expect simulate_valley(json, List.filled(10, crowd), ["100,270,1,,"]) fails TooMuchSmoke {}

@@ -102,6 +102,7 @@ pub fn parse(valley_json: Str, homes_csv: Str, weather_csv: Str) -> Valley {
     invariant every _, district in districts { district < districts.size }
     invariant every home in homes { home.cell < given.grid.columns * given.grid.rows }
     invariant every home in homes { home.district < districts.size }
+    invariant every home in homes { home.residents == 0 or home.residents >= home.households }
 
     next_district = districts.size
     district = districts.get_or_insert(row.district, next_district)
@@ -198,6 +199,12 @@ fn to_home(entry: HomeRow, line: Size, district: Size, given: Setup) -> Home {
   cell = given.grid.cell_at(column, row)
     else fail BadRow { reason: "column {column}, row {row} is outside the grid" }
   if households == 0 and residents > 0 { fail BadRow { reason: "residents need a household" } }
+  if 0 < residents < households {
+    fail BadRow {
+      reason: "residents is for the whole row, so with {households} households it must be at "
+        + "least {households}, or 0 if nobody lives there",
+    }
+  }
 
   stove = given.stoves.get(entry.stove) else fail undeclared("stove", entry.stove)
   firing = given.firings.get(entry.firing) else fail undeclared("firing", entry.firing)
