@@ -18,6 +18,8 @@ None.
 8. A valley has at least one hour of weather, with no gaps, and every lid is below `top_m`.
 9. No accepted valley has a lower wind together with walls on two adjacent sides.
 10. No accepted row has fewer residents than households, unless it has none.
+11. A trade's extra benefit is the new upgrade's benefit less that of the one given up, apart from
+    rounding.
 
 ## Other rules
 - The floor is flat, so a home on a slope has the same lid as one by the river.

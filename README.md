@@ -104,6 +104,8 @@ Only tested:
   up to the right exposure: against answers worked out by hand, and a separate plain model on random
   valleys. Neither has been compared with real measurements.
 - That a benefit, downwind included, is what a second simulation with that stove changed shows.
+- That a trade's extra benefit is the new upgrade's benefit less that of the one given up, apart from
+  rounding. The proofs of a plan take that extra benefit as calculated.
 - That float noise isn't taken for a benefit, so nothing is spent on a change that removes no smoke.
 - That the rounding keeps values in order and treats equal ones as a tie, and that a row's offers
   are in the order of valley.json.

@@ -81,3 +81,40 @@ test "a benefit is what a second simulation, with that one stove changed, shows"
 test "benefits match where a microgram of rounding shows, under a lid of 1 m" {
   expect_benefits_match(random_valley(4_271_051_597))
 }
+
+// The exposure that one household causes with this stove, which sets the scale of the rounding.
+fn Harm.caused(self, home: Home, stove: Stove) -> F64 {
+  List
+    .filled_by(24, clock => {
+      F64(stove.smoke_in_hour(home.firing, clock)) * @by_clock[clock][home.cell]
+    })
+    .sum()
+}
+
+// A trade's extra benefit is the new stove's benefit less that of the one given up. Each of the
+// three may be rounded to zero, from a billionth of the most that a stove causes.
+fn expect_trades_match(given: Valley) {
+  harm = Harm.of(given)
+  stoves = given.homes.map(home => home.stove) + given.upgrades.map(upgrade => upgrade.stove)
+  for home in given.homes {
+    for from in stoves {
+      for to in stoves {
+        difference = harm.avoided(home, to) - harm.avoided(home, from)
+        most = [home.stove, from, to].map(stove => harm.caused(home, stove)).max()
+          else panic("there are three stoves")
+        expect harm.avoided_by_trade(home, from, to).is_near(difference, 3e-9 * most)
+      }
+    }
+  }
+}
+
+test "a trade gains the new upgrade's benefit, less that of the one given up" (seed: u32) {
+  expect_trades_match(random_valley(seed))
+}
+
+test "trades match benefits where harm differs by hour and cell, and a cold start adds smoke" {
+  json = valley_json.replace(`"lighting_smoke_g": 0`, `"lighting_smoke_g": 40`)
+  homes = ["West,1,1,2,8,coal,night,5,power", "East,3,1,3,15,coal,always,5,power"]
+  weather = List.filled_by(24, at => "{50 + 30 * at},270,0.2,,")
+  expect_trades_match(valley.parse(json, homes_csv(homes), hourly(weather)))
+}

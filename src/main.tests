@@ -320,6 +320,19 @@ test "people living alone, sheds, quoted commas and doubled quotes are accepted"
   })
 }
 
+test "a trade is valued in the hours when its own fire burns" with scenarios {
+  with_one_cell([], () => {
+    write_file("v/homes.csv", homes_csv([
+      "West,1,1,10,50,coal,early,4,power", "East,1,1,10,50,coal,late,4,power",
+    ]))
+    expect printed("plan v --budget 50000000 --by home --csv").lines()[1..] == [
+      "West,2,1,1,coal,Heater,10,30000000,370.000000,12.333333",
+      "East,3,1,1,coal,Clean stove,5,5000000,48.750000,9.750000",
+      "East,3,1,1,coal,Heater,5,15000000,65.000000,4.333333",
+    ]
+  })
+}
+
 test "too much smoke to count exits with 1" with scenarios {
   with_tool(() => {
     write_file("v/valley.json", valley_json.replace("36", "100000"))
