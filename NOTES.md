@@ -12,7 +12,8 @@ None.
    the air, on the ground or blown out of the valley.
 5. An upgrade's benefit is the smoke that people stop breathing, counting everyone it would have
    reached, downwind too.
-6. Money goes first to where it buys the most benefit, and never to an upgrade that doesn't help.
+6. Money goes first to where it buys the most benefit, of the changes that fit the money, the stock
+   and every supply, as if one household at a time. It never goes to an upgrade that doesn't help.
 7. A mistake in the input is refused, and we're told where it is. Nothing is guessed or skipped.
    Every line of homes or weather is counted, or we're told which line is wrong.
 8. A valley has at least one hour of weather, with no gaps, and every lid is below `top_m`.
@@ -20,11 +21,14 @@ None.
 10. No accepted row has fewer residents than households, unless it has none.
 11. A trade's extra benefit is the new upgrade's benefit less that of the one given up, apart from
     rounding.
+12. No plan adds more to any supply than it has spare, counting all that it feeds, or uses more of
+    an upgrade than is in stock.
+13. What's left over can't buy any household something dearer and better that fits.
 
 ## Other rules
 - The floor is flat, so a home on a slope has the same lid as one by the river.
-- "Without heat" covers just a heater's size and its hookups, and not a shared power line's
-  capacity, outages or the price of fuel.
+- "Without heat" covers a heater's size, its hookups and the supplies that valley.json lists, and
+  not outages or the price of fuel.
 - Benefit counts outdoor smoke where people live, at all hours, and every resident counts the same.
 - A plan never passes over the best value that it can afford, even to get more benefit in all.
 - Weather holds for its whole hour, and the lid moves at the start of the hour.
@@ -39,6 +43,15 @@ None.
 - An upgraded home keeps its firing times.
 - A home whose stove is already too small only gets an upgrade that meets its whole need.
 - In a plan, a tie goes to the row that's first in homes.csv, and then to the upgrade that's first.
+- If households of one row tie for the same upgrade, one with no upgrade yet goes first, and then
+  the one whose upgrade is first in valley.json.
+- A plan never makes a change that doesn't help, or takes an upgrade away, just to free room.
+- A home that lists the same supply twice is on it once, as with a hookup that's listed twice.
+- A home whose present stove draws on a hookup that it lists no supply for frees no kW there.
+- A household can be waiting for several limits, and counts once for each of them.
+- kW with more than three decimals are refused, and not rounded.
+- A plan that buys nothing says whether that's for want of money, of room or of a helpful upgrade.
+- In the ranking, an upgrade that frees kW leaves them for the households that are tried after it.
 - In the ranking, a tie goes to the district that's first in homes.csv, and then to the upgrade.
 - Benefits and benefits per cost are rounded to about nine digits before they're compared, so that
   two that are equal on paper tie, unless they happen to round apart. That's rare, but gets likelier
