@@ -49,7 +49,8 @@ None.
 - A home that lists the same supply twice is on it once, as with a hookup that's listed twice.
 - A home whose present stove draws on a hookup that it lists no supply for frees no kW there.
 - A household can be waiting for several limits, and counts once for each of them.
-- kW with more than three decimals are refused, and not rounded.
+- kW with more than three decimals are refused, and not rounded. A stock, like a cost, is written
+  without a decimal point.
 - A plan that buys nothing says whether that's for want of money, of room or of a helpful upgrade.
 - In the ranking, an upgrade that frees kW leaves them for the households that are tried after it.
 - In the ranking, a tie goes to the district that's first in homes.csv, and then to the upgrade.

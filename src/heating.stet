@@ -5,6 +5,7 @@ import ./weather { ClockHour }
 pub type Kilowatts = Decimal(3)
 pub type Grams = Decimal(6)  // So a unit is a microgram.
 pub type Heat = Kilowatts where 0 < it <= 100_000
+pub type Power = Kilowatts where it >= 0
 pub type SmokeGrams = Grams where 0 <= it <= 100_000
 pub type Headcount = Int where 0 <= it <= 10_000_000
 
@@ -18,6 +19,7 @@ pub data Stove {
   smoke_g_per_hour: SmokeGrams,
   lighting_smoke_g: SmokeGrams,  // the extra smoke from each cold start
   needs: List<Text>,             // hookups, such as "power"
+  draws_kw: List<Power>,         // for one household, on each of the valley's hookups
 }
 
 pub type Fire = out | just_lit | burning
@@ -38,8 +40,13 @@ pub data Home {
   hookups: List<Text>,
 }
 
-// The cost is for one household.
-pub data Upgrade { name: Text, replaces: List<Text>, stove: Frozen<Stove>, cost: Price }
+pub data Upgrade {
+  name: Text,
+  replaces: List<Text>,
+  stove: Frozen<Stove>,
+  cost: Price,   // for one household
+  stock: Size?,  // a position in the valley's limits
+}
 
 // The micrograms that one household gives off in an hour of the day: an hour's smoke if its fire
 // is alight, and a cold start's if that has just been lit.

@@ -30,6 +30,18 @@ pub fn with_upgrade(entry: Str) -> Text {
   valley_json.replace(`"upgrades": {`, `"upgrades": { ` + entry + ",")
 }
 
+// Adds these supplies, and has the electric stove draw 5 kW.
+pub fn with_supplies(entries: [Text], json: Str = valley_json) -> Text {
+  json
+    .replace(`"stoves":`, "\"supplies\": \{ {entries.join(", ")} }, \"stoves\":")
+    .replace(`"needs": ["power"] }`, `"needs": ["power"], "draws_kw": { "power": 5 } }`)
+}
+
+pub fn supply(name: Str, spare_kw: Str, fed_by: Str = "", hookup: Str = "power") -> Text {
+  above = if fed_by.is_empty() { "" } else { ", \"fed_by\": \"{fed_by}\"" }
+  "\"{name}\": \{ \"hookup\": \"{hookup}\", \"spare_kw\": {spare_kw}{above} }"
+}
+
 pub fn with_walls(json: Str, walls: [Side]) -> Text {
   names = walls.map(side => "\"{side.name}\"").join(", ")
   json.replace(`"cell_m"`, "\"walls\": [{names}], \"cell_m\"")

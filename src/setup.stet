@@ -1,13 +1,18 @@
-// Reads valley.json, which has the grid, the air, the stoves, the firing times and the upgrades.
+// Reads valley.json, which has the grid, the air, the supplies, the stoves, the firing times and
+// the upgrades.
 import json { Json }
 import ./grid { Grid }
-import ./heating { Firing, Heat, Price, SmokeGrams, Stove, Upgrade }
+import ./heating { Firing, Heat, Power, Price, SmokeGrams, Stove, Upgrade }
+import ./limits { Amount, Limit, Limits }
 import ./weather { Atmosphere, ClockHour }
 
 pub data Setup {
   grid: Grid,
   atmosphere: Atmosphere,
   hookups: List<Text>,
+  supplies: Map<Text, Size>,   // positions in the limits
+  limited_hookups: Set<Text>,  // those that have supplies
+  limits: Limits,
   stoves: Map<Text, Frozen<Stove>>,
   firings: Map<Text, Firing>,
   upgrades: List<Upgrade>,
@@ -16,26 +21,32 @@ pub data Setup {
 // A mistake in an input file. The message begins with where it is.
 pub data BadInput { message: Text }
 
-// homes.csv separates a home's hookups by spaces.
-type Hookup = Text where it.words().count() == 1 and it == it.trim(), "must be one word"
+// homes.csv separates a home's hookups and supplies by spaces.
+fn is_one_word(name: Str) -> Bool { name.words().count() == 1 and name == name.trim() }
+
+type Hookup = Text where is_one_word(it), "must be one word"
 
 data SetupFile is Json {
   grid: Grid,
   air: Atmosphere,
   hookups: List<Hookup> = [],
+  supplies: Map<Text, SupplyEntry> = Map(),
   stoves: Map<Text, StoveEntry>,
   firings: Map<Text, List<Burn>>,
   upgrades: Map<Text, UpgradeEntry> = Map(),
 }
+
+data SupplyEntry { hookup: Text, spare_kw: Power, fed_by: Text? }
 
 data StoveEntry {
   heat_kw: Heat,
   smoke_g_per_hour: SmokeGrams,
   lighting_smoke_g: SmokeGrams = 0,
   needs: List<Text>,
+  draws_kw: Map<Text, Power> = Map(),
 }
 
-data UpgradeEntry { replaces: List<Text>, stove: Text, cost: Price }
+data UpgradeEntry { replaces: List<Text>, stove: Text, cost: Price, stock: Amount? }
 
 // A fire that's lit at `from` o'clock and is out by `to`, which may be on the next day.
 data Burn { from: ClockHour, to: EndHour }
@@ -46,25 +57,99 @@ type EndHour = Int where 0 <= it <= 24
 pub fn parse(text: Str) -> Setup {
   file = json.decode_strict<SetupFile>(text) catch e { fail mistake(e.public_message()) }
 
+  var supplies = Map<Text, Size>()
+  for at, name in file.supplies.keys() { supplies[name] = at }
+  var all = file.supplies.map((name, entry) => to_supply(name, entry, file, supplies))
+  set_depths(edit all)
+  limited_hookups = Set.of(file.supplies.map((_, entry) => entry.hookup))
+
   var stoves = Map<Text, Frozen<Stove>>()
   for name, entry in file.stoves {
-    stoves[name] = Frozen.of(to_stove(name, entry, file.hookups))
+    stoves[name] = Frozen.of(to_stove(name, entry, file.hookups, limited_hookups))
   }
 
   var firings = Map<Text, Firing>()
   for name, burns in file.firings { firings[name] = to_firing(name, burns) }
 
-  upgrades = file.upgrades.map((name, entry) => to_upgrade(name, entry, stoves))
-  Setup { grid: file.grid, atmosphere: file.air, hookups: file.hookups, stoves, firings, upgrades }
+  var upgrades = List<Upgrade>()
+  for name, entry in file.upgrades {
+    upgrades.push(to_upgrade(name, entry, stoves, stock: entry.stock.map(_ => all.size)))
+    if entry.stock is some(available) { all.push(Limit { name, available }) }
+  }
+
+  Setup {
+    grid: file.grid,
+    atmosphere: file.air,
+    hookups: file.hookups,
+    supplies,
+    limited_hookups,
+    limits: Limits { all },
+    stoves,
+    firings,
+    upgrades,
+  }
 }
 
-fn to_stove(name: Str, entry: StoveEntry, hookups: [Text]) -> Stove {
+fn to_supply(name: Str, entry: SupplyEntry, file: SetupFile, positions: Map<Text, Size>) -> Limit {
+  if not is_one_word(name) {
+    fail mistake("\"supplies.{name}\": its name must be one word")
+  }
+
+  if file.hookups.has(name) {
+    fail mistake("\"supplies.{name}\": a hookup already has that name")
+  }
+
+  hookup = file.hookups.find_where(each => each == entry.hookup)
+    else fail mistake("\"supplies.{name}.hookup\": there's no hookup called \"{entry.hookup}\"")
+
+  supply = Limit { name, available: entry.spare_kw.units, hookup }
+  above = entry.fed_by else return supply
+  place = "\"supplies.{name}.fed_by\""
+  fed_by = positions.get(above) else fail mistake("{place}: there's no supply called \"{above}\"")
+  if file.supplies[above].hookup != entry.hookup {
+    fail mistake("{place}: \"{above}\" isn't a supply of \"{entry.hookup}\"")
+  }
+
+  Limit { ..supply, fed_by }
+}
+
+// Refuses a loop. Each supply is only climbed past once, however long the chains are.
+fn set_depths(edit supplies: List<Limit>) {
+  for start in 0..supplies.size {
+    var climbed = Set<Size>(), at: Size = start
+    while supplies[at].depth == 0 and supplies[at].fed_by is some(above) {
+      if not climbed.add(at) {
+        fail mistake("\"supplies.{supplies[at].name}.fed_by\": leads back to it in a loop")
+      }
+
+      at = above
+    }
+
+    for steps, below in climbed.keys().reversed() {
+      supplies[below].depth = supplies[at].depth + steps + 1
+    }
+  }
+}
+
+fn to_stove(name: Str, entry: StoveEntry, hookups: [Text], limited: Set<Text>) -> Stove {
   if entry.needs.first_where(hookup => not hookups.has(hookup)) is some(unknown) {
     fail mistake("\"stoves.{name}.needs\": there's no hookup called \"{unknown}\"")
   }
 
-  StoveEntry { heat_kw, smoke_g_per_hour, lighting_smoke_g, needs } = entry
-  Stove { name, heat_kw, smoke_g_per_hour, lighting_smoke_g, needs }
+  StoveEntry { heat_kw, smoke_g_per_hour, lighting_smoke_g, needs, draws_kw: draws } = entry
+  place = "\"stoves.{name}.draws_kw\""
+  for hookup, _ in draws {
+    if not needs.has(hookup) { fail mistake("{place}: the stove doesn't need \"{hookup}\"") }
+  }
+
+  for hookup in needs {
+    if limited.has(hookup) and not draws.has(hookup) {
+      fail mistake("{place}: is needed for \"{hookup}\", which has supplies")
+    }
+  }
+
+  draws_kw: List<Power> = hookups.map(hookup => draws.get(hookup) else 0)
+  Stove { name, heat_kw, smoke_g_per_hour, lighting_smoke_g, needs, draws_kw }
 }
 
 fn to_firing(name: Str, burns: [Burn]) -> Firing {
@@ -83,14 +168,19 @@ fn to_firing(name: Str, burns: [Burn]) -> Firing {
   firing
 }
 
-fn to_upgrade(name: Str, entry: UpgradeEntry, stoves: Map<Text, Frozen<Stove>>) -> Upgrade {
+fn to_upgrade(
+  name: Str,
+  entry: UpgradeEntry,
+  stoves: Map<Text, Frozen<Stove>>,
+  stock: Size?,
+) -> Upgrade {
   if entry.replaces.first_where(stove => not stoves.has(stove)) is some(unknown) {
     fail mistake("\"upgrades.{name}.replaces\": there's no stove called \"{unknown}\"")
   }
 
   stove = stoves.get(entry.stove)
     else fail mistake("\"upgrades.{name}.stove\": there's no stove called \"{entry.stove}\"")
-  Upgrade { name, replaces: entry.replaces, stove, cost: entry.cost }
+  Upgrade { name, replaces: entry.replaces, stove, cost: entry.cost, stock }
 }
 
 fn mistake(message: Str) -> BadInput { BadInput { message: "valley.json: {message}" } }

@@ -1,8 +1,8 @@
 import ./heating { Fire }
-import ./samples { valley_json }
+import ./samples { supply, valley_json, with_supplies }
 
-fn refusal(before: Str, after: Str) -> Text {
-  _ = parse(valley_json.replace(before, after)) catch e { return e.message }
+fn refusal(before: Str, after: Str, text: Str = valley_json) -> Text {
+  _ = parse(text.replace(before, after)) catch e { return e.message }
   "accepted"
 }
 
@@ -115,4 +115,87 @@ test "a refusal names the stove, firing or upgrade at fault" {
 test "broken JSON is refused, with its line and column" {
   expect refusal(`"columns": 3,`, `"columns": 3`)
     == "valley.json: must be JSON, but has a syntax error at line 2, column 26"
+}
+
+fn supply_refusal(entries: [Text]) -> Text {
+  _ = parse(with_supplies(entries)) catch e { return e.message.trim_prefix("valley.json: ") }
+  "accepted"
+}
+
+test "the limits are the supplies, in watts, and then the stocks" {
+  text = with_supplies([supply("east", "0.001", "sub"), supply("sub", "900")])
+  setup = parse(text.replace("3000000", `3000000, "stock": 7`))
+  expect setup.limits.all == [
+    Limit { name: "east", available: 1, hookup: 0, fed_by: 1, depth: 1 },
+    Limit { name: "sub", available: 900_000, hookup: 0 },
+    Limit { name: "Heater", available: 7 },
+  ]
+
+  expect setup.upgrades.map(upgrade => upgrade.stock) == [none, 2]
+  expect setup.upgrades[1].stove.draws_kw == [5, 0]
+}
+
+test "a supply needs a known hookup, and one word of its own for a name" {
+  expect supply_refusal([supply("east", "1", hookup: "steam")])
+    == `"supplies.east.hookup": there's no hookup called "steam"`
+  expect supply_refusal([supply("gas", "1")]) == `"supplies.gas": a hookup already has that name`
+
+  name = each("far east", " east", "")
+  expect supply_refusal([supply(name, "1")]) == "\"supplies.{name}\": its name must be one word"
+}
+
+test "a supply can only be fed by another of its hookup" {
+  expect supply_refusal([supply("east", "1", "sub")])
+    == `"supplies.east.fed_by": there's no supply called "sub"`
+  expect supply_refusal([supply("east", "1", "main"), supply("main", "1", hookup: "gas")])
+    == `"supplies.east.fed_by": "main" isn't a supply of "power"`
+  expect supply_refusal([supply("east", "1", "east")])
+    == `"supplies.east.fed_by": leads back to it in a loop`
+}
+
+test "however four supplies feed each other, one in a loop is named, or they're accepted" {
+  for code in 0..625 {
+    // A 4 stands for no supply.
+    above = [code % 5, code / 5 % 5, code / 25 % 5, code / 125, 4]
+    message = supply_refusal(List.filled_by(4, at => {
+      supply("s{at}", "1", if above[at] == 4 { "" } else { "s{above[at]}" })
+    }))
+
+    looped = above.map(at => above[above[above[at]]]).filter(at => at != 4)
+    if looped.is_empty() {
+      expect message == "accepted"
+    } else {
+      expect looped.any(at => message == "\"supplies.s{at}.fed_by\": leads back to it in a loop")
+    }
+  }
+}
+
+test "a stove says what it draws on each supplied hookup that it needs, and on none that it doesn't" {
+  text = with_supplies([supply("east", "1")])
+  expect refusal(`, "draws_kw": { "power": 5 }`, each("", `, "draws_kw": {}`), text)
+    == `valley.json: "stoves.electric.draws_kw": is needed for "power", which has supplies`
+  expect refusal(`["power"]`, `["power", "gas"]`, text) == "accepted"
+  expect supply_refusal([]) == "accepted"
+
+  other = each("gas", "steam", "east")
+  expect refusal(`"power": 5`, "\"power\": 5, \"{other}\": 0", text)
+    == "valley.json: \"stoves.electric.draws_kw\": the stove doesn't need \"{other}\""
+}
+
+test "an amount may be 0, but not negative or too fine" {
+  text = with_supplies([supply("east", "1")]).replace("3000000", `3000000, "stock": 7`)
+  (field, was, too_fine, place) = each(
+    ("spare_kw", "1", "1.0005", "supplies.east.spare_kw"),
+    ("power", "5", "0.0001", "stoves.electric.draws_kw.power"),
+    ("stock", "7", "6.5", "upgrades.Heater.stock"),
+  )
+
+  given = "\"{field}\": {was}"
+  for amount in ["0", "9000000000000000"] {
+    expect refusal(given, "\"{field}\": {amount}", text) == "accepted"
+  }
+
+  for amount in ["-1", "-0.001", too_fine] {
+    expect refusal(given, "\"{field}\": {amount}", text).starts_with("valley.json: \"{place}\": ")
+  }
 }
