@@ -1,7 +1,7 @@
 // These tests run the real main on a simulated machine.
 import server/scenarios { CommandResult, run_command, start_command, write_file }
 import ./grid { Side }
-import ./samples { homes_csv, hourly, valley_json, with_walls }
+import ./samples { homes_csv, hourly, supply, valley_json, with_walls }
 
 // The wind blows from the gers in the west, over the flats, to the gers in the east.
 const homes: [Str] = [
@@ -331,6 +331,94 @@ test "a trade is valued in the hours when its own fire burns" with scenarios {
       "East,3,1,1,coal,Heater,5,15000000,65.000000,4.333333",
     ]
   })
+}
+
+// A stove of 7 kW. It needs power if it draws any.
+fn stove(name: Str, smoke_g: Int, draws_kw: Str = "") -> Text {
+  needs: Text = if draws_kw.is_empty() {
+    "[]"
+  } else {
+    "[\"power\"], \"draws_kw\": \{ \"power\": {draws_kw} }"
+  }
+
+  "\"{name}\": \{ \"heat_kw\": 7, \"smoke_g_per_hour\": {smoke_g}, \"needs\": {needs} }"
+}
+
+fn upgrade(name: Str, from: Str, to: Str, millions: Int, stock: Int? = none) -> Text {
+  limit: Text = if stock is some(units) { ", \"stock\": {units}" } else { "" }
+  "\"{name}\": \{ \"replaces\": [\"{from}\"], \"stove\": \"{to}\", \"cost\": {millions}000000{limit} }"
+}
+
+// A valley of one cell and two calm hours, which has a coal stove besides these.
+data LimitedCell {
+  supplies: List<Text> = [],
+  stoves: List<Text>,
+  upgrades: List<Text>,
+  homes: List<Text>,
+}
+
+fn LimitedCell.run(self, scene: fn()) {
+  with_one_cell([], () => {
+    write_file("v/homes.csv", homes_csv(@homes.map(row => row[..])))
+    write_file(
+      "v/valley.json",
+      """
+        \{
+          "grid": \{ "columns": 1, "rows": 1, "cell_m": 1000 },
+          "air": \{ "top_m": 1000, "mixing_m2_s": 0, "lid_leak_m_s": 0, "settling_m_s": 0 },
+          "hookups": ["power", "gas"],
+          "supplies": \{ {@supplies.join(", ")} },
+          "stoves": \{ {stove("coal", 48)}, {@stoves.join(", ")} },
+          "firings": \{ "early": [\{ "from": 0, "to": 1 }], "late": [\{ "from": 1, "to": 2 }] },
+          "upgrades": \{ {@upgrades.join(", ")} }
+        }
+        """,
+    )
+    scene()
+  })
+}
+
+fn pumps_on_two_lines() -> LimitedCell {
+  LimitedCell {
+    supplies: [supply("west", "3.3", "sub"), supply("sub", "5.5"), supply("east", "10", "sub")],
+    stoves: [stove("pump", 0, "1.1")],
+    upgrades: [upgrade("Heat pump", "coal", "pump", 3, stock: 6)],
+    homes: [
+      "West,1,1,5,40,coal,early,4,west",
+      "East,1,1,5,40,coal,late,4,east gas",
+      "East,1,1,2,20,coal,early,4,",
+    ],
+  }
+}
+
+test "a bare hookup that has supplies is refused" with scenarios {
+  var cell = pumps_on_two_lines()
+  cell.homes[1] = "East,1,1,5,40,coal,late,4,power gas"
+  cell.run(
+    () => expect_all_commands_refuse(
+      `homes.csv: line 3: "power" has supplies, so list the home's supply in its place`
+    )
+  )
+}
+
+test "supplies that feed each other are refused" with scenarios {
+  var cell = pumps_on_two_lines()
+  cell.supplies[1] = supply("sub", "5.5", "east")
+  cell.run(
+    () => expect_all_commands_refuse(
+      `valley.json: "supplies.sub.fed_by": leads back to it in a loop`
+    )
+  )
+}
+
+test "a stove that doesn't say what it draws from a supply is refused" with scenarios {
+  var cell = pumps_on_two_lines()
+  cell.stoves[0] = stove("pump", 0).replace("[]", `["power"]`)
+  cell.run(
+    () => expect_all_commands_refuse(
+      `valley.json: "stoves.pump.draws_kw": is needed for "power", which has supplies`
+    )
+  )
 }
 
 test "too much smoke to count exits with 1" with scenarios {

@@ -4,6 +4,7 @@ import time
 import unicode
 import ./grid { Grid }
 import ./heating { Headcount, Heat, Home, Upgrade }
+import ./limits { Limits }
 import ./setup { BadInput, Setup }
 import ./weather { Atmosphere, ClockHour, Degrees, Hour, Meters, Wind, WindSpeed }
 
@@ -11,6 +12,7 @@ pub type Valley {
   pub readonly grid: Grid,
   pub readonly atmosphere: Atmosphere,
   pub upgrades: List<Upgrade>,
+  pub readonly limits: Limits,
   pub readonly districts: List<Text>,
   pub readonly homes: List<Home>,
   pub readonly hours: List<Hour>,
@@ -128,8 +130,8 @@ pub fn parse(valley_json: Str, homes_csv: Str, weather_csv: Str) -> Valley {
 
   if hours.is_empty() { fail no_rows("weather.csv") }
 
-  Setup { grid, atmosphere, upgrades, .. } = given
-  Valley { grid, atmosphere, upgrades, districts: districts.keys(), homes, hours }
+  Setup { grid, atmosphere, upgrades, limits, .. } = given
+  Valley { grid, atmosphere, upgrades, limits, districts: districts.keys(), homes, hours }
 }
 
 // Passes each row and its line number to `handle`.
@@ -208,12 +210,32 @@ fn to_home(entry: HomeRow, line: Size, district: Size, given: Setup) -> Home {
 
   stove = given.stoves.get(entry.stove) else fail undeclared("stove", entry.stove)
   firing = given.firings.get(entry.firing) else fail undeclared("firing", entry.firing)
-  hookups = entry.hookups.words().map(word => Text(word))
-  for hookup in hookups {
-    if not given.hookups.has(hookup) { fail undeclared("hookup", hookup) }
+  (hookups, supplies) = to_hookups_and_supplies(entry.hookups, given)
+  Home { line, district, cell, households, residents, stove, firing, heat_kw, hookups, supplies }
+}
+
+fn to_hookups_and_supplies(listed: Str, given: Setup) -> (List<Text>, List<Size>) {
+  var hookups = List<Text>(), supplies = List<Size>()
+  for word in listed.words() {
+    if given.supplies.get(word) is some(supply) {
+      if supplies.has(supply) { continue }
+      hookup = given.hookups[given.limits.all[supply].hookup else panic("a supply has a hookup")]
+      if hookups.has(hookup) {
+        fail BadRow { reason: "\"{word}\" is a second supply of \"{hookup}\"" }
+      }
+
+      supplies.push(supply)
+      hookups.push(hookup)
+    } else if given.limited_hookups.has(word) {
+      fail BadRow { reason: "\"{word}\" has supplies, so list the home's supply in its place" }
+    } else if given.hookups.has(word) {
+      hookups.push(word)
+    } else {
+      fail undeclared(if given.supplies.is_empty() { "hookup" } else { "hookup or supply" }, word)
+    }
   }
 
-  Home { line, district, cell, households, residents, stove, firing, heat_kw, hookups }
+  (hookups, supplies)
 }
 
 fn undeclared(kind: Str, name: Str) -> BadRow {

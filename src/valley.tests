@@ -1,6 +1,6 @@
 import random
 import ./grid { Side }
-import ./samples { homes_csv, hourly, valley_json, weather_csv, with_walls }
+import ./samples { homes_csv, hourly, supply, valley_json, weather_csv, with_supplies, with_walls }
 
 const good_home = "Ger,1,1,10,40,coal,always,5,power"
 const good_hour = "2027-01-07,23,100,270,1,,"
@@ -278,4 +278,26 @@ test "a file with no rows, or a missing column, is refused" {
   expect refusal(homes_csv([good_home]), weather_csv([])) == "weather.csv: there are no rows"
   expect refusal(homes_csv([good_home]).replace("heat_kw", "heat"), "")
     == "homes.csv: heat_kw: there's no column with this name (no field matches 'heat'), on line 2"
+}
+
+fn two_lines() -> Text {
+  with_supplies([supply("sub", "9"), supply("east", "5", "sub")])
+}
+
+test "a home's supply gives it that hookup" {
+  row = "Ger,1,1,10,40,coal,always,5," + each("east gas", "east gas east")
+  home = parse(two_lines(), homes_csv([row]), weather_csv([good_hour])).homes[0]
+  expect home.hookups == ["power", "gas"] and home.supplies == [1]
+}
+
+test "a bare hookup that has supplies is refused, and so is a second or unknown supply" {
+  (listed, reason) = each(
+    ("power gas", `"power" has supplies, so list the home's supply in its place`),
+    ("east power", `"power" has supplies, so list the home's supply in its place`),
+    ("east gas sub", `"sub" is a second supply of "power"`),
+    ("west", `valley.json has no hookup or supply called "west"`),
+  )
+
+  homes = homes_csv(["Ger,1,1,10,40,coal,always,5,{listed}"])
+  expect refusal(homes, weather_csv([good_hour]), two_lines()) == "homes.csv: line 2: {reason}"
 }
