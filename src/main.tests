@@ -421,6 +421,37 @@ test "a stove that doesn't say what it draws from a supply is refused" with scen
   )
 }
 
+test "each row of the ranking has all the room, and gives it to the highest benefit"
+    with scenarios {
+  cell = LimitedCell {
+    supplies: [supply("line", "15")],
+    stoves: [stove("clean", 12), stove("electric", 0, "5")],
+    upgrades: [
+      upgrade("Clean stove", "coal", "clean", 1, stock: 5),
+      upgrade("Heater", "coal", "electric", 3),
+    ],
+    homes: [
+      "West,1,1,4,30,coal,late,4,line",
+      "West,1,1,2,20,coal,early,4,line",
+      "East,1,1,5,50,coal,late,4,line",
+    ],
+  }
+
+  cell.run(() => {
+    expect printed("rank v --csv") == """
+      rank,district,upgrade,households,unfit_households,cost_million_mnt,benefit,benefit_per_million_mnt
+      1,West,Heater,3,3,9.000000,87.000000,9.666667
+      2,West,Clean stove,5,1,5.000000,84.750000,16.950000
+      3,East,Clean stove,5,0,5.000000,48.750000,9.750000
+      4,East,Heater,3,2,9.000000,39.000000,4.333333
+
+      """
+
+    expect printed("rank v")
+      .ends_with("couldn't heat them, or the supplies or the stock had no room for them.\n")
+  })
+}
+
 test "too much smoke to count exits with 1" with scenarios {
   with_tool(() => {
     write_file("v/valley.json", valley_json.replace("36", "100000"))

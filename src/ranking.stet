@@ -1,6 +1,7 @@
 // Ranks the upgrades of each district by what they'd do if every home that can take one got it.
 import cli
 import ./harm { Harm }
+import ./room { Room }
 import ./sheet { Cell, Sheet, column }
 import ./ties
 import ./valley { Valley }
@@ -14,19 +15,26 @@ data Entry {
   district: Size,
   upgrade: Size,
   households: Int = 0,
-  unfit: Int = 0,  // households that have a stove it replaces, but that it couldn't heat
+  // households that have a stove it replaces, but that it couldn't heat or has no room for
+  unfit: Int = 0,
   cost: i128 = 0,
   benefit: F64 = 0.0,
 }
 
 pub fn to_text(valley: Valley, harm: Harm, order: Order) -> Text {
+  no_room = if valley.limits.all.is_empty() {
+    ""
+  } else {
+    ", or the supplies or the stock had no room for them"
+  }
+
   """
     Upgrades ranked by the exposure that they avoid, {valley.period()}
 
     {to_sheet(valley, harm, order).to_text()}
     Benefit is the drop in mean µg/m³, summed over everyone in the valley.
     Each row stands alone: a home can appear in several, but can only get one upgrade.
-    Unfit households are left out, since the upgrade couldn't heat them.
+    Unfit households are left out, since the upgrade couldn't heat them{no_room}.
 
     """
 }
@@ -64,24 +72,52 @@ pub fn to_sheet(valley: Valley, harm: Harm, order: Order) -> Sheet {
 
 // The best comes first. Ties keep the order of the input.
 fn rank(valley: Valley, harm: Harm, order: Order) -> List<Entry> {
-  var entries = Map<(Size, Size), Entry>()
-  for home in valley.homes {
-    for at, upgrade in valley.upgrades {
-      if not upgrade.applies_to(home) { continue }
-      edit entry =
-        entries.get_or_insert((home.district, at), Entry { district: home.district, upgrade: at })
-      if upgrade.stove.can_heat(home) {
-        entry.households += home.households
-        entry.cost += i128(home.households) * upgrade.cost
-        entry.benefit += F64(home.households) * harm.avoided(home, upgrade.stove)
-      } else {
-        entry.unfit += home.households
-      }
+  var districts = List.filled(valley.districts.size, List<Size>())
+  for row, home in valley.homes { districts[home.district].push(row) }
+
+  var entries = List<Entry>()
+  for district, rows in districts {
+    for upgrade in 0..valley.upgrades.size {
+      if Entry.of(valley, harm, district, rows, upgrade) is some(entry) { entries.push(entry) }
     }
   }
 
-  entries.values()
-    .sorted_by(entry => (-ties.level(entry.score(order)), entry.district, entry.upgrade))
+  entries.sorted_by(entry => (-ties.level(entry.score(order)), entry.district, entry.upgrade))
+}
+
+// Gives the upgrade to the district's rows, with all the stock and spare kW to itself. Returns none
+// if it replaces none of their stoves.
+fn Entry.of(valley: Valley, harm: Harm, district: Size, rows: [Size], at: Size) -> Entry? {
+  upgrade = valley.upgrades[at]
+  if not rows.any(row => upgrade.applies_to(valley.homes[row])) { return none }
+
+  var entry = Entry { district, upgrade: at }, suitable = List<(Size, F64)>()
+  for row in rows {
+    home = valley.homes[row]
+    if not upgrade.applies_to(home) { continue }
+    if upgrade.stove.can_heat(home) {
+      suitable.push((row, harm.avoided(home, upgrade.stove)))
+    } else {
+      entry.unfit += home.households
+    }
+  }
+
+  // The order only matters if room can run out.
+  if not valley.limits.all.is_empty() {
+    suitable.sort_by_int(((_, benefit)) => -ties.level(benefit))
+  }
+
+  var left = Room.of(valley.limits)
+  for (row, benefit) in suitable {
+    home = valley.homes[row]
+    count = left.change(home, none, upgrade, home.households)
+    entry.households += count
+    entry.unfit += home.households - count
+    entry.cost += i128(count) * upgrade.cost
+    entry.benefit += F64(count) * benefit
+  }
+
+  entry
 }
 
 fn Entry.millions(self) -> F64 { F64(@cost) / 1e6 }

@@ -1,5 +1,5 @@
 import random
-import ./samples { homes_csv, hourly, valley_json, with_upgrade }
+import ./samples { homes_csv, hourly, supply, valley_json, with_supplies, with_upgrade }
 import ./valley
 
 fn ranked(json: Str, homes: [Str], order: Order) -> List<Text> {
@@ -84,4 +84,15 @@ test "a cost is exactly the households times the price" (seed: u32) {
   cost = price * (large_row + small_rows)
   expect printed_cost(price, large_row, small_rows)
     == "{cost / 1_000_000}.{(cost % 1_000_000).zero_pad(6)}"
+}
+
+test "each household is tried once, and a tie goes to the row that's listed first" {
+  // A heater adds 5 kW in place of coal, and frees 5 kW in place of this, which is as smoky.
+  hybrid = `"hybrid": { "heat_kw": 8, "smoke_g_per_hour": 36, "needs": ["power"], "draws_kw": { "power": 10 } },`
+  json = with_supplies([supply("line", "0")])
+    .replace(`"stoves": {`, `"stoves": { ` + hybrid)
+    .replace(`["coal", "clean"]`, `["coal", "hybrid"]`)
+  homes = ["A,1,1,3,9,coal,always,5,line", "A,1,1,2,9,hybrid,always,5,line"]
+  expect ranked(json, homes, :value) == ["A Clean stove 3/0", "A Heater 2/3"]
+  expect ranked(json, homes.reversed(), :value) == ["A Clean stove 3/0", "A Heater 4/1"]
 }
