@@ -1,6 +1,7 @@
 // Ranks the upgrades of each district by what they'd do if every home that can take one got it.
 import cli
 import ./harm { Harm }
+import ./heating { Upgrade }
 import ./room { Room }
 import ./sheet { Cell, Sheet, column }
 import ./ties
@@ -19,6 +20,8 @@ data Entry {
   unfit: Int = 0,
   cost: i128 = 0,
   benefit: F64 = 0.0,
+  // suitable rows that may lack room, with one household's benefit
+  untried: List<(Size, F64)> = [],
 }
 
 pub fn to_text(valley: Valley, harm: Harm, order: Order) -> Text {
@@ -72,52 +75,46 @@ pub fn to_sheet(valley: Valley, harm: Harm, order: Order) -> Sheet {
 
 // The best comes first. Ties keep the order of the input.
 fn rank(valley: Valley, harm: Harm, order: Order) -> List<Entry> {
-  var districts = List.filled(valley.districts.size, List<Size>())
-  for row, home in valley.homes { districts[home.district].push(row) }
-
-  var entries = List<Entry>()
-  for district, rows in districts {
-    for upgrade in 0..valley.upgrades.size {
-      if Entry.of(valley, harm, district, rows, upgrade) is some(entry) { entries.push(entry) }
+  var entries = Map<(Size, Size), Entry>()
+  for row, home in valley.homes {
+    for at, upgrade in valley.upgrades {
+      if not upgrade.applies_to(home) { continue }
+      edit entry =
+        entries.get_or_insert((home.district, at), Entry { district: home.district, upgrade: at })
+      if not upgrade.stove.can_heat(home) {
+        entry.unfit += home.households
+      } else if valley.limits.all.is_empty() {
+        entry.add(upgrade, home.households, harm.avoided(home, upgrade.stove))
+      } else {
+        entry.untried.push((row, harm.avoided(home, upgrade.stove)))
+      }
     }
   }
 
-  entries.sorted_by(entry => (-ties.level(entry.score(order)), entry.district, entry.upgrade))
+  for _, edit entry in entries { entry.try_within_limits(valley) }
+
+  entries.values()
+    .sorted_by(entry => (-ties.level(entry.score(order)), entry.district, entry.upgrade))
 }
 
-// Gives the upgrade to the district's rows, with all the stock and spare kW to itself. Returns none
-// if it replaces none of their stoves.
-fn Entry.of(valley: Valley, harm: Harm, district: Size, rows: [Size], at: Size) -> Entry? {
-  upgrade = valley.upgrades[at]
-  if not rows.any(row => upgrade.applies_to(valley.homes[row])) { return none }
-
-  var entry = Entry { district, upgrade: at }, suitable = List<(Size, F64)>()
-  for row in rows {
+// The entry has all the stock and spare kW to itself, and the highest benefit is tried first.
+fn Entry.try_within_limits(edit self, valley: Valley) {
+  upgrade = valley.upgrades[@upgrade]
+  var left = Room.of(valley.limits), rows = replace(edit @untried, [])
+  rows.sort_by_int(((_, benefit)) => -ties.level(benefit))
+  for (row, benefit) in rows {
     home = valley.homes[row]
-    if not upgrade.applies_to(home) { continue }
-    if upgrade.stove.can_heat(home) {
-      suitable.push((row, harm.avoided(home, upgrade.stove)))
-    } else {
-      entry.unfit += home.households
-    }
+    fitting = left.change(home, none, upgrade, home.households)
+    @add(upgrade, fitting, benefit)
+    @unfit += home.households - fitting
   }
+}
 
-  // The order only matters if room can run out.
-  if not valley.limits.all.is_empty() {
-    suitable.sort_by_int(((_, benefit)) => -ties.level(benefit))
-  }
-
-  var left = Room.of(valley.limits)
-  for (row, benefit) in suitable {
-    home = valley.homes[row]
-    count = left.change(home, none, upgrade, home.households)
-    entry.households += count
-    entry.unfit += home.households - count
-    entry.cost += i128(count) * upgrade.cost
-    entry.benefit += F64(count) * benefit
-  }
-
-  entry
+// The benefit is for one household.
+fn Entry.add(edit self, upgrade: Upgrade, households: Int, benefit: F64) {
+  @households += households
+  @cost += i128(households) * upgrade.cost
+  @benefit += F64(households) * benefit
 }
 
 fn Entry.millions(self) -> F64 { F64(@cost) / 1e6 }
