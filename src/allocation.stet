@@ -8,10 +8,8 @@ part proofs/allocation
 import ./harm { Harm }
 import ./plan { Allotment, Money, Move, Plan }
 import ./ties
+import ./tournament { Candidate, Tournament, goes_before }
 import ./valley { Valley }
-
-// `value` is the level of the move's extra benefit per extra cost.
-data Candidate { move: Move, value: Int }
 
 pub fn allocate(valley: Valley, harm: Harm, budget: Money) -> Plan {
   // The plan is for this budget and these homes, each of them once.
@@ -26,63 +24,33 @@ pub fn allocate(valley: Valley, harm: Harm, budget: Money) -> Plan {
   // What's left over can't buy any household a step up.
   claim every move: Move { not is_open(harm, result, move) }
 
-  var chosen = Plan.empty(valley, harm, budget), candidates = Heap<Candidate>()
+  var chosen = Plan.empty(valley, harm, budget), rows = Tournament(valley.homes.size)
   spec start = chosen
-  for allotment in 0..chosen.allotments.size {
-    invariant candidates.items().size <= allotment
-    invariant is_in_order(harm, candidates, chosen)
-    invariant every move: Move {
-      if is_open(harm, chosen, move) and move.allotment < allotment {
-        is_covered(harm, candidates.items(), chosen, move)
-      }
-    }
+  for row in 0..chosen.allotments.size {
+    invariant rows.slots.size == chosen.allotments.size
+    invariant every at in 0..row { stands_for(harm, rows.slots[at], chosen, at) }
 
-    add_best_move(harm, edit candidates, chosen, allotment)
+    rows.set(row, best_move(harm, chosen, row))
   }
 
   // Each row has just its best move in the queue. If the money for that has since been spent, no
   // household makes it, and the row's best move of those that still fit takes its place.
-  while candidates.pop(goes_before) is some(best) {
+  while rows.first()?.candidate is some(best) {
     // The queue doesn't grow with the number of upgrades.
-    invariant candidates.items().size <= chosen.allotments.size
+    invariant rows.slots.size == chosen.allotments.size
     invariant chosen.has_offers_of(start)
-    invariant is_in_order(harm, candidates, chosen)
-    invariant every move: Move {
-      if is_open(harm, chosen, move) { is_covered(harm, candidates.items(), chosen, move) }
-    }
+    invariant every at in 0..rows.slots.size { stands_for(harm, rows.slots[at], chosen, at) }
 
-    spec earlier = chosen
     _ = chosen.make(best.move)
-    proof keeps_values(harm, earlier, chosen, candidates.items())
-    proof keeps_others_covered(harm, earlier, chosen, candidates.items(), best.move.allotment)
-    add_best_move(harm, edit candidates, chosen, best.move.allotment)
+    rows.set(best.move.allotment, best_move(harm, chosen, best.move.allotment))
   }
 
   chosen
 }
 
-fn add_best_move(harm: Harm, edit candidates: Heap<Candidate>, chosen: Plan, allotment: Size) {
-  proved require is_in_order(harm, candidates, chosen)
-  claim is_in_order(harm, candidates, chosen)
-  claim candidates.items().size <= (old candidates).items().size + 1
-  claim every move: Move {
-    is_new = move.allotment == allotment and is_open(harm, chosen, move)
-    if is_new or is_covered(harm, (old candidates).items(), chosen, move) {
-      is_covered(harm, candidates.items(), chosen, move)
-    }
-  }
-
-  if best_move(harm, chosen, allotment) is some(best) { candidates.push(best, goes_before) }
-}
-
 // The best of a row's moves that cost more, help more and can be afforded.
 fn best_move(harm: Harm, chosen: Plan, allotment: Size) -> Candidate? {
-  claim if result is some(found) { has_true_value(harm, found, chosen) }
-  claim every move: Move {
-    if move.allotment == allotment and is_open(harm, chosen, move) {
-      result is some(found) and covers(harm, found, chosen, move)
-    }
-  }
+  claim stands_for(harm, result, chosen, allotment)
 
   homes = chosen.allotments[allotment]
   held = homes.held_offers()
@@ -113,12 +81,6 @@ fn best_move(harm: Harm, chosen: Plan, allotment: Size) -> Candidate? {
   }
 
   best
-}
-
-// Ties go to the home that's listed first, and then to the upgrade that is.
-fn goes_before(a: Candidate, b: Candidate) -> Bool {
-  if a.value != b.value { return a.value > b.value }
-  (a.move.allotment, a.move.to) < (b.move.allotment, b.move.to)
 }
 
 // The rest is for the claims. It says what the best move is, apart from the code that finds it.

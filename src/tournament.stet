@@ -1,0 +1,106 @@
+// Keeps track of the best candidate in some numbered slots. Unlike a heap's, any of its candidates
+// can be replaced or withdrawn.
+part proofs/tournament
+
+import ./plan { Move }
+
+// `value` is the level of the move's extra benefit per extra cost.
+pub data Candidate { move: Move, value: Int }
+
+// Ties go to the home that's listed first, then to the upgrade that is, and then to a household
+// that has no upgrade yet, or else has the one that's listed first.
+pub fn goes_before(a: Candidate, b: Candidate) -> Bool {
+  if a.value != b.value { return a.value > b.value }
+  (a.move.allotment, a.move.to, a.move.from else -1)
+    < (b.move.allotment, b.move.to, b.move.from else -1)
+}
+
+// `b` wouldn't go before `a`, where none is worse than any candidate.
+pub spec fn is_as_good(a: Candidate?, b: Candidate?) -> Bool {
+  if b is some(theirs) { a is some(ours) and not goes_before(theirs, ours) }
+}
+
+pub data Winner { slot: Size, candidate: Candidate }
+
+// The slots are a tree, in which 2n + 1 and 2n + 2 are below n. Each slot's winner is the best of
+// its own candidate and all those below it.
+pub type Tournament { pub readonly slots: List<Candidate?>, winners: List<Winner?> }
+  claim @winners.size == @slots.size
+  claim every at in 0..@slots.size { is_played(@slots, @winners, at) }
+
+pub fn Tournament.new(size: Size) -> Tournament {
+  claim result.slots.size == size
+
+  Tournament { slots: List.filled(size, none), winners: List.filled(size, none) }
+}
+
+// Adds an empty slot, and returns its number.
+pub fn Tournament.add_slot(edit self) -> Size {
+  claim @slots == old @slots + [none] and result == old @slots.size
+
+  @slots.push(none)
+  @winners.push(none)
+  @slots.size - 1
+}
+
+pub fn Tournament.first(self) -> Winner? {
+  claim if result is some(winner) {
+    winner.slot < @slots.size and @slots[winner.slot] == winner.candidate
+  }
+
+  claim every at in 0..@slots.size { is_as_good(result?.candidate, @slots[at]) } by {
+    first_is_as_good(self, at)
+  }
+
+  if @winners.is_empty() { return none }
+  proof winner_is_in_its_slot(self, 0)
+  @winners[0]
+}
+
+pub fn Tournament.set(edit self, slot: Size, candidate: Candidate?) {
+  claim @slots == (old @slots).with_item_at(slot, candidate)
+
+  @slots[slot] = candidate
+  var at = slot
+  loop {
+    invariant @winners.size == @slots.size and at < @slots.size
+    invariant every other in 0..@slots.size { other == at or is_played(@slots, @winners, other) }
+
+    winner = play(@slots, @winners, at)
+    if winner == @winners[at] { return }
+    @winners[at] = winner
+    if at == 0 { return }
+    at = (at - 1) / 2
+  }
+}
+
+// The best of a slot's own candidate and the two winners below it.
+fn play(slots: [Candidate?], winners: [Winner?], at: Size) -> Winner? {
+  var best = slots[at].map(candidate => Winner { slot: at, candidate })
+  if 2 * at + 1 < winners.size { best = better(best, winners[2 * at + 1]) }
+  if 2 * at + 2 < winners.size { best = better(best, winners[2 * at + 2]) }
+  best
+}
+
+fn better(a: Winner?, b: Winner?) -> Winner? {
+  holder = a else return b
+  if b is some(rival) and goes_before(rival.candidate, holder.candidate) { b } else { a }
+}
+
+test "the first is the best of what the slots now hold" (changes: List<(u8, Candidate?)>) {
+  var tournament = Tournament(0), slots = List<Candidate?>()
+  for (position, candidate) in changes {
+    expect tournament.add_slot() == slots.size
+    slots.push(none)
+    slots[Int(position) % slots.size] = candidate
+    tournament.set(Int(position) % slots.size, candidate)
+
+    held = slots.filter_map(each => each)
+    if tournament.first() is some(winner) {
+      expect slots[winner.slot] == winner.candidate
+      expect not held.any(each => goes_before(each, winner.candidate))
+    } else {
+      expect held.is_empty()
+    }
+  }
+}
