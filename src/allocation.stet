@@ -1,4 +1,4 @@
-// Spends a budget on upgrades, by benefit per cost.
+// Spends a budget on upgrades, by benefit per cost, within the supplies and the stock.
 //
 // Giving each home its best-value upgrade and stopping there would leave a large budget unspent.
 // So a household that has been given one can still trade it for a dearer one, and that trade
@@ -10,6 +10,7 @@ import ./plan { Allotment, Money, Move, Plan }
 import ./ties
 import ./tournament { Candidate, Tournament, goes_before }
 import ./valley { Valley }
+import ./waitlist { Waitlist }
 
 pub fn allocate(valley: Valley, harm: Harm, budget: Money) -> Plan {
   // The plan is for this budget and these homes, each of them once.
@@ -25,31 +26,40 @@ pub fn allocate(valley: Valley, harm: Harm, budget: Money) -> Plan {
   claim every move: Move { not is_open(harm, result, move) }
 
   var chosen = Plan.empty(valley, harm, budget), rows = Tournament(valley.homes.size)
+  var waitlist = Waitlist(valley.limits)
   spec start = chosen
   for row in 0..chosen.allotments.size {
     invariant rows.slots.size == chosen.allotments.size
     invariant every at in 0..row { stands_for(harm, rows.slots[at], chosen, at) }
 
-    rows.set(row, best_move(harm, chosen, row))
+    rows.set(row, best_move(harm, chosen, row, edit waitlist))
   }
 
-  // Each row has just its best move in the queue. If the money for that has since been spent, no
-  // household makes it, and the row's best move of those that still fit takes its place.
-  while rows.first()?.candidate is some(best) {
+  // Each row has just its best move in the queue. If the money or the room for that has since gone,
+  // no household makes it, and the row's best move of those that still fit takes its place.
+  loop {
     // The queue doesn't grow with the number of upgrades.
     invariant rows.slots.size == chosen.allotments.size
     invariant chosen.has_offers_of(start)
     invariant every at in 0..rows.slots.size { stands_for(harm, rows.slots[at], chosen, at) }
 
-    _ = chosen.make(best.move)
-    rows.set(best.move.allotment, best_move(harm, chosen, best.move.allotment))
+    queued = rows.first()?.candidate
+    best = waitlist.take_best(chosen.room, queued) else queued else break
+
+    // A row's households move together, unless the room that one frees may let a better move in.
+    freed = chosen.limits_freed_by(best.move)
+    most = if waitlist.holds_better(freed, best) { 1 } else { Int.max_value() }
+    _ = chosen.make(best.move, most)
+    waitlist.reopen(chosen.room, freed)
+    rows.set(best.move.allotment, best_move(harm, chosen, best.move.allotment, edit waitlist))
   }
 
   chosen
 }
 
-// The best of a row's moves that cost more, help more and can be afforded.
-fn best_move(harm: Harm, chosen: Plan, allotment: Size) -> Candidate? {
+// The best of a row's moves that cost more, help more, can be afforded and fit. Any better ones
+// that only lack room go on the waitlist.
+fn best_move(harm: Harm, chosen: Plan, allotment: Size, edit waitlist: Waitlist) -> Candidate? {
   claim stands_for(harm, result, chosen, allotment)
 
   homes = chosen.allotments[allotment]
@@ -76,7 +86,13 @@ fn best_move(harm: Harm, chosen: Plan, allotment: Size) -> Candidate? {
       value = ties.level(benefit / F64(cost))
       candidate = Candidate { move: Move { allotment, from, to }, value }
       if best is some(leader) and not goes_before(candidate, leader) { continue }
-      best = candidate
+
+      needs = chosen.needs(candidate.move)
+      if chosen.room.meets(needs) {
+        best = candidate
+      } else {
+        waitlist.add(chosen.room.limits, needs, candidate)
+      }
     }
   }
 

@@ -1,6 +1,8 @@
 import ./heating { Home, Upgrade }
+import ./one_at_a_time
 import ./samples {
-  homes_csv, hourly, is_close, random_valley, rounding_allowance, valley_json, with_upgrade,
+  homes_csv, hourly, is_close, random_limited_valley, random_valley, rounding_allowance,
+  valley_json, with_upgrade,
 }
 import ./simulation
 import ./valley
@@ -295,4 +297,28 @@ test "carrying out a plan avoids the exposure that it promised" (
   before = simulation.today(given).whole_valley.mean
   after = simulation.after(given, chosen).whole_valley.mean
   expect (before - after).is_near(promised, 1e-4 * before + rounding_allowance(given))
+}
+
+fn expect_same_as_model(given: Valley, budget: Money) {
+  harm = Harm.of(given)
+  households = one_at_a_time.plan(given, harm, budget)
+  for row, allotment in allocate(given, harm, budget).allotments {
+    for held in allotment.held_offers() {
+      name = allotment.upgrade(held)?.name
+      upgrade = given.upgrades.find_where(each => each.name == name)
+      expect allotment.households_with(held)
+        == households.count(each => each.row == row and each.upgrade == upgrade)
+    }
+  }
+}
+
+test "within limits, a plan is as if it went one household at a time" (seed: u32, budget: u8) {
+  expect_same_as_model(random_limited_valley(seed), budget)
+}
+
+test "that holds for a thousand fixed valleys, wherever the money runs out" {
+  set_time_limit(120s)
+  for seed in 0..1000 {
+    expect_same_as_model(random_limited_valley(u32(seed)), 5 + seed % 70)
+  }
 }

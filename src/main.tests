@@ -452,6 +452,42 @@ test "each row of the ranking has all the room, and gives it to the highest bene
   })
 }
 
+test "a unit that a trade gives back goes at once to a better move that was waiting"
+    with scenarios {
+  cell = LimitedCell {
+    stoves: [stove("clean", 12), stove("electric", 0).replace("[]", `["power"]`)],
+    upgrades: [
+      upgrade("Clean stove", "coal", "clean", 1, stock: 2),
+      upgrade("Heater", "coal", "electric", 3),
+    ],
+    homes: ["West,1,1,2,50,coal,early,4,power", "East,1,1,3,50,coal,late,4,"],
+  }
+
+  cell.run(() => {
+    expect printed("plan v --budget 6000000 --by home --csv").lines()[1..] == [
+      "West,2,1,1,coal,Clean stove,1,1000000,27.750000,27.750000",
+      "West,2,1,1,coal,Heater,1,3000000,37.000000,12.333333",
+      "East,3,1,1,coal,Clean stove,1,1000000,9.750000,9.750000",
+    ]
+  })
+}
+
+test "the kW that a trade gives back go to another home" with scenarios {
+  cell = LimitedCell {
+    supplies: [supply("line", "6")],
+    stoves: [stove("hybrid", 12, "3"), stove("boiler", 0).replace("[]", `["gas"]`)],
+    upgrades: [upgrade("Hybrid", "coal", "hybrid", 2), upgrade("Gas boiler", "coal", "boiler", 5)],
+    homes: ["West,1,1,2,50,coal,early,4,line gas", "East,1,1,3,50,coal,late,4,line"],
+  }
+
+  cell.run(() => {
+    expect printed("plan v --budget 20000000 --by home --csv").lines()[1..] == [
+      "West,2,1,1,coal,Gas boiler,2,10000000,74.000000,7.400000",
+      "East,3,1,1,coal,Hybrid,2,4000000,19.500000,4.875000",
+    ]
+  })
+}
+
 test "too much smoke to count exits with 1" with scenarios {
   with_tool(() => {
     write_file("v/valley.json", valley_json.replace("36", "100000"))

@@ -2,6 +2,7 @@
 // plan, however its upgrades were chosen.
 import ./harm { Harm }
 import ./heating { Headcount, Home, Upgrade, keeps_warm }
+import ./room { Need, Room }
 import ./valley { Valley }
 
 pub type Money = Int where it >= 0
@@ -26,6 +27,7 @@ pub type Plan {
   pub readonly allotments: List<Allotment>,
   pub readonly budget: Money,
   pub readonly spent: Money = 0,
+  pub readonly room: Room,
 }
   // The plan never costs more than the budget.
   claim @spent == @allotments.sum(allotment => total_cost(allotment.offers))
@@ -112,11 +114,13 @@ pub fn Plan.empty(valley: Valley, harm: Harm, budget: Money) -> Plan {
   Plan {
     allotments: valley.homes.map(home => Allotment.empty(home, valley.upgrades, harm)),
     budget,
+    room: Room.of(valley.limits),
   }
 }
 
-// Makes the move for as many households as there's money for, and returns how many that was.
-pub fn Plan.make(edit self, move: Move) -> Int {
+// Makes the move for as many households as there's money and room for, up to `most`, and returns
+// how many that was.
+pub fn Plan.make(edit self, move: Move, most: Int = Int.max_value()) -> Int {
   spec before = (old @allotments)[move.allotment]
   spec price = before.extra_cost(move.from, move.to)
   claim result == min(before.holders(move.from), (@budget - old @spent) / price)
@@ -133,9 +137,23 @@ pub fn Plan.make(edit self, move: Move) -> Int {
   extra_cost = @allotments[move.allotment].extra_cost(move.from, move.to)
   if extra_cost <= 0 { panic("a move is always to a dearer upgrade") }
 
-  count = @allotments[move.allotment].move(move.from, move.to, (@budget - @spent) / extra_cost)
+  homes = @allotments[move.allotment]
+  wanted = min(most, min(homes.households_with(move.from), (@budget - @spent) / extra_cost))
+  fitting = @room.change(homes.home, homes.upgrade(move.from), homes.upgrade(move.to), wanted)
+  count = @allotments[move.allotment].move(move.from, move.to, fitting)
   @spent += count * extra_cost
   count
+}
+
+// What one household needs of the supplies and the stock, to make the move.
+pub fn Plan.needs(self, move: Move) -> List<Need> {
+  homes = @allotments[move.allotment]
+  room.needs(@room.limits, homes.home, homes.upgrade(move.from), homes.upgrade(move.to))
+}
+
+pub fn Plan.limits_freed_by(self, move: Move) -> List<Size> {
+  homes = @allotments[move.allotment]
+  room.freed(@room.limits, homes.home, homes.upgrade(move.from), homes.upgrade(move.to))
 }
 
 fn Allotment.empty(home: Home, upgrades: [Upgrade], harm: Harm) -> Allotment {
@@ -157,6 +175,13 @@ fn Allotment.empty(home: Home, upgrades: [Upgrade], harm: Harm) -> Allotment {
 pub fn Allotment.unchanged(self) -> Headcount {
   @home.households - @offers.sum(offer => Int(offer.households))
 }
+
+// The households that have an offer, or no upgrade if that's none.
+pub fn Allotment.households_with(self, offer: Size?) -> Headcount {
+  if offer is some(at) { @offers[at].households } else { @unchanged() }
+}
+
+pub fn Allotment.upgrade(self, offer: Size?) -> read Upgrade? { @offers[try offer].upgrade }
 
 // The offers that some household has, with none for any that have no upgrade yet.
 pub fn Allotment.held_offers(self) -> List<Size?> {
@@ -187,7 +212,7 @@ fn Allotment.move(edit self, from: Size?, to: Size, limit: Int) -> Int {
   claim @is_after_move(old self, from, to, result)
   claim total_cost(@offers) == total_cost(old @offers) + result * (old self).extra_cost(from, to)
 
-  count = min(limit, if from is some(at) { @offers[at].households } else { @unchanged() })
+  count = min(limit, @households_with(from))
   if from is some(at) { @offers[at].households -= count }
   @offers[to].households += count
   count

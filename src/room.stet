@@ -36,6 +36,24 @@ fn watts(home: Home, upgrade: read Upgrade?, hookup: Size) -> Int {
   given.stove.draws_kw[hookup].units
 }
 
+pub fn Room.meets(self, needed: [Need]) -> Bool {
+  needed.all(need => @least_left(need.limit) >= need.amount)
+}
+
+// The limits that a change leaves more of.
+pub fn freed(limits: Limits, home: Home, from: read Upgrade?, to: read Upgrade?) -> List<Size> {
+  var found = List<Size>()
+  for need in needs(limits, home, to, from) {
+    var next: Size? = need.limit
+    while next is some(at) {
+      found.push(at)
+      next = limits.all[at].fed_by
+    }
+  }
+
+  found
+}
+
 // Makes the change for as many households as there's room for, up to `most`, and returns how many
 // that was.
 pub fn Room.change(

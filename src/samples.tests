@@ -107,6 +107,60 @@ pub fn random_valley(seed: u32) -> Valley {
   }
 }
 
+// A small valley whose limits are tight. It has up to six supplies of two hookups, and five stoves,
+// each of which draws on one, both or neither. Many of its moves tie.
+pub fn random_limited_valley(seed: u32) -> Valley {
+  var rng = random.new(seed)
+  hookups = [("power", rng.below(5)), ("gas", rng.below(3))]
+  var supplies = List<Text>()
+  for (hookup, count) in hookups {
+    for at in 0..count {
+      fed_by: Text = if at == 0 or rng.below(4) == 0 { "" } else { "{hookup}{rng.below(at)}" }
+      supplies.push(supply("{hookup}{at}", "0.{rng.below(10)}", fed_by, hookup))
+    }
+  }
+
+  rng.shuffle(edit supplies)
+
+  var stoves = "", upgrades = List<Text>()
+  for at in 0..5 {
+    needs = hookups.filter(_ => rng.below(2) == 0).map(((hookup, _)) => "\"{hookup}\"")
+    draws = needs.map(hookup => "{hookup}: 0.{rng.below(4)}").join(", ")
+    stoves += "\"s{at}\": \{ \"heat_kw\": 8, \"smoke_g_per_hour\": {(16 >> at) + rng.below(2)}, "
+      + "\"needs\": [{needs.join(", ")}], \"draws_kw\": \{ {draws} } },"
+
+    stock: Text = if rng.below(3) == 0 { "" } else { ", \"stock\": {rng.below(7)}" }
+    upgrades.push(
+      "\"U{at}\": \{ \"replaces\": [\"coal\", \"s0\", \"s1\"], \"stove\": \"s{at}\", "
+        + "\"cost\": {1 + at + rng.below(3)}{stock} }"
+    )
+  }
+
+  rng.shuffle(edit upgrades)
+
+  homes = List.filled_by(1 + rng.below(8), _ => {
+    listed: List<Text> = hookups
+      .filter(_ => rng.below(4) > 0)
+      .map(((hookup, count)) => if count == 0 {
+        Text(hookup)
+      } else {
+        "{hookup}{rng.below(count)}"
+      })
+
+    heating = "{["coal", "s0", "s1"][rng.below(3)]},{["always", "night"][rng.below(2)]},5"
+    "D{rng.below(2)},{1 + rng.below(3)},1,{1 + rng.below(6)},9,{heating},{listed.join(" ")}"
+  })
+
+  json = valley_json.cut_text(`"upgrades"`).0.replace(`"stoves": {`, `"stoves": { ` + stoves)
+  valley.parse(
+    with_supplies(supplies, json + "\"upgrades\": \{ {upgrades.join(", ")} } }"),
+    homes_csv(homes.map(row => row[..])),
+    hourly(List.filled(3, "100,270,1,,")),
+  ) catch e {
+    panic("{e.message}")
+  }
+}
+
 // The simulation moves whole micrograms. This is the exposure from 10 of them, left behind in
 // everyone's cell under the lowest lid.
 pub fn rounding_allowance(given: Valley) -> F64 {
