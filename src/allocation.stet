@@ -26,7 +26,7 @@ pub fn allocate(valley: Valley, harm: Harm, budget: Money) -> Plan {
   claim every move: Move { not is_open(harm, result, move) }
 
   var chosen = Plan.empty(valley, harm, budget), rows = Tournament(valley.homes.size)
-  var waitlist = Waitlist(valley.limits)
+  var waitlist = Waitlist(chosen)
   spec start = chosen
   for row in 0..chosen.allotments.size {
     invariant rows.slots.size == chosen.allotments.size
@@ -44,7 +44,7 @@ pub fn allocate(valley: Valley, harm: Harm, budget: Money) -> Plan {
     invariant every at in 0..rows.slots.size { stands_for(harm, rows.slots[at], chosen, at) }
 
     queued = rows.first()?.candidate
-    best = waitlist.take_best(chosen.room, queued) else queued else break
+    best = waitlist.take_best(chosen, queued) else queued else break
 
     // A row's households move together, unless the room that one frees may let a better move in.
     freed = chosen.limits_freed_by(best.move)
@@ -57,8 +57,8 @@ pub fn allocate(valley: Valley, harm: Harm, budget: Money) -> Plan {
   chosen
 }
 
-// The best of a row's moves that cost more, help more, can be afforded and fit. Any better ones
-// that only lack room go on the waitlist.
+// The best of a row's moves that cost more, help more, can be afforded and fit, apart from those on
+// the waitlist. Any better ones that only lack room join them there.
 fn best_move(harm: Harm, chosen: Plan, allotment: Size, edit waitlist: Waitlist) -> Candidate? {
   claim stands_for(harm, result, chosen, allotment)
 
@@ -86,6 +86,7 @@ fn best_move(harm: Harm, chosen: Plan, allotment: Size, edit waitlist: Waitlist)
       value = ties.level(benefit / F64(cost))
       candidate = Candidate { move: Move { allotment, from, to }, value }
       if best is some(leader) and not goes_before(candidate, leader) { continue }
+      if waitlist.has(candidate.move) { continue }
 
       needs = chosen.needs(candidate.move)
       if chosen.room.meets(needs) {

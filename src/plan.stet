@@ -145,6 +145,12 @@ pub fn Plan.make(edit self, move: Move, most: Int = Int.max_value()) -> Int {
   count
 }
 
+// Whether some household could make the move, and there's money for it, whatever the limits.
+pub fn Plan.can_fund(self, move: Move) -> Bool {
+  homes = @allotments[move.allotment]
+  homes.households_with(move.from) > 0 and homes.extra_cost(move.from, move.to) <= @budget - @spent
+}
+
 // What one household needs of the supplies and the stock, to make the move.
 pub fn Plan.needs(self, move: Move) -> List<Need> {
   homes = @allotments[move.allotment]

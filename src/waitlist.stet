@@ -5,6 +5,7 @@
 // limit that it needs: up through each of its chains of supplies, then to its stock, and last to
 // the exit. A limit that's short closes its line, which holds back all that's behind it at once.
 import ./limits { Limits }
+import ./plan { Move, Plan }
 import ./room { Need, Room }
 import ./tournament { Candidate, Tournament, goes_before }
 
@@ -14,7 +15,6 @@ type Line {
   slot: Size,         // its place among that line's feeders
   is_closed: Bool = false,
   waiting: Heap<Candidate> = Heap(),
-  listed: Set<Candidate> = Set(),  // the same, so that none is added twice
   feeders: List<Size> = [],
   passed_on: Tournament = Tournament(0),  // the leader of each feeder that's open
 }
@@ -23,34 +23,44 @@ pub type Waitlist {
   lines: List<Line>,
   by_needs: Map<List<Need>, Size>,
   closed: List<List<Size>>,  // the closed lines at each limit
+  by_row: List<List<Move>>,  // the moves that wait, for each row of homes.csv
 }
 
 // The line that needs nothing more.
 const exit = 0
 
-pub fn Waitlist.new(limits: Limits) -> Waitlist {
+pub fn Waitlist.new(plan: Plan) -> Waitlist {
   Waitlist {
     lines: [Line { needs: [], next: exit, slot: 0 }],
-    by_needs: Map(),
-    closed: List.filled(limits.all.size, []),
+    by_needs: Map.of_pairs([(List<Need>(), Size(exit))]),
+    closed: List.filled(plan.room.limits.all.size, []),
+    by_row: List.filled(plan.allotments.size, []),
   }
 }
 
+pub fn Waitlist.has(self, move: Move) -> Bool { @by_row[move.allotment].has(move) }
+
 pub fn Waitlist.add(edit self, limits: Limits, needs: [Need], candidate: Candidate) {
-  at = @line_for(limits, needs)
-  if not @lines[at].listed.add(candidate) { return }
+  at = @by_needs.get(needs) else @start_lines(limits, needs)
   @lines[at].waiting.push(candidate, goes_before)
+  @by_row[candidate.move.allotment].push(candidate.move)
   pass_on(edit @lines, at)
 }
 
-// Removes and returns the best candidate that there's room for, if it goes before `rival`.
-pub fn Waitlist.take_best(edit self, room: Room, rival: Candidate?) -> Candidate? {
+// Removes and returns the best candidate that there's room for, if it goes before `rival`. On the
+// way, it drops some whose money or households have gone.
+pub fn Waitlist.take_best(edit self, plan: Plan, rival: Candidate?) -> Candidate? {
   loop {
     best = try @lines[exit].leader()
     if rival is some(other) and not goes_before(best, other) { return none }
 
-    at = @trace_leader(room)
-    if @lines[at].is_short(room) { @close(at) } else { return @take_first(at) }
+    at = @trace_leader(plan.room)
+    if @lines[at].is_short(plan.room) {
+      @close(at)
+    } else {
+      @advance(plan, at)
+      if plan.can_fund(best.move) { return best }
+    }
   }
 }
 
@@ -74,15 +84,15 @@ pub fn Waitlist.holds_better(self, limits: [Size], best: Candidate) -> Bool {
   }))
 }
 
-// Finds the line for these needs, and starts any that are missing on its way to the exit.
-fn Waitlist.line_for(edit self, limits: Limits, needs: [Need]) -> Size {
+// Starts the line for these needs, and any that are missing on its way to the exit.
+fn Waitlist.start_lines(edit self, limits: Limits, needs: [Need]) -> Size {
   var missing = List<List<Need>>(), rest = copy needs
-  while not rest.is_empty() and not @by_needs.has(rest) {
+  while not @by_needs.has(rest) {
     missing.push(rest)
     pass_last(limits, edit rest)
   }
 
-  var at = if rest.is_empty() { exit } else { @by_needs[rest] }
+  var at = @by_needs[rest]
   while missing.pop() is some(behind) { at = @start_line(behind, next: at) }
   at
 }
@@ -118,11 +128,14 @@ fn Waitlist.close(edit self, at: Size) {
   pass_on(edit @lines, at)
 }
 
-fn Waitlist.take_first(edit self, at: Size) -> Candidate {
-  first = @lines[at].waiting.pop(goes_before) else panic("a leader waits in some line")
-  _ = @lines[at].listed.swap_remove(first)
+// Removes a line's first candidate, and any just behind it that can't be funded.
+fn Waitlist.advance(edit self, plan: Plan, at: Size) {
+  while @lines[at].waiting.pop(goes_before) is some(first) {
+    @by_row[first.move.allotment].retain(move => move != first.move)
+    if @lines[at].waiting.peek() is some(second) and plan.can_fund(second.move) { break }
+  }
+
   pass_on(edit @lines, at)
-  first
 }
 
 // Brings the lines on the way to the exit up to date, after one has changed.

@@ -1,4 +1,4 @@
-import ./plan { Move }
+import ./harm { Harm }
 import ./samples { homes_csv, hourly, supply, with_supplies }
 import ./valley
 
@@ -8,27 +8,31 @@ fn worth(value: Int) -> Candidate {
 
 test "the best move that fits comes first, and the others wait until there's room" {
   given = valley.parse(
-    with_supplies([supply("east", "5", "sub"), supply("west", "9", "sub"), supply("sub", "8")]),
-    homes_csv(["A,1,1,1,4,coal,always,5,east"]),
+    with_supplies([supply("east", "5", "sub"), supply("west", "9", "sub"), supply("sub", "8")])
+      .replace("1000000", "9000000"),
+    homes_csv(["A,1,1,4,4,coal,always,5,east"]),
     hourly(["100,270,1,,"]),
   )
 
   // A heater fills `east`, and leaves 3 kW of `sub`.
   (east, west, sub) = (0, 1, 2)
-  var room = Room.of(given.limits), waitlist = Waitlist(given.limits)
-  expect room.change(given.homes[0], none, given.upgrades[1], 1) == 1
+  var plan = Plan.empty(given, Harm.of(given), 20_000_000), waitlist = Waitlist(plan)
+  expect plan.make(Move { allotment: 0, from: none, to: 1 }) == 1
   for (limit, amount, value) in [(east, 1, 9), (west, 3001, 8), (west, 3000, 6), (west, 1, 7)] {
-    for _ in 0..2 {
-      waitlist.add(given.limits, [Need { limit, amount }], worth(value))
-    }
+    waitlist.add(given.limits, [Need { limit, amount }], worth(value))
   }
 
-  expect waitlist.take_best(room, worth(7)) is none
-  for expected in [some(7), 6, none] { expect waitlist.take_best(room, none)?.value == expected }
+  expect waitlist.has(worth(7).move) and waitlist.take_best(plan, worth(7)) is none
+  for expected in [some(7), 6, none] { expect waitlist.take_best(plan, none)?.value == expected }
   expect waitlist.holds_better([east], worth(8))
-    and not waitlist.holds_better([west, sub], worth(8))
+  expect not waitlist.holds_better([west, sub], worth(8))
 
-  expect room.change(given.homes[0], given.upgrades[1], given.upgrades[0], 1) == 1
-  waitlist.reopen(room, [east, sub])
-  for expected in [some(9), 8, none] { expect waitlist.take_best(room, none)?.value == expected }
+  expect plan.make(Move { allotment: 0, from: 1, to: 0 }) == 1
+  waitlist.reopen(plan.room, [east, sub])
+  expect waitlist.take_best(plan, none) == worth(9)
+
+  // This leaves too little money for the last one.
+  expect plan.make(worth(9).move) == 1
+  expect waitlist.take_best(plan, none) is none
+  expect not waitlist.has(worth(8).move)
 }
