@@ -21,3 +21,14 @@ fn is_fed_rightly(limit: Limit, all: [Limit]) -> Bool {
   above = all.get(at) else return false
   limit.hookup is not none and above.hookup == limit.hookup and above.depth < limit.depth
 }
+
+// A limit, and every supply above it.
+pub fn Limits.chain(self, limit: Size) -> List<Size> {
+  var chain = List<Size>(), next: Size? = limit
+  while next is some(at) {
+    chain.push(at)
+    next = @all[at].fed_by
+  }
+
+  chain
+}

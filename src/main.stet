@@ -33,7 +33,7 @@ data RankOptions {
 data PlanOptions {
   budget: Money,             // the most to spend, in whole tögrög
   by: Grouping = :district,  // what each row is about
-  csv: Bool,                 // print just the upgrades, as CSV
+  csv: Bool,                 // print just the table, as CSV
 }
 
 Command is cli.Cli
@@ -68,14 +68,15 @@ fn rank(given: Valley, options: RankOptions) -> Text {
 }
 
 fn make_plan(given: Valley, options: PlanOptions) -> Text {
-  chosen = allocation.allocate(given, Harm.of(given), options.budget)
+  harm = Harm.of(given)
+  chosen = allocation.allocate(given, harm, options.budget)
   if options.csv {
-    return plan_report.to_sheet(given, chosen, options.by).to_csv()
+    return plan_report.to_sheet(given, harm, chosen, options.by).to_csv()
   }
 
   before = simulation.today(given)
   after = simulation.after(given, chosen)
-  plan_report.to_text(given, chosen, options.by, before, after)
+  plan_report.to_text(given, harm, chosen, options.by, before, after)
 }
 
 fn run(command: Command) -> Text {

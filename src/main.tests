@@ -488,6 +488,56 @@ test "the kW that a trade gives back go to another home" with scenarios {
   })
 }
 
+test "a plan can be listed by its limits" with scenarios {
+  pumps_on_two_lines().run(() => {
+    expect printed("plan v --budget 100000000 --by limit --csv") == """
+      limit,unit,available,used,left,households_waiting
+      west,kW,3.300000,3.300000,0.000000,2
+      sub,kW,5.500000,5.500000,0.000000,5
+      east,kW,10.000000,2.200000,7.800000,0
+      Heat pump,units,6,5,1,0
+
+      """
+  })
+}
+
+test "the limits are listed even if nothing was bought" with scenarios {
+  pumps_on_two_lines().run(() => {
+    expect printed("plan v --budget 9 --by limit").lines()[2..9] == [
+      "Limit      Unit   Available   Used    Left  Households waiting",
+      "west       kW         3.300  0.000   3.300                   0",
+      "sub        kW         5.500  0.000   5.500                   0",
+      "east       kW        10.000  0.000  10.000                   0",
+      "Heat pump  units          6      0       6                   0",
+      "",
+      "Left over: 9 ₮",
+    ]
+  })
+}
+
+test "an upgrade that draws less than the old stove makes room on a full line" with scenarios {
+  cell = LimitedCell {
+    supplies: [supply("line", "0")],
+    stoves: [stove("hybrid", 12, "3"), stove("pump", 0, "1"), stove("electric", 0, "4")],
+    upgrades: [upgrade("Heater", "coal", "electric", 3), upgrade("Heat pump", "hybrid", "pump", 6)],
+    homes: ["West,1,1,2,50,coal,early,4,line", "East,1,1,3,50,hybrid,late,4,line"],
+  }
+
+  cell.run(() => {
+    expect printed("plan v --budget 100000000 --by limit --csv").lines()[1..]
+      == ["line,kW,0.000000,-2.000000,2.000000,1"]
+  })
+}
+
+test "a valley with no limits has none to list" with scenarios {
+  with_tool(() => {
+    expect printed("plan v --budget 5000000 --by limit --csv")
+      == "limit,unit,available,used,left,households_waiting\n"
+    expect printed("plan v --budget 5000000 --by limit").lines()[2]
+      == "This valley has no limits: no supplies, and no upgrade with a stock."
+  })
+}
+
 test "too much smoke to count exits with 1" with scenarios {
   with_tool(() => {
     write_file("v/valley.json", valley_json.replace("36", "100000"))

@@ -1,24 +1,28 @@
 // What the `plan` command prints.
 import ./exposure_report { per_resident, percent }
+import ./harm { Harm }
+import ./limit_report
 import ./plan { Offer, Plan }
 import ./sheet { Cell, Column, Sheet, column }
 import ./simulation { Exposure, Outcome }
 import ./ties
 import ./valley { Valley }
 
-pub type Grouping = district | home
+pub type Grouping = district | home | limit
 
 pub fn to_text(
   valley: Valley,
+  harm: Harm,
   plan: Plan,
   grouping: Grouping,
   before: Outcome,
   after: Outcome,
 ) -> Text {
+  listed = to_sheet(valley, harm, plan, grouping)
   """
     Upgrades for a budget of {plan.budget.with_commas()} ₮
 
-    {purchases(valley, plan, grouping)}
+    {if grouping is :limit { limits(listed) } else { purchases(plan, listed) }}
     Left over: {(plan.budget - plan.spent).with_commas()} ₮
 
     Smoke that residents breathe, in µg/m³, {valley.period()}
@@ -27,10 +31,11 @@ pub fn to_text(
     """
 }
 
-pub fn to_sheet(valley: Valley, plan: Plan, grouping: Grouping) -> Sheet {
+pub fn to_sheet(valley: Valley, harm: Harm, plan: Plan, grouping: Grouping) -> Sheet {
   match grouping {
     :district => by_district(valley, plan)
     :home => by_home(valley, plan)
+    :limit => limit_report.to_sheet(harm, plan)
   }
 }
 
@@ -56,7 +61,15 @@ fn Tally.cells(self) -> List<Cell> {
 
 fn Tally.per_million(self) -> F64 { @benefit / F64(@cost) * 1e6 }
 
-fn purchases(valley: Valley, plan: Plan, grouping: Grouping) -> Text {
+fn limits(listed: Sheet) -> Text {
+  if listed.rows.is_empty() {
+    return "This valley has no limits: no supplies, and no upgrade with a stock.\n"
+  }
+
+  listed.to_text()
+}
+
+fn purchases(plan: Plan, listed: Sheet) -> Text {
   if plan.spent == 0 {
     has_offers =
       plan.allotments.any(each => each.home.households > 0 and not each.offers.is_empty())
@@ -72,7 +85,6 @@ fn purchases(valley: Valley, plan: Plan, grouping: Grouping) -> Text {
     for offer in allotment.offers { total.add(offer) }
   }
 
-  listed = to_sheet(valley, plan, grouping)
   padding: List<Cell> = List.filled(listed.columns.size - tally_columns.size - 1, :words(""))
   listed.to_text([Cell.words("Total")] + padding + total.cells())
 }

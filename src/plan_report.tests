@@ -43,7 +43,7 @@ test "the list by home has each upgrade that was bought, at the right home" (
     }
   }
 
-  expect to_sheet(given, plan, :home).rows.map(row => copy row[..9]) == expected
+  expect to_sheet(given, harm, plan, :home).rows.map(row => copy row[..9]) == expected
 }
 
 test "the list by district adds up the list by home, with the best value first" (
@@ -53,7 +53,7 @@ test "the list by district adds up the list by home, with the best value first" 
   given = random_valley(seed)
   harm = Harm.of(given)
   plan = allocation.allocate(given, harm, millions * 1_000_000)
-  (districts, homes) = (to_sheet(given, plan, :district), to_sheet(given, plan, :home))
+  (districts, homes) = (to_sheet(given, harm, plan, :district), to_sheet(given, harm, plan, :home))
   expect districts.rows.sum(row => districts.whole(row, "cost_mnt")) == plan.spent
 
   var last_value = F64.infinity()

@@ -42,16 +42,7 @@ pub fn Room.meets(self, needed: [Need]) -> Bool {
 
 // The limits that a change leaves more of.
 pub fn freed(limits: Limits, home: Home, from: read Upgrade?, to: read Upgrade?) -> List<Size> {
-  var found = List<Size>()
-  for need in needs(limits, home, to, from) {
-    var next: Size? = need.limit
-    while next is some(at) {
-      found.push(at)
-      next = limits.all[at].fed_by
-    }
-  }
-
-  found
+  needs(limits, home, to, from).flat_map(need => limits.chain(need.limit))
 }
 
 // Makes the change for as many households as there's room for, up to `most`, and returns how many

@@ -2,12 +2,14 @@
 import csv
 import unicode
 
-pub type Cell = words(Text) | whole(Int) | measure(F64) | blank
+pub type Cell = words(Text) | whole(Int) | thousandths(i128) | measure(F64) | blank
 
 // `title` is for the terminal, and `name` is for CSV.
 pub data Column { title: Text, name: Text }
 
-pub data Sheet { columns: List<Column>, rows: List<List<Cell>> = [] }
+// In CSV, a negative number puts its whole row in quotes, unless it's in the last `bare_columns`.
+// Those are written as they are, so they may only hold numbers.
+pub data Sheet { columns: List<Column>, rows: List<List<Cell>> = [], bare_columns: Size = 0 }
 
 pub fn column(title: Str, name: Str) -> Column { Column { title, name } }
 
@@ -27,8 +29,14 @@ pub fn Sheet.to_text(self, totals: [Cell] = []) -> Text {
 pub fn Sheet.to_csv(self) -> Text {
   var writer = csv.Writer.for_people(',', line_ending: :lf)
   writer.write_row(@columns.map(each => each.name))
-  for row in @rows { writer.write_row(row.map(cell => cell.for_csv())) }
-  text = writer.take_text()
+  var text = writer.take_text()
+  for row in @rows {
+    cells = row.map(cell => cell.for_csv())
+    writer.write_row(cells[..cells.size - @bare_columns])
+    text.add(writer.take_text().trim_suffix("\n"))
+    for number in cells.last_items(@bare_columns) { text.add(",{number}") }
+    text.add("\n")
+  }
 
   // Excel needs this mark to show Cyrillic names. Other programs may trip on it, so it's only
   // there when it's needed.
@@ -39,6 +47,7 @@ fn Cell.for_terminal(self) -> Text {
   match self {
     :words(text) => text
     :whole(number) => number.with_commas()
+    :thousandths(number) => three_places(number).with_commas()
     :measure(number) => rounded(number)
     :blank => "-"
   }
@@ -48,10 +57,20 @@ fn Cell.for_csv(self) -> Text {
   match self {
     :words(text) => text
     :whole(number) => "{number}"
+    :thousandths(number) => "{three_places(number)}000"
     :measure(number) => number.to_fixed(6)
     :blank => ""
   }
 }
+
+fn three_places(thousandths: i128) -> Text {
+  (sign, size) = if thousandths < 0 { ("-", -thousandths) } else { ("", thousandths) }
+  "{sign}{size / 1000}.{Int(size % 1000).zero_pad(3)}"
+}
+
+expect Cell.thousandths(-5).for_csv() == "-0.005000"
+expect Cell.thousandths(Int.max_value()).for_csv() == "9223372036854775.807000"
+expect Cell.thousandths(-123_456_789).for_terminal() == "-123,456.789"
 
 // Shows one decimal place, or two significant digits of a number below 1, up to six places.
 pub fn rounded(number: F64) -> Text {
@@ -77,4 +96,14 @@ test "names can't break the table or run in a spreadsheet" {
   expect sheet.to_text([:words("All"), :blank])
     == "District  People\n=Зүүн,\u{fffd}    1,200\nB           -2.0\nAll            -\n"
   expect sheet.to_csv() == "\u{feff}district,people\n\"'=Зүүн,\n\",\"1200\"\n\"B\",\"-2.000000\"\n"
+}
+
+test "a bare column's number is never quoted, and a name beside it is still made safe" {
+  sheet = Sheet {
+    columns: [column("Limit", "limit"), column("Used", "used")],
+    rows: [[:words("A"), :whole(-2)], [:words("=B,\n"), :whole(-2)]],
+    bare_columns: 1,
+  }
+
+  expect sheet.to_csv() == "limit,used\nA,-2\n\"'=B,\n\",-2\n"
 }
