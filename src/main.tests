@@ -538,6 +538,19 @@ test "a valley with no limits has none to list" with scenarios {
   })
 }
 
+test "a plan with no upgrades doesn't blame the budget for a lack of room" with scenarios {
+  var cell = pumps_on_two_lines()
+  (at, full, reason) = each(
+    (1, "sub", "the supplies and the stock have no room for any upgrade that would help"),
+    (0, "west", "the budget is too small for any upgrade that would help and that fits"),
+  )
+
+  cell.supplies[at] = supply(full, "1.099")
+  cell.run(() => {
+    expect printed("plan v --budget 2999999").lines()[2] == "None: {reason}."
+  })
+}
+
 test "too much smoke to count exits with 1" with scenarios {
   with_tool(() => {
     write_file("v/valley.json", valley_json.replace("36", "100000"))

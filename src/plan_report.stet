@@ -2,7 +2,7 @@
 import ./exposure_report { per_resident, percent }
 import ./harm { Harm }
 import ./limit_report
-import ./plan { Offer, Plan }
+import ./plan { Move, Offer, Plan }
 import ./sheet { Cell, Column, Sheet, column }
 import ./simulation { Exposure, Outcome }
 import ./ties
@@ -70,15 +70,7 @@ fn limits(listed: Sheet) -> Text {
 }
 
 fn purchases(plan: Plan, listed: Sheet) -> Text {
-  if plan.spent == 0 {
-    has_offers =
-      plan.allotments.any(each => each.home.households > 0 and not each.offers.is_empty())
-    return if has_offers {
-      "None: the budget is too small for any upgrade that would help.\n"
-    } else {
-      "None: no upgrade would both cut the smoke that people breathe and keep a home warm.\n"
-    }
-  }
+  if plan.spent == 0 { return "None: {why_nothing_was_bought(plan)}.\n" }
 
   var total = Tally {}
   for allotment in plan.allotments {
@@ -87,6 +79,24 @@ fn purchases(plan: Plan, listed: Sheet) -> Text {
 
   padding: List<Cell> = List.filled(listed.columns.size - tally_columns.size - 1, :words(""))
   listed.to_text([Cell.words("Total")] + padding + total.cells())
+}
+
+fn why_nothing_was_bought(plan: Plan) -> Text {
+  var some_fit = false, some_lack_room = false
+  for allotment, homes in plan.allotments {
+    if homes.home.households == 0 { continue }
+    for to in 0..homes.offers.size {
+      needs = plan.needs(Move { allotment, from: none, to })
+      if plan.room.meets(needs) { some_fit = true } else { some_lack_room = true }
+    }
+  }
+
+  match (some_fit, some_lack_room) {
+    (true, false) => "the budget is too small for any upgrade that would help"
+    (true, true) => "the budget is too small for any upgrade that would help and that fits"
+    (false, true) => "the supplies and the stock have no room for any upgrade that would help"
+    (false, false) => "no upgrade would both cut the smoke that people breathe and keep a home warm"
+  }
 }
 
 // The best value comes first.
