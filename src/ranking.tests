@@ -1,5 +1,8 @@
 import random
-import ./samples { homes_csv, hourly, supply, valley_json, with_supplies, with_upgrade }
+import ./one_at_a_time
+import ./samples {
+  homes_csv, hourly, random_limited_valley, supply, valley_json, with_supplies, with_upgrade,
+}
 import ./valley
 
 fn ranked(json: Str, homes: [Str], order: Order) -> List<Text> {
@@ -95,4 +98,29 @@ test "each household is tried once, and a tie goes to the row that's listed firs
   homes = ["A,1,1,3,9,coal,always,5,line", "A,1,1,2,9,hybrid,always,5,line"]
   expect ranked(json, homes, :value) == ["A Clean stove 3/0", "A Heater 2/3"]
   expect ranked(json, homes.reversed(), :value) == ["A Clean stove 3/0", "A Heater 4/1"]
+}
+
+test "within limits, a row is as if its households were tried one at a time" (seed: u32) {
+  given = random_limited_valley(seed)
+  harm = Harm.of(given)
+  for entry in rank(given, harm, :benefit) {
+    upgrade = given.upgrades[entry.upgrade]
+    var households = one_at_a_time.households_today(given)
+      .filter(each => given.homes[each.row].district == entry.district)
+      .filter(each => upgrade.applies_to(given.homes[each.row]))
+      .sorted_by(each => -ties.level(harm.avoided(given.homes[each.row], upgrade.stove)))
+
+    var benefits = List<F64>()
+    for who in 0..households.size {
+      home = given.homes[households[who].row]
+      fits = one_at_a_time.exceeded(given, households, who, entry.upgrade).is_empty()
+      if fits and upgrade.stove.can_heat(home) {
+        households[who].upgrade = entry.upgrade
+        benefits.push(harm.avoided(home, upgrade.stove))
+      }
+    }
+
+    expect (entry.households, entry.unfit) == (benefits.size, households.size - benefits.size)
+    expect entry.benefit.is_near(benefits.sum(), 1e-9)
+  }
 }
