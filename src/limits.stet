@@ -22,10 +22,29 @@ fn is_fed_rightly(limit: Limit, all: [Limit]) -> Bool {
   limit.hookup is not none and above.hookup == limit.hookup and above.depth < limit.depth
 }
 
+// `upper` is the limit `lower`, or a supply anywhere above it.
+pub spec fn Limits.feeds(self, upper: Int, lower: Int) -> Bool {
+  claim if result {
+    0 <= upper < @all.size and 0 <= lower < @all.size and @all[upper].hookup == @all[lower].hookup
+  }
+
+  claim if result { @all[upper].depth <= @all[lower].depth }
+  decreases if 0 <= lower < @all.size { @all[lower].depth } else { 0 }
+
+  0 <= lower < @all.size
+    and (upper == lower or (@all[lower].fed_by is some(above) and @feeds(upper, above)))
+}
+
 // A limit, and every supply above it.
 pub fn Limits.chain(self, limit: Size) -> List<Size> {
+  claim every upper in 0..@all.size { result.has(upper) == @feeds(upper, limit) }
+
   var chain = List<Size>(), next: Size? = limit
   while next is some(at) {
+    invariant every upper in 0..@all.size {
+      @feeds(upper, limit) == (chain.has(upper) or (next is some(rest) and @feeds(upper, rest)))
+    }
+
     chain.push(at)
     next = @all[at].fed_by
   }

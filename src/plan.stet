@@ -1,8 +1,11 @@
 // Which households get which upgrade. The rules are claims on these types, so they hold for every
 // plan, however its upgrades were chosen.
+part proofs/plan
+
 import ./harm { Harm }
 import ./heating { Headcount, Home, Upgrade, keeps_warm }
-import ./room { Need, Room }
+import ./limits { Limits }
+import ./room { Need, Room, are_needs_of, extra_load, load }
 import ./valley { Valley }
 
 pub type Money = Int where it >= 0
@@ -32,6 +35,21 @@ pub type Plan {
   // The plan never costs more than the budget.
   claim @spent == @allotments.sum(allotment => total_cost(allotment.offers))
   claim @spent <= @budget
+  // It adds no more to any supply than that has spare, and uses no more than is in stock.
+  claim every at, limit in @room.limits.all {
+    used(@room.limits, at, @allotments) <= limit.available
+  }
+  claim every at, limit in @room.limits.all {
+    @room.left[at] == limit.available - used(@room.limits, at, @allotments)
+  }
+
+spec fn used(limits: Limits, at: Int, allotments: [Allotment]) -> Int {
+  allotments.sum(allotment => total_load(limits, at, allotment.home, allotment.offers))
+}
+
+spec fn total_load(limits: Limits, at: Int, home: Home, offers: [Offer]) -> Int {
+  offers.sum(offer => offer.households * load(limits, at, home, offer.upgrade))
+}
 
 spec fn total_cost(offers: [Offer]) -> Int {
   offers.sum(offer => offer.households * offer.upgrade.cost)
@@ -100,9 +118,16 @@ pub spec fn Allotment.is_after_move(
 // none for households that have no upgrade yet.
 pub data Move { allotment: Size, from: Size?, to: Size }
 
+// The supplies and the stock have room for this many households to make the move.
+pub spec fn Plan.has_room(self, move: Move, count: Int) -> Bool {
+  homes = @allotments[move.allotment]
+  @room.allows(homes.home, homes.upgrade(move.from), homes.upgrade(move.to), count)
+}
+
 // A plan that has every offer, and hasn't bought any.
 pub fn Plan.empty(valley: Valley, harm: Harm, budget: Money) -> Plan {
   claim result.budget == budget and result.spent == 0
+  claim identical(result.room.limits, valley.limits)
   claim result.allotments.size == valley.homes.size
   claim every at, home in valley.homes { result.allotments[at].home == home }
   claim every allotment in result.allotments {
@@ -123,7 +148,22 @@ pub fn Plan.empty(valley: Valley, harm: Harm, budget: Money) -> Plan {
 pub fn Plan.make(edit self, move: Move, most: Int = Int.max_value()) -> Int {
   spec before = (old @allotments)[move.allotment]
   spec price = before.extra_cost(move.from, move.to)
-  claim result == min(before.holders(move.from), (@budget - old @spent) / price)
+  spec funded = min(most, min(before.holders(move.from), (old @budget - old @spent) / price))
+  claim 0 <= result <= funded
+  claim result == funded or not (old self).has_room(move, result + 1)
+  claim identical(@room.limits, old @room.limits)
+  claim every at in 0..@room.left.size {
+    @room.left[at]
+      == (old @room.left)[at]
+        - result * extra_load(
+          @room.limits,
+          at,
+          before.home,
+          before.upgrade(move.from),
+          before.upgrade(move.to),
+        )
+  }
+
   claim @budget == old @budget and @spent == old @spent + result * price
 
   // Those households move, and nothing else changes.
@@ -142,6 +182,21 @@ pub fn Plan.make(edit self, move: Move, most: Int = Int.max_value()) -> Int {
   fitting = @room.change(homes.home, homes.upgrade(move.from), homes.upgrade(move.to), wanted)
   count = @allotments[move.allotment].move(move.from, move.to, fitting)
   @spent += count * extra_cost
+  prove count == fitting
+  prove every at in 0..@room.left.size {
+    used(@room.limits, at, @allotments)
+      == used(@room.limits, at, old @allotments)
+        + count * extra_load(
+          @room.limits,
+          at,
+          before.home,
+          before.upgrade(move.from),
+          before.upgrade(move.to),
+        )
+  } by {
+    use_after_move(@room.limits, at, old @allotments, @allotments, move, count)
+  }
+
   count
 }
 
