@@ -10,7 +10,7 @@ import ./plan { Allotment, Money, Move, Plan }
 import ./ties
 import ./tournament { Candidate, Tournament, goes_before }
 import ./valley { Valley }
-import ./waitlist { Waitlist }
+import ./waitlist { Request, Waitlist }
 
 pub fn allocate(valley: Valley, harm: Harm, budget: Money) -> Plan {
   // The plan is for this budget and these homes, each of them once.
@@ -26,7 +26,7 @@ pub fn allocate(valley: Valley, harm: Harm, budget: Money) -> Plan {
   claim every move: Move { not is_open(harm, result, move) }
 
   var chosen = Plan.empty(valley, harm, budget), rows = Tournament(valley.homes.size)
-  var waitlist = Waitlist(chosen)
+  var waitlist = Waitlist(valley.limits, valley.homes.size)
   spec start = chosen
   for row in 0..chosen.allotments.size {
     invariant rows.slots.size == chosen.allotments.size
@@ -92,7 +92,7 @@ fn best_move(harm: Harm, chosen: Plan, allotment: Size, edit waitlist: Waitlist)
       if chosen.room.meets(needs) {
         best = candidate
       } else {
-        waitlist.add(chosen.room.limits, needs, candidate)
+        waitlist.add(Request { candidate, needs })
       }
     }
   }

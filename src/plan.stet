@@ -124,6 +124,18 @@ pub spec fn Plan.has_room(self, move: Move, count: Int) -> Bool {
   @room.allows(homes.home, homes.upgrade(move.from), homes.upgrade(move.to), count)
 }
 
+pub spec fn Plan.is_funded(self, move: Move) -> Bool {
+  @allotments.get(move.allotment) is some(homes)
+    and homes.has_offers_for(move)
+    and homes.holders(move.from) > 0
+    and homes.offers[move.to].upgrade.cost - (homes.upgrade(move.from)?.cost else 0)
+      <= @budget - @spent
+}
+
+spec fn Allotment.has_offers_for(self, move: Move) -> Bool {
+  move.to < @offers.size and if move.from is some(from) { from < @offers.size }
+}
+
 // A plan that has every offer, and hasn't bought any.
 pub fn Plan.empty(valley: Valley, harm: Harm, budget: Money) -> Plan {
   claim result.budget == budget and result.spent == 0
@@ -202,6 +214,8 @@ pub fn Plan.make(edit self, move: Move, most: Int = Int.max_value()) -> Int {
 
 // Whether some household could make the move, and there's money for it, whatever the limits.
 pub fn Plan.can_fund(self, move: Move) -> Bool {
+  claim result == @is_funded(move)
+
   homes = @allotments[move.allotment]
   homes.households_with(move.from) > 0 and homes.extra_cost(move.from, move.to) <= @budget - @spent
 }

@@ -4,10 +4,12 @@
 // in one line, and each line stands at one limit. Its leader passes on to the line at the next
 // limit that it needs: up through each of its chains of supplies, then to its stock, and last to
 // the exit. A limit that's short closes its line, which holds back all that's behind it at once.
+part proofs/waitlist
+
 import ./limits { Limits }
 import ./plan { Move, Plan }
 import ./room { Need, Room }
-import ./tournament { Candidate, Tournament, goes_before }
+import ./tournament { Candidate, Tournament, goes_before, is_as_good }
 
 type Line {
   needs: List<Need>,  // those that are still to be passed, of which it stands at the last
@@ -20,37 +22,125 @@ type Line {
 }
 
 pub type Waitlist {
+  pub readonly limits: read Limits,
   lines: List<Line>,
   by_needs: Map<List<Need>, Size>,
   closed: List<List<Size>>,  // the closed lines at each limit
   by_row: List<List<Move>>,  // the moves that wait, for each row of homes.csv
 }
+  claim are_linked(@lines) and are_passed_on(@lines, except: exit)
+  claim every at in 1..@lines.size {
+    @lines[@lines[at].next].needs == after_last(@limits, @lines[at].needs)
+  }
+  claim every line in @lines { is_heap(line.waiting.items(), goes_before) }
+  // The three indexes agree with the lines.
+  claim every needs, at in @by_needs { at < @lines.size and @lines[at].needs == needs }
+  claim every at, line in @lines {
+    if line.is_closed { is_listed(@closed, line.needs, at) }
+  }
+  claim every row, moves in @by_row {
+    every move in moves { move.allotment == row and is_waiting(@lines, move) }
+  }
 
 // The line that needs nothing more.
 const exit = 0
 
-pub fn Waitlist.new(plan: Plan) -> Waitlist {
-  Waitlist {
-    lines: [Line { needs: [], next: exit, slot: 0 }],
-    by_needs: Map.of_pairs([(List<Need>(), Size(exit))]),
-    closed: List.filled(plan.room.limits.all.size, []),
-    by_row: List.filled(plan.allotments.size, []),
+// A candidate, and what it needs.
+pub data Request { candidate: Candidate, needs: List<Need> }
+
+pub spec fn Waitlist.holds(self, request: Request) -> Bool {
+  any line in @lines {
+    line.needs == request.needs and line.waiting.items().has(request.candidate)
   }
 }
 
-pub fn Waitlist.has(self, move: Move) -> Bool { @by_row[move.allotment].has(move) }
+// Some line has been closed for lack of this.
+pub spec fn Waitlist.lacks(self, need: Need) -> Bool {
+  any line in @lines { line.is_closed and line.needs.last() == need }
+}
 
-pub fn Waitlist.add(edit self, limits: Limits, needs: [Need], candidate: Candidate) {
-  at = @by_needs.get(needs) else @start_lines(limits, needs)
-  @lines[at].waiting.push(candidate, goes_before)
-  @by_row[candidate.move.allotment].push(candidate.move)
-  pass_on(edit @lines, at)
+// No line is closed that has room.
+pub spec fn Waitlist.is_in_step(self, room: Room) -> Bool {
+  identical(@limits, room.limits) and every need: Need {
+    if @lacks(need) { is_short_of(room, need) }
+  }
+}
+
+pub spec fn is_short_of(room: Room, need: Need) -> Bool {
+  need.limit < room.left.size and room.left[need.limit] < need.amount
+}
+
+pub fn Waitlist.new(limits: Limits, rows: Size) -> Waitlist {
+  claim identical(result.limits, limits)
+  claim every request: Request { not result.holds(request) }
+  claim every need: Need { not result.lacks(need) }
+
+  Waitlist {
+    limits,
+    lines: [Line { needs: [], next: exit, slot: 0 }],
+    by_needs: Map.of_pairs([(List<Need>(), Size(exit))]),
+    closed: List.filled(limits.all.size, []),
+    by_row: List.filled(rows, []),
+  }
+}
+
+pub fn Waitlist.has(self, move: Move) -> Bool {
+  claim if result {
+    any request: Request { @holds(request) and request.candidate.move == move }
+  }
+
+  proof has_a_request(self, move)
+  @by_row[move.allotment].has(move)
+}
+
+pub fn Waitlist.add(edit self, request: Request) {
+  claim identical(@limits, old @limits)
+  claim every other: Request {
+    @holds(other) == ((old self).holds(other) or other == request)
+  }
+
+  claim every need: Need {
+    if @lacks(need) { (old self).lacks(need) }
+  }
+
+  at = @by_needs.get(request.needs) else @start_lines(request.needs)
+  @join(at, request.candidate)
 }
 
 // Removes and returns the best candidate that there's room for, if it goes before `rival`. On the
 // way, it drops some whose money or households have gone.
 pub fn Waitlist.take_best(edit self, plan: Plan, rival: Candidate?) -> Candidate? {
+  proved require @is_in_step(plan.room)
+  claim @is_in_step(plan.room)
+  claim if result is some(taken) {
+    is_as_good(taken, rival)
+      and any request: Request { (old self).holds(request) and request.candidate == taken }
+  }
+
+  claim every request: Request {
+    if @holds(request) { (old self).holds(request) }
+  }
+
+  claim every request: Request {
+    if (old self).holds(request) and plan.is_funded(request.candidate.move) {
+      (@holds(request) or result == request.candidate)
+        and if plan.room.has_enough(request.needs) {
+          is_as_good(result else rival, request.candidate)
+        }
+    }
+  }
+
   loop {
+    invariant @is_in_step(plan.room)
+    invariant every request: Request {
+      if @holds(request) { (old self).holds(request) }
+    }
+
+    invariant every request: Request {
+      if (old self).holds(request) and plan.is_funded(request.candidate.move) { @holds(request) }
+    }
+
+    proof exit_has_the_best(self, plan.room)
     best = try @lines[exit].leader()
     if rival is some(other) and not goes_before(best, other) { return none }
 
@@ -58,6 +148,10 @@ pub fn Waitlist.take_best(edit self, plan: Plan, rival: Candidate?) -> Candidate
     if @lines[at].is_short(plan.room) {
       @close(at)
     } else {
+      prove (old self).holds(Request { candidate: best, needs: @lines[at].needs }) by {
+        prove @holds(Request { candidate: best, needs: @lines[at].needs })
+      }
+
       @advance(plan, at)
       if plan.can_fund(best.move) { return best }
     }
@@ -66,15 +160,28 @@ pub fn Waitlist.take_best(edit self, plan: Plan, rival: Candidate?) -> Candidate
 
 // Reopens the lines that now have room. It has to be called whenever some is freed.
 pub fn Waitlist.reopen(edit self, room: Room, freed: [Size]) {
-  for limit in freed {
-    for place in reverse 0..@closed[limit].size {
-      at = @closed[limit][place]
-      if @lines[at].is_short(room) { continue }
-      _ = @closed[limit].swap_remove(place)
-      @lines[at].is_closed = false
-      pass_on(edit @lines, at)
+  claim @has_requests_of(old self)
+  claim every need: Need {
+    if @lacks(need) {
+      (old self).lacks(need) and if freed.has(need.limit) { is_short_of(room, need) }
     }
   }
+
+  for done, limit in freed {
+    invariant @has_requests_of(old self)
+    invariant every need: Need {
+      if @lacks(need) {
+        (old self).lacks(need) and if freed[..done].has(need.limit) { is_short_of(room, need) }
+      }
+    }
+
+    @reopen_at(room, limit)
+  }
+}
+
+pub spec fn Waitlist.has_requests_of(self, other: Waitlist) -> Bool {
+  identical(@limits, other.limits)
+    and every request: Request { @holds(request) == other.holds(request) }
 }
 
 // Whether any of these limits holds back a better move than the best one that fits, `best`.
@@ -85,36 +192,100 @@ pub fn Waitlist.holds_better(self, limits: [Size], best: Candidate) -> Bool {
 }
 
 // Starts the line for these needs, and any that are missing on its way to the exit.
-fn Waitlist.start_lines(edit self, limits: Limits, needs: [Need]) -> Size {
-  var missing = List<List<Need>>(), rest = copy needs
-  while not @by_needs.has(rest) {
-    missing.push(rest)
-    pass_last(limits, edit rest)
+fn Waitlist.start_lines(edit self, needs: [Need]) -> Size {
+  claim result < @lines.size and @lines[result].needs == needs
+  claim @has_requests_of(old self)
+  claim every need: Need {
+    if @lacks(need) { (old self).lacks(need) }
   }
 
-  var at = @by_needs[rest]
-  while missing.pop() is some(behind) { at = @start_line(behind, next: at) }
+  var way: List<List<Need>> = [needs]
+  while not @by_needs.has(way[way.size - 1]) {
+    invariant way.size > 0 and way[0] == needs
+    invariant every step in 1..way.size { way[step] == after_last(@limits, way[step - 1]) }
+
+    way.push(pass_last(@limits, way[way.size - 1]))
+  }
+
+  var at = @by_needs[way[way.size - 1]]
+  for step in reverse 0..way.size - 1 {
+    invariant at < @lines.size and @lines[at].needs == way[step]
+    invariant @has_requests_of(old self)
+    invariant every need: Need {
+      if @lacks(need) { (old self).lacks(need) }
+    }
+
+    at = @start_line(way[step], next: at)
+  }
+
   at
 }
 
-fn pass_last(limits: Limits, edit needs: List<Need>) {
+// The needs that are left, once the last one's own limit has been passed.
+fn pass_last(limits: Limits, take needs: List<Need>) -> List<Need> {
+  claim result == after_last(limits, old needs)
+
   last = needs.pop() else panic("only the exit has no needs")
   if limits.all[last.limit].fed_by is some(limit) { needs.push(Need { ..last, limit }) }
+  needs
 }
 
 fn Waitlist.start_line(edit self, needs: [Need], next: Size) -> Size {
+  proved require next < @lines.size and @lines[next].needs == after_last(@limits, needs)
+  claim result < @lines.size and @lines[result].needs == needs
+  claim @has_requests_of(old self)
+  claim every need: Need {
+    if @lacks(need) { (old self).lacks(need) }
+  }
+
   at = @lines.size
-  slot = @lines[next].passed_on.add_slot()
-  @lines[next].feeders.push(at)
-  @lines.push(Line { needs, next, slot })
+  link(edit @lines, needs, next)
   @by_needs[needs] = at
   at
 }
 
+fn link(edit lines: List<Line>, needs: [Need], next: Size) {
+  proved require are_linked(lines) and are_passed_on(lines, except: exit)
+  claim are_linked(lines) and are_passed_on(lines, except: exit)
+  claim lines.size == old lines.size + 1
+  claim every at in 0..old lines.size { lines[at].is_like((old lines)[at]) }
+  claim lines.last() is some(new)
+    and new.needs == needs
+    and new.next == next
+    and not new.is_closed
+    and new.waiting.items().is_empty()
+
+  slot = lines[next].passed_on.add_slot()
+  lines[next].feeders.push(lines.size)
+  lines.push(Line { needs, next, slot })
+}
+
+fn Waitlist.join(edit self, at: Size, candidate: Candidate) {
+  claim identical(@limits, old @limits)
+  claim every other: Request {
+    @holds(other)
+      == ((old self).holds(other)
+        or (other.candidate == candidate and other.needs == (old @lines)[at].needs))
+  }
+
+  claim every need: Need {
+    if @lacks(need) { (old self).lacks(need) }
+  }
+
+  @lines[at].waiting.push(candidate, goes_before)
+  @by_row[candidate.move.allotment].push(candidate.move)
+  pass_on(edit @lines, at)
+}
+
 // Follows the exit's leader back to its own line, or to the first one that's short of room.
 fn Waitlist.trace_leader(self, room: Room) -> Size {
+  claim result < @lines.size
+  claim @lines[result].is_short(room) or @lines[result].waiting.peek() == @lines[exit].leader()
+
   var at: Size = exit
   while not @lines[at].is_short(room) and @lines[at].leading_slot() is some(slot) {
+    invariant at < @lines.size and @lines[at].leader() == @lines[exit].leader()
+
     at = @lines[at].feeders[slot]
   }
 
@@ -122,26 +293,99 @@ fn Waitlist.trace_leader(self, room: Room) -> Size {
 }
 
 fn Waitlist.close(edit self, at: Size) {
+  claim @has_requests_of(old self)
+  claim every other: Need {
+    if @lacks(other) {
+      (old self).lacks(other) or (old @lines)[at].needs.last() == other
+    }
+  }
+
   need = @lines[at].needs.last() else panic("the exit never closes")
   @closed[need.limit].push(at)
   @lines[at].is_closed = true
   pass_on(edit @lines, at)
 }
 
-// Removes a line's first candidate, and any just behind it that can't be funded.
-fn Waitlist.advance(edit self, plan: Plan, at: Size) {
-  while @lines[at].waiting.pop(goes_before) is some(first) {
-    @by_row[first.move.allotment].retain(move => move != first.move)
-    if @lines[at].waiting.peek() is some(second) and plan.can_fund(second.move) { break }
+fn Waitlist.reopen_at(edit self, room: Room, limit: Size) {
+  claim @has_requests_of(old self)
+  claim every need: Need {
+    if @lacks(need) {
+      (old self).lacks(need) and if need.limit == limit { is_short_of(room, need) }
+    }
   }
 
+  for done, at in @closed[limit] {
+    invariant are_linked(@lines) and are_passed_on(@lines, except: exit)
+    invariant @lines.size == old @lines.size
+    invariant every other, line in @lines {
+      line.has_queue_of((old @lines)[other])
+        and if line.is_closed {
+          (old @lines)[other].is_closed
+            and if @closed[limit][..done].has(other) {
+              line.needs.last() is some(need) and is_short_of(room, need)
+            }
+        }
+    }
+
+    if @lines[at].is_short(room) { continue }
+    @lines[at].is_closed = false
+    pass_on(edit @lines, at)
+  }
+
+  @closed[limit].retain(at => @lines[at].is_closed)
+}
+
+// Removes a line's first candidate, and any just behind it that can't be funded.
+fn Waitlist.advance(edit self, plan: Plan, at: Size) {
+  claim identical(@limits, old @limits)
+  claim every need: Need {
+    if @lacks(need) { (old self).lacks(need) }
+  }
+
+  claim every request: Request {
+    if @holds(request) { (old self).holds(request) }
+  }
+
+  claim every request: Request {
+    if (old self).holds(request) and plan.is_funded(request.candidate.move) {
+      @holds(request) or (old @lines)[at].waiting.peek() == request.candidate
+    }
+  }
+
+  drop_first(plan, edit @lines[at].waiting, edit @by_row)
   pass_on(edit @lines, at)
+}
+
+fn drop_first(plan: Plan, edit waiting: Heap<Candidate>, edit by_row: List<List<Move>>) {
+  proved require is_heap(waiting.items(), goes_before)
+  claim is_advanced(plan, old waiting, waiting)
+  claim is_unlisted(old waiting, waiting, old by_row, by_row)
+
+  while waiting.pop(goes_before) is some(first) {
+    invariant is_advanced(plan, old waiting, waiting)
+    invariant is_unlisted(old waiting, waiting, old by_row, by_row)
+    invariant if waiting.peek() is some(next) {
+      (old waiting).peek() == next or not plan.is_funded(next.move)
+    }
+
+    by_row[first.move.allotment].retain(move => move != first.move)
+    if waiting.peek() is some(second) and plan.can_fund(second.move) { break }
+  }
 }
 
 // Brings the lines on the way to the exit up to date, after one has changed.
 fn pass_on(edit lines: List<Line>, changed: Size) {
+  proved require are_linked(lines) and are_passed_on(lines, except: changed)
+  claim are_linked(lines) and are_passed_on(lines, except: exit)
+  claim lines.size == old lines.size
+  claim every other in 0..lines.size { lines[other].is_like((old lines)[other]) }
+
   var at = changed
   while at != exit {
+    invariant are_linked(lines) and are_passed_on(lines, except: at)
+    invariant lines.size == old lines.size
+    invariant every other in 0..lines.size { lines[other].is_like((old lines)[other]) }
+
     Line { next, slot, is_closed, .. } = lines[at]
     leader = if is_closed { none } else { lines[at].leader() }
     if lines[next].passed_on.slots[slot] == leader { return }
