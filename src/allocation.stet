@@ -7,22 +7,24 @@ part proofs/allocation
 
 import ./harm { Harm }
 import ./plan { Allotment, Money, Move, Plan }
+import ./room { Need, are_needs_of }
 import ./ties
-import ./tournament { Candidate, Tournament, goes_before }
+import ./tournament { Candidate, Tournament, goes_before, is_as_good }
 import ./valley { Valley }
-import ./waitlist { Request, Waitlist }
+import ./waitlist { Request, Waitlist, is_short_of }
 
 pub fn allocate(valley: Valley, harm: Harm, budget: Money) -> Plan {
-  // The plan is for this budget and these homes, each of them once.
+  // The plan is for this budget, these limits and these homes, each of them once.
   claim result.budget == budget
+  claim identical(result.room.limits, valley.limits)
   claim result.allotments.size == valley.homes.size
   claim every at, home in valley.homes { result.allotments[at].home == home }
   claim every allotment in result.allotments { allotment.has_right_offers(valley.upgrades, harm) }
 
   // Money goes first to where it buys the most benefit.
-  claim before Plan.make(plan, move) { is_best(harm, plan, move) }
+  claim before Plan.make(plan, move, _) { is_best(harm, plan, move) }
 
-  // What's left over can't buy any household a step up.
+  // What's left over can't buy any household a step up that fits.
   claim every move: Move { not is_open(harm, result, move) }
 
   var chosen = Plan.empty(valley, harm, budget), rows = Tournament(valley.homes.size)
@@ -30,7 +32,8 @@ pub fn allocate(valley: Valley, harm: Harm, budget: Money) -> Plan {
   spec start = chosen
   for row in 0..chosen.allotments.size {
     invariant rows.slots.size == chosen.allotments.size
-    invariant every at in 0..row { stands_for(harm, rows.slots[at], chosen, at) }
+    invariant is_in_order(harm, waitlist, chosen)
+    invariant every at in 0..row { stands_for(harm, rows.slots[at], waitlist, chosen, at) }
 
     rows.set(row, best_move(harm, chosen, row, edit waitlist))
   }
@@ -41,16 +44,32 @@ pub fn allocate(valley: Valley, harm: Harm, budget: Money) -> Plan {
     // The queue doesn't grow with the number of upgrades.
     invariant rows.slots.size == chosen.allotments.size
     invariant chosen.has_offers_of(start)
-    invariant every at in 0..rows.slots.size { stands_for(harm, rows.slots[at], chosen, at) }
+    invariant identical(chosen.room.limits, valley.limits)
+    invariant is_in_order(harm, waitlist, chosen)
+    invariant every at in 0..rows.slots.size {
+      stands_for(harm, rows.slots[at], waitlist, chosen, at)
+    }
 
+    spec earlier = chosen
+    spec waited = waitlist
     queued = rows.first()?.candidate
-    best = waitlist.take_best(chosen, queued) else queued else break
+    next = waitlist.take_best(chosen, queued) else queued
+    proof outranks_open_moves(harm, chosen, rows, waited, next)
+    best = next else break
+    prove has_true_value(harm, best, chosen)
 
     // A row's households move together, unless the room that one frees may let a better move in.
     freed = chosen.limits_freed_by(best.move)
     most = if waitlist.holds_better(freed, best) { 1 } else { Int.max_value() }
     _ = chosen.make(best.move, most)
     waitlist.reopen(chosen.room, freed)
+    proof keeps_order(harm, earlier, chosen, waited, waitlist)
+    prove every at in 0..rows.slots.size {
+      if at != best.move.allotment { stands_for(harm, rows.slots[at], waitlist, chosen, at) }
+    } by {
+      keeps_row_covered(harm, earlier, chosen, waited, waitlist, rows.slots[at], at)
+    }
+
     rows.set(best.move.allotment, best_move(harm, chosen, best.move.allotment, edit waitlist))
   }
 
@@ -60,12 +79,15 @@ pub fn allocate(valley: Valley, harm: Harm, budget: Money) -> Plan {
 // The best of a row's moves that cost more, help more, can be afforded and fit, apart from those on
 // the waitlist. Any better ones that only lack room join them there.
 fn best_move(harm: Harm, chosen: Plan, allotment: Size, edit waitlist: Waitlist) -> Candidate? {
-  claim stands_for(harm, result, chosen, allotment)
+  proved require is_in_order(harm, waitlist, chosen)
+  claim is_in_order(harm, waitlist, chosen) and has_all_of(waitlist, old waitlist)
+  claim stands_for(harm, result, waitlist, chosen, allotment)
 
   homes = chosen.allotments[allotment]
   held = homes.held_offers()
   var best: Candidate? = none
   for at, from in held {
+    invariant is_in_order(harm, waitlist, chosen) and has_all_of(waitlist, old waitlist)
     invariant if best is some(found) {
       found.move.allotment == allotment and has_true_value(harm, found, chosen)
     }
@@ -73,8 +95,8 @@ fn best_move(harm: Harm, chosen: Plan, allotment: Size, edit waitlist: Waitlist)
     for to in 0..homes.offers.size {
       invariant every move: Move {
         is_tried = held[..at].has(move.from) or (move.from == from and move.to < to)
-        if move.allotment == allotment and is_open(harm, chosen, move) and is_tried {
-          best is some(found) and covers(harm, found, chosen, move)
+        if move.allotment == allotment and is_wanted(harm, chosen, move) and is_tried {
+          is_covered(harm, best, waitlist, chosen, move)
         }
       }
 
@@ -132,11 +154,16 @@ spec fn worth(harm: Harm, homes: Allotment, move: Move) -> Int {
 }
 
 // The move is a step up that some household could take, and there's money for it.
-spec fn is_open(harm: Harm, plan: Plan, move: Move) -> Bool {
+spec fn is_wanted(harm: Harm, plan: Plan, move: Move) -> Bool {
   plan.allotments.get(move.allotment) is some(homes)
     and is_step_up(harm, homes, move)
     and homes.holders(move.from) > 0
     and price(homes, move) <= plan.budget - plan.spent
+}
+
+// The supplies and the stock have room for it too.
+spec fn is_open(harm: Harm, plan: Plan, move: Move) -> Bool {
+  is_wanted(harm, plan, move) and plan.has_room(move, 1)
 }
 
 // No open move is worth more than this one, or as much and listed before it.

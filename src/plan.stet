@@ -227,6 +227,12 @@ pub fn Plan.needs(self, move: Move) -> List<Need> {
 }
 
 pub fn Plan.limits_freed_by(self, move: Move) -> List<Size> {
+  spec row = @allotments[move.allotment]
+  claim every at in 0..@room.left.size {
+    result.has(at)
+      == (extra_load(@room.limits, at, row.home, row.upgrade(move.from), row.upgrade(move.to)) < 0)
+  }
+
   homes = @allotments[move.allotment]
   room.freed(@room.limits, homes.home, homes.upgrade(move.from), homes.upgrade(move.to))
 }

@@ -1,5 +1,6 @@
-// Why the first candidate is always the best move: for every open move, the queue has one as good
-// from the same row, and a purchase changes no values and opens no other row's moves.
+// Why the move that's made is always the best: every move that's wanted is on the waitlist, or its
+// row has one as good in the queue. A purchase changes no values or needs, and makes no other row
+// want a new move.
 part of allocation
 
 spec fn has_true_value(harm: Harm, candidate: Candidate, plan: Plan) -> Bool {
@@ -16,10 +17,122 @@ spec fn covers(harm: Harm, candidate: Candidate, plan: Plan, move: Move) -> Bool
     and (candidate.value > value or (candidate.value == value and candidate.move.to <= move.to))
 }
 
-spec fn stands_for(harm: Harm, best: Candidate?, plan: Plan, row: Int) -> Bool {
-  (if best is some(found) { has_true_value(harm, found, plan) }) and every move: Move {
-    if move.allotment == row and is_open(harm, plan, move) {
-      best is some(found) and covers(harm, found, plan, move)
+spec fn is_covered(
+  harm: Harm,
+  queued: Candidate?,
+  waitlist: Waitlist,
+  plan: Plan,
+  move: Move,
+) -> Bool {
+  (queued is some(found) and covers(harm, found, plan, move))
+    or any request: Request { waitlist.holds(request) and request.candidate.move == move }
+}
+
+spec fn stands_for(
+  harm: Harm,
+  queued: Candidate?,
+  waitlist: Waitlist,
+  plan: Plan,
+  row: Int,
+) -> Bool {
+  (if queued is some(found) { has_true_value(harm, found, plan) }) and every move: Move {
+    if move.allotment == row and is_wanted(harm, plan, move) {
+      is_covered(harm, queued, waitlist, plan, move)
     }
   }
+}
+
+spec fn is_in_order(harm: Harm, waitlist: Waitlist, plan: Plan) -> Bool {
+  waitlist.is_in_step(plan.room) and every request: Request {
+    if waitlist.holds(request) {
+      has_true_value(harm, request.candidate, plan) and has_true_needs(request, plan)
+    }
+  }
+}
+
+spec fn has_true_needs(request: Request, plan: Plan) -> Bool {
+  move = request.candidate.move
+  homes = plan.allotments[move.allotment]
+  are_needs_of(
+    request.needs,
+    plan.room.limits,
+    homes.home,
+    homes.upgrade(move.from),
+    homes.upgrade(move.to),
+  )
+}
+
+spec fn has_all_of(waitlist: Waitlist, other: Waitlist) -> Bool {
+  every request: Request {
+    if other.holds(request) { waitlist.holds(request) }
+  }
+}
+
+// The move wouldn't go before the candidate.
+spec fn outranks(harm: Harm, candidate: Candidate, plan: Plan, move: Move) -> Bool {
+  value = worth(harm, plan.allotments[move.allotment], move)
+  candidate.value > value
+    or (candidate.value == value and candidate.move.allotment < move.allotment)
+    or covers(harm, candidate, plan, move)
+}
+
+proof fn outranks_open_moves(
+  harm: Harm,
+  plan: Plan,
+  rows: Tournament,
+  waitlist: Waitlist,
+  next: Candidate?,
+) {
+  require rows.slots.size == plan.allotments.size, is_in_order(harm, waitlist, plan)
+  require every at in 0..rows.slots.size { stands_for(harm, rows.slots[at], waitlist, plan, at) }
+  require every at in 0..rows.slots.size { is_as_good(next, rows.slots[at]) }
+  require every request: Request {
+    if waitlist.holds(request)
+        and plan.is_funded(request.candidate.move)
+        and plan.room.has_enough(request.needs) {
+      is_as_good(next, request.candidate)
+    }
+  }
+
+  claim every move: Move {
+    if is_open(harm, plan, move) { next is some(best) and outranks(harm, best, plan, move) }
+  } by {
+    prove is_covered(harm, rows.slots[move.allotment], waitlist, plan, move)
+    prove plan.is_funded(move)
+    prove every request: Request {
+      if waitlist.holds(request) and request.candidate.move == move {
+        plan.room.has_enough(request.needs)
+      }
+    }
+  }
+}
+
+proof fn keeps_order(harm: Harm, earlier: Plan, plan: Plan, waited: Waitlist, waitlist: Waitlist) {
+  require plan.has_offers_of(earlier), identical(plan.room.limits, earlier.room.limits)
+  require is_in_order(harm, waited, earlier),
+    has_all_of(waited, waitlist),
+    waitlist.is_in_step(plan.room)
+  claim is_in_order(harm, waitlist, plan)
+}
+
+proof fn keeps_row_covered(
+  harm: Harm,
+  earlier: Plan,
+  plan: Plan,
+  waited: Waitlist,
+  waitlist: Waitlist,
+  queued: Candidate?,
+  row: Size,
+) {
+  require plan.has_offers_of(earlier), plan.budget == earlier.budget, plan.spent >= earlier.spent
+  require row < plan.allotments.size, identical(plan.allotments[row], earlier.allotments[row])
+  require every request: Request {
+    move = request.candidate.move
+    if waited.holds(request) and move.allotment == row and earlier.is_funded(move) {
+      waitlist.holds(request)
+    }
+  }
+
+  require stands_for(harm, queued, waited, earlier, row)
+  claim stands_for(harm, queued, waitlist, plan, row)
 }
