@@ -29,6 +29,10 @@ expect_text out 'Clean stove'
 expect_exit 0 "$PROGRAM" plan "$example" --budget 100000000000
 expect_text out 'Left over: 400,000 ₮'
 
+expect_exit 0 "$PROGRAM" plan "$example-limits" --budget 200000000000 --by limit --csv
+expect_text out 'sub,kW,20000.000000,20000.000000,0.000000,'
+expect_text out 'Clean stove,units,60000,60000,0,'
+
 expect_exit 2 "$PROGRAM" exposure missing
 expect_text err 'no such file or folder'
 
