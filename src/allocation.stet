@@ -29,10 +29,8 @@ pub fn allocate(valley: Valley, harm: Harm, budget: Money) -> Plan {
 
   var chosen = Plan.empty(valley, harm, budget), rows = Tournament(valley.homes.size)
   var waitlist = Waitlist(valley.limits, valley.homes.size)
-  spec start = chosen
   for row in 0..chosen.allotments.size {
     invariant rows.slots.size == chosen.allotments.size
-    invariant is_in_order(harm, waitlist, chosen)
     invariant every at in 0..row { stands_for(harm, rows.slots[at], waitlist, chosen, at) }
 
     rows.set(row, best_move(harm, chosen, row, edit waitlist))
@@ -43,9 +41,11 @@ pub fn allocate(valley: Valley, harm: Harm, budget: Money) -> Plan {
   loop {
     // The queue doesn't grow with the number of upgrades.
     invariant rows.slots.size == chosen.allotments.size
-    invariant chosen.has_offers_of(start)
-    invariant identical(chosen.room.limits, valley.limits)
+
+    // The waitlist has each move's true value and needs, and has closed no line that has room.
     invariant is_in_order(harm, waitlist, chosen)
+
+    // Each move that a row wants is waiting, or is no better than the one in the queue.
     invariant every at in 0..rows.slots.size {
       stands_for(harm, rows.slots[at], waitlist, chosen, at)
     }

@@ -95,21 +95,7 @@ pub fn needs(limits: Limits, home: Home, from: read Upgrade?, to: read Upgrade?)
 
   var found = List<Need>()
   if to?.stock is some(limit) and from?.stock != limit { found.push(Need { limit, amount: 1 }) }
-  for done, limit in home.supplies {
-    invariant every need in found {
-      need.limit < limits.all.size and every at in 0..limits.all.size {
-        if limits.feeds(at, need.limit) { need.amount == extra_load(limits, at, home, from, to) }
-      }
-    }
-
-    invariant every at in 0..limits.all.size {
-      is_done = limits.all[at].hookup is none
-        or any supply in home.supplies[..done] { limits.feeds(at, supply) }
-      if is_done and extra_load(limits, at, home, from, to) > 0 {
-        any need in found { limits.feeds(at, need.limit) }
-      }
-    }
-
+  for limit in home.supplies {
     hookup = limits.all[limit].hookup else panic("a supply has a hookup")
     amount = watts(home, to, hookup) - watts(home, from, hookup)
     if amount > 0 { found.push(Need { limit, amount }) }
@@ -168,11 +154,7 @@ fn Room.capacity(self, needed: [Need], most: Int) -> Int {
   claim result == most or any need in needed { not @can_carry(need, result + 1) }
 
   var count = most
-  for done, need in needed {
-    invariant 0 <= count <= most
-    invariant every earlier in needed[..done] { @can_carry(earlier, count) }
-    invariant count == most or any tightest in needed { not @can_carry(tightest, count + 1) }
-
+  for need in needed {
     count = Int(min(@least_left(need.limit) / need.amount, count))
   }
 
@@ -204,9 +186,6 @@ fn Room.least_left(self, limit: Size) -> i128 {
       if @limits.feeds(upper, limit) { @limits.feeds(upper, at) or least <= @left[upper] }
     }
 
-    invariant any upper in 0..@left.size { @limits.feeds(upper, limit) and least == @left[upper] }
-
-    prove @limits.feeds(above, above) and @limits.feeds(above, at)
     least = min(least, @left[above])
     at = above
   }
@@ -225,9 +204,7 @@ fn add_each(limits: Limits, edit left: List<i128>, needed: [Need], times: Int) {
 
   claim is_added(limits, old left, left, needed, times)
 
-  for done, need in needed {
-    invariant is_added(limits, old left, left, needed[..done], times)
-
+  for need in needed {
     add(limits, edit left, need.limit, i128(times) * need.amount)
   }
 }
@@ -256,7 +233,6 @@ fn add(limits: Limits, edit left: List<i128>, limit: Size, amount: i128) {
 
   var next: Size? = limit
   while next is some(at) {
-    invariant left.size == old left.size
     invariant every upper in 0..left.size {
       if next is some(rest) and limits.feeds(upper, rest) {
         limits.feeds(upper, limit) and left[upper] == (old left)[upper]

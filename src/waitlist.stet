@@ -131,13 +131,8 @@ pub fn Waitlist.take_best(edit self, plan: Plan, rival: Candidate?) -> Candidate
   }
 
   loop {
-    invariant @is_in_step(plan.room)
     invariant every request: Request {
       if @holds(request) { (old self).holds(request) }
-    }
-
-    invariant every request: Request {
-      if (old self).holds(request) and plan.is_funded(request.candidate.move) { @holds(request) }
     }
 
     proof exit_has_the_best(self, plan.room)
@@ -167,16 +162,7 @@ pub fn Waitlist.reopen(edit self, room: Room, freed: [Size]) {
     }
   }
 
-  for done, limit in freed {
-    invariant @has_requests_of(old self)
-    invariant every need: Need {
-      if @lacks(need) {
-        (old self).lacks(need) and if freed[..done].has(need.limit) { is_short_of(room, need) }
-      }
-    }
-
-    @reopen_at(room, limit)
-  }
+  for limit in freed { @reopen_at(room, limit) }
 }
 
 pub spec fn Waitlist.has_requests_of(self, other: Waitlist) -> Bool {
@@ -201,7 +187,6 @@ fn Waitlist.start_lines(edit self, needs: [Need]) -> Size {
 
   var way: List<List<Need>> = [needs]
   while not @by_needs.has(way[way.size - 1]) {
-    invariant way.size > 0 and way[0] == needs
     invariant every step in 1..way.size { way[step] == after_last(@limits, way[step - 1]) }
 
     way.push(pass_last(@limits, way[way.size - 1]))
@@ -210,10 +195,6 @@ fn Waitlist.start_lines(edit self, needs: [Need]) -> Size {
   var at = @by_needs[way[way.size - 1]]
   for step in reverse 0..way.size - 1 {
     invariant at < @lines.size and @lines[at].needs == way[step]
-    invariant @has_requests_of(old self)
-    invariant every need: Need {
-      if @lacks(need) { (old self).lacks(need) }
-    }
 
     at = @start_line(way[step], next: at)
   }
@@ -315,8 +296,6 @@ fn Waitlist.reopen_at(edit self, room: Room, limit: Size) {
   }
 
   for done, at in @closed[limit] {
-    invariant are_linked(@lines) and are_passed_on(@lines, except: exit)
-    invariant @lines.size == old @lines.size
     invariant every other, line in @lines {
       line.has_queue_of((old @lines)[other])
         and if line.is_closed {
@@ -383,8 +362,6 @@ fn pass_on(edit lines: List<Line>, changed: Size) {
   var at = changed
   while at != exit {
     invariant are_linked(lines) and are_passed_on(lines, except: at)
-    invariant lines.size == old lines.size
-    invariant every other in 0..lines.size { lines[other].is_like((old lines)[other]) }
 
     Line { next, slot, is_closed, .. } = lines[at]
     leader = if is_closed { none } else { lines[at].leader() }

@@ -97,8 +97,6 @@ proof fn outranks_open_moves(
   claim every move: Move {
     if is_open(harm, plan, move) { next is some(best) and outranks(harm, best, plan, move) }
   } by {
-    prove is_covered(harm, rows.slots[move.allotment], waitlist, plan, move)
-    prove plan.is_funded(move)
     prove every request: Request {
       if waitlist.holds(request) and request.candidate.move == move {
         plan.room.has_enough(request.needs)

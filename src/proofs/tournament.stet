@@ -22,10 +22,7 @@ proof fn first_is_as_good(tournament: Tournament, at: Int) {
   claim is_as_good(tournament.winners[0]?.candidate, tournament.winners[at]?.candidate)
   decreases at
 
-  if at > 0 {
-    first_is_as_good(tournament, (at - 1) / 2)
-    prove is_played(tournament.slots, tournament.winners, (at - 1) / 2)
-  }
+  if at > 0 { first_is_as_good(tournament, (at - 1) / 2) }
 }
 
 proof fn winner_is_in_its_slot(tournament: Tournament, at: Int) {
@@ -35,8 +32,6 @@ proof fn winner_is_in_its_slot(tournament: Tournament, at: Int) {
   }
 
   decreases tournament.slots.size - at
-
-  prove is_played(tournament.slots, tournament.winners, at)
 
   if 2 * at + 1 < tournament.slots.size { winner_is_in_its_slot(tournament, 2 * at + 1) }
   if 2 * at + 2 < tournament.slots.size { winner_is_in_its_slot(tournament, 2 * at + 2) }

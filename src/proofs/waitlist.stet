@@ -112,7 +112,6 @@ proof fn exit_has_the_best(waitlist: Waitlist, room: Room) {
     }
   } by {
     reaches_the_exit(waitlist, room, at)
-    leader_is_best(line)
   }
 }
 
@@ -126,30 +125,6 @@ proof fn reaches_the_exit(waitlist: Waitlist, room: Room, at: Size) {
   if at != exit {
     line = waitlist.lines[at]
     prove if line.is_closed { line.needs.last() is some(need) and waitlist.lacks(need) }
-    passes_last(room, line.needs)
-    prove not line.is_closed and is_passed_on(waitlist.lines, line)
-    leader_is_best(waitlist.lines[line.next])
     reaches_the_exit(waitlist, room, line.next)
   }
-}
-
-proof fn passes_last(room: Room, needs: [Need]) {
-  require room.has_enough(needs)
-  claim if needs.last() is some(need) { not is_short_of(room, need) }
-  claim room.has_enough(after_last(room.limits, needs))
-
-  if needs.last() is some(last) and last.limit < room.left.size {
-    prove room.limits.feeds(last.limit, last.limit)
-    if room.limits.all[last.limit].fed_by is some(above) {
-      prove every at in 0..room.left.size {
-        if room.limits.feeds(at, above) { room.limits.feeds(at, last.limit) }
-      }
-    }
-  }
-}
-
-proof fn leader_is_best(line: Line) {
-  require is_heap(line.waiting.items(), goes_before)
-  claim every candidate in line.waiting.items() { is_as_good(line.leader(), candidate) }
-  claim every passed in line.passed_on.slots { is_as_good(line.leader(), passed) }
 }
