@@ -7,11 +7,11 @@ part proofs/allocation
 
 import ./harm { Harm }
 import ./plan { Allotment, Money, Move, Plan }
-import ./room { Need, are_needs_of }
+import ./room { are_needs_of }
 import ./ties
 import ./tournament { Candidate, Tournament, goes_before, is_as_good }
 import ./valley { Valley }
-import ./waitlist { Request, Waitlist, is_short_of }
+import ./waitlist { Request, Waitlist }
 
 pub fn allocate(valley: Valley, harm: Harm, budget: Money) -> Plan {
   // The plan is for this budget, these limits and these homes, each of them once.

@@ -5,7 +5,7 @@ part proofs/plan
 import ./harm { Harm }
 import ./heating { Headcount, Home, Upgrade, keeps_warm }
 import ./limits { Limits }
-import ./room { Need, Room, are_needs_of, extra_load, load }
+import ./room { Need, Room, extra_load, load }
 import ./valley { Valley }
 
 pub type Money = Int where it >= 0
