@@ -76,15 +76,18 @@ pub fn Tournament.set(edit self, slot: Size, candidate: Candidate?) {
 
 // The best of a slot's own candidate and the two winners below it.
 fn play(slots: [Candidate?], winners: [Winner?], at: Size) -> Winner? {
-  var best = slots[at].map(candidate => Winner { slot: at, candidate })
-  if 2 * at + 1 < winners.size { best = better(best, winners[2 * at + 1]) }
-  if 2 * at + 2 < winners.size { best = better(best, winners[2 * at + 2]) }
-  best
+  own = slots[at].map(candidate => Winner { slot: at, candidate })
+  if 2 * at + 1 >= winners.size { return own }
+
+  var below = 2 * at + 1
+  if below + 1 < winners.size and beats(winners[below + 1], winners[below]) { below += 1 }
+  if beats(winners[below], own) { winners[below] } else { own }
 }
 
-fn better(a: Winner?, b: Winner?) -> Winner? {
-  holder = a else return b
-  if b is some(rival) and goes_before(rival.candidate, holder.candidate) { b } else { a }
+fn beats(a: Winner?, b: Winner?) -> Bool {
+  ours = a else return false
+  theirs = b else return true
+  goes_before(ours.candidate, theirs.candidate)
 }
 
 test "the first is the best of what the slots now hold" (changes: List<(u8, Candidate?)>) {
