@@ -14,7 +14,7 @@ Build it with `stet build -o tmp/winter-smoke`, and try it on example/, whose nu
 |-|-|-|
 | `exposure` | the smoke that residents breathe, and where all of it ended up | `district`, `hour`, `cell` |
 | `rank` | each upgrade in each district, if every home that can take it got it | `benefit`, `benefit-per-cost` |
-| `plan` | the upgrades to buy for `--budget` tögrög, and the smoke before and after | `district`, `home` |
+| `plan` | the upgrades to buy for `--budget` tögrög, and the smoke before and after | `district`, `home`, `limit` |
 
 `--csv` prints just the main table. The exit code is 1 for a mistake in the input, 2 for a wrong
 option or a file that can't be read as UTF-8, 3 if the output was lost, and 141 if its reader went
@@ -33,9 +33,10 @@ A valley is a folder of three files. Start from a copy of example/.
 | `grid` | `columns`, `rows`, the width of a cell `cell_m`, and any `walls`: the edges (`north` and so on) where mountains stop the lower air |
 | `air` | `top_m`, where the upper air ends; `mixing_m2_s`, the sideways eddy diffusivity; `lid_leak_m_s`, how fast air is swapped through the lid; and `settling_m_s` |
 | `hookups` | one word for each thing that a heater may need, such as `power` |
-| `stoves` | each way of heating: its `heat_kw`, `smoke_g_per_hour`, any extra `lighting_smoke_g` for a cold start, and the hookups that it `needs` |
+| `supplies` | optional: each line's `hookup`, its `spare_kw`, and any supply that it's `fed_by` (see Limits) |
+| `stoves` | each way of heating: its `heat_kw`, `smoke_g_per_hour`, any extra `lighting_smoke_g` for a cold start, the hookups that it `needs`, and what it `draws_kw` on them |
 | `firings` | daily timetables, each a list of fires `from` one o'clock `to` another |
-| `upgrades` | the stoves that each `replaces`, its new `stove`, and its `cost` for one household |
+| `upgrades` | the stoves that each `replaces`, its new `stove`, its `cost` for one household, and any `stock` |
 
 **homes.csv** has a row for each group of like households, or for each household. Its columns are
 `district`, `column` and `row` (from 1, at the northwest corner), `households`, `residents` (of the
@@ -58,6 +59,38 @@ In both CSV files, a cell must stay on one line, even in the header or an extra 
 two lines is refused, and so is a ditto mark typed as a lone `"`. Quoted commas and doubled quotes
 within a line are fine.
 
+## Limits
+example-limits/ is the same valley, with a substation that feeds three power lines, and only 60,000
+clean stoves:
+
+    tmp/winter-smoke plan example-limits --budget 200000000000 --by limit
+
+    Limit        Unit    Available        Used       Left  Households waiting
+    sub          kW     20,000.000  20,000.000      0.000              11,676
+    west         kW      6,000.000   5,595.000    405.000                   0
+    center       kW      9,000.000   6,905.000  2,095.000                   0
+    east         kW      7,500.000   7,500.000      0.000               1,871
+    Clean stove  units      60,000      60,000          0              47,534
+
+- A supply, such as `"east": { "hookup": "power", "spare_kw": 7500, "fed_by": "sub" }`, has that much
+  spare beyond today's load. In homes.csv, a home lists its supply in place of the hookup, as in
+  `east gas`. A hookup with no supplies is unlimited.
+- A stove that needs a hookup with supplies says what one household draws, as in
+  `"draws_kw": { "power": 5 }`. kW are exact, to three decimals.
+- An upgrade's `stock` is the most households that can get it. Without it, there's no limit.
+
+An upgraded household adds its new stove's draw, less its original one's, to its supply and to all
+those above it, whatever its firing times. So what's used can be negative. A household is **waiting**
+for a limit that has no room for a dearer and more helpful upgrade that suits it, whatever the money
+and the other limits.
+
+In the ranking, each row has all the stock and spare kW to itself. It tries its households once,
+highest benefit first, and counts those with no room as unfit.
+
+**With limits, a plan may be much further from the best possible.** It goes by benefit per tögrög,
+and not per kW, so cheap, hungry heaters can fill a line that would have carried more heat pumps. To
+see whether that happened, plan again with a smaller `stock` of the heaters.
+
 ## How it works
 Each cell has lower air, which people breathe, and upper air. Both start clean. Wind and eddies move
 smoke between cells and out of the valley. A falling lid leaves smoke aloft, and a rising lid thins
@@ -66,13 +99,16 @@ the valley. The floor is flat, and each layer of a cell is evenly mixed, so plum
 real ones, and a street's hot spots don't show. Time moves in steps of up to five minutes, which puts
 the example's means about 0.5% above those from steps of one second.
 
-The plan keeps buying the change with the most extra benefit per extra cost that it can afford. That
-may be a household's first upgrade, or a better one in its place. It can fall short of the best
-possible plan by up to the benefit of one household's upgrade.
+The plan keeps buying the change with the most extra benefit per extra cost that fits the money, the
+stock and the supplies. That may be a household's first upgrade, or a better one in its place, which
+gives back the unit and the kW that it held. Changes that didn't fit then compete again at once.
+Without limits, it can fall short of the best possible plan by up to the benefit of one household's
+upgrade.
 
-A plan for 200,000 separate households, 3,200 cells and 120 days takes about 15 s and 60 MB. Small
+A plan for 200,000 separate households, 3,200 cells and 120 days takes about 15 s and 80 MB. Small
 cells and strong winds need shorter steps, and take longer. A list of 24 upgrades can add 7 s and
-140 MB.
+140 MB. With 500 supplies and stock that runs out, add up to 1 s and 80 MB. If they're all in one
+chain, that's 3 s, and with 24 upgrades that all have a stock, it's 7 s and 330 MB.
 
 ## What's proved, and what's tested
 The proofs cover every input. They start from the values that were read from the files, and stop
@@ -80,13 +116,16 @@ before the tables are made.
 
 Proved of a plan:
 - Its upgrades never cost more than the budget.
+- They add no more to any supply than it has spare, counting all that it feeds, and use no more of
+  an upgrade than is in stock.
 - They go to whole households, and to no more of them than a row of homes.csv has.
 - Each new heater gives at least the heat that the home needs, the home has every hookup for it, and
   it replaces a stove that it's meant to. Its benefit, as calculated, is above zero.
 - Every upgrade that meets those rules is considered, at its own price and calculated benefit.
 - Each purchase has the most extra benefit per extra cost of all the changes that cost more, help
-  more and can be afforded, as calculated and rounded. A tie goes to the first row, and then to the
-  first of that row's offers.
+  more, can be afforded and fit the limits, as calculated and rounded. A tie goes to the first row,
+  and then to the first of that row's offers. Where a row's households are bought for together,
+  that's proved as of the first of them.
 - What's left over can't pay for any such change, for any household.
 
 Proved of the smoke:
@@ -109,13 +148,16 @@ Only tested:
 - That float noise isn't taken for a benefit, so nothing is spent on a change that removes no smoke.
 - That the rounding keeps values in order and treats equal ones as a tie, and that a row's offers
   are in the order of valley.json.
-- That a plan is as near the best possible as is said above, against an exact search.
+- That buying for a row's households together gives the same plan as one at a time, and that the
+  households waiting and the ranking's limits are right: against a plain model on random valleys.
+- That a plan without limits is as near the best possible as is said above, against an exact search.
 - That good input is accepted and read rightly, that other mistakes are refused with their place,
   and that a simulation is only refused for too much smoke.
 - That every line of homes.csv and weather.csv is counted, or a wrong one is named, and that a cell
   that spans lines is refused.
-- The ranking and the printed tables. One test checks the printed plan for 200,000 households
-  against its input.
+- The ranking and the printed tables. Two tests check the printed plan for 200,000 households
+  against its input, one of them with 500 supplies.
 
 Checked as it runs: no amount of smoke is ever negative, no count overflows, and no step moves more
-smoke than a cell holds.
+smoke than a cell holds. No supply is fed in a loop or by another hookup's, and no change counts twice
+on one supply.
