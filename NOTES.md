@@ -1,7 +1,13 @@
 # Notes
 
 ## Open questions
-None.
+1. What should `plan` do with promises that would break rule 1, 3 or 12? The ticket doesn't say. For
+   now it prints no plan, and says which promise, limit or budget is the trouble.
+2. Should a signed contract be honored even if its upgrade doesn't help? The ticket puts promises
+   before better value, but doesn't lift rule 6's "never". For now `plan` refuses it, with its line.
+   That can happen to a sound upgrade, if its smoke reaches nobody in the weather that's given.
+3. May promises count on kW that the rest of the plan would free? For now they may not, since those
+   upgrades have no contract, and a plan never buys one just to free room.
 
 ## Rules that must always hold
 1. The plan never costs more than the budget.
@@ -12,8 +18,9 @@ None.
    the air, on the ground or blown out of the valley.
 5. An upgrade's benefit is the smoke that people stop breathing, counting everyone it would have
    reached, downwind too.
-6. Money goes first to where it buys the most benefit, of the changes that fit the money, the stock
-   and every supply, as if one household at a time. It never goes to an upgrade that doesn't help.
+6. Once the promises are paid for, money goes first to where it buys the most benefit, of the
+   changes that fit the money, the stock and every supply, as if one household at a time. It never
+   goes to an upgrade that doesn't help, even a promised one.
 7. A mistake in the input is refused, and we're told where it is. Nothing is guessed or skipped.
    Every line of homes or weather is counted, or we're told which line is wrong.
 8. A valley has at least one hour of weather, with no gaps, and every lid is below `top_m`.
@@ -23,7 +30,10 @@ None.
     rounding.
 12. No plan adds more to any supply than it has spare, counting all that it feeds, or uses more of
     an upgrade than is in stock.
-13. What's left over can't buy any household something dearer and better that fits.
+13. What's left over can't buy any household without a promise something dearer and better that
+    fits.
+14. Every plan that's printed gives each promised household exactly what it was promised.
+15. A valley with no promises keeps the answers and the speed that it had before there were any.
 
 ## Other rules
 - The floor is flat, so a home on a slope has the same lid as one by the river.
@@ -46,6 +56,10 @@ None.
 - If households of one row tie for the same upgrade, one with no upgrade yet goes first, and then
   the one whose upgrade is first in valley.json.
 - A plan never makes a change that doesn't help, or takes an upgrade away, just to free room.
+- Promises are fitted to the supplies all together, so the kW that one frees can carry another,
+  whatever their order in homes.csv.
+- A promise on a row with no households costs nothing and never stops a plan, but it still has to
+  name an upgrade that replaces the row's stove.
 - A home that lists the same supply twice is on it once, as with a hookup that's listed twice.
 - A home whose present stove draws on a hookup that it lists no supply for frees no kW there.
 - A household can be waiting for several limits, and counts once for each of them.
