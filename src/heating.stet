@@ -36,9 +36,10 @@ pub data Home {
   residents: Headcount,  // of all these households together
   stove: Frozen<Stove>,
   firing: Firing,
-  heat_kw: Heat,         // what one household needs
-  hookups: List<Text>,   // including those of its supplies
+  heat_kw: Heat,  // what one household needs
+  hookups: List<Text>,  // including those of its supplies
   supplies: List<Size>,  // positions in the valley's limits, at most one for each hookup
+  promised: Frozen<Upgrade>? = none,  // what all these households have a contract for
 }
 
 pub data Upgrade {

@@ -1,7 +1,7 @@
 // These tests run the real main on a simulated machine.
 import server/scenarios { CommandResult, run_command, start_command, write_file }
 import ./grid { Side }
-import ./samples { homes_csv, hourly, supply, valley_json, with_walls }
+import ./samples { homes_csv, hourly, promised_homes_csv, supply, valley_json, with_walls }
 
 // The wind blows from the gers in the west, over the flats, to the gers in the east.
 const homes: [Str] = [
@@ -355,11 +355,16 @@ data LimitedCell {
   stoves: List<Text>,
   upgrades: List<Text>,
   homes: List<Text>,
+  has_promises: Bool = false,
 }
 
 fn LimitedCell.run(self, scene: fn()) {
   with_one_cell([], () => {
-    write_file("v/homes.csv", homes_csv(@homes.map(row => row[..])))
+    rows = @homes.map(row => row[..])
+    write_file(
+      "v/homes.csv",
+      if @has_promises { promised_homes_csv(rows) } else { homes_csv(rows) },
+    )
     write_file(
       "v/valley.json",
       """
@@ -549,6 +554,60 @@ test "a plan with no upgrades doesn't blame the budget for a lack of room" with 
   cell.run(() => {
     expect printed("plan v --budget 2999999").lines()[2] == "None: {reason}."
   })
+}
+
+// Each row ends with its promise.
+fn with_promises(rows: [Text]) -> LimitedCell {
+  LimitedCell {
+    stoves: [stove("clean", 12), stove("electric", 0, "5")],
+    upgrades: [
+      upgrade("Clean stove", "coal", "clean", 1),
+      upgrade("Heater", "coal", "electric", 3),
+    ],
+    homes: rows,
+    has_promises: true,
+  }
+}
+
+fn heaters_promised_to_east() -> LimitedCell {
+  with_promises(["West,1,1,3,50,coal,early,4,power,", "East,1,1,2,50,coal,late,4,power,Heater"])
+}
+
+test "the ranking still compares every upgrade for a promised row" with scenarios {
+  heaters_promised_to_east().run(() => {
+    expect printed("rank v --csv") == """
+      rank,district,upgrade,households,unfit_households,cost_million_mnt,benefit,benefit_per_million_mnt
+      1,West,Heater,3,0,9.000000,111.000000,12.333333
+      2,West,Clean stove,3,0,3.000000,83.250000,27.750000
+      3,East,Heater,2,0,6.000000,26.000000,4.333333
+      4,East,Clean stove,2,0,2.000000,19.500000,9.750000
+
+      """
+  })
+}
+
+test "a promise that isn't the name of an upgrade is refused" with scenarios {
+  var cell = heaters_promised_to_east()
+  cell.homes[1] = "East,1,1,2,50,coal,late,4,power,heater"
+  cell.run(
+    () => expect_all_commands_refuse(
+      `homes.csv: line 3: valley.json has no upgrade called "heater"`
+    )
+  )
+}
+
+test "a promise that doesn't replace the row's stove is refused" with scenarios {
+  cell = with_promises([
+    "West,1,1,3,50,coal,early,4,power,Heater",
+    "East,1,1,2,30,coal,late,4,power,",
+    "East,1,1,2,20,clean,late,4,power,Heater",
+  ])
+
+  cell.run(
+    () => expect_all_commands_refuse(
+      `homes.csv: line 4: the promised "Heater" doesn't replace "clean"`
+    )
+  )
 }
 
 test "too much smoke to count exits with 1" with scenarios {

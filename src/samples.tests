@@ -51,6 +51,10 @@ pub fn homes_csv(rows: [Str]) -> Text {
   "district,column,row,households,residents,stove,firing,heat_kw,hookups\n" + rows.join("\n")
 }
 
+pub fn promised_homes_csv(rows: [Str]) -> Text {
+  homes_csv(rows).replace("hookups", "hookups,promised")
+}
+
 pub fn weather_csv(rows: [Str]) -> Text {
   "date,hour,lid_m,wind_from_deg,wind_m_s,upper_wind_from_deg,upper_wind_m_s\n" + rows.join("\n")
 }

@@ -3,7 +3,7 @@ import csv
 import time
 import unicode
 import ./grid { Grid }
-import ./heating { Headcount, Heat, Home, Upgrade }
+import ./heating { Headcount, Heat, Home, Stove, Upgrade }
 import ./limits { Limits }
 import ./setup { BadInput, Setup }
 import ./weather { Atmosphere, ClockHour, Degrees, Hour, Meters, Wind, WindSpeed }
@@ -72,7 +72,10 @@ data HomeRow is csv.Csv {
   firing: Text,
   heat_kw: Heat,
   hookups: Text,
+  promised: Text?,
 }
+
+const optional_columns: [Str] = ["promised"]
 
 data WeatherRow is csv.Csv {
   date: time.Date,
@@ -98,6 +101,7 @@ CellSpansLines is Shown {
 
 pub fn parse(valley_json: Str, homes_csv: Str, weather_csv: Str) -> Valley {
   given = setup.parse(valley_json)
+  by_name = Map.of(given.upgrades, upgrade => (upgrade.name, Frozen.of(upgrade)))
 
   var districts = Map<Text, Size>(), homes = List<Home>()
   each_row<HomeRow>("homes.csv", homes_csv, (row, line) => {
@@ -108,7 +112,7 @@ pub fn parse(valley_json: Str, homes_csv: Str, weather_csv: Str) -> Valley {
 
     next_district = districts.size
     district = districts.get_or_insert(row.district, next_district)
-    homes.push(to_home(row, line, district, given))
+    homes.push(to_home(row, line, district, given, by_name))
   })
 
   if homes.is_empty() { fail no_rows("homes.csv") }
@@ -138,8 +142,9 @@ pub fn parse(valley_json: Str, homes_csv: Str, weather_csv: Str) -> Valley {
 fn each_row<Row: csv.Csv + Owned>(file: Str, text: Str, handle: fn(Row, Size) fails BadRow) {
   tidied = tidy(text, csv.column_names<Row>()) catch e { fail BadInput { message: "{file}: {e}" } }
   var reader = csv.named_reader(tidied, ',') catch e { fail BadInput { message: "{file}: {e}" } }
+  options = csv.RecordOptions { allow_missing: optional_columns }
   {
-    while reader.next() { handle(reader.decode<Row>(), reader.line) }
+    while reader.next() { handle(reader.decode<Row>(options), reader.line) }
   } catch failure {
     message = match failure {
       BadRow(bad) => "line {reader.line}: {bad.reason}"
@@ -196,7 +201,13 @@ fn clear_repeated_extras(edit names: List<Text>, needed_columns: [Text]) {
 
 fn no_rows(file: Str) -> BadInput { BadInput { message: "{file}: there are no rows" } }
 
-fn to_home(entry: HomeRow, line: Size, district: Size, given: Setup) -> Home {
+fn to_home(
+  entry: HomeRow,
+  line: Size,
+  district: Size,
+  given: Setup,
+  upgrades: Map<Text, Frozen<Upgrade>>,
+) -> Home {
   HomeRow { column, row, households, residents, heat_kw, .. } = entry
   cell = given.grid.cell_at(column, row)
     else fail BadRow { reason: "column {column}, row {row} is outside the grid" }
@@ -211,7 +222,29 @@ fn to_home(entry: HomeRow, line: Size, district: Size, given: Setup) -> Home {
   stove = given.stoves.get(entry.stove) else fail undeclared("stove", entry.stove)
   firing = given.firings.get(entry.firing) else fail undeclared("firing", entry.firing)
   (hookups, supplies) = to_hookups_and_supplies(entry.hookups, given)
-  Home { line, district, cell, households, residents, stove, firing, heat_kw, hookups, supplies }
+  promised = entry.promised.map(name => to_promise(name, stove, upgrades))
+  Home {
+    line,
+    district,
+    cell,
+    households,
+    residents,
+    stove,
+    firing,
+    heat_kw,
+    hookups,
+    supplies,
+    promised,
+  }
+}
+
+fn to_promise(name: Str, stove: Stove, upgrades: Map<Text, Frozen<Upgrade>>) -> Frozen<Upgrade> {
+  upgrade = upgrades.get(name) else fail undeclared("upgrade", name)
+  if not upgrade.replaces.has(stove.name) {
+    fail BadRow { reason: "the promised \"{name}\" doesn't replace \"{stove.name}\"" }
+  }
+
+  upgrade
 }
 
 fn to_hookups_and_supplies(listed: Str, given: Setup) -> (List<Text>, List<Size>) {

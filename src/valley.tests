@@ -1,6 +1,9 @@
 import random
 import ./grid { Side }
-import ./samples { homes_csv, hourly, supply, valley_json, weather_csv, with_supplies, with_walls }
+import ./samples {
+  homes_csv, hourly, promised_homes_csv, supply, valley_json, weather_csv, with_supplies,
+  with_walls,
+}
 
 const good_home = "Ger,1,1,10,40,coal,always,5,power"
 const good_hour = "2027-01-07,23,100,270,1,,"
@@ -300,4 +303,30 @@ test "a bare hookup that has supplies is refused, and so is a second or unknown 
 
   homes = homes_csv(["Ger,1,1,10,40,coal,always,5,{listed}"])
   expect refusal(homes, weather_csv([good_hour]), two_lines()) == "homes.csv: line 2: {reason}"
+}
+
+test "a promise names an upgrade, and a blank cell or no column is no promise" {
+  rows = ["{good_home}, Heater ", "{good_home},{each("", " ", `""`)}", "{good_home},Clean stove"]
+  weather = weather_csv([good_hour])
+  valley = parse(valley_json, promised_homes_csv([rows[0], rows[1], rows[2]]), weather)
+  expect valley.homes.map(home => home.promised?.cost else 0) == [3_000_000, 0, 1_000_000]
+  expect parse(valley_json, homes_csv([good_home]), weather).homes[0].promised is none
+}
+
+test "a promise of an unknown upgrade, or of one for another stove, is refused with its line" {
+  (stove, promised, reason) = each(
+    ("coal", "heater", `valley.json has no upgrade called "heater"`),
+    ("coal", "electric", `valley.json has no upgrade called "electric"`),
+    ("coal", "null", `valley.json has no upgrade called "null"`),
+    ("clean", "Clean stove", `the promised "Clean stove" doesn't replace "clean"`),
+  )
+
+  homes = promised_homes_csv(["Ger,1,1,{each(0, 10)},0,{stove},always,5,power,{promised}"])
+  expect refusal(homes, weather_csv([good_hour])) == "homes.csv: line 2: {reason}"
+}
+
+test "a second promised column is refused, even if it's blank" {
+  homes = homes_csv([good_home + ",,"]).replace("hookups", "hookups,promised, promised")
+  expect refusal(homes, weather_csv([good_hour]))
+    == "homes.csv: two columns have the same name, on line 1"
 }
