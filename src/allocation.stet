@@ -1,4 +1,5 @@
-// Spends a budget on upgrades, by benefit per cost, within the supplies and the stock.
+// Spends a budget on upgrades, by benefit per cost, within the supplies and the stock. The promised
+// upgrades are paid for first.
 //
 // Giving each home its best-value upgrade and stopping there would leave a large budget unspent.
 // So a household that has been given one can still trade it for a dearer one, and that trade
@@ -14,20 +15,17 @@ import ./valley { Valley }
 import ./waitlist { Request, Waitlist }
 
 pub fn allocate(valley: Valley, harm: Harm, budget: Money) -> Plan {
-  // The plan is for this budget, these limits and these homes, each of them once.
-  claim result.budget == budget
-  claim identical(result.room.limits, valley.limits)
-  claim result.allotments.size == valley.homes.size
-  claim every at, home in valley.homes { result.allotments[at].home == home }
-  claim every allotment in result.allotments { allotment.has_right_offers(valley.upgrades, harm) }
+  claim if succeeds { result.is_for(valley, harm, budget) }
 
   // Money goes first to where it buys the most benefit.
   claim before Plan.make(plan, move, _) { is_best(harm, plan, move) }
 
   // What's left over can't buy any household a step up that fits.
-  claim every move: Move { not is_open(harm, result, move) }
+  claim if succeeds {
+    every move: Move { not is_open(harm, result, move) }
+  }
 
-  var chosen = Plan.empty(valley, harm, budget), rows = Tournament(valley.homes.size)
+  var chosen = Plan.of_promises(valley, harm, budget), rows = Tournament(valley.homes.size)
   var waitlist = Waitlist(valley.limits, valley.homes.size)
   for row in 0..chosen.allotments.size {
     invariant rows.slots.size == chosen.allotments.size

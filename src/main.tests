@@ -610,6 +610,187 @@ test "a promise that doesn't replace the row's stove is refused" with scenarios 
   )
 }
 
+test "a promise is kept though other homes are better value, and they get the rest" with scenarios {
+  heaters_promised_to_east().run(() => {
+    expect printed("plan v --budget 8000000 --by home --csv") == """
+      district,homes_csv_line,column,row,stove,upgrade,households,cost_mnt,benefit,benefit_per_million_mnt
+      West,2,1,1,coal,Clean stove,2,2000000,55.500000,27.750000
+      East,3,1,1,coal,Heater,2,6000000,26.000000,4.333333
+
+      """
+  })
+}
+
+test "a promise is never traded, even with money to spare" with scenarios {
+  cell = with_promises([
+    "West,1,1,2,50,coal,early,4,power,Clean stove",
+    "East,1,1,1,50,coal,late,4,power,",
+  ])
+  cell.run(() => {
+    expect printed("plan v --budget 100000000 --by home --csv").lines()[1..] == [
+      "West,2,1,1,coal,Clean stove,2,2000000,55.500000,27.750000",
+      "East,3,1,1,coal,Heater,1,3000000,13.000000,4.333333",
+    ]
+  })
+}
+
+test "promised upgrades are added up with the district's others" with scenarios {
+  with_promises(["West,1,1,3,50,coal,early,4,,", "West,1,1,2,50,coal,late,4,,Clean stove"])
+    .run(() => {
+      expect printed("plan v --budget 3000000 --csv") == """
+        district,upgrade,households,cost_mnt,benefit,benefit_per_million_mnt
+        West,Clean stove,3,3000000,47.250000,15.750000
+
+        """
+    })
+}
+
+test "promises count in what's left over, and in the smoke after" with scenarios {
+  heaters_promised_to_east().run(() => {
+    expect printed("plan v --budget 6500000") == """
+      Upgrades for a budget of 6,500,000 ₮
+
+      District  Upgrade  Households   Cost (₮)  Benefit  Per million ₮
+      East      Heater            2  6,000,000     26.0            4.3
+      Total                       2  6,000,000     26.0            4.3
+
+      Left over: 500,000 ₮
+
+      Smoke that residents breathe, in µg/m³, over 2 hours from 2027-01-01 00:00
+
+      District      Residents  Mean now  After  % less  Worst hour now  After
+      West                 50       1.4    1.1    19.0             2.0    1.4
+      East                 50       1.4    1.1    19.0             2.0    1.4
+      Whole valley        100       1.4    1.1    19.0             2.0    1.4
+
+      """
+  })
+}
+
+// The line has 12 kW spare, and three clean stoves are in stock.
+fn with_promises_and_limits(rows: [Text]) -> LimitedCell {
+  var cell = with_promises(rows)
+  cell.supplies = [supply("line", "12")]
+  cell.upgrades[0] = upgrade("Clean stove", "coal", "clean", 1, stock: 3)
+  cell
+}
+
+test "promises use the supplies and the stock, and their households never wait" with scenarios {
+  cell = with_promises_and_limits([
+    "West,1,1,2,40,coal,early,4,line,",
+    "East,1,1,1,20,coal,late,4,line,Heater",
+    "East,1,1,2,40,coal,late,4,line,Clean stove",
+  ])
+
+  cell.run(() => {
+    expect printed("plan v --budget 100000000 --by limit --csv") == """
+      limit,unit,available,used,left,households_waiting
+      line,kW,12.000000,10.000000,2.000000,1
+      Clean stove,units,3,3,0,0
+
+      """
+  })
+}
+
+// Only `plan` refuses these rows. The other commands answer as they do without the column.
+fn expect_no_plan(cell: LimitedCell, budget: Int, message: Str) {
+  cell.run(() => {
+    for options in ["", "--csv", "--by home", "--by limit"] {
+      expect run_command("plan v --budget {budget} {options}") == refused(1, "homes.csv: {message}")
+    }
+
+    answers = (printed("exposure v"), printed("rank v"))
+    write_file("v/homes.csv", homes_csv(cell.homes.map(row => row.cut_last(',').0)))
+    expect (printed("exposure v"), printed("rank v")) == answers
+  })
+}
+
+test "there's no plan if the promises cost more than the budget" with scenarios {
+  expect_no_plan(
+    heaters_promised_to_east(),
+    5_999_999,
+    "the promised upgrades cost 6,000,000 ₮, but the budget is 5,999,999 ₮",
+  )
+}
+
+test "promises may take the whole budget" with scenarios {
+  heaters_promised_to_east().run(() => {
+    expect printed("plan v --budget 6000000 --csv").lines()[1..]
+      == ["East,Heater,2,6000000,26.000000,4.333333"]
+  })
+}
+
+test "promises that cost more than any budget are refused, and don't overflow" with scenarios {
+  var cell = heaters_promised_to_east()
+  cell.upgrades[1] = upgrade("Heater", "coal", "electric", 9_000_000_000_000)
+  expect_no_plan(
+    cell,
+    Int.max_value(),
+    "the promised upgrades cost 18,000,000,000,000,000,000 ₮, but the budget is 9,223,372,036,854,775,807 ₮",
+  )
+}
+
+test "there's no plan if a promise would leave a home cold, or wouldn't help" with scenarios {
+  // No smoke reaches anyone in the last case, since nobody lives in the valley.
+  (row, reason) = each(
+    ("50,coal,late,7.001,power", "gives 7.000 kW of heat, but the home needs 7.001 kW"),
+    ("50,coal,late,4,gas", `needs "power", which the home doesn't have`),
+    ("0,coal,late,4,power", "wouldn't cut the smoke that people breathe in this weather"),
+  )
+
+  cell = with_promises(["Sheds,1,1,3,0,coal,early,4,power,", "East,1,1,2,{row},Heater"])
+  expect_no_plan(cell, 100_000_000, "line 3: the promised \"Heater\" {reason}")
+}
+
+test "there's no plan if a promise would add smoke" with scenarios {
+  var cell = heaters_promised_to_east()
+  cell.stoves[1] = stove("electric", 49, "5")
+  expect_no_plan(
+    cell,
+    100_000_000,
+    `line 3: the promised "Heater" wouldn't cut the smoke that people breathe in this weather`,
+  )
+}
+
+test "there's no plan if the promises together overload a supply, or run out of stock"
+    with scenarios {
+  (promised, reason) = each(
+    ("Heater", `add 20.000 kW to "line", but it has 12.000 kW spare`),
+    ("Clean stove", `use 4 of "Clean stove", but its stock is 3`),
+  )
+
+  var cell = with_promises_and_limits([
+    "West,1,1,2,50,coal,early,4,west,{promised}",
+    "East,1,1,2,50,coal,late,4,east,{promised}",
+  ])
+
+  cell.supplies += [supply("west", "10", "line"), supply("east", "10", "line")]
+  expect_no_plan(cell, 100_000_000, "the promised upgrades {reason}")
+}
+
+test "the kW that a promise frees go to an earlier promise, and to the other rows" with scenarios {
+  var cell = with_promises([
+    "West,1,1,1,40,coal,early,4,line,Heater",
+    "West,1,1,2,40,coal,early,4,line,",
+    "East,1,1,4,20,hybrid,late,4,line,Swap",
+  ])
+
+  cell.supplies = [supply("line", "0")]
+  cell.stoves.push(stove("hybrid", 24, "3"))
+  cell.upgrades.push(upgrade("Swap", "hybrid", "clean", 1))
+  cell.run(() => {
+    expect printed("plan v --budget 100000000 --by limit --csv").lines()[1..]
+      == ["line,kW,0.000000,-2.000000,2.000000,1"]
+  })
+}
+
+test "a promise to a row with no households doesn't stop a plan" with scenarios {
+  with_promises(["West,1,1,3,50,coal,early,4,,", "East,1,1,0,0,coal,late,9,,Heater"]).run(() => {
+    expect printed("plan v --budget 0").lines()[2]
+      == "None: the budget is too small for any upgrade that would help."
+  })
+}
+
 test "too much smoke to count exits with 1" with scenarios {
   with_tool(() => {
     write_file("v/valley.json", valley_json.replace("36", "100000"))

@@ -5,6 +5,7 @@ part proofs/plan
 import ./harm { Harm }
 import ./heating { Headcount, Home, Upgrade, keeps_warm }
 import ./limits { Limits }
+import ./promises
 import ./room { Need, Room, extra_load, load }
 import ./valley { Valley }
 
@@ -25,6 +26,11 @@ pub type Allotment { pub readonly home: read Home, pub readonly offers: List<Off
   // An upgrade only goes to a stove that it's meant to replace, and only where it helps.
   claim every offer in @offers { offer.upgrade.replaces.has(@home.stove.name) }
   claim every offer in @offers { offer.benefit > 0.0 }
+  // Every promised household gets just what it was promised.
+  claim if @home.promised is some(upgrade) {
+    @offers.sum(offer => offer.households) == @home.households
+      and every offer in @offers { offer.upgrade == upgrade.value }
+  }
 
 pub type Plan {
   pub readonly allotments: List<Allotment>,
@@ -55,11 +61,25 @@ spec fn total_cost(offers: [Offer]) -> Int {
   offers.sum(offer => offer.households * offer.upgrade.cost)
 }
 
-// The offers are the upgrades that suit the home and would help, with their own prices and
-// benefits.
+// The plan is for this budget, these limits and these homes, each of them once.
+pub spec fn Plan.is_for(self, valley: Valley, harm: Harm, budget: Money) -> Bool {
+  @budget == budget
+    and identical(@room.limits, valley.limits)
+    and @allotments.size == valley.homes.size
+    and (every at, home in valley.homes { @allotments[at].home == home })
+    and every allotment in @allotments { allotment.has_right_offers(valley.upgrades, harm) }
+}
+
+spec fn Allotment.has_only_promises(self) -> Bool {
+  @home.promised is not none or every offer in @offers { offer.households == 0 }
+}
+
+// The offers have their own prices and benefits. Unless the home has a promise, they're the
+// upgrades that suit it and would help.
 pub spec fn Allotment.has_right_offers(self, upgrades: [Upgrade], harm: Harm) -> Bool {
   are_real = every offer in @offers {
-    upgrades.has(offer.upgrade) and offer.benefit == harm.avoided(@home, offer.upgrade.stove)
+    (@home.promised is not none or upgrades.has(offer.upgrade))
+      and offer.benefit == harm.avoided(@home, offer.upgrade.stove)
   }
 
   are_complete = every upgrade in upgrades {
@@ -69,7 +89,7 @@ pub spec fn Allotment.has_right_offers(self, upgrades: [Upgrade], harm: Harm) ->
     }
   }
 
-  are_real and are_complete
+  are_real and (@home.promised is not none or are_complete)
 }
 
 // The households that have the offer `from`, or no upgrade if that's none.
@@ -136,23 +156,16 @@ spec fn Allotment.has_offers_for(self, move: Move) -> Bool {
   move.to < @offers.size and if move.from is some(from) { from < @offers.size }
 }
 
-// A plan that has every offer, and hasn't bought any.
-pub fn Plan.empty(valley: Valley, harm: Harm, budget: Money) -> Plan {
-  claim result.budget == budget and result.spent == 0
-  claim identical(result.room.limits, valley.limits)
-  claim result.allotments.size == valley.homes.size
-  claim every at, home in valley.homes { result.allotments[at].home == home }
-  claim every allotment in result.allotments {
-    every offer in allotment.offers { offer.households == 0 }
+// A plan that has every offer, and has bought just what's promised.
+pub fn Plan.of_promises(valley: Valley, harm: Harm, budget: Money) -> Plan {
+  claim if succeeds { result.is_for(valley, harm, budget) }
+  claim if succeeds {
+    every allotment in result.allotments { allotment.has_only_promises() }
   }
 
-  claim every allotment in result.allotments { allotment.has_right_offers(valley.upgrades, harm) }
-
-  Plan {
-    allotments: valley.homes.map(home => Allotment.empty(home, valley.upgrades, harm)),
-    budget,
-    room: Room.of(valley.limits),
-  }
+  allotments = valley.homes.map(home => Allotment.new(home, valley.upgrades, harm))
+  left = promises.room_left(valley)
+  Plan { allotments, budget, spent: promises.cost(valley.homes, budget), room: left }
 }
 
 // Makes the move for as many households as there's money and room for, up to `most`, and returns
@@ -237,12 +250,22 @@ pub fn Plan.limits_freed_by(self, move: Move) -> List<Size> {
   room.freed(@room.limits, homes.home, homes.upgrade(move.from), homes.upgrade(move.to))
 }
 
-fn Allotment.empty(home: Home, upgrades: [Upgrade], harm: Harm) -> Allotment {
-  claim result.home == home and total_cost(result.offers) == 0
-  claim every offer in result.offers { offer.households == 0 }
-  claim result.has_right_offers(upgrades, harm)
+// A promised row is offered nothing else, so its households never trade, and never wait.
+fn Allotment.new(home: Home, upgrades: [Upgrade], harm: Harm) -> Allotment {
+  claim if succeeds { result.home == home and result.has_only_promises() }
+  claim if succeeds { result.has_right_offers(upgrades, harm) }
 
   var offers = List<Offer>()
+  if home.promised is some(upgrade) {
+    promises.check_row(home, harm)
+    benefit = harm.avoided(home, upgrade.stove)
+    if home.households > 0 {
+      offers.push(Offer { upgrade, benefit, households: home.households })
+    }
+
+    return Allotment { home, offers }
+  }
+
   for upgrade in upgrades {
     if not (upgrade.applies_to(home) and upgrade.stove.can_heat(home)) { continue }
     benefit = harm.avoided(home, upgrade.stove)

@@ -6,7 +6,7 @@ fn valley_of(homes: [Str], json: Str = valley_json) -> Valley {
 }
 
 fn offered(given: Valley) -> List<Text> {
-  plan = Plan.empty(given, Harm.of(given), 0)
+  plan = Plan.of_promises(given, Harm.of(given), 0)
   plan.allotments.map(each => each.offers.map(offer => offer.upgrade.name).join(", "))
 }
 
@@ -32,7 +32,7 @@ test "an upgrade that helps nobody isn't offered" {
 
 test "a move stops at the last household, or the last one that there's money for" {
   given = valley_of(["A,1,1,3,12,coal,always,5,power"])
-  var plan = Plan.empty(given, Harm.of(given), 6_999_999)
+  var plan = Plan.of_promises(given, Harm.of(given), 6_999_999)
   expect plan.make(Move { allotment: 0, from: none, to: 0 }) == 3
   expect plan.make(Move { allotment: 0, from: none, to: 1 }) == 0
   expect plan.make(Move { allotment: 0, from: 0, to: 1 }) == 1

@@ -88,6 +88,26 @@ pub fn Room.of(limits: Limits) -> Room {
   Room { limits, left: limits.all.map(limit => i128(limit.available)) }
 }
 
+// The first limit that has no room for the promises, and how much of it they'd use.
+pub data Shortage { limit: Size, used: i128 }
+
+// What's left once every promised household has its upgrade. The limits are only checked at the
+// end, since one row may free the kW that an earlier one needs.
+pub fn Room.after_promises(limits: Limits, homes: [Home]) -> Room {
+  var left = limits.all.map(limit => i128(limit.available))
+  for home in homes {
+    upgrade = home.promised else continue
+    add_each(limits, edit left, needs(limits, home, none, upgrade), -home.households)
+    add_each(limits, edit left, needs(limits, home, upgrade, none), home.households)
+  }
+
+  if left.find_where(amount => amount < 0) is some(limit) {
+    fail Shortage { limit, used: limits.all[limit].available - left[limit] }
+  }
+
+  Room { limits, left }
+}
+
 // What a change uses more of. What it frees is what the opposite change needs.
 pub fn needs(limits: Limits, home: Home, from: read Upgrade?, to: read Upgrade?) -> List<Need> {
   require if to?.stock is some(stock) { limits.all[stock].hookup is none }

@@ -43,7 +43,7 @@ pub fn Sheet.to_csv(self) -> Text {
   if text.is_ascii() { text } else { "\u{feff}{text}" }
 }
 
-fn Cell.for_terminal(self) -> Text {
+pub fn Cell.for_terminal(self) -> Text {
   match self {
     :words(text) => text
     :whole(number) => number.with_commas()

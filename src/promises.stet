@@ -1,0 +1,68 @@
+// What the promised upgrades cost and use, before anything else is bought.
+//
+// A promise is no exception to a plan's other rules. If one of them would have to be broken to keep
+// the promises, there's no plan.
+import ./harm { Harm }
+import ./heating { Home, Upgrade, keeps_warm }
+import ./limits { Limit }
+import ./room { Room, Shortage }
+import ./setup { BadInput }
+import ./sheet { Cell }
+import ./valley { Valley }
+
+// Refuses a promise that would leave a household without heat, or that doesn't help.
+pub fn check_row(home: Home, harm: Harm) {
+  upgrade = home.promised else return
+  if home.households == 0 { return }
+
+  if not upgrade.stove.can_heat(home) { fail broken(home, upgrade, why_cold(home, upgrade)) }
+
+  if not (harm.avoided(home, upgrade.stove) > 0.0) {
+    fail broken(home, upgrade, "wouldn't cut the smoke that people breathe in this weather")
+  }
+}
+
+fn why_cold(home: Home, upgrade: Upgrade) -> Text {
+  if upgrade.stove.needs.first_where(hookup => not home.hookups.has(hookup)) is some(missing) {
+    return "needs \"{missing}\", which the home doesn't have"
+  }
+
+  "gives {upgrade.stove.heat_kw} kW of heat, but the home needs {home.heat_kw} kW"
+}
+
+fn broken(home: Home, upgrade: Upgrade, reason: Str) -> BadInput {
+  BadInput { message: "homes.csv: line {home.line}: the promised \"{upgrade.name}\" {reason}" }
+}
+
+// What they cost in all, which has to be within the budget.
+pub fn cost(homes: [Home], budget: Int) -> Int {
+  total = homes.sum(home => i128(home.households) * (home.promised?.cost else 0))
+  if total > budget {
+    fail too_much("cost {with_commas(total)} ₮, but the budget is {budget.with_commas()} ₮")
+  }
+
+  Int(total)
+}
+
+// What they leave of the supplies and the stock, which have to have room for them.
+pub fn room_left(valley: Valley) -> Room {
+  Room.after_promises(valley.limits, valley.homes) catch shortage {
+    fail too_much(overuse(valley.limits.all[shortage.limit], shortage.used))
+  }
+}
+
+fn overuse(limit: Limit, used: i128) -> Text {
+  if limit.hookup is none {
+    return "use {with_commas(used)} of \"{limit.name}\", but its stock is {limit.available.with_commas()}"
+  }
+
+  "add {kilowatts(used)} kW to \"{limit.name}\", but it has {kilowatts(limit.available)} kW spare"
+}
+
+fn with_commas(number: i128) -> Text { number.text().with_commas() }
+
+fn kilowatts(watts: i128) -> Text { Cell.thousandths(watts).for_terminal() }
+
+fn too_much(reason: Str) -> BadInput {
+  BadInput { message: "homes.csv: the promised upgrades {reason}" }
+}
