@@ -4,6 +4,7 @@ import ./samples {
   homes_csv, hourly, is_close, random_limited_valley, random_valley, rounding_allowance,
   valley_json, with_upgrade,
 }
+import ./setup { BadInput }
 import ./simulation
 import ./valley
 
@@ -301,7 +302,11 @@ test "carrying out a plan avoids the exposure that it promised" (
 
 fn expect_same_as_model(given: Valley, budget: Money) {
   harm = Harm.of(given)
-  households = one_at_a_time.plan(given, harm, budget)
+  households = one_at_a_time.plan(given, harm, budget) else {
+    expect allocate(given, harm, budget) fails BadInput { .. }
+    return
+  }
+
   for row, allotment in allocate(given, harm, budget).allotments {
     for held in allotment.held_offers() {
       name = allotment.upgrade(held)?.name
@@ -321,4 +326,27 @@ test "that holds for a thousand fixed valleys, wherever the money runs out" {
   for seed in 0..1000 {
     expect_same_as_model(random_limited_valley(u32(seed)), 5 + seed % 70)
   }
+}
+
+test "with promises, a plan is the model's, and is refused just if the model has none" (
+  seed: u32,
+  budget: u8,
+) {
+  expect_same_as_model(random_limited_valley(seed, has_promises: true), budget)
+}
+
+test "that holds for a thousand fixed valleys, with many promises kept and many refused" {
+  set_time_limit(120s)
+  var kept = 0, refused = 0
+  for seed in 0..1000 {
+    (given, budget) = (random_limited_valley(u32(seed), has_promises: true), 5 + seed % 70)
+    expect_same_as_model(given, budget)
+    if one_at_a_time.plan(given, Harm.of(given), budget) is none {
+      refused += 1
+    } else if given.homes.any(home => home.promised is not none) {
+      kept += 1
+    }
+  }
+
+  expect kept >= 50 and refused >= 50
 }

@@ -1,11 +1,15 @@
 import ./allocation
 import ./one_at_a_time { exceeded, step_up }
 import ./samples { random_limited_valley }
+import ./setup { BadInput }
 
 test "what's used and who's waiting match a count of each household" (seed: u32, budget: u8) {
-  given = random_limited_valley(seed)
+  given = random_limited_valley(seed, has_promises: each(false, true))
   harm = Harm.of(given)
-  households = one_at_a_time.plan(given, harm, budget)
+  households = one_at_a_time.plan(given, harm, budget) else {
+    expect allocation.allocate(given, harm, budget) fails BadInput { .. }
+    return
+  }
 
   var waiting = List.filled(given.limits.all.size, Set<Size>())
   for who, household in households {

@@ -1,5 +1,5 @@
-// A slow, plain model of the limits. It takes one household at a time, and adds up every limit
-// afresh for each change that it tries.
+// A slow, plain model of the limits and the promises. It takes one household at a time, and adds
+// up every limit afresh for each change that it tries.
 import ./harm { Harm }
 import ./ties
 import ./valley { Valley }
@@ -47,6 +47,7 @@ pub fn exceeded(
 // The extra cost and benefit, if the upgrade suits the household, and is dearer and more helpful.
 pub fn step_up(given: Valley, harm: Harm, household: Household, to: Size) -> (Int, F64)? {
   (home, upgrade) = (given.homes[household.row], given.upgrades[to])
+  if home.promised is not none { return none }
   if not (upgrade.applies_to(home) and upgrade.stove.can_heat(home)) { return none }
 
   var cost: Int = upgrade.cost, benefit = harm.avoided(home, upgrade.stove)
@@ -60,8 +61,25 @@ pub fn step_up(given: Valley, harm: Harm, household: Household, to: Size) -> (In
 
 data Change { who: Size, to: Size, cost: Int, order: (Int, Int, Int, Int) }
 
-pub fn plan(given: Valley, harm: Harm, budget: Int) -> List<Household> {
+// There's no plan if the promises would break one of its rules.
+pub fn plan(given: Valley, harm: Harm, budget: Int) -> List<Household>? {
   var households = households_today(given), money = budget
+  for edit household in households {
+    home = given.homes[household.row]
+    promised = home.promised else continue
+    if not (promised.stove.can_heat(home) and harm.avoided(home, promised.stove) > 0.0) {
+      return none
+    }
+
+    household.upgrade = given.upgrades.find_where(each => each.name == promised.name)
+    money -= promised.cost
+  }
+
+  if money < 0 { return none }
+  for at, total in used(given, households) {
+    if total > given.limits.all[at].available { return none }
+  }
+
   loop {
     var changes = List<Change>()
     for who, household in households {

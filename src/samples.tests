@@ -112,8 +112,9 @@ pub fn random_valley(seed: u32) -> Valley {
 }
 
 // A small valley whose limits are tight. It has up to six supplies of two hookups, and five stoves,
-// each of which draws on one, both or neither. Many of its moves tie.
-pub fn random_limited_valley(seed: u32) -> Valley {
+// each of which draws on one, both or neither. Many of its moves tie. Any promises are
+// ones that can be read, but a plan may not be able to keep them.
+pub fn random_limited_valley(seed: u32, has_promises: Bool = false) -> Valley {
   var rng = random.new(seed)
   hookups = [("power", rng.below(5)), ("gas", rng.below(3))]
   var supplies = List<Text>()
@@ -152,13 +153,14 @@ pub fn random_limited_valley(seed: u32) -> Valley {
       })
 
     heating = "{["coal", "s0", "s1"][rng.below(3)]},{["always", "night"][rng.below(2)]},5"
-    "D{rng.below(2)},{1 + rng.below(3)},1,{1 + rng.below(6)},9,{heating},{listed.join(" ")}"
+    row = "D{rng.below(2)},{1 + rng.below(3)},1,{1 + rng.below(6)},9,{heating},{listed.join(" ")}"
+    if has_promises and rng.below(4) == 0 { "{row},U{rng.below(5)}" } else { "{row}," }
   })
 
   json = valley_json.cut_text(`"upgrades"`).0.replace(`"stoves": {`, `"stoves": { ` + stoves)
   valley.parse(
     with_supplies(supplies, json + "\"upgrades\": \{ {upgrades.join(", ")} } }"),
-    homes_csv(homes.map(row => row[..])),
+    promised_homes_csv(homes.map(row => row[..])),
     hourly(List.filled(3, "100,270,1,,")),
   ) catch e {
     panic("{e.message}")
