@@ -8,6 +8,7 @@ part proofs/allocation
 
 import ./harm { Harm }
 import ./plan { Allotment, Money, Move, Plan }
+import ./promises
 import ./room { are_needs_of }
 import ./ties
 import ./tournament { Candidate, Tournament, goes_before, is_as_good }
@@ -15,6 +16,8 @@ import ./valley { Valley }
 import ./waitlist { Request, Waitlist }
 
 pub fn allocate(valley: Valley, harm: Harm, budget: Money) -> Plan {
+  // There's a plan just if the promises can be kept.
+  claim succeeds == promises.can_be_kept(valley, harm, budget)
   claim if succeeds { result.is_for(valley, harm, budget) }
 
   // Money goes first to where it buys the most benefit.

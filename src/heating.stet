@@ -74,6 +74,10 @@ pub spec fn keeps_warm(stove: Stove, home: Home) -> Bool {
   stove.heat_kw >= home.heat_kw and every hookup in stove.needs { home.hookups.has(hookup) }
 }
 
+pub spec fn is_promise_for_its_stove(home: Home) -> Bool {
+  if home.promised is some(upgrade) { upgrade.replaces.has(home.stove.name) }
+}
+
 pub fn Stove.can_heat(self, home: Home) -> Bool {
   claim result == keeps_warm(self, home)
 

@@ -3,7 +3,7 @@
 part proofs/plan
 
 import ./harm { Harm }
-import ./heating { Headcount, Home, Upgrade, keeps_warm }
+import ./heating { Headcount, Home, Upgrade, is_promise_for_its_stove, keeps_warm }
 import ./limits { Limits }
 import ./promises
 import ./room { Need, Room, extra_load, load }
@@ -158,12 +158,14 @@ spec fn Allotment.has_offers_for(self, move: Move) -> Bool {
 
 // A plan that has every offer, and has bought just what's promised.
 pub fn Plan.of_promises(valley: Valley, harm: Harm, budget: Money) -> Plan {
+  claim succeeds == promises.can_be_kept(valley, harm, budget)
   claim if succeeds { result.is_for(valley, harm, budget) }
   claim if succeeds {
     every allotment in result.allotments { allotment.has_only_promises() }
   }
 
   allotments = valley.homes.map(home => Allotment.new(home, valley.upgrades, harm))
+  proof totals_are_promised(valley.limits, valley.homes, allotments)
   left = promises.room_left(valley)
   Plan { allotments, budget, spent: promises.cost(valley.homes, budget), room: left }
 }
@@ -252,6 +254,8 @@ pub fn Plan.limits_freed_by(self, move: Move) -> List<Size> {
 
 // A promised row is offered nothing else, so its households never trade, and never wait.
 fn Allotment.new(home: Home, upgrades: [Upgrade], harm: Harm) -> Allotment {
+  proved require is_promise_for_its_stove(home)
+  claim succeeds == promises.is_sound(home, harm)
   claim if succeeds { result.home == home and result.has_only_promises() }
   claim if succeeds { result.has_right_offers(upgrades, harm) }
 

@@ -5,13 +5,35 @@
 import ./harm { Harm }
 import ./heating { Home, Upgrade, keeps_warm }
 import ./limits { Limit }
-import ./room { Room, Shortage }
+import ./room { Room, promised_load }
 import ./setup { BadInput }
 import ./sheet { Cell }
 import ./valley { Valley }
 
+// Together they're within the budget and every limit, and each is sound.
+pub spec fn can_be_kept(valley: Valley, harm: Harm, budget: Int) -> Bool {
+  (every home in valley.homes { is_sound(home, harm) })
+    and promised_cost(valley.homes) <= budget
+    and every at, limit in valley.limits.all {
+      promised_load(valley.limits, at, valley.homes) <= limit.available
+    }
+}
+
+// If any of the row's households has a promise, it keeps them warm, and it helps.
+pub spec fn is_sound(home: Home, harm: Harm) -> Bool {
+  if home.promised is some(upgrade) and home.households > 0 {
+    keeps_warm(upgrade.stove, home) and harm.avoided(home, upgrade.stove) > 0.0
+  }
+}
+
+pub spec fn promised_cost(homes: [Home]) -> Int {
+  homes.sum(home => home.households * (home.promised?.cost else 0))
+}
+
 // Refuses a promise that would leave a household without heat, or that doesn't help.
 pub fn check_row(home: Home, harm: Harm) {
+  claim succeeds == is_sound(home, harm)
+
   upgrade = home.promised else return
   if home.households == 0 { return }
 
@@ -36,6 +58,9 @@ fn broken(home: Home, upgrade: Upgrade, reason: Str) -> BadInput {
 
 // What they cost in all, which has to be within the budget.
 pub fn cost(homes: [Home], budget: Int) -> Int {
+  claim succeeds == (promised_cost(homes) <= budget)
+  claim if succeeds { result == promised_cost(homes) }
+
   total = homes.sum(home => i128(home.households) * (home.promised?.cost else 0))
   if total > budget {
     fail too_much("cost {with_commas(total)} ₮, but the budget is {budget.with_commas()} ₮")

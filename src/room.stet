@@ -39,6 +39,14 @@ pub spec fn extra_load(
   load(limits, at, home, to) - load(limits, at, home, from)
 }
 
+pub spec fn promised_load(limits: Limits, at: Int, homes: [Home]) -> Int {
+  homes.sum(home => if home.promised is some(upgrade) {
+    home.households * load(limits, at, home, upgrade)
+  } else {
+    0
+  })
+}
+
 // Every limit has room for this many households to make the change.
 pub spec fn Room.allows(
   self,
@@ -94,8 +102,21 @@ pub data Shortage { limit: Size, used: i128 }
 // What's left once every promised household has its upgrade. The limits are only checked at the
 // end, since one row may free the kW that an earlier one needs.
 pub fn Room.after_promises(limits: Limits, homes: [Home]) -> Room {
+  claim succeeds
+    == every at, limit in limits.all { promised_load(limits, at, homes) <= limit.available }
+  claim if succeeds {
+    identical(result.limits, limits) and every at, limit in limits.all {
+      result.left[at] == limit.available - promised_load(limits, at, homes)
+    }
+  }
+
   var left = limits.all.map(limit => i128(limit.available))
-  for home in homes {
+  for row, home in homes {
+    invariant left.size == limits.all.size
+    invariant every at, limit in limits.all {
+      left[at] == limit.available - promised_load(limits, at, homes[..row])
+    }
+
     upgrade = home.promised else continue
     add_each(limits, edit left, needs(limits, home, none, upgrade), -home.households)
     add_each(limits, edit left, needs(limits, home, upgrade, none), home.households)

@@ -3,7 +3,7 @@ import csv
 import time
 import unicode
 import ./grid { Grid }
-import ./heating { Headcount, Heat, Home, Stove, Upgrade }
+import ./heating { Headcount, Heat, Home, Stove, Upgrade, is_promise_for_its_stove }
 import ./limits { Limits }
 import ./setup { BadInput, Setup }
 import ./weather { Atmosphere, ClockHour, Degrees, Hour, Meters, Wind, WindSpeed }
@@ -29,6 +29,8 @@ pub type Valley {
   claim every home in @homes { home.district < @districts.size }
   // No row has fewer residents than households, unless it has none.
   claim every home in @homes { home.residents == 0 or home.residents >= home.households }
+  // A promised upgrade replaces its row's stove.
+  claim every home in @homes { is_promise_for_its_stove(home) }
 
 spec fn has_no_gaps(hours: [Hour]) -> Bool {
   every at in 1..hours.size { hour_number(hours[at]) == hour_number(hours[at - 1]) + 1 }
@@ -109,6 +111,7 @@ pub fn parse(valley_json: Str, homes_csv: Str, weather_csv: Str) -> Valley {
     invariant every home in homes { home.cell < given.grid.columns * given.grid.rows }
     invariant every home in homes { home.district < districts.size }
     invariant every home in homes { home.residents == 0 or home.residents >= home.households }
+    invariant every home in homes { is_promise_for_its_stove(home) }
 
     next_district = districts.size
     district = districts.get_or_insert(row.district, next_district)

@@ -1,4 +1,5 @@
-// Why a move changes what's used of a limit by just its own households' extra load.
+// Why a move changes what's used of a limit by just its own households' extra load, and why a plan
+// starts from the promises' totals.
 part of plan
 
 proof fn use_after_move(
@@ -51,5 +52,41 @@ proof fn load_after_move(
 
   if size > 0 {
     load_after_move(limits, at, before, after, move, count, size - 1)
+  }
+}
+
+// The rows have bought just what's promised, so that's what they cost and use.
+proof fn totals_are_promised(limits: Limits, homes: [Home], allotments: [Allotment]) {
+  require allotments.size == homes.size
+  require every row, allotment in allotments {
+    allotment.home == homes[row] and allotment.has_only_promises()
+  }
+
+  claim allotments.sum(allotment => total_cost(allotment.offers)) == promises.promised_cost(homes)
+  claim every at in 0..limits.all.size {
+    used(limits, at, allotments) == room.promised_load(limits, at, homes)
+  }
+
+  if homes.size > 0 {
+    last = homes.size - 1
+    totals_are_promised(limits, homes[..last], allotments[..last])
+    if homes[last].promised is some(upgrade) {
+      totals_of_one_upgrade(limits, homes[last], upgrade, allotments[last].offers)
+    }
+  }
+}
+
+proof fn totals_of_one_upgrade(limits: Limits, home: Home, upgrade: Upgrade, offers: [Offer]) {
+  require every offer in offers { offer.upgrade == upgrade }
+
+  spec households = offers.sum(offer => offer.households)
+
+  claim total_cost(offers) == households * upgrade.cost
+  claim every at in 0..limits.all.size {
+    total_load(limits, at, home, offers) == households * load(limits, at, home, upgrade)
+  }
+
+  if offers.size > 0 {
+    totals_of_one_upgrade(limits, home, upgrade, offers[..offers.size - 1])
   }
 }
