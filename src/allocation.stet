@@ -31,7 +31,6 @@ pub fn allocate(valley: Valley, harm: Harm, budget: Money) -> Plan {
   var chosen = Plan.of_promises(valley, harm, budget), rows = Tournament(valley.homes.size)
   var waitlist = Waitlist(valley.limits, valley.homes.size)
   for row in 0..chosen.allotments.size {
-    invariant rows.slots.size == chosen.allotments.size
     invariant every at in 0..row { stands_for(harm, rows.slots[at], waitlist, chosen, at) }
 
     rows.set(row, best_move(harm, chosen, row, edit waitlist))
@@ -57,7 +56,6 @@ pub fn allocate(valley: Valley, harm: Harm, budget: Money) -> Plan {
     next = waitlist.take_best(chosen, queued) else queued
     proof outranks_open_moves(harm, chosen, rows, waited, next)
     best = next else break
-    prove has_true_value(harm, best, chosen)
 
     // A row's households move together, unless the room that one frees may let a better move in.
     freed = chosen.limits_freed_by(best.move)

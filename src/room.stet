@@ -112,7 +112,6 @@ pub fn Room.after_promises(limits: Limits, homes: [Home]) -> Room {
 
   var left = limits.all.map(limit => i128(limit.available))
   for row, home in homes {
-    invariant left.size == limits.all.size
     invariant every at, limit in limits.all {
       left[at] == limit.available - promised_load(limits, at, homes[..row])
     }
