@@ -1,6 +1,6 @@
 #!/usr/bin/env python3
 """Plans for 200,000 households within 500 supplies and a stock that runs out, and checks what's
-printed against the input.
+printed against the input. Then it does the same with 10,000 promises.
 
 Tens of thousands of trades free room that others wait for, so it also checks that the plan takes
 little longer than one without limits.
@@ -71,17 +71,34 @@ _, seconds = plan("district")
 print(f"the plan took {seconds:.1f} s, and {unlimited_seconds:.1f} s without limits")
 assert seconds < MAX_SLOWDOWN * unlimited_seconds
 
-used = collections.Counter()
-for each in plan("home")[0]:
-    used[each["upgrade"]] += int(each["households"])
-    draw = stoves[upgrades[each["upgrade"]]["stove"]].get("draws_kw", {}).get("power", 0)
-    supply = homes[int(each["homes_csv_line"]) - 2][2]
-    while supply:
-        used[supply] += int(each["households"]) * draw
-        supply = supplies[supply].get("fed_by")
-
 available = {name: supply["spare_kw"] for name, supply in supplies.items()} | stock
-assert all(used[name] <= amount for name, amount in available.items())
-assert used["s0"] > 120_000 - 5 and used["Clean stove"] == 40_000 and used["Heat pump"] == 50_000
-listed = [(each["limit"], float(each["used"])) for each in plan("limit")[0]]
-assert listed == [(name, used[name]) for name in available]
+
+
+def checked_plan():
+    """Returns the list by home, once it's been checked against the budget and the limits."""
+    bought, used = plan("home")[0], collections.Counter()
+    for each in bought:
+        used[each["upgrade"]] += int(each["households"])
+        draw = stoves[upgrades[each["upgrade"]]["stove"]].get("draws_kw", {}).get("power", 0)
+        supply = homes[int(each["homes_csv_line"]) - 2][2]
+        while supply:
+            used[supply] += int(each["households"]) * draw
+            supply = supplies[supply].get("fed_by")
+
+    assert sum(int(each["households"]) * upgrades[each["upgrade"]]["cost"] for each in bought) <= BUDGET
+    assert all(used[name] <= amount for name, amount in available.items())
+    assert used["s0"] > 120_000 - 5 and used["Clean stove"] == 40_000 and used["Heat pump"] == 50_000
+    listed = [(each["limit"], float(each["used"])) for each in plan("limit")[0]]
+    assert listed == [(name, used[name]) for name in available]
+    return bought
+
+
+checked_plan()
+
+# One home in twenty is promised an upgrade. These are by their lines of homes.csv.
+promised = {line: rng.choice(list(stock)) for line in range(2, HOMES + 2, 20)}
+path = pathlib.Path("homes.csv")
+header, *rows = path.read_text().splitlines()
+path.write_text(f"{header},promised\n" + "".join(f"{row},{promised.get(line, '')}\n" for line, row in enumerate(rows, 2)))
+given = [(int(each["homes_csv_line"]), each["upgrade"]) for each in checked_plan()]
+assert [(line, name) for line, name in given if line in promised] == list(promised.items())
