@@ -43,6 +43,7 @@ A valley is a folder of three files. Start from a copy of example/.
 whole row), `stove`, `firing`, `heat_kw` (what one household needs) and `hookups` (separated by
 spaces). List apartment blocks too, with a stove that has no smoke, so that their residents count.
 A row with fewer residents than households is refused, unless it has 0, as for sheds and shops.
+An optional column, `promised`, marks the rows that already have a contract (see Promises).
 
 **weather.csv** has a row for each hour, with no gaps. Its columns are `date`, `hour`, `lid_m`,
 `wind_from_deg` (270 is from the west), `wind_m_s`, `upper_wind_from_deg` and `upper_wind_m_s`.
@@ -91,6 +92,29 @@ highest benefit first, and counts those with no room as unfit.
 and not per kW, so cheap, hungry heaters can fill a line that would have carried more heat pumps. To
 see whether that happened, plan again with a smaller `stock` of the heaters.
 
+## Promises
+If a row's households have a signed contract for an upgrade, put its name from valley.json in the
+column `promised`. Leave the other rows' cells blank. If only some of a row's households have signed,
+give them a row of their own.
+
+    district,column,row,households,residents,stove,firing,heat_kw,hookups,promised
+    West,1,1,3,12,ger stove,workers,4,power,
+    East,2,1,2,9,ger stove,workers,4,power,Electric heater
+
+`plan` gives every household of a marked row that upgrade, and never trades it, so they never count
+as waiting. It comes out of the budget, the stock and the supplies first, and the rest goes to the
+other rows. It's listed and added up with the other upgrades. `exposure` and `rank` answer as they
+would without the promises.
+
+All three commands refuse a promise that isn't an upgrade's name, or that doesn't replace the row's
+stove, and a second `promised` column. Spell the header exactly, since a column called `Promised` is
+an extra one, and is ignored.
+
+A promise doesn't lift a plan's other rules. `plan` prints no plan, says why and exits with 1 if:
+- a promised heater is too small for its home, or needs a hookup that the home doesn't have
+- a promised upgrade's benefit isn't above zero
+- the promises together cost more than the budget, overload a supply or use more than is in stock
+
 ## How it works
 Each cell has lower air, which people breathe, and upper air. Both start clean. Wind and eddies move
 smoke between cells and out of the valley. A falling lid leaves smoke aloft, and a rising lid thins
@@ -99,11 +123,11 @@ the valley. The floor is flat, and each layer of a cell is evenly mixed, so plum
 real ones, and a street's hot spots don't show. Time moves in steps of up to five minutes, which puts
 the example's means about 0.5% above those from steps of one second.
 
-The plan keeps buying the change with the most extra benefit per extra cost that fits the money, the
-stock and the supplies. That may be a household's first upgrade, or a better one in its place, which
-gives back the unit and the kW that it held. Changes that didn't fit then compete again at once.
-Without limits, it can fall short of the best possible plan by up to the benefit of one household's
-upgrade.
+After the promises, the plan keeps buying the change with the most extra benefit per extra cost that
+fits the money, the stock and the supplies. That may be a household's first upgrade, or a better one
+in its place, which gives back the unit and the kW that it held. Changes that didn't fit then compete
+again at once. Without limits, it can fall short of the best possible plan that keeps the promises by
+up to the benefit of one household's upgrade.
 
 A plan for 200,000 separate households, 3,200 cells and 120 days takes about 15 s and 80 MB. Small
 cells and strong winds need shorter steps, and take longer. A list of 24 upgrades can add 7 s and
@@ -121,12 +145,16 @@ Proved of a plan:
 - They go to whole households, and to no more of them than a row of homes.csv has.
 - Each new heater gives at least the heat that the home needs, the home has every hookup for it, and
   it replaces a stove that it's meant to. Its benefit, as calculated, is above zero.
+- Every promised household gets exactly what it was promised. The rules above cover those upgrades
+  too, and a plan is refused for its promises just if they would break one of them by themselves.
+
+Proved of the rows that have no promise:
 - Every upgrade that meets those rules is considered, at its own price and calculated benefit.
 - Each purchase has the most extra benefit per extra cost of all the changes that cost more, help
   more, can be afforded and fit the limits, as calculated and rounded. A tie goes to the first row,
   and then to the first of that row's offers. Where a row's households are bought for together,
   that's proved as of the first of them.
-- What's left over can't pay for any such change, for any household.
+- What's left over can't pay for any such change, for any of their households.
 
 Proved of the smoke:
 - What a simulation reports as given off is what the homes' stoves give off in the valley's hours,
@@ -136,7 +164,8 @@ Proved of the smoke:
 
 Proved of a valley that's accepted: it has at least one hour, its hours have no gaps, every lid is
 below `top_m`, and every home is on the grid. It never has a lower wind together with walls on two
-adjacent sides, and no row has fewer residents than households, unless it has none.
+adjacent sides, and no row has fewer residents than households, unless it has none. Every promised
+upgrade replaces its row's stove.
 
 Only tested:
 - That smoke is given off in the right cell at the right hour, moves to the right places, and adds
@@ -150,13 +179,16 @@ Only tested:
   are in the order of valley.json.
 - That buying for a row's households together gives the same plan as one at a time, and that the
   households waiting and the ranking's limits are right: against a plain model on random valleys.
-- That a plan without limits is as near the best possible as is said above, against an exact search.
+- That a plan without limits or promises is as near the best possible as is said above, against an
+  exact search.
+- That a promise is read as the upgrade of that name, at its usual cost, that promised households
+  never count as waiting, and that `exposure` and `rank` take no notice of promises.
 - That good input is accepted and read rightly, that other mistakes are refused with their place,
   and that a simulation is only refused for too much smoke.
 - That every line of homes.csv and weather.csv is counted, or a wrong one is named, and that a cell
   that spans lines is refused.
 - The ranking and the printed tables. Two tests check the printed plan for 200,000 households
-  against its input, one of them with 500 supplies.
+  against its input, one of them with 500 supplies and 10,000 promises.
 
 Checked as it runs: no amount of smoke is ever negative, no count overflows, and no step moves more
 smoke than a cell holds. No supply is fed in a loop or by another hookup's, and no change counts twice
