@@ -136,7 +136,8 @@ chain, that's 3 s, and with 24 upgrades that all have a stock, it's 7 s and 330 
 
 ## What's proved, and what's tested
 The proofs cover every input. They start from the values that were read from the files, and stop
-before the tables are made.
+before the tables are made. They take each benefit as the program works it out and rounds it: that
+those figures are right is only tested. They don't rule out a crash or a long wait.
 
 Proved of a plan:
 - Its upgrades never cost more than the budget.
@@ -144,17 +145,18 @@ Proved of a plan:
   an upgrade than is in stock.
 - They go to whole households, and to no more of them than a row of homes.csv has.
 - Each new heater gives at least the heat that the home needs, the home has every hookup for it, and
-  it replaces a stove that it's meant to. Its benefit, as calculated, is above zero.
+  it replaces a stove that it's meant to. Its benefit is above zero.
 - Every promised household gets exactly what it was promised. The rules above cover those upgrades
-  too, and a plan is refused for its promises just if they would break one of them by themselves.
+  too. Promises stop a plan only if, with nothing else bought, they would break one of those rules.
 
 Proved of the rows that have no promise:
-- Every upgrade that meets those rules is considered, at its own price and calculated benefit.
-- Each purchase has the most extra benefit per extra cost of all the changes that cost more, help
-  more, can be afforded and fit the limits, as calculated and rounded. A tie goes to the first row,
-  and then to the first of that row's offers. Where a row's households are bought for together,
-  that's proved as of the first of them.
-- What's left over can't pay for any such change, for any of their households.
+- Every upgrade that suits a home and helps is considered, at its own price.
+- Each purchase is a step up: a household's first upgrade, or a dearer and more helpful one in its
+  place. Of all the steps up that fit the money, the stock and the supplies, it has the most extra
+  benefit per extra cost. A tie between rows goes to the first.
+- When several households of a row are bought for at once, that's proved for the first of them.
+- What's left over can't pay for any step up that fits. A better upgrade that costs the same or less
+  isn't a step up, so it may be left in stock.
 
 Proved of the smoke:
 - What a simulation reports as given off is what the homes' stoves give off in the valley's hours,
@@ -162,10 +164,10 @@ Proved of the smoke:
 - No smoke is made or lost. All that was given off is still in the air, on the ground or blown out.
   When the lid moves, each cell keeps all its smoke, in one layer or the other.
 
-Proved of a valley that's accepted: it has at least one hour, its hours have no gaps, every lid is
-below `top_m`, and every home is on the grid. It never has a lower wind together with walls on two
-adjacent sides, and no row has fewer residents than households, unless it has none. Every promised
-upgrade replaces its row's stove.
+Proved of a valley that's accepted: it has at least one hour, its hours have no gaps, and every lid is
+below `top_m`. It never has a lower wind together with walls on two adjacent sides, and no row has
+fewer residents than households, unless it has none. Every promised upgrade replaces its row's stove.
+Every home is in some cell of the grid, but that it's the right cell is only tested.
 
 Only tested:
 - That smoke is given off in the right cell at the right hour, moves to the right places, and adds
@@ -173,18 +175,19 @@ Only tested:
   valleys. Neither has been compared with real measurements.
 - That a benefit, downwind included, is what a second simulation with that stove changed shows.
 - That a trade's extra benefit is the new upgrade's benefit less that of the one given up, apart from
-  rounding. The proofs of a plan take that extra benefit as calculated.
+  rounding.
 - That float noise isn't taken for a benefit, so nothing is spent on a change that removes no smoke.
-- That the rounding keeps values in order and treats equal ones as a tie, and that a row's offers
-  are in the order of valley.json.
+- That the rounding keeps values in order and treats equal ones as a tie, and that a tie within
+  a row goes to the upgrade that's first in valley.json.
 - That buying for a row's households together gives the same plan as one at a time, and that the
   households waiting and the ranking's limits are right: against a plain model on random valleys.
 - That a plan without limits or promises is as near the best possible as is said above, against an
   exact search.
 - That a promise is read as the upgrade of that name, at its usual cost, that promised households
   never count as waiting, and that `exposure` and `rank` take no notice of promises.
-- That good input is accepted and read rightly, that other mistakes are refused with their place,
-  and that a simulation is only refused for too much smoke.
+- That good input is accepted and read rightly, including each home's cell, hookups and supplies.
+- That mistakes, such as a home outside the grid, are refused with their place, and that a simulation
+  is only refused for too much smoke.
 - That every line of homes.csv and weather.csv is counted, or a wrong one is named, and that a cell
   that spans lines is refused.
 - The ranking and the printed tables. Two tests check the printed plan for 200,000 households
