@@ -1,5 +1,99 @@
 # Reviews
 
+## 2027-01-08, a second review, at 1c0e5db
+The code hasn't changed since the review below, so its bug and its questions are still open.
+
+### Bug 1: a plan pays for upgrades whose smoke reaches nobody
+**Input.** The example's valley.json, with a steady west wind, and sheds 17 km downwind of the only
+residents. From the project's top:
+
+```sh
+mkdir -p tmp/sheds && cp example/valley.json tmp/sheds
+{ head -1 example/homes.csv
+  echo "Flats,3,6,1000,4000,district heat,always,4,"
+  echo "Sheds,20,6,1000,0,ger stove,workers,4,power"; } > tmp/sheds/homes.csv
+{ head -1 example/weather.csv
+  for hour in $(seq 0 23); do echo "2027-01-01,$hour,100,270,3,,"; done; } > tmp/sheds/weather.csv
+tmp/winter-smoke plan tmp/sheds --budget 3000000000
+```
+
+**The right answer** is to buy nothing. By the program's own simulation, nobody breathes any smoke:
+`exposure` leaves its percentages blank, which it does only for a total of exactly zero. Rule 6 of
+NOTES.md says that money never goes to an upgrade that doesn't help, and README.md says that a benefit
+is what a second simulation shows. Commit e4a51fe treated the same harm, from another input, as a bug.
+
+**What it did.** It spent 2,800,000,000 ₮ on 1,000 electric heaters, and listed their benefit as 0.0
+(`0.000000` in CSV), with a mean of 0.0 before and after. Two weeks of that weather give the same plan.
+Promising those heaters is accepted too, though a promise that doesn't help is meant to be refused.
+With `mixing_m2_s` at 0, it rightly buys nothing. Homes that do help are still served first, so what's
+wasted is money that should have been left over.
+
+### Bug 2 (minor): with full power lines, a plan takes three times the memory that README.md gives
+**Input.** 200,000 households on 500 power lines that fill up, with 12 clean stoves and 12 electric
+heaters on offer. Save the script below, and run:
+
+    python3 gen.py tmp/big 12 500
+    tmp/winter-smoke plan tmp/big --budget 900000000000 --csv
+
+**The right answer** needs about 550 MB at most, which is README.md's 80 MB, 140 MB for 24 upgrades,
+and 330 MB for its worst case of limits.
+
+**What it did.** It peaked at 1,730 MB, against 230 MB with no supplies (`12 0`). It took 12 to 17 s,
+against 5 to 7 s. With 8 of each upgrade it's 420 MB, and with 4 it's 180 MB.
+
+```python
+import json, random, shutil, sys, os
+out, models, lines = sys.argv[1], int(sys.argv[2]), int(sys.argv[3])
+r, v = random.Random(1), json.load(open("example/valley.json"))
+v["grid"].update(columns=80, rows=40, cell_m=500)
+v["supplies"] = {f"p{i}": {"hookup": "power", "spare_kw": 100} for i in range(lines)}
+v["stoves"], v["upgrades"] = {"old": dict(heat_kw=7, smoke_g_per_hour=20, needs=[])}, {}
+def add(name, cost, smoke, **draws):
+    v["stoves"][name] = dict(heat_kw=7, smoke_g_per_hour=smoke, needs=list(draws), draws_kw=draws)
+    v["upgrades"][name] = dict(replaces=["old"], stove=name, cost=cost)
+for j in range(models): add(f"Heater {j}", 3000000 + 100000 * j, 0, power=7 - j / 4)
+for j in range(models): add(f"Stove {j}", 1000000 + 150000 * j, round(6 * 0.85**j, 3))
+os.makedirs(out); json.dump(v, open(f"{out}/valley.json", "w")); shutil.copy("example/weather.csv", out)
+with open(f"{out}/homes.csv", "w") as f:
+    print("district,column,row,households,residents,stove,firing,heat_kw,hookups", file=f)
+    for i in range(200000):
+        print(f"A,{r.randint(10, 70)},{r.randint(5, 35)},1,4,old,workers,4,"
+              + (f"p{i % lines}" if lines else "power"), file=f)
+```
+
+### For the owner to decide
+None of these breaks README.md or NOTES.md, but each could hurt a user. The worst is first.
+
+1. **A night's fire that's written in two parts gets a second cold start, without a word.** In
+   example/, write the workers' fire from 18 to 1 as 18 to 24 and 0 to 1. The mean goes from 342.9 to
+   395.1, and 1,424 of the 16,666 upgrades for 20 billion ₮ go to other homes. Only NOTES.md gives the
+   rule. Should two times that meet at midnight count as one fire?
+2. **The answer depends on how much empty land the grid includes,** since smoke that leaves it never
+   comes back. Crop the example's columns to its homes, and the mean is 325.6. With 20 empty columns at
+   each end it's 358.3, and for 20 billion ₮, 1,056 stoves move from Bayanzurkh to Songinokhairkhan.
+   Should README.md advise a margin, as it advises weeks of weather?
+3. **One district can be listed as two that look the same.** `Чингэлтэй` with `й` as one character,
+   and with it as `и` and a combining breve, get separate rows. Names must match exactly, and nothing
+   declares the districts. Should such names be joined, or refused?
+4. **An idealized wind can make a run 20 times slower.** Take 80 by 40 cells of 500 m, homes all down
+   column 3, no eddies or leak, and 120 days of west wind (1 m/s, and 4 m/s aloft) under a 100 m lid.
+   `rank` takes 2 s, or over 35 s if the last 80 hours blow from the east. No changeable weather that was
+   tried did this, so it isn't counted as a bug.
+
+### What was tried, and found right
+- The time of 400 random plans for 20,000 households on 500 power lines in five layouts, with up to
+  24 upgrades. None failed or took over 3 s.
+- 200,000 districts, a supply for each of 200,000 homes, 20,000 stove types, ten years of weather,
+  a lid just below `top_m` every day, 16,384 columns and a million blank rows.
+- In 300 random plans, the tables by district and by home agreed with each other, with the stock
+  that's used, with what's left over and with the drop in smoke.
+- README.md's 0.5% for the time step: a new model with steps of one second gives the example a mean
+  of 341.2, against the program's 342.9.
+- The command line: 32 odd folder names and paths, 16 ways to write a budget, and a full or closed
+  standard output.
+- District names like numbers, dates and totals, years from 1 to 9999, `NULL`, `NA` and `NaN` in
+  cells, JSON nulls, digits past the third decimal, UTF-16 and semicolons.
+
 ## 2027-01-08, at 1887893
 
 ### Bug: with power and gas both limited, a plan can take 30 times as long
