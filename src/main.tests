@@ -596,6 +596,17 @@ test "a promise that isn't the name of an upgrade is refused" with scenarios {
   )
 }
 
+test "a header spelled Promised is refused, so its contracts aren't lost" with scenarios {
+  cell = heaters_promised_to_east()
+  cell.run(() => {
+    written = promised_homes_csv(cell.homes.map(row => row[..]))
+    write_file("v/homes.csv", written.replace("promised", "Promised"))
+    expect_all_commands_refuse(
+      `homes.csv: line 1: the header "Promised" in column 10 must be spelled "promised"`
+    )
+  })
+}
+
 test "a promise that doesn't replace the row's stove is refused" with scenarios {
   cell = with_promises([
     "West,1,1,3,50,coal,early,4,power,Heater",
