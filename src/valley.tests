@@ -330,3 +330,49 @@ test "a second promised column is refused, even if it's blank" {
   expect refusal(homes, weather_csv([good_hour]))
     == "homes.csv: two columns have the same name, on line 1"
 }
+
+// The word in any mix of cases, with anything but the letters A to Z among its own.
+fn disguised(edit rng: random.Rng, word: Str) -> Text {
+  others = [" ", "_", "-", "?", "2", "\u{a0}", "\u{200b}", "é", "гэрээ"]
+  var written = ""
+  for at in 0..=word.size {
+    if rng.below(8) == 0 { written.add(others[rng.below(others.size)]) }
+    letter = word[at..].first_bytes(1)
+    written.add(if rng.below(8) == 0 { letter.upper_ascii() } else { Text(letter) })
+  }
+
+  written
+}
+
+test "however a promise's header is written, it's read or refused, and others are ignored" (
+  seed: u32,
+) {
+  var rng = random.new(seed)
+  meant = ["promise", "promised", "promises"]
+  word = each("promise", "promised", "promises", "promised_on", "unpromised", "promis")
+  (header, blank_lines, at) = (disguised(edit rng, word), rng.below(3), rng.below(10))
+
+  var homes = each("", "\u{feff}") + "\n".repeat(blank_lines)
+  for row, line in homes_csv([good_home]).lines() {
+    var cells = line.split(',').list()
+    cells.insert(at, if row == 0 { header } else { "Heater" })
+    homes.add("{cells.join(",")}\n")
+  }
+
+  // In weather.csv, it's always just an extra column.
+  weather = with_notes(weather_csv([good_hour]), [:words], false, "\n").replace("as above", header)
+  trimmed = unicode.trim(header)
+  if meant.has(word) and trimmed != "promised" {
+    expect refusal(homes, weather)
+      == "homes.csv: line {blank_lines + 1}: the header \"{trimmed}\" in column {at + 1} must be "
+        + `spelled "promised"`
+  } else {
+    expect (parse(valley_json, homes, weather).homes[0].promised is not none) == meant.has(word)
+  }
+}
+
+test "a misspelled header is refused even beside the right one, or if it's repeated" {
+  headers = each("hookups,Promised,promised", "hookups,Promised,Promised")
+  homes = homes_csv([good_home + ",,"]).replace("hookups", headers)
+  expect refusal(homes, weather_csv([good_hour])).contains(`"Promised" in column 10`)
+}
