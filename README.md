@@ -107,8 +107,9 @@ other rows. It's listed and added up with the other upgrades. `exposure` and `ra
 would without the promises.
 
 All three commands refuse a promise that isn't an upgrade's name, or that doesn't replace the row's
-stove, and a second `promised` column. Spell the header exactly, since a column called `Promised` is
-an extra one, and is ignored.
+stove, and a second `promised` column. They also refuse any other header whose letters A to Z spell
+`promise`, `promised` or `promises`, in any case, such as `Promised` or `promised?`. One like
+`promised_on` is an extra column, and is ignored.
 
 A promise doesn't lift a plan's other rules. `plan` prints no plan, says why and exits with 1 if:
 - a promised heater is too small for its home, or needs a hookup that the home doesn't have

@@ -101,6 +101,15 @@ CellSpansLines is Shown {
   }
 }
 
+// A header that was surely meant to be "promised". Columns count from 1.
+data MisspelledPromise { line: Int, column: Int, header: Text }
+
+MisspelledPromise is Shown {
+  fn text(self) -> Text {
+    "line {@line}: the header \"{@header}\" in column {@column} must be spelled \"promised\""
+  }
+}
+
 pub fn parse(valley_json: Str, homes_csv: Str, weather_csv: Str) -> Valley {
   given = setup.parse(valley_json)
   by_name = Map.of(given.upgrades, upgrade => (upgrade.name, Frozen.of(upgrade)))
@@ -170,7 +179,10 @@ fn tidy(text: Str, needed_columns: [Text]) -> Text {
 
     var cells = reader.row.map(cell => Text(unicode.trim(cell)))
     is_header = tidied.is_empty()
-    if is_header { clear_repeated_extras(edit cells, needed_columns) }
+    if is_header {
+      if needed_columns.has("promised") { check_promised_header(cells, reader.line) }
+      clear_repeated_extras(edit cells, needed_columns)
+    }
 
     var lines = "\n".repeat(reader.line - line)
     csv.add_exact_row(edit lines, cells, ',')
@@ -192,6 +204,16 @@ fn read_row(edit reader: csv.LineReader, line: Str) -> Bool {
   // Editors show a lone CR as a line break too.
   if reader.is_mid_row() or line.has('\r') { fail CellSpansLines { line: reader.line } }
   has_row
+}
+
+// The column is optional, so if it were misspelled, it would pass for an extra one.
+fn check_promised_header(headers: [Text], line: Int) {
+  for at, header in headers {
+    letters = header.lower_ascii().bytes.filter(byte => byte.is_letter()).utf8_lossy()
+    if letters is "promise" | "promised" | "promises" and header != "promised" {
+      fail MisspelledPromise { line, column: at + 1, header }
+    }
+  }
 }
 
 // A needed column that's repeated is left for the reader to refuse.
