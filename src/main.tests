@@ -1,7 +1,9 @@
 // These tests run the real main on a simulated machine.
 import server/scenarios { CommandResult, run_command, start_command, write_file }
 import ./grid { Side }
-import ./samples { homes_csv, hourly, promised_homes_csv, supply, valley_json, with_walls }
+import ./samples {
+  homes_csv, hourly, promised_homes_csv, supply, valley_json, weather_csv, with_walls,
+}
 
 // The wind blows from the gers in the west, over the flats, to the gers in the east.
 const homes: [Str] = [
@@ -261,6 +263,35 @@ test "a wind blows along two opposite walls" with scenarios {
     write_file("v/weather.csv", hourly(["100,330,1,,"]))
     expect printed("exposure v --csv").lines()[1..] == ["West,40,1.586527,1.586527,100.000000"]
   })
+}
+
+// One household has this firing, and its cold start gives off 24 g. The hours are calm.
+fn expect_exposure_from_fire(times: Str, hours: [Str], expected: Str) {
+  with_tool(() => {
+    json = one_cell_json
+      .replace(`{ "from": 0, "to": 24 }`, times)
+      .replace(`48,`, `48, "lighting_smoke_g": 24,`)
+    write_file("v/valley.json", json)
+    write_file("v/homes.csv", homes_csv(["West,1,1,1,4,coal,always,4,"]))
+    write_file("v/weather.csv", weather_csv([hours.map(hour => "{hour},100,270,0,,").join("\n")]))
+    expect printed("exposure v --csv").lines()[1..] == [expected]
+  })
+}
+
+test "a fire that's written in two parts is lit once" with scenarios {
+  expect_exposure_from_fire(
+    `{ "from": 0, "to": 1 }, { "from": 23, "to": 24 }`,
+    ["2027-01-04,23", "2027-01-05,0"],
+    "West,4,0.685000,0.980000,100.000000",
+  )
+}
+
+test "a fire that burns all day is lit at its lowest from" with scenarios {
+  expect_exposure_from_fire(
+    `{ "from": 7, "to": 6 }, { "from": 6, "to": 7 }`,
+    ["2027-01-04,5", "2027-01-04,6", "2027-01-04,7"],
+    "West,4,0.863333,1.460000,100.000000",
+  )
 }
 
 const spans_lines = "a cell must stay on one line, but a quote isn't closed on this one"
