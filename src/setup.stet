@@ -152,7 +152,32 @@ fn to_stove(name: Str, entry: StoveEntry, hookups: [Text], limited: Set<Text>) -
   Stove { name, heat_kw, smoke_g_per_hour, lighting_smoke_g, needs, draws_kw }
 }
 
+spec fn Burn.covers(self, hour: Int) -> Bool {
+  if @from < @to { @from <= hour < @to } else { hour >= @from or hour < @to }
+}
+
+spec fn is_alight(burns: [Burn], hour: Int) -> Bool {
+  any burn in burns { burn.covers(hour) }
+}
+
+// A stove is lit when it has been out. If it never is, it's lit at the lowest `from`.
+spec fn is_cold_start(burns: [Burn], hour: Int) -> Bool {
+  if every other in 0..24 { is_alight(burns, other) } {
+    (any burn in burns { burn.from == hour }) and every burn in burns { burn.from >= hour }
+  } else {
+    is_alight(burns, hour) and not is_alight(burns, (hour + 23) % 24)
+  }
+}
+
 fn to_firing(name: Str, burns: [Burn]) -> Firing {
+  claim if succeeds {
+    every hour in 0..24 { (result[hour] is not :out) == is_alight(burns, hour) }
+  }
+
+  claim if succeeds {
+    every hour in 0..24 { (result[hour] is :just_lit) == is_cold_start(burns, hour) }
+  }
+
   var firing: Firing = [:out; 24]
   for burn in burns {
     end = if burn.to > burn.from { burn.to } else { burn.to + 24 }

@@ -1,3 +1,4 @@
+import random
 import ./heating { Fire }
 import ./samples { supply, valley_json, with_supplies }
 
@@ -57,6 +58,23 @@ test "any fires are refused if two share an hour, and otherwise burn just when t
       })
     }
   }
+}
+
+test "a fire is the same however it's split and ordered, unless it burns all day" (
+  start: ClockHour,
+  seed: u32,
+) {
+  var rng = random.new(seed)
+  end = start + each(1..24)
+  var parts = List<Burn>(), from: Int = start
+  while from < end {
+    to = from + 1 + rng.below(end - from)
+    parts.push(Burn { from: from % 24, to: if to == 24 { 24 * rng.below(2) } else { to % 24 } })
+    from = to
+  }
+
+  rng.shuffle(edit parts)
+  expect to_firing("parts", parts) == to_firing("whole", [Burn { from: start, to: end % 24 }])
 }
 
 test "a number is accepted up to the ends of its range, and no further" {
