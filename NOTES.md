@@ -34,6 +34,7 @@
     fits.
 14. Every plan that's printed gives each promised household exactly what it was promised.
 15. A valley with no promises keeps the answers and the speed that it had before there were any.
+16. Splitting a fire into times that meet changes no answer, unless it burns all 24 hours.
 
 ## Other rules
 - The floor is flat, so a home on a slope has the same lid as one by the river.
@@ -48,8 +49,7 @@
 - Air that blows in is clean, and smoke that blows out never comes back or counts as exposure.
 - Smoke that's still in the air after the last hour counts for nothing more.
 - Smoke moves in whole micrograms, rounded down, so a trace may stay behind in a cell.
-- A fire is lit at the start of each of its times, so one from 0 to 24 is lit every midnight. Times
-  may run past midnight, but may not overlap.
+- A firing's times may run past midnight, but may not overlap.
 - An upgraded home keeps its firing times.
 - A home whose stove is already too small only gets an upgrade that meets its whole need.
 - In a plan, a tie goes to the row that's first in homes.csv, and then to the upgrade that's first.

@@ -38,6 +38,10 @@ A valley is a folder of three files. Start from a copy of example/.
 | `firings` | daily timetables, each a list of fires `from` one o'clock `to` another |
 | `upgrades` | the stoves that each `replaces`, its new `stove`, its `cost` for one household, and any `stock` |
 
+A time that starts when another of its firing ends continues that fire, with no cold start, so 18 to
+24 and 0 to 1 is the same as 18 to 1. A firing that covers all 24 hours is lit once a day, at its
+lowest `from`.
+
 **homes.csv** has a row for each group of like households, or for each household. Its columns are
 `district`, `column` and `row` (from 1, at the northwest corner), `households`, `residents` (of the
 whole row), `stove`, `firing`, `heat_kw` (what one household needs) and `hookups` (separated by

@@ -48,7 +48,7 @@ data StoveEntry {
 
 data UpgradeEntry { replaces: List<Text>, stove: Text, cost: Price, stock: Amount? }
 
-// A fire that's lit at `from` o'clock and is out by `to`, which may be on the next day.
+// A fire burns from `from` o'clock until `to`, which may be on the next day.
 data Burn { from: ClockHour, to: EndHour }
   where from != to, "can't end when it starts (all day is from 0 to 24)"
 
@@ -178,19 +178,50 @@ fn to_firing(name: Str, burns: [Burn]) -> Firing {
     every hour in 0..24 { (result[hour] is :just_lit) == is_cold_start(burns, hour) }
   }
 
+  alight = hours_alight(name, burns)
   var firing: Firing = [:out; 24]
-  for burn in burns {
-    end = if burn.to > burn.from { burn.to } else { burn.to + 24 }
-    for hour in burn.from..end {
-      if firing[hour % 24] is not :out {
-        fail mistake("\"firings.{name}\": two fires overlap at {hour % 24}:00")
-      }
+  for hour in 0..24 {
+    invariant every at in 0..24 {
+      (firing[at] is not :out) == (at < hour and alight[at])
+        and (firing[at] is :just_lit) == (at < hour and alight[at] and not alight[(at + 23) % 24])
+    }
 
-      firing[hour % 24] = if hour == burn.from { :just_lit } else { :burning }
+    if alight[hour] {
+      firing[hour] = if alight[(hour + 23) % 24] { :burning } else { :just_lit }
     }
   }
 
+  if not alight.has(false) and burns.min_by(burn => burn.from) is some(first) {
+    firing[first.from] = :just_lit
+  }
+
   firing
+}
+
+fn hours_alight(name: Str, burns: [Burn]) -> [Bool; 24] {
+  claim if succeeds {
+    every hour in 0..24 { result[hour] == is_alight(burns, hour) }
+  }
+
+  var alight = [false; 24]
+  for done, burn in burns {
+    invariant every at in 0..24 { alight[at] == is_alight(burns[..done], at) }
+
+    end = if burn.to > burn.from { burn.to } else { burn.to + 24 }
+    for hour in burn.from..end {
+      invariant every at in 0..24 {
+        alight[at] == (is_alight(burns[..done], at) or burn.from <= at < hour or at + 24 < hour)
+      }
+
+      if alight[hour % 24] {
+        fail mistake("\"firings.{name}\": two fires overlap at {hour % 24}:00")
+      }
+
+      alight[hour % 24] = true
+    }
+  }
+
+  alight
 }
 
 fn to_upgrade(

@@ -51,11 +51,16 @@ test "any fires are refused if two share an hour, and otherwise burn just when t
     if ages.any(hour => hour.size > 1) {
       expect to_firing("any", burns[..count]) fails BadInput { .. }
     } else {
-      expect to_firing("any", burns[..count]) == ages.map(hour => match hour {
-        [] => Fire.out
-        [0] => :just_lit
-        else => :burning
-      })
+      is_all_day = ages.all(hour => hour.size == 1)
+      lit = if is_all_day {
+        copy burns[..count].sorted_by(burn => burn.from)[..1]
+      } else {
+        burns[..count].filter(burn => burns[..count].all(other => other.to % 24 != burn.from))
+      }
+
+      var expected = ages.map(hour => if hour.is_empty() { Fire.out } else { :burning })
+      for burn in lit { expected[burn.from] = :just_lit }
+      expect to_firing("any", burns[..count]) == expected
     }
   }
 }
