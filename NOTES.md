@@ -1,13 +1,7 @@
 # Notes
 
 ## Open questions
-1. What should `plan` do with promises that would break rule 1, 3 or 12? The ticket doesn't say. For
-   now it prints no plan, and says which promise, limit or budget is the trouble.
-2. Should a signed contract be honored even if its upgrade doesn't help? The ticket puts promises
-   before better value, but doesn't lift rule 6's "never". For now `plan` refuses it, with its line.
-   That can happen to a sound upgrade, if its smoke reaches nobody in the weather that's given.
-3. May promises count on kW that the rest of the plan would free? For now they may not, since those
-   upgrades have no contract, and a plan never buys one just to free room.
+None.
 
 ## Rules that must always hold
 1. The plan never costs more than the budget.
@@ -19,8 +13,8 @@
 5. An upgrade's benefit is the smoke that people stop breathing, counting everyone it would have
    reached, downwind too.
 6. Once the promises are paid for, money goes first to where it buys the most benefit, of the
-   changes that fit the money, the stock and every supply, as if one household at a time. It never
-   goes to an upgrade that doesn't help, even a promised one.
+   changes that fit the money, the stock and every supply, as if one household at a time. Apart
+   from promises, it never goes to an upgrade that doesn't help.
 7. A mistake in the input is refused, and we're told where it is. Nothing is guessed or skipped.
    Every line of homes or weather is counted, or we're told which line is wrong.
 8. A valley has at least one hour of weather, with no gaps, and every lid is below `top_m`.
@@ -57,7 +51,7 @@
   the one whose upgrade is first in valley.json.
 - A plan never makes a change that doesn't help, or takes an upgrade away, just to free room.
 - Promises are fitted to the supplies all together, so the kW that one frees can carry another,
-  whatever their order in homes.csv.
+  whatever their order in homes.csv. They may not count on kW that the rest of the plan frees.
 - A promise on a row with no households costs nothing and never stops a plan, but it still has to
   name an upgrade that replaces the row's stove.
 - A home that lists the same supply twice is on it once, as with a hookup that's listed twice.

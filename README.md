@@ -115,9 +115,9 @@ stove, and a second `promised` column. They also refuse any other header whose l
 `promise`, `promised` or `promises`, in any case, such as `Promised` or `promised?`. One like
 `promised_on` is an extra column, and is ignored.
 
-A promise doesn't lift a plan's other rules. `plan` prints no plan, says why and exits with 1 if:
+A contract is honored even if it doesn't help, and is listed with its true benefit, which may be zero
+or negative. But `plan` prints no plan, says why and exits with 1 if:
 - a promised heater is too small for its home, or needs a hookup that the home doesn't have
-- a promised upgrade's benefit isn't above zero
 - the promises together cost more than the budget, overload a supply or use more than is in stock
 
 ## How it works
@@ -150,7 +150,7 @@ Proved of a plan:
   an upgrade than is in stock.
 - They go to whole households, and to no more of them than a row of homes.csv has.
 - Each new heater gives at least the heat that the home needs, the home has every hookup for it, and
-  it replaces a stove that it's meant to. Its benefit is above zero.
+  it replaces a stove that it's meant to. Unless it was promised, its benefit is above zero.
 - Every promised household gets exactly what it was promised. The rules above cover those upgrades
   too. Promises stop a plan only if, with nothing else bought, they would break one of those rules.
 

@@ -17,7 +17,7 @@ import ./waitlist { Request, Waitlist }
 
 pub fn allocate(valley: Valley, harm: Harm, budget: Money) -> Plan {
   // There's a plan just if the promises can be kept.
-  claim succeeds == promises.can_be_kept(valley, harm, budget)
+  claim succeeds == promises.can_be_kept(valley, budget)
   claim if succeeds { result.is_for(valley, harm, budget) }
 
   // Money goes first to where it buys the most benefit.

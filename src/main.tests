@@ -772,26 +772,56 @@ test "promises that cost more than any budget are refused, and don't overflow" w
   )
 }
 
-test "there's no plan if a promise would leave a home cold, or wouldn't help" with scenarios {
-  // No smoke reaches anyone in the last case, since nobody lives in the valley.
+test "there's no plan if a promise would leave a home cold" with scenarios {
   (row, reason) = each(
     ("50,coal,late,7.001,power", "gives 7.000 kW of heat, but the home needs 7.001 kW"),
     ("50,coal,late,4,gas", `needs "power", which the home doesn't have`),
-    ("0,coal,late,4,power", "wouldn't cut the smoke that people breathe in this weather"),
   )
 
   cell = with_promises(["Sheds,1,1,3,0,coal,early,4,power,", "East,1,1,2,{row},Heater"])
   expect_no_plan(cell, 100_000_000, "line 3: the promised \"Heater\" {reason}")
 }
 
-test "there's no plan if a promise would add smoke" with scenarios {
+test "a promise that cuts no smoke is kept, and the other rows get the rest" with scenarios {
+  var cell = with_promises([])
+  cell.stoves.push(stove("pump", 0, "1"))
+  cell.upgrades.push(upgrade("Heat pump", "electric", "pump", 4))
+  cell.run(() => {
+    written = promised_homes_csv([
+      "West,1,1,3,50,coal,early,4,power,,",
+      "East,1,1,1,50,electric,early,4,power,Heat pump,2026-11-02",
+    ])
+    write_file("v/homes.csv", written.replace("promised", "promised,promised_on"))
+    expect printed("plan v --budget 6000000 --by home --csv").lines()[1..] == [
+      "West,2,1,1,coal,Clean stove,2,2000000,55.500000,27.750000",
+      "East,3,1,1,electric,Heat pump,1,4000000,0.000000,0.000000",
+    ]
+  })
+}
+
+test "a promise is kept where its smoke reaches nobody" with scenarios {
+  with_promises(["Sheds,1,1,3,0,coal,early,4,power,", "East,1,1,2,0,coal,late,4,power,Heater"])
+    .run(() => {
+      expect printed("plan v --budget 100000000 --csv").lines()[1..]
+        == ["East,Heater,2,6000000,0.000000,0.000000"]
+    })
+}
+
+test "a promise that adds smoke is kept, and listed with its true benefit" with scenarios {
   var cell = heaters_promised_to_east()
-  cell.stoves[1] = stove("electric", 49, "5")
-  expect_no_plan(
-    cell,
-    100_000_000,
-    `line 3: the promised "Heater" wouldn't cut the smoke that people breathe in this weather`,
-  )
+  cell.stoves[1] = stove("electric", 96, "5")
+  cell.run(() => {
+    lines = printed("plan v --budget 8000000").lines().map(line => Text(line))
+    expect lines[2..6] == [
+      "District  Upgrade      Households   Cost (₮)  Benefit  Per million ₮",
+      "West      Clean stove           2  2,000,000     55.5           27.7",
+      "East      Heater                2  6,000,000    -26.0           -4.3",
+      "Total                           4  8,000,000     29.5            3.7",
+    ]
+
+    expect printed("plan v --budget 6000000").lines().last()
+      == "Whole valley        100       1.4    1.6   -19.0             2.0    2.5"
+  })
 }
 
 test "there's no plan if the promises together overload a supply, or run out of stock"

@@ -67,9 +67,7 @@ pub fn plan(given: Valley, harm: Harm, budget: Int) -> List<Household>? {
   for edit household in households {
     home = given.homes[household.row]
     promised = home.promised else continue
-    if not (promised.stove.can_heat(home) and harm.avoided(home, promised.stove) > 0.0) {
-      return none
-    }
+    if not promised.stove.can_heat(home) { return none }
 
     household.upgrade = given.upgrades.find_where(each => each.name == promised.name)
     money -= promised.cost

@@ -23,9 +23,10 @@ pub type Allotment { pub readonly home: read Home, pub readonly offers: List<Off
   claim every offer in @offers {
     every hookup in offer.upgrade.stove.needs { @home.hookups.has(hookup) }
   }
-  // An upgrade only goes to a stove that it's meant to replace, and only where it helps.
+  // An upgrade only goes to a stove that it's meant to replace, and only where it helps or was
+  // promised.
   claim every offer in @offers { offer.upgrade.replaces.has(@home.stove.name) }
-  claim every offer in @offers { offer.benefit > 0.0 }
+  claim every offer in @offers { offer.benefit > 0.0 or @home.promised is not none }
   // Every promised household gets just what it was promised.
   claim if @home.promised is some(upgrade) {
     @offers.sum(offer => offer.households) == @home.households
@@ -158,7 +159,7 @@ spec fn Allotment.has_offers_for(self, move: Move) -> Bool {
 
 // A plan that has every offer, and has bought just what's promised.
 pub fn Plan.of_promises(valley: Valley, harm: Harm, budget: Money) -> Plan {
-  claim succeeds == promises.can_be_kept(valley, harm, budget)
+  claim succeeds == promises.can_be_kept(valley, budget)
   claim if succeeds { result.is_for(valley, harm, budget) }
   claim if succeeds {
     every allotment in result.allotments { allotment.has_only_promises() }
@@ -255,13 +256,13 @@ pub fn Plan.limits_freed_by(self, move: Move) -> List<Size> {
 // A promised row is offered nothing else, so its households never trade, and never wait.
 fn Allotment.new(home: Home, upgrades: [Upgrade], harm: Harm) -> Allotment {
   proved require is_promise_for_its_stove(home)
-  claim succeeds == promises.is_sound(home, harm)
+  claim succeeds == promises.is_sound(home)
   claim if succeeds { result.home == home and result.has_only_promises() }
   claim if succeeds { result.has_right_offers(upgrades, harm) }
 
   var offers = List<Offer>()
   if home.promised is some(upgrade) {
-    promises.check_row(home, harm)
+    promises.check_row(home)
     benefit = harm.avoided(home, upgrade.stove)
     if home.households > 0 {
       offers.push(Offer { upgrade, benefit, households: home.households })

@@ -1,8 +1,7 @@
 // What the promised upgrades cost and use, before anything else is bought.
 //
-// A promise is no exception to a plan's other rules. If one of them would have to be broken to keep
-// the promises, there's no plan.
-import ./harm { Harm }
+// A promise is kept whether or not it helps. But there's no plan if the promises would leave a home
+// without heat, or go over the budget, a supply or the stock.
 import ./heating { Home, Upgrade, keeps_warm }
 import ./limits { Limit }
 import ./room { Room, promised_load }
@@ -11,37 +10,31 @@ import ./sheet { Cell }
 import ./valley { Valley }
 
 // Together they're within the budget and every limit, and each is sound.
-pub spec fn can_be_kept(valley: Valley, harm: Harm, budget: Int) -> Bool {
-  (every home in valley.homes { is_sound(home, harm) })
+pub spec fn can_be_kept(valley: Valley, budget: Int) -> Bool {
+  (every home in valley.homes { is_sound(home) })
     and promised_cost(valley.homes) <= budget
     and every at, limit in valley.limits.all {
       promised_load(valley.limits, at, valley.homes) <= limit.available
     }
 }
 
-// If any of the row's households has a promise, it keeps them warm, and it helps.
-pub spec fn is_sound(home: Home, harm: Harm) -> Bool {
-  if home.promised is some(upgrade) and home.households > 0 {
-    keeps_warm(upgrade.stove, home) and harm.avoided(home, upgrade.stove) > 0.0
-  }
+// If any of the row's households has a promise, it keeps them warm.
+pub spec fn is_sound(home: Home) -> Bool {
+  if home.promised is some(upgrade) and home.households > 0 { keeps_warm(upgrade.stove, home) }
 }
 
 pub spec fn promised_cost(homes: [Home]) -> Int {
   homes.sum(home => home.households * (home.promised?.cost else 0))
 }
 
-// Refuses a promise that would leave a household without heat, or that doesn't help.
-pub fn check_row(home: Home, harm: Harm) {
-  claim succeeds == is_sound(home, harm)
+// Refuses a promise that would leave a household without heat.
+pub fn check_row(home: Home) {
+  claim succeeds == is_sound(home)
 
   upgrade = home.promised else return
   if home.households == 0 { return }
 
   if not upgrade.stove.can_heat(home) { fail broken(home, upgrade, why_cold(home, upgrade)) }
-
-  if not (harm.avoided(home, upgrade.stove) > 0.0) {
-    fail broken(home, upgrade, "wouldn't cut the smoke that people breathe in this weather")
-  }
 }
 
 fn why_cold(home: Home, upgrade: Upgrade) -> Text {
