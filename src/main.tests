@@ -587,6 +587,52 @@ test "a plan with no upgrades doesn't blame the budget for a lack of room" with 
   })
 }
 
+test "nothing is bought for sheds whose smoke reaches nobody" with scenarios {
+  with_tool(() => {
+    json = one_cell_json.replace(`"columns": 1`, `"columns": 12`)
+    write_file("v/valley.json", json.replace(`"mixing_m2_s": 0`, `"mixing_m2_s": 120`))
+    write_file("v/homes.csv", homes_csv([
+      "Flats,1,1,100,400,electric,early,4,power", "Sheds,12,1,5,0,coal,early,4,power",
+    ]))
+    write_file("v/weather.csv", hourly(["100,270,3,,", "100,270,3,,"]))
+    expect printed("plan v --budget 20000000 --by home --csv").lines().size == 1
+    for budget in [0, 20_000_000] {
+      expect printed("plan v --budget {budget}").lines()[2]
+        == "None: no upgrade would both cut the smoke that people breathe and keep a home warm."
+    }
+  })
+}
+
+test "a change has to add 0.001 for one household, however large its row" with scenarios {
+  cell = LimitedCell {
+    stoves: [
+      stove("faint", 12).replace("12", "0.0012"),
+      stove("slight", 24).replace("24", "0.0024"),
+      stove("electric", 0),
+    ],
+    upgrades: [
+      upgrade("Filter", "coal", "faint", 1),
+      upgrade("Heater", `coal", "faint", "slight`, "electric", 2, stock: each(none, some(2))),
+    ],
+    homes: [
+      "West,1,1,1,100,coal,early,4,power",
+      "Sheds,1,1,1000,0,faint,early,4,power",
+      "Shops,1,1,2,0,slight,early,4,power",
+    ],
+  }
+
+  cell.run(() => {
+    expect printed("plan v --budget 3000000000 --by home --csv").lines()[1..] == [
+      "West,2,1,1,coal,Filter,1,1000000,36.999075,36.999075",
+      "Shops,4,1,1,slight,Heater,2,4000000,0.003700,0.000925",
+    ]
+
+    expect printed("plan v --budget 3000000000 --by limit --csv")
+      .lines()[1..]
+      .all(line => line == "Heater,units,2,2,0,0")
+  })
+}
+
 // Each row ends with its promise.
 fn with_promises(rows: [Text]) -> LimitedCell {
   LimitedCell {
