@@ -135,12 +135,13 @@ spec fn gain(harm: Harm, homes: Allotment, move: Move) -> F64 {
   harm.avoided_by_trade(homes.home, homes.offers[from].upgrade.stove, offer.upgrade.stove)
 }
 
-// The move is between offers that the homes have, and both costs more and helps more.
+// The move is between offers that the homes have, costs more, and adds a benefit of at least 0.001,
+// to nine digits.
 spec fn is_step_up(harm: Harm, homes: Allotment, move: Move) -> Bool {
   move.to < homes.offers.size
     and (if move.from is some(from) { from < homes.offers.size })
     and price(homes, move) > 0
-    and gain(harm, homes, move) > 0.0
+    and gain(harm, homes, move) >= 0.000_999_999_999
 }
 
 // The level of the move's extra benefit per extra cost.

@@ -133,6 +133,24 @@ test "where each gram does the same harm, money is spent just if it saves a gram
   expect bought_in_steady_wind(json, fire_hours, 1 + Int(others)) == expected
 }
 
+test "a first upgrade or a trade is bought if it adds exactly 0.001, and not if it adds less" {
+  // In a calm hour, a microgram is in the air for 13/24 of the time. So under this lid, 112,320 of
+  // them give one resident 0.001 µg/m³.
+  (stove, short_by) = (each("coal", "clean"), each(0, 1))
+  for residents in 1..=200 {
+    if 112_320 % residents != 0 { continue }
+    grams = "0.{(112_320 / residents - short_by).zero_pad(6)}"
+    given = valley.parse(
+      valley_json.replace(`"smoke_g_per_hour": 9`, `"smoke_g_per_hour": ` + grams),
+      homes_csv(["A,1,1,1,{residents},{stove},always,5,power"]),
+      hourly(["169,270,0,,"]),
+    )
+
+    heaters = allocate(given, Harm.of(given), 9 * million).allotments[0].offers.last()?.households
+    expect heaters == 1 - short_by
+  }
+}
+
 test "a tie goes to the row that's listed first" {
   homes = ["B,1,1,2,4,coal,always,5,", "A,1,1,2,4,coal,always,5,"]
   expect bought(homes, 3 * million) == [[2], [1]]

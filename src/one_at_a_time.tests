@@ -44,7 +44,7 @@ pub fn exceeded(
   List.filled_by(totals.size, at => at).filter(at => totals[at] > given.limits.all[at].available)
 }
 
-// The extra cost and benefit, if the upgrade suits the household, and is dearer and more helpful.
+// The extra cost and benefit, if the upgrade suits the household, is dearer and adds at least 0.001.
 pub fn step_up(given: Valley, harm: Harm, household: Household, to: Size) -> (Int, F64)? {
   (home, upgrade) = (given.homes[household.row], given.upgrades[to])
   if home.promised is not none { return none }
@@ -56,7 +56,7 @@ pub fn step_up(given: Valley, harm: Harm, household: Household, to: Size) -> (In
     benefit = harm.avoided_by_trade(home, given.upgrades[held].stove, upgrade.stove)
   }
 
-  if cost > 0 and benefit > 0.0 { (cost, benefit) } else { none }
+  if cost > 0 and ties.difference(benefit, 0.001) >= 0.0 { (cost, benefit) } else { none }
 }
 
 data Change { who: Size, to: Size, cost: Int, order: (Int, Int, Int, Int) }
