@@ -14,7 +14,7 @@ None.
    reached, downwind too.
 6. Once the promises are paid for, money goes first to where it buys the most benefit, of the
    changes that fit the money, the stock and every supply, as if one household at a time. Apart
-   from promises, it never goes to an upgrade that doesn't help.
+   from promises, none goes to a change that adds less than 0.001 of benefit for a household.
 7. A mistake in the input is refused, and we're told where it is. Nothing is guessed or skipped.
    Every line of homes or weather is counted, or we're told which line is wrong.
 8. A valley has at least one hour of weather, with no gaps, and every lid is below `top_m`.
@@ -24,8 +24,8 @@ None.
     rounding.
 12. No plan adds more to any supply than it has spare, counting all that it feeds, or uses more of
     an upgrade than is in stock.
-13. What's left over can't buy any household without a promise something dearer and better that
-    fits.
+13. What's left over can't buy any household without a promise something dearer that fits and
+    adds at least 0.001.
 14. Every plan that's printed gives each promised household exactly what it was promised.
 15. A valley with no promises keeps the answers and the speed that it had before there were any.
 16. Splitting a fire into times that meet changes no answer, unless it burns all 24 hours.
@@ -65,6 +65,7 @@ None.
 - Benefits and benefits per cost are rounded to about nine digits before they're compared, so that
   two that are equal on paper tie, unless they happen to round apart. That's rare, but gets likelier
   for sums of very many rows, or where an upgrade adds nearly as much smoke as it saves.
+- A benefit that agrees with 0.001 to nine digits counts as 0.001.
 - An upgrade or a trade has no benefit if the exposure that it saves in some hours and adds in
   others agree to nine digits.
 - The ranking includes upgrades that make things worse, with a negative benefit. Those that no home

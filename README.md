@@ -132,7 +132,10 @@ After the promises, the plan keeps buying the change with the most extra benefit
 fits the money, the stock and the supplies. That may be a household's first upgrade, or a better one
 in its place, which gives back the unit and the kW that it held. Changes that didn't fit then compete
 again at once. Without limits, it can fall short of the best possible plan that keeps the promises by
-up to the benefit of one household's upgrade.
+up to the benefit of one household's upgrade, plus less than 0.001 for each household.
+
+A first upgrade or a dearer trade only **helps** if it adds a benefit of at least 0.001 for one
+household, however large its row. Nothing less is bought, or waited for. The ranking has no such floor.
 
 A plan for 200,000 separate households, 3,200 cells and 120 days takes about 15 s and 80 MB. Small
 cells and strong winds need shorter steps, and take longer. A list of 24 upgrades can add 7 s and

@@ -7,7 +7,7 @@
 part proofs/allocation
 
 import ./harm { Harm }
-import ./plan { Allotment, Money, Move, Plan }
+import ./plan { Allotment, Money, Move, Plan, is_worth_buying }
 import ./promises
 import ./room { are_needs_of }
 import ./ties
@@ -102,7 +102,7 @@ fn best_move(harm: Harm, chosen: Plan, allotment: Size, edit waitlist: Waitlist)
       cost = homes.extra_cost(from, to)
       if not (0 < cost <= chosen.budget - chosen.spent) { continue }
       benefit = homes.extra_benefit(harm, from, to)
-      if not (benefit > 0.0) { continue }
+      if not is_worth_buying(benefit) { continue }
 
       value = ties.level(benefit / F64(cost))
       candidate = Candidate { move: Move { allotment, from, to }, value }

@@ -1,8 +1,8 @@
 import ./heating { Home, Upgrade }
 import ./one_at_a_time
 import ./samples {
-  homes_csv, hourly, is_close, random_limited_valley, random_valley, rounding_allowance,
-  valley_json, with_upgrade,
+  homes_csv, hourly, random_limited_valley, random_valley, rounding_allowance, valley_json,
+  with_upgrade,
 }
 import ./setup { BadInput }
 import ./simulation
@@ -107,7 +107,7 @@ test "money isn't spent on a trade whose cold start undoes all that it saves" {
 
 type Few = Int where 1 <= it <= 9
 
-test "where each gram does the same harm, money is spent just if it saves a gram" (
+test "where each gram does the same harm, money is spent just if it saves enough" (
   fire_hours: Few,
   clean_hourly: Few,
   heater_hourly: Few,
@@ -122,15 +122,19 @@ test "where each gram does the same harm, money is spent just if it saves a gram
     (heater_hourly, heater - heater_hourly * fire_hours),
   )
 
-  expected: List<Text> = if heater < min(clean, coal) {
+  // A gram gives each resident 0.000193 µg/m³, so it takes six to make 0.001.
+  residents = 1 + Int(others)
+  enough = 6.ceil_div(residents)
+  held = if coal - clean >= enough { clean } else { coal }
+  expected: List<Text> = if held - heater >= enough {
     ["Heater"]
-  } else if clean < coal {
+  } else if held < coal {
     ["Clean stove"]
   } else {
     []
   }
 
-  expect bought_in_steady_wind(json, fire_hours, 1 + Int(others)) == expected
+  expect bought_in_steady_wind(json, fire_hours, residents) == expected
 }
 
 test "a first upgrade or a trade is bought if it adds exactly 0.001, and not if it adds less" {
@@ -178,19 +182,20 @@ test "the row decides a tie before the upgrade does" {
 }
 
 // Two neighbors burn coal and wood, and there's money for a clean stove each and one trade of that
-// for a heater. The trade is the same for both. The smoke is in grams an hour.
+// for a heater. The trade is the same for both. The smoke is in grams an hour. So many live
+// there that even a microgram is worth a trade.
 fn bought_for_neighbors(wood_smoke: Str, clean_smoke: Str, residents: Int) -> List<List<Int>> {
   wood = "\"wood\": \{ \"heat_kw\": 8, \"smoke_g_per_hour\": {wood_smoke}, \"needs\": [] },"
   json = valley_json
     .replace(`"smoke_g_per_hour": 9`, `"smoke_g_per_hour": ` + clean_smoke)
     .replace(`"stoves": {`, `"stoves": { ` + wood)
     .replace(`["coal"`, `["wood", "coal"`)
-  homes = ["A,3,1,1,{residents},coal,always,5,power"[..], "A,3,1,1,4,wood,always,5,power"]
+  homes = ["A,3,1,1,{residents},coal,always,5,power"[..], "A,3,1,1,300000,wood,always,5,power"]
   bought(homes, 4 * million, json)
 }
 
 test "a tie between two small trades goes to the row that's listed first" {
-  expect bought_for_neighbors("15", "0.0001", 41) == [[0, 1], [1, 0]]
+  expect bought_for_neighbors("15", "0.0001", 68_640) == [[0, 1], [1, 0]]
 }
 
 test "a trade is worth the same, whatever stove the home began with" (
@@ -237,6 +242,19 @@ fn priced_valley(seed: u32, prices: [SmallPrice; 3]) -> Valley {
   given
 }
 
+// What may go unbought for adding less than 0.001. It's zero unless some change adds that little.
+fn below_the_floor(given: Valley, harm: Harm) -> F64 {
+  given.homes
+    .map(home => {
+      allowed = given.upgrades.filter(each => is_allowed(home, each))
+      benefits = [0.0] + allowed.map(each => harm.avoided(home, each.stove))
+      gains = benefits.flat_map(to => benefits.map(from => to - from))
+      largest = gains.filter(gain => gain < 0.001).max() else panic("no change gains zero")
+      F64(home.households) * largest
+    })
+    .sum()
+}
+
 test "a plan is within one household's benefit of the best possible" (
   seed: u32,
   prices: [SmallPrice; 3],
@@ -249,7 +267,7 @@ test "a plan is within one household's benefit of the best possible" (
   one_household = offers.map(offer => offer.benefit).max() else 0.0
   best = best_possible(given, harm, budget)
   expect benefit <= best * (1.0 + 1e-9)
-  expect benefit + one_household >= best * (1.0 - 1e-9)
+  expect benefit + one_household + below_the_floor(given, harm) >= best * (1.0 - 1e-9)
 }
 
 // Suppose that a tögrög is worth `rate` of benefit, and each household takes the upgrade that gains
@@ -277,7 +295,8 @@ test "a budget that needs no household split buys the best possible plan" (
     }
 
     offers = allocate(given, harm, budget).allotments.flat_map(each => each.offers)
-    expect is_close(offers.map(offer => F64(offer.households) * offer.benefit).sum(), best, 1e-8)
+    benefit = offers.map(offer => F64(offer.households) * offer.benefit).sum()
+    expect best * (1.0 - 1e-8) - below_the_floor(given, harm) <= benefit <= best * (1.0 + 1e-8)
   }
 }
 
@@ -298,7 +317,8 @@ test "what's left over can't buy any household something better" (
     for upgrade in given.upgrades.filter(each => is_allowed(allotment.home, each)) {
       for (cost, benefit) in held {
         is_affordable = upgrade.cost - cost <= budget - chosen.spent
-        expect not (is_affordable and harm.avoided(allotment.home, upgrade.stove) > benefit)
+        gain = harm.avoided(allotment.home, upgrade.stove) - benefit
+        expect not (is_affordable and gain >= 0.001)
       }
     }
   }

@@ -1,7 +1,7 @@
 // The table of `plan --by limit`: what a plan uses of each supply and stock, and who's waiting.
 import ./harm { Harm }
 import ./limits { Limit }
-import ./plan { Move, Plan }
+import ./plan { Move, Plan, is_worth_buying }
 import ./sheet { Cell, Sheet, column }
 
 pub fn to_sheet(harm: Harm, plan: Plan) -> Sheet {
@@ -59,7 +59,8 @@ fn largest_needs(harm: Harm, plan: Plan, allotment: Size, from: Size?) -> Map<Si
   homes = plan.allotments[allotment]
   var largest = Map<Size, Int>()
   for to in 0..homes.offers.size {
-    if not (homes.extra_cost(from, to) > 0 and homes.extra_benefit(harm, from, to) > 0.0) {
+    if not (homes.extra_cost(from, to) > 0
+        and is_worth_buying(homes.extra_benefit(harm, from, to))) {
       continue
     }
 

@@ -44,7 +44,8 @@ pub fn exceeded(
   List.filled_by(totals.size, at => at).filter(at => totals[at] > given.limits.all[at].available)
 }
 
-// The extra cost and benefit, if the upgrade suits the household, is dearer and adds at least 0.001.
+// The extra cost and benefit, if the upgrade suits the household, is dearer and adds at least
+// 0.001.
 pub fn step_up(given: Valley, harm: Harm, household: Household, to: Size) -> (Int, F64)? {
   (home, upgrade) = (given.homes[household.row], given.upgrades[to])
   if home.promised is not none { return none }

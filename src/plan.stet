@@ -11,6 +11,12 @@ import ./valley { Valley }
 
 pub type Money = Int where it >= 0
 
+// What a first upgrade or a dearer trade has to add for one household, to count as helping. That's
+// 0.001, less an allowance for float noise.
+const least_benefit = 0.000_999_999_999
+
+pub fn is_worth_buying(extra_benefit: F64) -> Bool { extra_benefit >= least_benefit }
+
 // An upgrade that's open to a home, and how many of its households get it. The benefit is for one.
 pub data Offer { upgrade: read Upgrade, benefit: F64, households: Headcount = 0 }
 

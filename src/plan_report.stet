@@ -2,7 +2,7 @@
 import ./exposure_report { per_resident, percent }
 import ./harm { Harm }
 import ./limit_report
-import ./plan { Move, Offer, Plan }
+import ./plan { Move, Offer, Plan, is_worth_buying }
 import ./sheet { Cell, Column, Sheet, column }
 import ./simulation { Exposure, Outcome }
 import ./ties
@@ -85,7 +85,8 @@ fn why_nothing_was_bought(plan: Plan) -> Text {
   var some_fit = false, some_lack_room = false
   for allotment, homes in plan.allotments {
     if homes.home.households == 0 { continue }
-    for to in 0..homes.offers.size {
+    for to, offer in homes.offers {
+      if not is_worth_buying(offer.benefit) { continue }
       needs = plan.needs(Move { allotment, from: none, to })
       if plan.room.meets(needs) { some_fit = true } else { some_lack_room = true }
     }
