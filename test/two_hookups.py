@@ -1,0 +1,72 @@
+#!/usr/bin/env python3
+"""Plans for homes whose power and gas are both limited. The order of the words in their hookups
+mustn't change the plan, and it has to take little longer than one without limits.
+"""
+import json
+import os
+import pathlib
+import random
+import resource
+import shutil
+import subprocess
+
+MAX_SLOWDOWN = 5  # It's 1 to 2. This leaves room for a noisy machine.
+
+example = pathlib.Path(__file__).parent / "../example"
+shutil.copy(example / "weather.csv", ".")
+
+
+def add_upgrades(setup, models, old, fuel, other):
+    """Adds heaters that need much of one hookup and a little of the other, and a dearer upgrade for
+    small homes, which only needs the other. So each trade frees room that many homes wait for."""
+    def add(name, cost, heat, smoke, draws):
+        setup["stoves"][name] = dict(heat_kw=heat, smoke_g_per_hour=smoke, needs=list(draws), draws_kw=draws)
+        setup["upgrades"][name] = dict(replaces=[old], stove=name, cost=cost)
+
+    for at in range(models):
+        add(f"{fuel} {at}", 2_000_000 + 20_000 * at, 12, (100 - at) / 100, {other: (10 + at) / 100, fuel: 9})
+    add(f"{other} pump", 4_000_000, 5, 0, {other: 2})
+
+
+def plan(setup, homes, hookups):
+    """Returns the table, and the processor time that it took."""
+    pathlib.Path("valley.json").write_text(json.dumps(setup))
+    pathlib.Path("homes.csv").write_text(
+        "district,column,row,households,residents,stove,firing,heat_kw,hookups\n"
+        + "".join(f"{row},{hookups.format(**lines)}\n" for row, lines in homes)
+    )
+    before = resource.getrusage(resource.RUSAGE_CHILDREN).ru_utime
+    command = [os.environ["PROGRAM"], "plan", ".", "--budget", "900000000000", "--csv"]
+    output = subprocess.check_output(command)
+    return output, resource.getrusage(resource.RUSAGE_CHILDREN).ru_utime - before
+
+
+def check(households, models, lines, short):
+    """`lines` has how many supplies each hookup has, and those in `short` run out."""
+    rng = random.Random(1)
+    setup = json.loads((example / "valley.json").read_text())
+    setup["grid"].update(columns=80, rows=40, cell_m=500)
+    setup["stoves"] = {f"before {fuel}": setup["stoves"]["ger stove"] for fuel in short}
+    setup["upgrades"] = {}
+    for fuel in short:
+        add_upgrades(setup, models, f"before {fuel}", fuel, "gas" if fuel == "power" else "power")
+
+    homes = [(
+        f"A,{rng.randint(10, 70)},{rng.randint(5, 35)},1,4,before {rng.choice(short)},workers,{rng.choice([4, 8])}",
+        {hookup: f"{hookup}{rng.randrange(count)}" for hookup, count in lines.items()},
+    ) for _ in range(households)]
+    _, unlimited = plan(setup, homes, "power gas")
+
+    setup["supplies"] = {}
+    for hookup, count in lines.items():
+        spare_kw = households * (27 if hookup in short else 50) // 10
+        for at in range(count):
+            setup["supplies"][f"{hookup}{at}"] = dict(hookup=hookup, spare_kw=spare_kw // count)
+
+    (one, first), (other, second) = plan(setup, homes, "{power} {gas}"), plan(setup, homes, "{gas} {power}")
+    print(f"{lines}, short of {short}: {first:.1f} s and {second:.1f} s, or {unlimited:.1f} s without limits")
+    assert one == other
+    assert max(first, second) < MAX_SLOWDOWN * unlimited
+
+
+check(200_000, 23, {"power": 499, "gas": 1}, ["gas"])
