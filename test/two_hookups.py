@@ -41,8 +41,9 @@ def plan(setup, homes, hookups):
     return output, resource.getrusage(resource.RUSAGE_CHILDREN).ru_utime - before
 
 
-def check(households, models, lines, short):
-    """`lines` has how many supplies each hookup has, and those in `short` run out."""
+def check(households, models, lines, short, has_mains=False):
+    """`lines` has how many supplies each hookup has, and those in `short` run out. With `has_mains`,
+    one more supply feeds each hookup's lines, and it's that one that runs out."""
     rng = random.Random(1)
     setup = json.loads((example / "valley.json").read_text())
     setup["grid"].update(columns=80, rows=40, cell_m=500)
@@ -59,9 +60,12 @@ def check(households, models, lines, short):
 
     setup["supplies"] = {}
     for hookup, count in lines.items():
-        spare_kw = households * (27 if hookup in short else 50) // 10
-        for at in range(count):
-            setup["supplies"][f"{hookup}{at}"] = dict(hookup=hookup, spare_kw=spare_kw // count)
+        spare_kw = households * (27 if hookup in short else 50) // (10 * len(short))
+        line = dict(hookup=hookup, spare_kw=spare_kw // count)
+        if has_mains:
+            setup["supplies"][f"{hookup}-main"] = dict(hookup=hookup, spare_kw=spare_kw)
+            line.update(spare_kw=spare_kw, fed_by=f"{hookup}-main")
+        setup["supplies"] |= {f"{hookup}{at}": line for at in range(count)}
 
     (one, first), (other, second) = plan(setup, homes, "{power} {gas}"), plan(setup, homes, "{gas} {power}")
     print(f"{lines}, short of {short}: {first:.1f} s and {second:.1f} s, or {unlimited:.1f} s without limits")
@@ -70,3 +74,8 @@ def check(households, models, lines, short):
 
 
 check(200_000, 23, {"power": 499, "gas": 1}, ["gas"])
+
+for lines in [{"power": 499, "gas": 1}, {"power": 250, "gas": 250}]:
+    for short in [["gas"], ["power"], ["gas", "power"]]:
+        for has_mains in [False, True]:
+            check(30_000, 6, lines, short, has_mains)
