@@ -4,6 +4,10 @@
 // in one line, and each line stands at one limit. Its leader passes on to the line at the next
 // limit that it needs: up through each of its chains of supplies, then to its stock, and last to
 // the exit. A limit that's short closes its line, which holds back all that's behind it at once.
+//
+// Thousands of lines can stand at one limit, if their other needs differ, and reopening them all
+// would take too long as well. So only a line with a single need closes. The others are diverted
+// into that one, and each goes back to its own way when its leader has come through.
 part proofs/waitlist
 
 import ./limits { Limits }
@@ -11,10 +15,14 @@ import ./plan { Move, Plan }
 import ./room { Need, Room }
 import ./tournament { Candidate, Tournament, goes_before, is_as_good }
 
+// A line, and a place among its feeders.
+data Link { line: Size, slot: Size }
+
 type Line {
   needs: List<Need>,  // those that are still to be passed, of which it stands at the last
-  next: Size,         // the line that its leader passes on to
-  slot: Size,         // its place among that line's feeders
+  next: Link,         // where its leader passes on to
+  spare: Link?,       // where it would if it were diverted, or if it no longer were
+  is_diverted: Bool = false,
   is_closed: Bool = false,
   waiting: Heap<Candidate> = Heap(),
   feeders: List<Size> = [],
@@ -29,9 +37,7 @@ pub type Waitlist {
   by_row: List<List<Move>>,  // the moves that wait, for each row of homes.csv
 }
   claim are_linked(@lines) and are_passed_on(@lines, except: exit)
-  claim every at in 1..@lines.size {
-    @lines[@lines[at].next].needs == after_last(@limits, @lines[at].needs)
-  }
+  claim every at in 1..@lines.size { leads_to_no_more(@limits, @lines, @lines[at]) }
   claim every line in @lines { is_heap(line.waiting.items(), goes_before) }
   // The three indexes agree with the lines.
   claim every needs, at in @by_needs { at < @lines.size and @lines[at].needs == needs }
@@ -77,7 +83,7 @@ pub fn Waitlist.new(limits: Limits, rows: Size) -> Waitlist {
 
   Waitlist {
     limits,
-    lines: [Line { needs: [], next: exit, slot: 0 }],
+    lines: [Line { needs: [], next: Link { line: exit, slot: 0 }, spare: none }],
     by_needs: Map.of_pairs([(List<Need>(), Size(exit))]),
     closed: List.filled(limits.all.size, []),
     by_row: List.filled(rows, []),
@@ -103,7 +109,7 @@ pub fn Waitlist.add(edit self, request: Request) {
     if @lacks(need) { (old self).lacks(need) }
   }
 
-  at = @by_needs.get(request.needs) else @start_lines(request.needs)
+  at = @line_for(request.needs)
   @join(at, request.candidate)
 }
 
@@ -140,8 +146,8 @@ pub fn Waitlist.take_best(edit self, plan: Plan, rival: Candidate?) -> Candidate
     if rival is some(other) and not goes_before(best, other) { return none }
 
     at = @trace_leader(plan.room)
-    if @lines[at].is_short(plan.room) {
-      @close(at)
+    if @lines[at].stops(plan.room) {
+      if @lines[at].spare is none { @close(at) } else { @switch(at) }
     } else {
       prove (old self).holds(Request { candidate: best, needs: @lines[at].needs }) by {
         prove @holds(Request { candidate: best, needs: @lines[at].needs })
@@ -177,17 +183,19 @@ pub fn Waitlist.holds_better(self, limits: [Size], best: Candidate) -> Bool {
   }))
 }
 
-// Starts the line for these needs, and any that are missing on its way to the exit.
-fn Waitlist.start_lines(edit self, needs: [Need]) -> Size {
+// Finds the line for these needs, or starts it and any that are missing on its ways to the exit.
+fn Waitlist.line_for(edit self, needs: [Need]) -> Size {
   claim result < @lines.size and @lines[result].needs == needs
   claim @has_requests_of(old self)
   claim every need: Need {
     if @lacks(need) { (old self).lacks(need) }
   }
 
+  if @by_needs.get(needs) is some(found) { return found }
+
   var way: List<List<Need>> = [needs]
   while not @by_needs.has(way[way.size - 1]) {
-    invariant every step in 1..way.size { way[step] == after_last(@limits, way[step - 1]) }
+    invariant every step in 1..way.size { follow_from(@limits, way[step], way[step - 1]) }
 
     way.push(pass_last(@limits, way[way.size - 1]))
   }
@@ -196,7 +204,8 @@ fn Waitlist.start_lines(edit self, needs: [Need]) -> Size {
   for step in reverse 0..way.size - 1 {
     invariant at < @lines.size and @lines[at].needs == way[step]
 
-    at = @start_line(way[step], next: at)
+    detour = if way[step].size > 1 { @line_for(way[step].last_items(1)) } else { none }
+    at = @start_line(way[step], next: at, detour)
   }
 
   at
@@ -204,15 +213,16 @@ fn Waitlist.start_lines(edit self, needs: [Need]) -> Size {
 
 // The needs that are left, once the last one's own limit has been passed.
 fn pass_last(limits: Limits, take needs: List<Need>) -> List<Need> {
-  claim result == after_last(limits, old needs)
+  claim follow_from(limits, result, old needs)
 
   last = needs.pop() else panic("only the exit has no needs")
   if limits.all[last.limit].fed_by is some(limit) { needs.push(Need { ..last, limit }) }
   needs
 }
 
-fn Waitlist.start_line(edit self, needs: [Need], next: Size) -> Size {
-  proved require next < @lines.size and @lines[next].needs == after_last(@limits, needs)
+fn Waitlist.start_line(edit self, needs: [Need], next: Size, detour: Size?) -> Size {
+  proved require is_on_the_way(@limits, @lines, next, needs)
+  proved require if detour is some(other) { is_on_the_way(@limits, @lines, other, needs) }
   claim result < @lines.size and @lines[result].needs == needs
   claim @has_requests_of(old self)
   claim every need: Need {
@@ -220,25 +230,32 @@ fn Waitlist.start_line(edit self, needs: [Need], next: Size) -> Size {
   }
 
   at = @lines.size
-  link(edit @lines, needs, next)
+  link(edit @lines, needs, next, detour)
   @by_needs[needs] = at
   at
 }
 
-fn link(edit lines: List<Line>, needs: [Need], next: Size) {
+fn link(edit lines: List<Line>, needs: [Need], next: Size, detour: Size?) {
   proved require are_linked(lines) and are_passed_on(lines, except: exit)
   claim are_linked(lines) and are_passed_on(lines, except: exit)
   claim lines.size == old lines.size + 1
   claim every at in 0..old lines.size { lines[at].is_like((old lines)[at]) }
   claim lines.last() is some(new)
     and new.needs == needs
-    and new.next == next
+    and new.next.line == next
+    and new.spare?.line == detour
     and not new.is_closed
     and new.waiting.items().is_empty()
 
-  slot = lines[next].passed_on.add_slot()
-  lines[next].feeders.push(lines.size)
-  lines.push(Line { needs, next, slot })
+  onward = add_feeder(edit lines, next)
+  spare = if detour is some(line) { add_feeder(edit lines, line) } else { none }
+  lines.push(Line { needs, next: onward, spare })
+}
+
+// Makes a place for the line that's about to be added.
+fn add_feeder(edit lines: List<Line>, line: Size) -> Link {
+  lines[line].feeders.push(lines.size)
+  Link { line, slot: lines[line].passed_on.add_slot() }
 }
 
 fn Waitlist.join(edit self, at: Size, candidate: Candidate) {
@@ -258,13 +275,13 @@ fn Waitlist.join(edit self, at: Size, candidate: Candidate) {
   pass_on(edit @lines, at)
 }
 
-// Follows the exit's leader back to its own line, or to the first one that's short of room.
+// Follows the exit's leader back to its own line, or to the first one that stops it.
 fn Waitlist.trace_leader(self, room: Room) -> Size {
   claim result < @lines.size
-  claim @lines[result].is_short(room) or @lines[result].waiting.peek() == @lines[exit].leader()
+  claim @lines[result].stops(room) or @lines[result].waiting.peek() == @lines[exit].leader()
 
   var at: Size = exit
-  while not @lines[at].is_short(room) and @lines[at].leading_slot() is some(slot) {
+  while not @lines[at].stops(room) and @lines[at].leading_slot() is some(slot) {
     invariant at < @lines.size and @lines[at].leader() == @lines[exit].leader()
 
     at = @lines[at].feeders[slot]
@@ -285,6 +302,34 @@ fn Waitlist.close(edit self, at: Size) {
   @closed[need.limit].push(at)
   @lines[at].is_closed = true
   pass_on(edit @lines, at)
+}
+
+// Diverts a line, or puts it back on its own way.
+fn Waitlist.switch(edit self, at: Size) {
+  claim @has_requests_of(old self)
+  claim every need: Need {
+    if @lacks(need) { (old self).lacks(need) }
+  }
+
+  swap_links(edit @lines, at)
+}
+
+fn swap_links(edit lines: List<Line>, at: Size) {
+  require at != exit
+  proved require are_linked(lines) and are_passed_on(lines, except: exit)
+  claim are_linked(lines) and are_passed_on(lines, except: exit)
+  claim lines.size == old lines.size
+  claim every other in 0..lines.size { other == at or lines[other].is_like((old lines)[other]) }
+  claim lines[at].is_switched_from((old lines)[at])
+
+  // Closing it for a moment withdraws its leader from the old way.
+  lines[at].is_closed = true
+  pass_on(edit lines, at)
+  spare = lines[at].spare else panic("only a line with two ways is switched")
+  lines[at].spare = replace(edit lines[at].next, spare)
+  lines[at].is_diverted = not lines[at].is_diverted
+  lines[at].is_closed = false
+  pass_on(edit lines, at)
 }
 
 fn Waitlist.reopen_at(edit self, room: Room, limit: Size) {
@@ -363,13 +408,16 @@ fn pass_on(edit lines: List<Line>, changed: Size) {
   while at != exit {
     invariant are_linked(lines) and are_passed_on(lines, except: at)
 
-    Line { next, slot, is_closed, .. } = lines[at]
+    Line { next, is_closed, .. } = lines[at]
     leader = if is_closed { none } else { lines[at].leader() }
-    if lines[next].passed_on.slots[slot] == leader { return }
-    lines[next].passed_on.set(slot, leader)
-    at = next
+    if lines[next.line].passed_on.slots[next.slot] == leader { return }
+    lines[next.line].passed_on.set(next.slot, leader)
+    at = next.line
   }
 }
+
+// A diverted line's leader has yet to pass its other needs.
+fn Line.stops(self, room: Room) -> Bool { @is_diverted or @is_short(room) }
 
 fn Line.is_short(self, room: Room) -> Bool {
   @needs.last() is some(need) and room.left[need.limit] < need.amount

@@ -2,21 +2,30 @@
 // closed, and each line's leader is as good as all that are passed on to it.
 part of waitlist
 
-// Each line leads to an earlier one, and is the feeder in its slot there.
+// Each of a line's links is to a slot of its own, in an earlier line.
 spec fn are_linked(lines: [Line]) -> Bool {
   lead_on = every at in 1..lines.size {
-    lines[at].next < at
-      and lines[lines[at].next].feeders.get(lines[at].slot) is some(feeder)
-      and feeder == at
+    is_link_of(lines, lines[at].next, at)
+      and if lines[at].spare is some(spare) {
+        spare != lines[at].next and is_link_of(lines, spare, at)
+      }
   }
 
   lead_back = every at, line in lines {
     line.feeders.size == line.passed_on.slots.size and every slot, feeder in line.feeders {
-      0 < feeder < lines.size and lines[feeder].next == at and lines[feeder].slot == slot
+      0 < feeder < lines.size
+        and (line.passed_on.slots[slot] is none
+          or (lines[feeder].next.line == at and lines[feeder].next.slot == slot))
     }
   }
 
   lines.size > 0 and lead_on and lead_back
+}
+
+spec fn is_link_of(lines: [Line], link: Link, at: Int) -> Bool {
+  link.line < at <= lines.size
+    and lines[link.line].feeders.get(link.slot) is some(feeder)
+    and feeder == at
 }
 
 spec fn are_passed_on(lines: [Line], except: Int) -> Bool {
@@ -24,16 +33,30 @@ spec fn are_passed_on(lines: [Line], except: Int) -> Bool {
 }
 
 spec fn is_passed_on(lines: [Line], line: Line) -> Bool {
-  line.next < lines.size
-    and line.slot < lines[line.next].passed_on.slots.size
-    and lines[line.next].passed_on.slots[line.slot]
+  line.next.line < lines.size
+    and line.next.slot < lines[line.next.line].passed_on.slots.size
+    and lines[line.next.line].passed_on.slots[line.next.slot]
       == if line.is_closed { none } else { line.leader() }
 }
 
-spec fn after_last(limits: Limits, needs: [Need]) -> [Need] {
-  last = needs.last() else return []
-  limit = limits.all.get(last.limit)?.fed_by else return needs[..needs.size - 1]
-  needs[..needs.size - 1] + [Need { ..last, limit }]
+// Neither of a line's ways asks for anything that it doesn't need.
+spec fn leads_to_no_more(limits: Limits, lines: [Line], line: Line) -> Bool {
+  is_on_the_way(limits, lines, line.next.line, line.needs)
+    and if line.spare is some(spare) { is_on_the_way(limits, lines, spare.line, line.needs) }
+}
+
+spec fn is_on_the_way(limits: Limits, lines: [Line], at: Size, needs: [Need]) -> Bool {
+  at < lines.size and follow_from(limits, lines[at].needs, needs)
+}
+
+// Each of the later needs is one of the earlier ones, at its own limit or the one just above.
+spec fn follow_from(limits: Limits, later: [Need], earlier: [Need]) -> Bool {
+  every need in later {
+    any own in earlier {
+      own.amount == need.amount
+        and (own.limit == need.limit or limits.all.get(own.limit)?.fed_by == need.limit)
+    }
+  }
 }
 
 spec fn is_listed(closed: [List<Size>], needs: [Need], at: Int) -> Bool {
@@ -51,7 +74,18 @@ spec fn has_move(waiting: Heap<Candidate>, move: Move) -> Bool {
 }
 
 spec fn Line.has_queue_of(self, other: Line) -> Bool {
-  identical(@needs, other.needs) and @next == other.next and identical(@waiting, other.waiting)
+  identical(@needs, other.needs)
+    and identical(@waiting, other.waiting)
+    and @next == other.next
+    and @spare == other.spare
+}
+
+spec fn Line.is_switched_from(self, other: Line) -> Bool {
+  identical(@needs, other.needs)
+    and identical(@waiting, other.waiting)
+    and other.spare == @next
+    and @spare == other.next
+    and not @is_closed
 }
 
 spec fn Line.is_like(self, other: Line) -> Bool {
@@ -125,6 +159,6 @@ proof fn reaches_the_exit(waitlist: Waitlist, room: Room, at: Size) {
   if at != exit {
     line = waitlist.lines[at]
     prove if line.is_closed { line.needs.last() is some(need) and waitlist.lacks(need) }
-    reaches_the_exit(waitlist, room, line.next)
+    reaches_the_exit(waitlist, room, line.next.line)
   }
 }
