@@ -29,7 +29,7 @@ pub fn allocate(valley: Valley, harm: Harm, budget: Money) -> Plan {
   }
 
   var chosen = Plan.of_promises(valley, harm, budget), rows = Tournament(valley.homes.size)
-  var waitlist = Waitlist(valley.limits, valley.homes.size)
+  var waitlist = Waitlist(valley.limits, valley.homes)
   for row in 0..chosen.allotments.size {
     invariant every at in 0..row { stands_for(harm, rows.slots[at], waitlist, chosen, at) }
 

@@ -2,14 +2,15 @@
 //
 // Trying them all again after each trade would take far too long. So moves with the same needs wait
 // in one line, and each line stands at one limit. Its leader passes on to the line at the next
-// limit that it needs: up through each of its chains of supplies, then to its stock, and last to
-// the exit. A limit that's short closes its line, which holds back all that's behind it at once.
+// limit that it needs, and last to the exit. The limits that fewest rows share come first, so that
+// lines merge early. A limit that's short closes its line, which holds back all that's behind it.
 //
 // Thousands of lines can stand at one limit, if their other needs differ, and reopening them all
 // would take too long as well. So only a line with a single need closes. The others are diverted
 // into that one, and each goes back to its own way when its leader has come through.
 part proofs/waitlist
 
+import ./heating { Home }
 import ./limits { Limits }
 import ./plan { Move, Plan }
 import ./room { Need, Room }
@@ -19,7 +20,8 @@ import ./tournament { Candidate, Tournament, goes_before, is_as_good }
 data Link { line: Size, slot: Size }
 
 type Line {
-  needs: List<Need>,  // those that are still to be passed, of which it stands at the last
+  needs: List<Need>,  // those that are still to be passed
+  need: Need?,        // the one of them that it stands at
   next: Link,         // where its leader passes on to
   spare: Link?,       // where it would if it were diverted, or if it no longer were
   is_diverted: Bool = false,
@@ -31,6 +33,7 @@ type Line {
 
 pub type Waitlist {
   pub readonly limits: read Limits,
+  sharers: List<Int>,  // how many rows share each limit
   lines: List<Line>,
   by_needs: Map<List<Need>, Size>,
   closed: List<List<Size>>,  // the closed lines at each limit
@@ -38,11 +41,14 @@ pub type Waitlist {
 }
   claim are_linked(@lines) and are_passed_on(@lines, except: exit)
   claim every at in 1..@lines.size { leads_to_no_more(@limits, @lines, @lines[at]) }
+  claim every line in @lines {
+    if line.need is some(need) { line.needs.has(need) }
+  }
   claim every line in @lines { is_heap(line.waiting.items(), goes_before) }
   // The three indexes agree with the lines.
   claim every needs, at in @by_needs { at < @lines.size and @lines[at].needs == needs }
   claim every at, line in @lines {
-    if line.is_closed { is_listed(@closed, line.needs, at) }
+    if line.is_closed { is_listed(@closed, line.need, at) }
   }
   claim every row, moves in @by_row {
     every move in moves { move.allotment == row and is_waiting(@lines, move) }
@@ -62,7 +68,7 @@ pub spec fn Waitlist.holds(self, request: Request) -> Bool {
 
 // Some line has been closed for lack of this.
 pub spec fn Waitlist.lacks(self, need: Need) -> Bool {
-  any line in @lines { line.is_closed and line.needs.last() == need }
+  any line in @lines { line.is_closed and line.need == need }
 }
 
 // No line is closed that has room.
@@ -76,18 +82,35 @@ pub spec fn is_short_of(room: Room, need: Need) -> Bool {
   need.limit < room.left.size and room.left[need.limit] < need.amount
 }
 
-pub fn Waitlist.new(limits: Limits, rows: Size) -> Waitlist {
+pub fn Waitlist.new(limits: Limits, homes: [Home]) -> Waitlist {
   claim identical(result.limits, limits)
   claim every request: Request { not result.holds(request) }
   claim every need: Need { not result.lacks(need) }
 
   Waitlist {
     limits,
-    lines: [Line { needs: [], next: Link { line: exit, slot: 0 }, spare: none }],
+    sharers: count_sharers(limits, homes),
+    lines: [Line { needs: [], need: none, next: Link { line: exit, slot: 0 }, spare: none }],
     by_needs: Map.of_pairs([(List<Need>(), Size(exit))]),
     closed: List.filled(limits.all.size, []),
-    by_row: List.filled(rows, []),
+    by_row: List.filled(homes.size, []),
   }
+}
+
+// A supply is shared by the rows on it or below it, and a stock by all of them.
+fn count_sharers(limits: Limits, homes: [Home]) -> List<Int> {
+  var sharers: List<Int> =
+    limits.all.map(limit => if limit.hookup is none { homes.size } else { 0 })
+  for home in homes {
+    for supply in home.supplies { sharers[supply] += 1 }
+  }
+
+  lowest_first = List.filled_by(limits.all.size, at => at).sorted_by(at => -limits.all[at].depth)
+  for at in lowest_first {
+    if limits.all[at].fed_by is some(above) { sharers[above] += sharers[at] }
+  }
+
+  sharers
 }
 
 pub fn Waitlist.has(self, move: Move) -> Bool {
@@ -197,30 +220,45 @@ fn Waitlist.line_for(edit self, needs: [Need]) -> Size {
   while not @by_needs.has(way[way.size - 1]) {
     invariant every step in 1..way.size { follow_from(@limits, way[step], way[step - 1]) }
 
-    way.push(pass_last(@limits, way[way.size - 1]))
+    way.push(@pass_first(way[way.size - 1]))
   }
 
   var at = @by_needs[way[way.size - 1]]
   for step in reverse 0..way.size - 1 {
     invariant at < @lines.size and @lines[at].needs == way[step]
 
-    detour = if way[step].size > 1 { @line_for(way[step].last_items(1)) } else { none }
-    at = @start_line(way[step], next: at, detour)
+    first = way[step][@first_need(way[step])]
+    detour = if way[step].size > 1 { @line_for([first]) } else { none }
+    at = @start_line(way[step], first, next: at, detour)
   }
 
   at
 }
 
-// The needs that are left, once the last one's own limit has been passed.
-fn pass_last(limits: Limits, take needs: List<Need>) -> List<Need> {
-  claim follow_from(limits, result, old needs)
+// Which need is passed first. The order of a home's hookups has no say in that.
+fn Waitlist.first_need(self, needs: [Need]) -> Size {
+  claim result < needs.size
 
-  last = needs.pop() else panic("only the exit has no needs")
-  if limits.all[last.limit].fed_by is some(limit) { needs.push(Need { ..last, limit }) }
+  needs.find_min_by(need => (@sharers[need.limit], need.limit))
+    else panic("only the exit has no needs")
+}
+
+// The needs that are left, once the first one's own limit has been passed.
+fn Waitlist.pass_first(self, take needs: List<Need>) -> List<Need> {
+  claim follow_from(@limits, result, old needs)
+
+  at = @first_need(needs)
+  if @limits.all[needs[at].limit].fed_by is some(above) {
+    needs[at].limit = above
+  } else {
+    _ = needs.remove(at)
+  }
+
   needs
 }
 
-fn Waitlist.start_line(edit self, needs: [Need], next: Size, detour: Size?) -> Size {
+fn Waitlist.start_line(edit self, needs: [Need], first: Need, next: Size, detour: Size?) -> Size {
+  proved require needs.has(first)
   proved require is_on_the_way(@limits, @lines, next, needs)
   proved require if detour is some(other) { is_on_the_way(@limits, @lines, other, needs) }
   claim result < @lines.size and @lines[result].needs == needs
@@ -230,18 +268,19 @@ fn Waitlist.start_line(edit self, needs: [Need], next: Size, detour: Size?) -> S
   }
 
   at = @lines.size
-  link(edit @lines, needs, next, detour)
+  link(edit @lines, needs, first, next, detour)
   @by_needs[needs] = at
   at
 }
 
-fn link(edit lines: List<Line>, needs: [Need], next: Size, detour: Size?) {
+fn link(edit lines: List<Line>, needs: [Need], need: Need, next: Size, detour: Size?) {
   proved require are_linked(lines) and are_passed_on(lines, except: exit)
   claim are_linked(lines) and are_passed_on(lines, except: exit)
   claim lines.size == old lines.size + 1
   claim every at in 0..old lines.size { lines[at].is_like((old lines)[at]) }
   claim lines.last() is some(new)
     and new.needs == needs
+    and new.need == need
     and new.next.line == next
     and new.spare?.line == detour
     and not new.is_closed
@@ -249,7 +288,7 @@ fn link(edit lines: List<Line>, needs: [Need], next: Size, detour: Size?) {
 
   onward = add_feeder(edit lines, next)
   spare = if detour is some(line) { add_feeder(edit lines, line) } else { none }
-  lines.push(Line { needs, next: onward, spare })
+  lines.push(Line { needs, need, next: onward, spare })
 }
 
 // Makes a place for the line that's about to be added.
@@ -293,12 +332,10 @@ fn Waitlist.trace_leader(self, room: Room) -> Size {
 fn Waitlist.close(edit self, at: Size) {
   claim @has_requests_of(old self)
   claim every other: Need {
-    if @lacks(other) {
-      (old self).lacks(other) or (old @lines)[at].needs.last() == other
-    }
+    if @lacks(other) { (old self).lacks(other) or (old @lines)[at].need == other }
   }
 
-  need = @lines[at].needs.last() else panic("the exit never closes")
+  need = @lines[at].need else panic("the exit never closes")
   @closed[need.limit].push(at)
   @lines[at].is_closed = true
   pass_on(edit @lines, at)
@@ -346,7 +383,7 @@ fn Waitlist.reopen_at(edit self, room: Room, limit: Size) {
         and if line.is_closed {
           (old @lines)[other].is_closed
             and if @closed[limit][..done].has(other) {
-              line.needs.last() is some(need) and is_short_of(room, need)
+              line.need is some(need) and is_short_of(room, need)
             }
         }
     }
@@ -420,7 +457,7 @@ fn pass_on(edit lines: List<Line>, changed: Size) {
 fn Line.stops(self, room: Room) -> Bool { @is_diverted or @is_short(room) }
 
 fn Line.is_short(self, room: Room) -> Bool {
-  @needs.last() is some(need) and room.left[need.limit] < need.amount
+  @need is some(need) and room.left[need.limit] < need.amount
 }
 
 // The best of those that wait in the line, and those that are passed on to it.

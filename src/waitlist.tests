@@ -17,7 +17,7 @@ test "the best move that fits comes first, and the others wait until there's roo
   // A heater fills `east`, and leaves 3 kW of `sub`.
   (east, west, sub) = (0, 1, 2)
   var plan = Plan.of_promises(given, Harm.of(given), 20_000_000)
-  var waitlist = Waitlist(given.limits, 1)
+  var waitlist = Waitlist(given.limits, given.homes)
   expect plan.make(Move { allotment: 0, from: none, to: 1 }) == 1
   for (limit, amount, value) in [(east, 1, 9), (west, 3001, 8), (west, 3000, 6), (west, 1, 7)] {
     waitlist.add(Request { candidate: worth(value), needs: [Need { limit, amount }] })

@@ -16,16 +16,26 @@ example = pathlib.Path(__file__).parent / "../example"
 shutil.copy(example / "weather.csv", ".")
 
 
-def add_upgrades(setup, models, old, fuel, other):
-    """Adds heaters that need much of one hookup and a little of the other, and a dearer upgrade for
-    small homes, which only needs the other. So each trade frees room that many homes wait for."""
-    def add(name, cost, heat, smoke, draws):
+def add_upgrades(setup, models, short):
+    """For each hookup that runs out, adds heaters that need much of it, and a dearer upgrade for small
+    homes, which needs none. So each trade frees room that many homes wait for. If both run out,
+    they're freed in turn, while some homes wait for the two at once."""
+    def add(old, name, cost, heat, smoke, draws):
+        setup["stoves"][old] = setup["stoves"]["ger stove"]
         setup["stoves"][name] = dict(heat_kw=heat, smoke_g_per_hour=smoke, needs=list(draws), draws_kw=draws)
         setup["upgrades"][name] = dict(replaces=[old], stove=name, cost=cost)
 
-    for at in range(models):
-        add(f"{fuel} {at}", 2_000_000 + 20_000 * at, 12, (100 - at) / 100, {other: (10 + at) / 100, fuel: 9})
-    add(f"{other} pump", 4_000_000, 5, 0, {other: 2})
+    def add_heaters(old, fuels):
+        for at in range(models):
+            draws = {hookup: 9 if hookup in fuels else (10 + at) / 100 for hookup in ["power", "gas"]}
+            add(old, f"{old} {at}", 2_000_000 + 20_000 * at, 12, (100 - at) / 100, draws)
+
+    plentiful = {hookup: 2 for hookup in ["power", "gas"] if hookup not in short}
+    for fuel in short:
+        add_heaters(fuel, [fuel])
+        add(fuel, f"{fuel} pump", 4_000_000, 5, 0, plentiful)
+    if not plentiful:
+        add_heaters("both", short)
 
 
 def plan(setup, homes, hookups):
@@ -47,13 +57,12 @@ def check(households, models, lines, short, has_mains=False):
     rng = random.Random(1)
     setup = json.loads((example / "valley.json").read_text())
     setup["grid"].update(columns=80, rows=40, cell_m=500)
-    setup["stoves"] = {f"before {fuel}": setup["stoves"]["ger stove"] for fuel in short}
-    setup["upgrades"] = {}
-    for fuel in short:
-        add_upgrades(setup, models, f"before {fuel}", fuel, "gas" if fuel == "power" else "power")
+    setup["stoves"], setup["upgrades"] = {"ger stove": setup["stoves"]["ger stove"]}, {}
+    add_upgrades(setup, models, short)
+    stoves = sorted({upgrade["replaces"][0] for upgrade in setup["upgrades"].values()})
 
     homes = [(
-        f"A,{rng.randint(10, 70)},{rng.randint(5, 35)},1,4,before {rng.choice(short)},workers,{rng.choice([4, 8])}",
+        f"A,{rng.randint(10, 70)},{rng.randint(5, 35)},1,4,{rng.choice(stoves)},workers,{rng.choice([4, 8])}",
         {hookup: f"{hookup}{rng.randrange(count)}" for hookup, count in lines.items()},
     ) for _ in range(households)]
     _, unlimited = plan(setup, homes, "power gas")
@@ -70,7 +79,7 @@ def check(households, models, lines, short, has_mains=False):
     (one, first), (other, second) = plan(setup, homes, "{power} {gas}"), plan(setup, homes, "{gas} {power}")
     print(f"{lines}, short of {short}: {first:.1f} s and {second:.1f} s, or {unlimited:.1f} s without limits")
     assert one == other
-    assert max(first, second) < MAX_SLOWDOWN * unlimited
+    assert max(first, second) < MAX_SLOWDOWN * max(unlimited, 0.5)  # Shorter times are mostly noise.
 
 
 check(200_000, 23, {"power": 499, "gas": 1}, ["gas"])

@@ -59,8 +59,8 @@ spec fn follow_from(limits: Limits, later: [Need], earlier: [Need]) -> Bool {
   }
 }
 
-spec fn is_listed(closed: [List<Size>], needs: [Need], at: Int) -> Bool {
-  needs.last() is some(need)
+spec fn is_listed(closed: [List<Size>], lacking: Need?, at: Int) -> Bool {
+  lacking is some(need)
     and need.limit < closed.size
     and any line in closed[need.limit] { line == at }
 }
@@ -75,6 +75,7 @@ spec fn has_move(waiting: Heap<Candidate>, move: Move) -> Bool {
 
 spec fn Line.has_queue_of(self, other: Line) -> Bool {
   identical(@needs, other.needs)
+    and @need == other.need
     and identical(@waiting, other.waiting)
     and @next == other.next
     and @spare == other.spare
@@ -82,6 +83,7 @@ spec fn Line.has_queue_of(self, other: Line) -> Bool {
 
 spec fn Line.is_switched_from(self, other: Line) -> Bool {
   identical(@needs, other.needs)
+    and @need == other.need
     and identical(@waiting, other.waiting)
     and other.spare == @next
     and @spare == other.next
@@ -158,7 +160,7 @@ proof fn reaches_the_exit(waitlist: Waitlist, room: Room, at: Size) {
 
   if at != exit {
     line = waitlist.lines[at]
-    prove if line.is_closed { line.needs.last() is some(need) and waitlist.lacks(need) }
+    prove if line.is_closed { line.need is some(need) and waitlist.lacks(need) }
     reaches_the_exit(waitlist, room, line.next.line)
   }
 }
