@@ -86,7 +86,7 @@ spec fn Allotment.has_only_promises(self) -> Bool {
 pub spec fn Allotment.has_right_offers(self, upgrades: [Upgrade], harm: Harm) -> Bool {
   are_real = every offer in @offers {
     (@home.promised is not none or upgrades.has(offer.upgrade))
-      and offer.benefit == harm.avoided(@home, offer.upgrade.stove)
+      and identical(offer.benefit, harm.avoided(@home, offer.upgrade.stove))
   }
 
   are_complete = every upgrade in upgrades {

@@ -160,6 +160,7 @@ pub fn Waitlist.take_best(edit self, plan: Plan, rival: Candidate?) -> Candidate
   }
 
   loop {
+    invariant @is_in_step(plan.room)
     invariant every request: Request {
       if @holds(request) { (old self).holds(request) }
     }
@@ -169,8 +170,10 @@ pub fn Waitlist.take_best(edit self, plan: Plan, rival: Candidate?) -> Candidate
     if rival is some(other) and not goes_before(best, other) { return none }
 
     at = @trace_leader(plan.room)
-    if @lines[at].stops(plan.room) {
-      if @lines[at].spare is none { @close(at) } else { @switch(at) }
+    if @lines[at].is_short(plan.room) and @lines[at].spare is none {
+      @close(at)
+    } else if @lines[at].stops(plan.room) {
+      @switch(at)
     } else {
       prove (old self).holds(Request { candidate: best, needs: @lines[at].needs }) by {
         prove @holds(Request { candidate: best, needs: @lines[at].needs })
