@@ -722,6 +722,58 @@ test "a promise is never traded, even with money to spare" with scenarios {
   })
 }
 
+// One clean stove is in stock, and West gives it back when it trades up to a heater.
+fn with_one_clean_stove(dearer: Text, rows: [Text]) -> LimitedCell {
+  var cell = with_promises(rows)
+  cell.stoves.push(stove("middling", 24))
+  cell.upgrades[0] = upgrade("Clean stove", "coal", "clean", 1, stock: 1)
+  cell.upgrades.push(dearer)
+  cell
+}
+
+test "a stove that's given back replaces a dearer, dirtier one, where that helps most"
+    with scenarios {
+  cell = with_one_clean_stove(
+    `"Middling stove": { "replaces": ["coal"], "stove": "middling", "cost": 1200000 }`,
+    [
+      "West,1,1,1,40,coal,early,4,power,",
+      "South,1,1,1,30,coal,late,4,,",
+      "East,1,1,1,30,coal,early,4,,",
+    ],
+  )
+
+  cell.run(() => {
+    expect printed("plan v --budget 10000000 --by home --csv").lines()[1..] == [
+      "West,2,1,1,coal,Heater,1,3000000,37.000000,12.333333",
+      "South,3,1,1,coal,Middling stove,1,1200000,6.500000,5.416667",
+      "East,4,1,1,coal,Clean stove,1,1000000,27.750000,27.750000",
+    ]
+
+    // South would swap too, but that doesn't count as waiting.
+    expect printed("plan v --budget 10000000 --by limit --csv").lines()[1..]
+      == ["Clean stove,units,1,1,0,0"]
+  })
+}
+
+test "a swap may just save money, and a promised household never makes one" with scenarios {
+  cell = with_one_clean_stove(
+    `"Imported stove": { "replaces": ["coal"], "stove": "clean", "cost": 1500000 }`,
+    [
+      "North,1,1,1,20,coal,early,4,,Imported stove",
+      "West,1,1,1,40,coal,early,4,power,",
+      "East,1,1,1,40,coal,early,4,,",
+    ],
+  )
+
+  cell.run(() => {
+    expect printed("plan v --budget 6000000 --by home --csv").lines()[1..] == [
+      "North,2,1,1,coal,Imported stove,1,1500000,27.750000,18.500000",
+      "West,3,1,1,coal,Heater,1,3000000,37.000000,12.333333",
+      "East,4,1,1,coal,Clean stove,1,1000000,27.750000,27.750000",
+    ]
+  })
+}
+
 test "promised upgrades are added up with the district's others" with scenarios {
   with_promises(["West,1,1,3,50,coal,early,4,,", "West,1,1,2,50,coal,late,4,,Clean stove"])
     .run(() => {
