@@ -28,6 +28,11 @@ pub fn allocate(valley: Valley, harm: Harm, budget: Money) -> Plan {
     every move: Move { not is_open(harm, result, move) }
   }
 
+  // No plan ends with a swap that still fits.
+  claim if succeeds {
+    every move: Move { not is_open_swap(harm, result, move) }
+  }
+
   var chosen = Plan.of_promises(valley, harm, budget), rows = Tournament(valley.homes.size)
   var waitlist = Waitlist(valley.limits, valley.homes)
   for row in 0..chosen.allotments.size {
@@ -179,4 +184,22 @@ spec fn is_best(harm: Harm, plan: Plan, move: Move) -> Bool {
         ours > theirs or (ours == theirs and is_listed_first)
       }
     }
+}
+
+// The move is between offers that the homes have. It costs no more, helps no less, and is better in
+// one of the two.
+spec fn is_swap(harm: Harm, homes: Allotment, move: Move) -> Bool {
+  move.to < homes.offers.size
+    and move.from is some(from)
+    and from < homes.offers.size
+    and price(homes, move) <= 0
+    and gain(harm, homes, move) >= 0.0
+    and (price(homes, move) < 0 or gain(harm, homes, move) > 0.0)
+}
+
+spec fn is_open_swap(harm: Harm, plan: Plan, move: Move) -> Bool {
+  plan.allotments.get(move.allotment) is some(homes)
+    and is_swap(harm, homes, move)
+    and homes.holders(move.from) > 0
+    and plan.has_room(move, 1)
 }

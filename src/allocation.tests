@@ -1,8 +1,8 @@
 import ./heating { Home, Upgrade }
 import ./one_at_a_time
 import ./samples {
-  homes_csv, hourly, random_limited_valley, random_valley, rounding_allowance, valley_json,
-  with_upgrade,
+  homes_csv, hourly, random_limited_valley, random_swapping_valley, random_valley,
+  rounding_allowance, valley_json, with_upgrade,
 }
 import ./setup { BadInput }
 import ./simulation
@@ -363,6 +363,21 @@ test "that holds for a thousand fixed valleys, wherever the money runs out" {
   set_time_limit(120s)
   for seed in 0..1000 {
     expect_same_as_model(random_limited_valley(u32(seed)), 5 + seed % 70)
+  }
+}
+
+// With the larger unit, prices that differ by 1 ₮ tie on value, so a purchase may be swapped at
+// once.
+test "swaps are made as the model makes them, and what they free is used" (seed: u32, budget: u8) {
+  unit = each(1, 1_000_000_000_000)
+  expect_same_as_model(random_swapping_valley(seed, unit), budget * unit)
+}
+
+test "that holds for a thousand fixed valleys, where the money often runs out between swaps" {
+  set_time_limit(120s)
+  unit = each(1, 1_000_000_000_000)
+  for seed in 0..1000 {
+    expect_same_as_model(random_swapping_valley(u32(seed), unit), (10 + seed % 40) * unit)
   }
 }
 

@@ -44,9 +44,8 @@ pub fn exceeded(
   List.filled_by(totals.size, at => at).filter(at => totals[at] > given.limits.all[at].available)
 }
 
-// The extra cost and benefit, if the upgrade suits the household, is dearer and adds at least
-// 0.001.
-pub fn step_up(given: Valley, harm: Harm, household: Household, to: Size) -> (Int, F64)? {
+// The extra cost and benefit, if the household may change, and the upgrade suits it.
+fn extras(given: Valley, harm: Harm, household: Household, to: Size) -> (Int, F64)? {
   (home, upgrade) = (given.homes[household.row], given.upgrades[to])
   if home.promised is not none { return none }
   if not (upgrade.applies_to(home) and upgrade.stove.can_heat(home)) { return none }
@@ -57,10 +56,23 @@ pub fn step_up(given: Valley, harm: Harm, household: Household, to: Size) -> (In
     benefit = harm.avoided_by_trade(home, given.upgrades[held].stove, upgrade.stove)
   }
 
+  (cost, benefit)
+}
+
+// The same, if the upgrade is dearer and adds at least 0.001.
+pub fn step_up(given: Valley, harm: Harm, household: Household, to: Size) -> (Int, F64)? {
+  (cost, benefit) = try extras(given, harm, household, to)
   if cost > 0 and ties.difference(benefit, 0.001) >= 0.0 { (cost, benefit) } else { none }
 }
 
-data Change { who: Size, to: Size, cost: Int, order: (Int, Int, Int, Int) }
+// The same, if it costs no more, helps no less, and is better in one of the two.
+fn swap_to(given: Valley, harm: Harm, household: Household, to: Size) -> (Int, F64)? {
+  (cost, benefit) = try extras(given, harm, household, to)
+  if cost <= 0 and benefit >= 0.0 and (cost < 0 or benefit > 0.0) { (cost, benefit) } else { none }
+}
+
+// The lowest rank goes first, and then the lowest place.
+data Change { who: Size, to: Size, cost: Int, rank: (Int, Int, Int), place: (Int, Int, Int) }
 
 // There's no plan if the promises would break one of its rules.
 pub fn plan(given: Valley, harm: Harm, budget: Int) -> List<Household>? {
@@ -83,14 +95,20 @@ pub fn plan(given: Valley, harm: Harm, budget: Int) -> List<Household>? {
     var changes = List<Change>()
     for who, household in households {
       for to in 0..given.upgrades.size {
-        (cost, benefit) = step_up(given, harm, household, to) else continue
+        (cost, rank) = if swap_to(given, harm, household, to) is some((extra, benefit)) {
+          (extra, (0, -ties.level(benefit), extra))
+        } else {
+          (extra, benefit) = step_up(given, harm, household, to) else continue
+          (extra, (1, -ties.level(benefit / F64(extra)), 0))
+        }
+
         if cost > money or not exceeded(given, households, who, to).is_empty() { continue }
-        order = (-ties.level(benefit / F64(cost)), household.row, to, household.upgrade else -1)
-        changes.push(Change { who, to, cost, order })
+        place = (household.row, to, household.upgrade else -1)
+        changes.push(Change { who, to, cost, rank, place })
       }
     }
 
-    best = changes.min_by(change => change.order) else return households
+    best = changes.min_by(change => (change.rank, change.place)) else return households
     households[best.who].upgrade = best.to
     money -= best.cost
   }

@@ -167,6 +167,52 @@ pub fn random_limited_valley(seed: u32, has_promises: Bool = false) -> Valley {
   }
 }
 
+// A valley in which many swaps are made. The good, cheap upgrades run out, so some homes get worse
+// ones, until the small homes trade up to a pump. Prices are in units of `unit`, give or take 1 ₮.
+pub fn random_swapping_valley(seed: u32, unit: Int) -> Valley {
+  var rng = random.new(seed), stoves = "", upgrades = List<Text>()
+  for at in 0..7 {
+    (heat_kw, smoke_g, cost, stock) = match at {
+      0..=1 => (8, 4 + 2 * rng.below(2), 2 + rng.below(2), 1 + rng.below(3))
+      2..=4 => (8, 4 + 2 * rng.below(3), 3 + rng.below(4), 1 + rng.below(9))
+      else => (5, rng.below(2), 4 + rng.below(4), 9)
+    }
+
+    needs = ["\"power\"", "\"gas\""].filter(_ => rng.below(2) == 0)
+    draws = needs.map(hookup => "{hookup}: {1 + rng.below(3)}").join(", ")
+    stoves += "\"s{at}\": \{ \"heat_kw\": {heat_kw}, \"smoke_g_per_hour\": {smoke_g}, "
+      + "\"needs\": [{needs.join(", ")}], \"draws_kw\": \{ {draws} } },"
+    upgrades.push(
+      "\"U{at}\": \{ \"replaces\": [\"coal\", \"clean\"], \"stove\": \"s{at}\", "
+        + "\"cost\": {cost * unit + rng.below(3) - 1}, \"stock\": {stock} }"
+    )
+  }
+
+  rng.shuffle(edit upgrades)
+
+  supplies = [
+    supply("sub", "{rng.below(20)}"),
+    supply("line0", "{rng.below(15)}", "sub"),
+    supply("line1", "{rng.below(15)}", "sub"),
+    supply("main", "{rng.below(20)}", hookup: "gas"),
+  ]
+
+  homes = List.filled_by(2 + rng.below(5), _ => {
+    stove = ["coal", "coal", "clean"][rng.below(3)]
+    heating = "{stove},{["always", "night"][rng.below(2)]},{5 + rng.below(2)}"
+    "A,{1 + rng.below(3)},1,{1 + rng.below(4)},9,{heating},line{rng.below(2)} main"
+  })
+
+  json = valley_json.cut_text(`"upgrades"`).0.replace(`"stoves": {`, `"stoves": { ` + stoves)
+  valley.parse(
+    with_supplies(supplies, json + "\"upgrades\": \{ {upgrades.join(", ")} } }"),
+    homes_csv(homes.map(row => row[..])),
+    hourly(List.filled(3, "100,270,1,,")),
+  ) catch e {
+    panic("{e.message}")
+  }
+}
+
 // The simulation moves whole micrograms. This is the exposure from 10 of them, left behind in
 // everyone's cell under the lowest lid.
 pub fn rounding_allowance(given: Valley) -> F64 {
