@@ -34,7 +34,7 @@ pub fn allocate(valley: Valley, harm: Harm, budget: Money) -> Plan {
   }
 
   var chosen = Plan.of_promises(valley, harm, budget), rows = Tournament(valley.homes.size)
-  var waitlist = Waitlist(valley.limits, valley.homes)
+  var waitlist = Waitlist(valley.limits, valley.homes, waits_for_money: false)
   for row in 0..chosen.allotments.size {
     invariant every at in 0..row { stands_for(harm, rows.slots[at], waitlist, chosen, at) }
 
@@ -66,7 +66,7 @@ pub fn allocate(valley: Valley, harm: Harm, budget: Money) -> Plan {
     freed = chosen.limits_freed_by(best.move)
     most = if waitlist.holds_better(freed, best) { 1 } else { Int.max_value() }
     _ = chosen.make(best.move, most)
-    waitlist.reopen(chosen.room, freed)
+    waitlist.reopen(chosen, freed)
     proof keeps_order(harm, earlier, chosen, waited, waitlist)
     prove every at in 0..rows.slots.size {
       if at != best.move.allotment { stands_for(harm, rows.slots[at], waitlist, chosen, at) }

@@ -13,7 +13,7 @@ part proofs/waitlist
 import ./heating { Home }
 import ./limits { Limits }
 import ./plan { Move, Plan }
-import ./room { Need, Room }
+import ./room { Need }
 import ./tournament { Candidate, Tournament, goes_before, is_as_good }
 
 // A line, and a place among its feeders.
@@ -33,10 +33,11 @@ type Line {
 
 pub type Waitlist {
   pub readonly limits: read Limits,
-  sharers: List<Int>,  // how many rows share each limit
+  pub readonly waits_for_money: Bool,  // if not, moves that can't be afforded are dropped
+  sharers: List<Int>,                  // how many rows share each limit
   lines: List<Line>,
   by_needs: Map<List<Need>, Size>,
-  closed: List<List<Size>>,  // the closed lines at each limit
+  closed: List<List<Size>>,  // the closed lines at each limit, and at the money
   by_row: List<List<Move>>,  // the moves that wait, for each row of homes.csv
 }
   claim are_linked(@lines) and are_passed_on(@lines, except: exit)
@@ -72,32 +73,29 @@ pub spec fn Waitlist.lacks(self, need: Need) -> Bool {
 }
 
 // No line is closed that has room.
-pub spec fn Waitlist.is_in_step(self, room: Room) -> Bool {
-  identical(@limits, room.limits) and every need: Need {
-    if @lacks(need) { is_short_of(room, need) }
+pub spec fn Waitlist.is_in_step(self, plan: Plan) -> Bool {
+  identical(@limits, plan.room.limits) and every need: Need {
+    if @lacks(need) { plan.lacks(need) }
   }
 }
 
-pub spec fn is_short_of(room: Room, need: Need) -> Bool {
-  need.limit < room.left.size and room.left[need.limit] < need.amount
-}
-
-pub fn Waitlist.new(limits: Limits, homes: [Home]) -> Waitlist {
-  claim identical(result.limits, limits)
+pub fn Waitlist.new(limits: Limits, homes: [Home], waits_for_money: Bool) -> Waitlist {
+  claim identical(result.limits, limits) and result.waits_for_money == waits_for_money
   claim every request: Request { not result.holds(request) }
   claim every need: Need { not result.lacks(need) }
 
   Waitlist {
     limits,
+    waits_for_money,
     sharers: count_sharers(limits, homes),
     lines: [Line { needs: [], need: none, next: Link { line: exit, slot: 0 }, spare: none }],
     by_needs: Map.of_pairs([(List<Need>(), Size(exit))]),
-    closed: List.filled(limits.all.size, []),
+    closed: List.filled(limits.all.size + 1, []),
     by_row: List.filled(homes.size, []),
   }
 }
 
-// A supply is shared by the rows on it or below it, and a stock by all of them.
+// A supply is shared by the rows on it or below it, and a stock or the money by all of them.
 fn count_sharers(limits: Limits, homes: [Home]) -> List<Int> {
   var sharers: List<Int> =
     limits.all.map(limit => if limit.hookup is none { homes.size } else { 0 })
@@ -110,7 +108,7 @@ fn count_sharers(limits: Limits, homes: [Home]) -> List<Int> {
     if limits.all[at].fed_by is some(above) { sharers[above] += sharers[at] }
   }
 
-  sharers
+  sharers + [homes.size]
 }
 
 pub fn Waitlist.has(self, move: Move) -> Bool {
@@ -123,7 +121,7 @@ pub fn Waitlist.has(self, move: Move) -> Bool {
 }
 
 pub fn Waitlist.add(edit self, request: Request) {
-  claim identical(@limits, old @limits)
+  claim @has_terms_of(old self)
   claim every other: Request {
     @holds(other) == ((old self).holds(other) or other == request)
   }
@@ -139,8 +137,8 @@ pub fn Waitlist.add(edit self, request: Request) {
 // Removes and returns the best candidate that there's room for, if it goes before `rival`. On the
 // way, it drops some whose money or households have gone.
 pub fn Waitlist.take_best(edit self, plan: Plan, rival: Candidate?) -> Candidate? {
-  proved require @is_in_step(plan.room)
-  claim @is_in_step(plan.room)
+  proved require @is_in_step(plan)
+  claim @is_in_step(plan) and @has_terms_of(old self)
   claim if result is some(taken) {
     is_as_good(taken, rival)
       and any request: Request { (old self).holds(request) and request.candidate == taken }
@@ -151,28 +149,26 @@ pub fn Waitlist.take_best(edit self, plan: Plan, rival: Candidate?) -> Candidate
   }
 
   claim every request: Request {
-    if (old self).holds(request) and plan.is_funded(request.candidate.move) {
+    if (old self).holds(request) and plan.is_in_reach(request.candidate.move, @waits_for_money) {
       (@holds(request) or result == request.candidate)
-        and if plan.room.has_enough(request.needs) {
-          is_as_good(result else rival, request.candidate)
-        }
+        and if plan.has_enough(request.needs) { is_as_good(result else rival, request.candidate) }
     }
   }
 
   loop {
-    invariant @is_in_step(plan.room)
+    invariant @is_in_step(plan)
     invariant every request: Request {
       if @holds(request) { (old self).holds(request) }
     }
 
-    proof exit_has_the_best(self, plan.room)
+    proof exit_has_the_best(self, plan)
     best = try @lines[exit].leader()
     if rival is some(other) and not goes_before(best, other) { return none }
 
-    at = @trace_leader(plan.room)
-    if @lines[at].is_short(plan.room) and @lines[at].spare is none {
+    at = @trace_leader(plan)
+    if @lines[at].is_short(plan) and @lines[at].spare is none {
       @close(at)
-    } else if @lines[at].stops(plan.room) {
+    } else if @lines[at].stops(plan) {
       @switch(at)
     } else {
       prove (old self).holds(Request { candidate: best, needs: @lines[at].needs }) by {
@@ -180,26 +176,29 @@ pub fn Waitlist.take_best(edit self, plan: Plan, rival: Candidate?) -> Candidate
       }
 
       @advance(plan, at)
-      if plan.can_fund(best.move) { return best }
+      if plan.can_reach(best.move, @waits_for_money) { return best }
     }
   }
 }
 
 // Reopens the lines that now have room. It has to be called whenever some is freed.
-pub fn Waitlist.reopen(edit self, room: Room, freed: [Size]) {
+pub fn Waitlist.reopen(edit self, plan: Plan, freed: [Size]) {
   claim @has_requests_of(old self)
   claim every need: Need {
     if @lacks(need) {
-      (old self).lacks(need) and if freed.has(need.limit) { is_short_of(room, need) }
+      (old self).lacks(need) and if freed.has(need.limit) { plan.lacks(need) }
     }
   }
 
-  for limit in freed { @reopen_at(room, limit) }
+  for limit in freed { @reopen_at(plan, limit) }
+}
+
+pub spec fn Waitlist.has_terms_of(self, other: Waitlist) -> Bool {
+  identical(@limits, other.limits) and @waits_for_money == other.waits_for_money
 }
 
 pub spec fn Waitlist.has_requests_of(self, other: Waitlist) -> Bool {
-  identical(@limits, other.limits)
-    and every request: Request { @holds(request) == other.holds(request) }
+  @has_terms_of(other) and every request: Request { @holds(request) == other.holds(request) }
 }
 
 // Whether any of these limits holds back a better move than the best one that fits, `best`.
@@ -251,7 +250,7 @@ fn Waitlist.pass_first(self, take needs: List<Need>) -> List<Need> {
   claim follow_from(@limits, result, old needs)
 
   at = @first_need(needs)
-  if @limits.all[needs[at].limit].fed_by is some(above) {
+  if @limits.all.get(needs[at].limit)?.fed_by is some(above) {
     needs[at].limit = above
   } else {
     _ = needs.remove(at)
@@ -301,7 +300,7 @@ fn add_feeder(edit lines: List<Line>, line: Size) -> Link {
 }
 
 fn Waitlist.join(edit self, at: Size, candidate: Candidate) {
-  claim identical(@limits, old @limits)
+  claim @has_terms_of(old self)
   claim every other: Request {
     @holds(other)
       == ((old self).holds(other)
@@ -318,12 +317,12 @@ fn Waitlist.join(edit self, at: Size, candidate: Candidate) {
 }
 
 // Follows the exit's leader back to its own line, or to the first one that stops it.
-fn Waitlist.trace_leader(self, room: Room) -> Size {
+fn Waitlist.trace_leader(self, plan: Plan) -> Size {
   claim result < @lines.size
-  claim @lines[result].stops(room) or @lines[result].waiting.peek() == @lines[exit].leader()
+  claim @lines[result].stops(plan) or @lines[result].waiting.peek() == @lines[exit].leader()
 
   var at: Size = exit
-  while not @lines[at].stops(room) and @lines[at].leading_slot() is some(slot) {
+  while not @lines[at].stops(plan) and @lines[at].leading_slot() is some(slot) {
     invariant at < @lines.size and @lines[at].leader() == @lines[exit].leader()
 
     at = @lines[at].feeders[slot]
@@ -372,11 +371,11 @@ fn swap_links(edit lines: List<Line>, at: Size) {
   pass_on(edit lines, at)
 }
 
-fn Waitlist.reopen_at(edit self, room: Room, limit: Size) {
+fn Waitlist.reopen_at(edit self, plan: Plan, limit: Size) {
   claim @has_requests_of(old self)
   claim every need: Need {
     if @lacks(need) {
-      (old self).lacks(need) and if need.limit == limit { is_short_of(room, need) }
+      (old self).lacks(need) and if need.limit == limit { plan.lacks(need) }
     }
   }
 
@@ -386,12 +385,12 @@ fn Waitlist.reopen_at(edit self, room: Room, limit: Size) {
         and if line.is_closed {
           (old @lines)[other].is_closed
             and if @closed[limit][..done].has(other) {
-              line.need is some(need) and is_short_of(room, need)
+              line.need is some(need) and plan.lacks(need)
             }
         }
     }
 
-    if @lines[at].is_short(room) { continue }
+    if @lines[at].is_short(plan) { continue }
     @lines[at].is_closed = false
     pass_on(edit @lines, at)
   }
@@ -399,9 +398,9 @@ fn Waitlist.reopen_at(edit self, room: Room, limit: Size) {
   @closed[limit].retain(at => @lines[at].is_closed)
 }
 
-// Removes a line's first candidate, and any just behind it that can't be funded.
+// Removes a line's first candidate, and any just behind it that are out of reach.
 fn Waitlist.advance(edit self, plan: Plan, at: Size) {
-  claim identical(@limits, old @limits)
+  claim @has_terms_of(old self)
   claim every need: Need {
     if @lacks(need) { (old self).lacks(need) }
   }
@@ -411,29 +410,34 @@ fn Waitlist.advance(edit self, plan: Plan, at: Size) {
   }
 
   claim every request: Request {
-    if (old self).holds(request) and plan.is_funded(request.candidate.move) {
+    if (old self).holds(request) and plan.is_in_reach(request.candidate.move, @waits_for_money) {
       @holds(request) or (old @lines)[at].waiting.peek() == request.candidate
     }
   }
 
-  drop_first(plan, edit @lines[at].waiting, edit @by_row)
+  drop_first(plan, @waits_for_money, edit @lines[at].waiting, edit @by_row)
   pass_on(edit @lines, at)
 }
 
-fn drop_first(plan: Plan, edit waiting: Heap<Candidate>, edit by_row: List<List<Move>>) {
+fn drop_first(
+  plan: Plan,
+  waits_for_money: Bool,
+  edit waiting: Heap<Candidate>,
+  edit by_row: List<List<Move>>,
+) {
   proved require is_heap(waiting.items(), goes_before)
-  claim is_advanced(plan, old waiting, waiting)
+  claim is_advanced(plan, waits_for_money, old waiting, waiting)
   claim is_unlisted(old waiting, waiting, old by_row, by_row)
 
   while waiting.pop(goes_before) is some(first) {
-    invariant is_advanced(plan, old waiting, waiting)
+    invariant is_advanced(plan, waits_for_money, old waiting, waiting)
     invariant is_unlisted(old waiting, waiting, old by_row, by_row)
     invariant if waiting.peek() is some(next) {
-      (old waiting).peek() == next or not plan.is_funded(next.move)
+      (old waiting).peek() == next or not plan.is_in_reach(next.move, waits_for_money)
     }
 
     by_row[first.move.allotment].retain(move => move != first.move)
-    if waiting.peek() is some(second) and plan.can_fund(second.move) { break }
+    if waiting.peek() is some(second) and plan.can_reach(second.move, waits_for_money) { break }
   }
 }
 
@@ -457,11 +461,9 @@ fn pass_on(edit lines: List<Line>, changed: Size) {
 }
 
 // A diverted line's leader has yet to pass its other needs.
-fn Line.stops(self, room: Room) -> Bool { @is_diverted or @is_short(room) }
+fn Line.stops(self, plan: Plan) -> Bool { @is_diverted or @is_short(plan) }
 
-fn Line.is_short(self, room: Room) -> Bool {
-  @need is some(need) and room.left[need.limit] < need.amount
-}
+fn Line.is_short(self, plan: Plan) -> Bool { @need is some(need) and plan.lacks(need) }
 
 // The best of those that wait in the line, and those that are passed on to it.
 fn Line.leader(self) -> Candidate? {

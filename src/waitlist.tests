@@ -1,5 +1,5 @@
 import ./harm { Harm }
-import ./samples { homes_csv, hourly, supply, with_supplies }
+import ./samples { homes_csv, hourly, supply, valley_json, with_supplies }
 import ./valley
 
 fn worth(value: Int) -> Candidate {
@@ -17,7 +17,7 @@ test "the best move that fits comes first, and the others wait until there's roo
   // A heater fills `east`, and leaves 3 kW of `sub`.
   (east, west, sub) = (0, 1, 2)
   var plan = Plan.of_promises(given, Harm.of(given), 20_000_000)
-  var waitlist = Waitlist(given.limits, given.homes)
+  var waitlist = Waitlist(given.limits, given.homes, waits_for_money: false)
   expect plan.make(Move { allotment: 0, from: none, to: 1 }) == 1
   for (limit, amount, value) in [(east, 1, 9), (west, 3001, 8), (west, 3000, 6), (west, 1, 7)] {
     waitlist.add(Request { candidate: worth(value), needs: [Need { limit, amount }] })
@@ -29,11 +29,25 @@ test "the best move that fits comes first, and the others wait until there's roo
   expect not waitlist.holds_better([west, sub], worth(8))
 
   expect plan.make(Move { allotment: 0, from: 1, to: 0 }) == 1
-  waitlist.reopen(plan.room, [east, sub])
+  waitlist.reopen(plan, [east, sub])
   expect waitlist.take_best(plan, none) == worth(9)
 
   // This leaves too little money for the last one.
   expect plan.make(worth(9).move) == 1
   expect waitlist.take_best(plan, none) is none
   expect not waitlist.has(worth(8).move)
+}
+
+test "a move can wait for money" {
+  given =
+    valley.parse(valley_json, homes_csv(["A,1,1,4,4,coal,always,5,"]), hourly(["100,270,1,,"]))
+  poor = Plan.of_promises(given, Harm.of(given), 999_999)
+  rich = Plan.of_promises(given, Harm.of(given), 1_000_000)
+  limit = poor.money_limit()
+
+  var waitlist = Waitlist(given.limits, given.homes, waits_for_money: true)
+  waitlist.add(Request { candidate: worth(1), needs: [Need { limit, amount: 1_000_000 }] })
+  expect waitlist.take_best(poor, none) is none
+  waitlist.reopen(rich, [limit])
+  expect waitlist.take_best(rich, none) == worth(1)
 }

@@ -43,7 +43,7 @@ spec fn stands_for(
 }
 
 spec fn is_in_order(harm: Harm, waitlist: Waitlist, plan: Plan) -> Bool {
-  waitlist.is_in_step(plan.room) and every request: Request {
+  waitlist.is_in_step(plan) and every request: Request {
     if waitlist.holds(request) {
       has_true_value(harm, request.candidate, plan) and has_true_needs(request, plan)
     }
@@ -88,8 +88,8 @@ proof fn outranks_open_moves(
   require every at in 0..rows.slots.size { is_as_good(next, rows.slots[at]) }
   require every request: Request {
     if waitlist.holds(request)
-        and plan.is_funded(request.candidate.move)
-        and plan.room.has_enough(request.needs) {
+        and plan.is_in_reach(request.candidate.move, waitlist.waits_for_money)
+        and plan.has_enough(request.needs) {
       is_as_good(next, request.candidate)
     }
   }
@@ -99,7 +99,7 @@ proof fn outranks_open_moves(
   } by {
     prove every request: Request {
       if waitlist.holds(request) and request.candidate.move == move {
-        plan.room.has_enough(request.needs)
+        plan.has_enough(request.needs)
       }
     }
   }
@@ -109,7 +109,7 @@ proof fn keeps_order(harm: Harm, earlier: Plan, plan: Plan, waited: Waitlist, wa
   require plan.has_offers_of(earlier), identical(plan.room.limits, earlier.room.limits)
   require is_in_order(harm, waited, earlier),
     has_all_of(waited, waitlist),
-    waitlist.is_in_step(plan.room)
+    waitlist.is_in_step(plan)
   claim is_in_order(harm, waitlist, plan)
 }
 
@@ -126,7 +126,9 @@ proof fn keeps_row_covered(
   require row < plan.allotments.size, identical(plan.allotments[row], earlier.allotments[row])
   require every request: Request {
     move = request.candidate.move
-    if waited.holds(request) and move.allotment == row and earlier.is_funded(move) {
+    if waited.holds(request)
+        and move.allotment == row
+        and earlier.is_in_reach(move, waitlist.waits_for_money) {
       waitlist.holds(request)
     }
   }

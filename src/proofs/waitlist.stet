@@ -95,13 +95,18 @@ spec fn Line.is_like(self, other: Line) -> Bool {
 }
 
 // Only the first candidate has gone, and some that can't be funded.
-spec fn is_advanced(plan: Plan, before: Heap<Candidate>, after: Heap<Candidate>) -> Bool {
+spec fn is_advanced(
+  plan: Plan,
+  waits_for_money: Bool,
+  before: Heap<Candidate>,
+  after: Heap<Candidate>,
+) -> Bool {
   is_heap(after.items(), goes_before)
     and (every candidate in after.items() { before.items().has(candidate) })
     and every candidate in before.items() {
       after.items().has(candidate)
         or before.peek() == candidate
-        or not plan.is_funded(candidate.move)
+        or not plan.is_in_reach(candidate.move, waits_for_money)
     }
 }
 
@@ -132,35 +137,35 @@ proof fn has_a_request(waitlist: Waitlist, move: Move) {
   }
 }
 
-proof fn exit_has_the_best(waitlist: Waitlist, room: Room) {
-  require waitlist.is_in_step(room)
+proof fn exit_has_the_best(waitlist: Waitlist, plan: Plan) {
+  require waitlist.is_in_step(plan)
   claim every request: Request {
-    if waitlist.holds(request) and room.has_enough(request.needs) {
+    if waitlist.holds(request) and plan.has_enough(request.needs) {
       is_as_good(waitlist.lines[exit].leader(), request.candidate)
     }
   }
 
   prove every at, line in waitlist.lines {
-    if room.has_enough(line.needs) {
+    if plan.has_enough(line.needs) {
       every candidate in line.waiting.items() {
         is_as_good(waitlist.lines[exit].leader(), candidate)
       }
     }
   } by {
-    reaches_the_exit(waitlist, room, at)
+    reaches_the_exit(waitlist, plan, at)
   }
 }
 
-proof fn reaches_the_exit(waitlist: Waitlist, room: Room, at: Size) {
-  require waitlist.is_in_step(room),
+proof fn reaches_the_exit(waitlist: Waitlist, plan: Plan, at: Size) {
+  require waitlist.is_in_step(plan),
     at < waitlist.lines.size,
-    room.has_enough(waitlist.lines[at].needs)
+    plan.has_enough(waitlist.lines[at].needs)
   claim is_as_good(waitlist.lines[exit].leader(), waitlist.lines[at].leader())
   decreases at
 
   if at != exit {
     line = waitlist.lines[at]
     prove if line.is_closed { line.need is some(need) and waitlist.lacks(need) }
-    reaches_the_exit(waitlist, room, line.next.line)
+    reaches_the_exit(waitlist, plan, line.next.line)
   }
 }
