@@ -12,7 +12,7 @@ None.
    the air, on the ground or blown out of the valley.
 5. An upgrade's benefit is the smoke that people stop breathing, counting everyone it would have
    reached, downwind too.
-6. Once the promises are paid for, money goes first to where it buys the most benefit, of the
+6. Once the promises are paid for and no swap fits, money goes first to where it buys the most benefit, of the
    changes that fit the money, the stock and every supply, as if one household at a time. Apart
    from promises, none goes to a change that adds less than 0.001 of benefit for a household.
 7. A mistake in the input is refused, and we're told where it is. Nothing is guessed or skipped.
@@ -27,8 +27,9 @@ None.
 13. What's left over can't buy any household without a promise something dearer that fits and
     adds at least 0.001.
 14. Every plan that's printed gives each promised household exactly what it was promised.
-15. A valley with no promises keeps the answers and the speed that it had before there were any.
+15. Allowing for promises changes neither the answers nor the speed of a valley that has none.
 16. Splitting a fire into times that meet changes no answer, unless it burns all 24 hours.
+17. No plan ends with a swap that still fits.
 
 ## Other rules
 - The floor is flat, so a home on a slope has the same lid as one by the river.
@@ -68,6 +69,8 @@ None.
 - A benefit that agrees with 0.001 to nine digits counts as 0.001.
 - An upgrade or a trade has no benefit if the exposure that it saves in some hours and adds in
   others agree to nine digits.
+- So a swap may lose a trace of benefit, but never as much as 0.001 divided by the number of upgrades
+  that suit and help the home. Otherwise huge benefits could be swapped away and bought back forever.
 - The ranking includes upgrades that make things worse, with a negative benefit. Those that no home
   in the district can take come last.
 - A district's mean and worst hour are averages over its residents, and are blank if it has none.

@@ -135,7 +135,14 @@ again at once. Without limits, it can fall short of the best possible plan that 
 up to the benefit of one household's upgrade, plus less than 0.001 for each household.
 
 A first upgrade or a dearer trade only **helps** if it adds a benefit of at least 0.001 for one
-household, however large its row. Nothing less is bought, or waited for. The ranking has no such floor.
+household, however large its row. Nothing less is bought, or waited for. Swaps and the ranking have no
+such floor.
+
+A **swap** replaces a household's upgrade with one that suits it, costs no more, helps no less, and is
+better in one of those two. Whenever one fits the stock and the supplies, it's made before anything
+more is bought: the most extra benefit first, and then the greatest saving. The money, unit and kW
+that it frees can be used at once. Promised households never swap, and nobody counts as waiting for
+a swap.
 
 A plan for 200,000 separate households, 3,200 cells and 120 days takes about 15 s and 80 MB. Small
 cells and strong winds need shorter steps, and take longer. A list of 24 upgrades can add 7 s and

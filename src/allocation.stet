@@ -3,13 +3,14 @@
 //
 // Giving each home its best-value upgrade and stopping there would leave a large budget unspent.
 // So a household that has been given one can still trade it for a dearer one, and that trade
-// competes on its extra benefit per extra cost.
+// competes on its extra benefit per extra cost. What a trade gives back may let another household
+// swap to something that's better and no dearer, which goes before any purchase.
 part proofs/allocation
 
 import ./harm { Harm }
 import ./plan { Allotment, Money, Move, Plan, is_worth_buying }
 import ./promises
-import ./room { are_needs_of }
+import ./room { Need, extra_load }
 import ./ties
 import ./tournament { Candidate, Tournament, goes_before, is_as_good }
 import ./valley { Valley }
@@ -20,22 +21,40 @@ pub fn allocate(valley: Valley, harm: Harm, budget: Money) -> Plan {
   claim succeeds == promises.can_be_kept(valley, budget)
   claim if succeeds { result.is_for(valley, harm, budget) }
 
-  // Money goes first to where it buys the most benefit.
+  // Swaps go first, and then money goes to where it buys the most benefit.
   claim before Plan.make(plan, move, _) { is_best(harm, plan, move) }
 
-  // What's left over can't buy any household a step up that fits.
+  // No swap still fits, and what's left over can't buy any household a step up that does.
   claim if succeeds {
     every move: Move { not is_open(harm, result, move) }
   }
 
-  // No plan ends with a swap that still fits.
-  claim if succeeds {
-    every move: Move { not is_open_swap(harm, result, move) }
+  var chosen = Plan.of_promises(valley, harm, budget)
+
+  // It's slow to keep every move that can't be afforded, and most plans never need them again.
+  if not make_moves(valley, harm, edit chosen, waits_for_money: false) {
+    _ = make_moves(valley, harm, edit chosen, waits_for_money: true)
   }
 
-  var chosen = Plan.of_promises(valley, harm, budget), rows = Tournament(valley.homes.size)
-  var waitlist = Waitlist(valley.limits, valley.homes, waits_for_money: false)
+  chosen
+}
+
+// Makes the best move until there are none, and returns true. But unless moves wait for money, it
+// stops and returns false when a swap's saving may pay for one that it has dropped.
+fn make_moves(valley: Valley, harm: Harm, edit chosen: Plan, waits_for_money: Bool) -> Bool {
+  proved require chosen.is_for(valley, harm, chosen.budget)
+  claim chosen.is_for(valley, harm, old chosen.budget)
+  claim before Plan.make(plan, move, _) { is_best(harm, plan, move) }
+  claim result or not waits_for_money
+  claim if result {
+    every move: Move { not is_open(harm, chosen, move) }
+  }
+
+  highest_cost = chosen.highest_cost()
+  var rows = Tournament(valley.homes.size)
+  var waitlist = Waitlist(valley.limits, valley.homes, waits_for_money)
   for row in 0..chosen.allotments.size {
+    invariant waitlist.waits_for_money == waits_for_money
     invariant every at in 0..row { stands_for(harm, rows.slots[at], waitlist, chosen, at) }
 
     rows.set(row, best_move(harm, chosen, row, edit waitlist))
@@ -44,6 +63,8 @@ pub fn allocate(valley: Valley, harm: Harm, budget: Money) -> Plan {
   // Each row has just its best move in the queue. If the money or the room for that has since gone,
   // no household makes it, and the row's best move of those that still fit takes its place.
   loop {
+    invariant waitlist.waits_for_money == waits_for_money and costs_at_most(chosen, highest_cost)
+
     // The queue doesn't grow with the number of upgrades.
     invariant rows.slots.size == chosen.allotments.size
 
@@ -62,10 +83,16 @@ pub fn allocate(valley: Valley, harm: Harm, budget: Money) -> Plan {
     proof outranks_open_moves(harm, chosen, rows, waited, next)
     best = next else break
 
-    // A row's households move together, unless the room that one frees may let a better move in.
-    freed = chosen.limits_freed_by(best.move)
-    most = if waitlist.holds_better(freed, best) { 1 } else { Int.max_value() }
-    _ = chosen.make(best.move, most)
+    // A row's households move together, unless the first of them may let a better move in.
+    var freed = chosen.limits_freed_by(best.move)
+    is_alone = waitlist.holds_better(freed, best) or may_lead_to_new_swap(harm, chosen, best.move)
+    spent = chosen.spent
+    _ = chosen.make(best.move, most: if is_alone { 1 } else { Int.max_value() })
+    if chosen.spent < spent {
+      if not waits_for_money and chosen.budget - spent < highest_cost { return false }
+      freed.push(chosen.money_limit())
+    }
+
     waitlist.reopen(chosen, freed)
     proof keeps_order(harm, earlier, chosen, waited, waitlist)
     prove every at in 0..rows.slots.size {
@@ -77,11 +104,23 @@ pub fn allocate(valley: Valley, harm: Harm, budget: Money) -> Plan {
     rows.set(best.move.allotment, best_move(harm, chosen, best.move.allotment, edit waitlist))
   }
 
-  chosen
+  true
 }
 
-// The best of a row's moves that cost more, help more, can be afforded and fit, apart from those on
-// the waitlist. Any better ones that only lack room join them there.
+// Whether the first of several households to make the move may have a swap that its row had none
+// for, so that it isn't on the waitlist.
+fn may_lead_to_new_swap(harm: Harm, chosen: Plan, move: Move) -> Bool {
+  homes = chosen.allotments[move.allotment]
+  if homes.home.households == 1 or homes.offers[move.to].households > 0 { return false }
+  for next in 0..homes.offers.size {
+    if homes.swap_benefit(harm, move.to, next) is not none { return true }
+  }
+
+  false
+}
+
+// The best of a row's swaps and steps up that can be afforded and fit, apart from those on the
+// waitlist. Any better ones that may wait join them there.
 fn best_move(harm: Harm, chosen: Plan, allotment: Size, edit waitlist: Waitlist) -> Candidate? {
   proved require is_in_order(harm, waitlist, chosen)
   claim is_in_order(harm, waitlist, chosen) and has_all_of(waitlist, old waitlist)
@@ -97,33 +136,53 @@ fn best_move(harm: Harm, chosen: Plan, allotment: Size, edit waitlist: Waitlist)
     }
 
     for to in 0..homes.offers.size {
-      invariant every move: Move {
-        is_tried = held[..at].has(move.from) or (move.from == from and move.to < to)
-        if move.allotment == allotment and is_wanted(harm, chosen, move) and is_tried {
-          is_covered(harm, best, waitlist, chosen, move)
+      invariant every other: Move {
+        is_tried = held[..at].has(other.from) or (other.from == from and other.to < to)
+        if other.allotment == allotment
+            and is_wanted(harm, chosen, other, waitlist.waits_for_money)
+            and is_tried {
+          is_covered(harm, best, waitlist, chosen, other)
         }
       }
 
       cost = homes.extra_cost(from, to)
-      if not (0 < cost <= chosen.budget - chosen.spent) { continue }
-      benefit = homes.extra_benefit(harm, from, to)
-      if not is_worth_buying(benefit) { continue }
+      is_affordable = cost <= chosen.budget - chosen.spent
+      if not (is_affordable or waitlist.waits_for_money) { continue }
 
-      value = ties.level(benefit / F64(cost))
-      candidate = Candidate { move: Move { allotment, from, to }, value }
+      move = Move { allotment, from, to }
+      candidate = Candidate { move, cost, value: value_of(harm, homes, move) else continue }
       if best is some(leader) and not goes_before(candidate, leader) { continue }
-      if waitlist.has(candidate.move) { continue }
+      if waitlist.has(move) { continue }
 
-      needs = chosen.needs(candidate.move)
-      if chosen.room.meets(needs) {
+      var needs = chosen.needs(move)
+      if is_affordable and chosen.room.meets(needs) {
         best = candidate
-      } else {
-        waitlist.add(Request { candidate, needs })
+        continue
       }
+
+      if waitlist.waits_for_money and cost > 0 {
+        needs.push(Need { limit: chosen.money_limit(), amount: cost })
+      }
+
+      waitlist.add(Request { candidate, needs })
     }
   }
 
   best
+}
+
+// A candidate's value, if the move is a swap or a step up.
+fn value_of(harm: Harm, homes: Allotment, move: Move) -> Int? {
+  claim (result is not none) == is_improvement(harm, homes, move)
+  claim if result is some(value) { value == worth(harm, homes, move) }
+
+  cost = homes.extra_cost(move.from, move.to)
+  if cost <= 0 {
+    return ties.level(try homes.swap_benefit(harm, try move.from, move.to))
+  }
+
+  benefit = homes.extra_benefit(harm, move.from, move.to)
+  if is_worth_buying(benefit) { ties.level(benefit / F64(cost)) } else { none }
 }
 
 // The rest is for the claims. It says what the best move is, apart from the code that finds it.
@@ -149,57 +208,62 @@ spec fn is_step_up(harm: Harm, homes: Allotment, move: Move) -> Bool {
     and gain(harm, homes, move) >= 0.000_999_999_999
 }
 
-// The level of the move's extra benefit per extra cost.
+// The same, but it costs no more, helps no less, and is better in one of the two.
+spec fn is_swap(harm: Harm, homes: Allotment, move: Move) -> Bool {
+  move.to < homes.offers.size
+    and move.from is some(from)
+    and from < homes.offers.size
+    and from != move.to
+    and price(homes, move) <= 0
+    and homes.keeps_benefit(from, move.to)
+    and (gain(harm, homes, move) > 0.0
+      or (gain(harm, homes, move) == 0.0 and price(homes, move) < 0))
+}
+
+spec fn is_improvement(harm: Harm, homes: Allotment, move: Move) -> Bool {
+  is_step_up(harm, homes, move) or is_swap(harm, homes, move)
+}
+
+// The level of a step up's extra benefit per extra cost, or of a swap's extra benefit.
 spec fn worth(harm: Harm, homes: Allotment, move: Move) -> Int {
   if is_step_up(harm, homes, move) {
     ties.level(gain(harm, homes, move) / F64(price(homes, move)))
+  } else if is_swap(harm, homes, move) {
+    ties.level(gain(harm, homes, move))
   } else {
     0
   }
 }
 
-// The move is a step up that some household could take, and there's money for it.
-spec fn is_wanted(harm: Harm, plan: Plan, move: Move) -> Bool {
+// Some household could make the swap or step up, and there's money for it or it may wait for some.
+spec fn is_wanted(harm: Harm, plan: Plan, move: Move, waits_for_money: Bool) -> Bool {
   plan.allotments.get(move.allotment) is some(homes)
-    and is_step_up(harm, homes, move)
+    and is_improvement(harm, homes, move)
     and homes.holders(move.from) > 0
-    and price(homes, move) <= plan.budget - plan.spent
+    and (waits_for_money or price(homes, move) <= plan.budget - plan.spent)
 }
 
-// The supplies and the stock have room for it too.
+// There's money for it now, and the supplies and the stock have room for it too.
 spec fn is_open(harm: Harm, plan: Plan, move: Move) -> Bool {
-  is_wanted(harm, plan, move) and plan.has_room(move, 1)
+  is_wanted(harm, plan, move, waits_for_money: false) and plan.has_room(move, 1)
 }
 
-// No open move is worth more than this one, or as much and listed before it.
+// A swap goes before a step up. After that, it's by worth, by a swap's saving, and as listed.
+spec fn may_go_first(harm: Harm, plan: Plan, move: Move, other: Move) -> Bool {
+  (homes, others) = (plan.allotments[move.allotment], plan.allotments[other.allotment])
+  (our_price, their_price) = (price(homes, move), price(others, other))
+  (ours, theirs) = (worth(harm, homes, move), worth(harm, others, other))
+  if (our_price <= 0) != (their_price <= 0) { return our_price <= 0 }
+  if ours != theirs { return ours > theirs }
+  if our_price <= 0 and our_price != their_price { return our_price < their_price }
+  move.allotment < other.allotment or (move.allotment == other.allotment and move.to <= other.to)
+}
+
+// The move is a swap or a step up, and no open move should go before it.
 spec fn is_best(harm: Harm, plan: Plan, move: Move) -> Bool {
   plan.allotments.get(move.allotment) is some(homes)
-    and is_step_up(harm, homes, move)
+    and is_improvement(harm, homes, move)
     and every other: Move {
-      if is_open(harm, plan, other) {
-        (ours, theirs) =
-          (worth(harm, homes, move), worth(harm, plan.allotments[other.allotment], other))
-        is_listed_first = move.allotment < other.allotment
-          or (move.allotment == other.allotment and move.to <= other.to)
-        ours > theirs or (ours == theirs and is_listed_first)
-      }
+      if is_open(harm, plan, other) { may_go_first(harm, plan, move, other) }
     }
-}
-
-// The move is between offers that the homes have. It costs no more, helps no less, and is better in
-// one of the two.
-spec fn is_swap(harm: Harm, homes: Allotment, move: Move) -> Bool {
-  move.to < homes.offers.size
-    and move.from is some(from)
-    and from < homes.offers.size
-    and price(homes, move) <= 0
-    and gain(harm, homes, move) >= 0.0
-    and (price(homes, move) < 0 or gain(harm, homes, move) > 0.0)
-}
-
-spec fn is_open_swap(harm: Harm, plan: Plan, move: Move) -> Bool {
-  plan.allotments.get(move.allotment) is some(homes)
-    and is_swap(harm, homes, move)
-    and homes.holders(move.from) > 0
-    and plan.has_room(move, 1)
 }

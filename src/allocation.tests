@@ -207,6 +207,46 @@ test "a trade is worth the same, whatever stove the home began with" (
   expect bought_for_neighbors(wood, clean, residents) == [[0, 1], [1, 0]]
 }
 
+test "what a swap saves pays for an upgrade that was passed over for want of money" {
+  // The last row can't afford an imported stove. Then the first trades up for 100,000 ₮, and the
+  // clean stove that it gives back saves the second 400,000 ₮.
+  json = with_upgrade(`"Imported": { "replaces": ["coal"], "stove": "clean", "cost": 1400000 }`)
+    .replace("1000000", `1000000, "stock": 1`)
+    .replace("3000000", "1100000")
+    .replace(`"smoke_g_per_hour": 0`, `"smoke_g_per_hour": 8`)
+  homes = ["A,1,1,1,4,coal,always,5,power", "A,1,1,1,4,coal,always,5,", "A,1,1,1,4,coal,always,5,"]
+  expect bought(homes, 3_500_000, json) == [[0, 0, 1], [0, 1], [1, 0]]
+  expect bought(homes, 3_499_999, json) == [[0, 0, 1], [0, 1], [0, 0]]
+}
+
+test "benefits that only agree to nine digits don't send a household round and round" {
+  // B is as good as A, and 1 µg an hour better than C. That's in the tenth digit of what a change
+  // from B to C saves and adds, but with so many residents, it's worth a trade from C to A.
+  var stoves = "", upgrades = List<Text>()
+  for (name, hourly_g, lighting_g, cost) in [
+    ("A", "37000", 0, 3),
+    ("B", "0", 50_000, 2),
+    ("C", "37000.000001", 0, 1),
+  ] {
+    stoves += "\"{name}\": \{ \"heat_kw\": 8, \"smoke_g_per_hour\": {hourly_g}, "
+      + "\"lighting_smoke_g\": {lighting_g}, \"needs\": [] },"
+    upgrades.push(
+      "\"{name}\": \{ \"replaces\": [\"coal\"], \"stove\": \"{name}\", \"cost\": {cost} }"
+    )
+  }
+
+  given = valley.parse(
+    with_upgrade(upgrades.join(", "))
+      .replace("36", "100000")
+      .replace(`"stoves": {`, `"stoves": {` + stoves),
+    homes_csv(["A,1,1,1,10000000,coal,always,5,"]),
+    hourly(["100,270,0,,", "100,270,0,,"]),
+  )
+
+  offers = allocate(given, Harm.of(given), 9).allotments[0].offers
+  expect offers.map(offer => offer.households) == [0, 1, 0, 0]
+}
+
 // The rules, from the brief's words.
 fn is_allowed(home: Home, upgrade: Upgrade) -> Bool {
   upgrade.replaces.has(home.stove.name)

@@ -141,8 +141,8 @@ pub spec fn Allotment.is_after_move(
     }
 }
 
-// A change for some of an allotment's households, from one of its offers to a dearer one. `from` is
-// none for households that have no upgrade yet.
+// A change for some of an allotment's households, from one of its offers to another. `from` is none
+// for households that have no upgrade yet.
 pub data Move { allotment: Size, from: Size?, to: Size }
 
 // The supplies and the stock have room for this many households to make the move.
@@ -188,7 +188,8 @@ pub fn Plan.of_promises(valley: Valley, harm: Harm, budget: Money) -> Plan {
 pub fn Plan.make(edit self, move: Move, most: Int = Int.max_value()) -> Int {
   spec before = (old @allotments)[move.allotment]
   spec price = before.extra_cost(move.from, move.to)
-  spec funded = min(most, min(before.holders(move.from), (old @budget - old @spent) / price))
+  spec paid_for = if price > 0 { min(most, (old @budget - old @spent) / price) } else { most }
+  spec funded = min(paid_for, before.holders(move.from))
   claim 0 <= result <= funded
   claim result == funded or not (old self).has_room(move, result + 1)
   claim identical(@room.limits, old @room.limits)
@@ -215,10 +216,9 @@ pub fn Plan.make(edit self, move: Move, most: Int = Int.max_value()) -> Int {
   claim @allotments[move.allotment].is_after_move(before, move.from, move.to, result)
 
   extra_cost = @allotments[move.allotment].extra_cost(move.from, move.to)
-  if extra_cost <= 0 { panic("a move is always to a dearer upgrade") }
-
+  affordable = if extra_cost > 0 { min(most, (@budget - @spent) / extra_cost) } else { most }
   homes = @allotments[move.allotment]
-  wanted = min(most, min(homes.households_with(move.from), (@budget - @spent) / extra_cost))
+  wanted = min(affordable, homes.households_with(move.from))
   fitting = @room.change(homes.home, homes.upgrade(move.from), homes.upgrade(move.to), wanted)
   count = @allotments[move.allotment].move(move.from, move.to, fitting)
   @spent += count * extra_cost
@@ -277,6 +277,20 @@ pub fn Plan.limits_freed_by(self, move: Move) -> List<Size> {
 
   homes = @allotments[move.allotment]
   room.freed(@room.limits, homes.home, homes.upgrade(move.from), homes.upgrade(move.to))
+}
+
+// No move costs more than this.
+pub fn Plan.highest_cost(self) -> Int {
+  claim every homes in @allotments {
+    every offer in homes.offers { offer.upgrade.cost <= result }
+  }
+
+  var highest = 0
+  for homes in @allotments {
+    for offer in homes.offers { highest = max(highest, offer.upgrade.cost) }
+  }
+
+  highest
 }
 
 // A promised row is offered nothing else, so its households never trade, and never wait.
@@ -339,6 +353,21 @@ pub fn Allotment.extra_cost(self, from: Size?, to: Size) -> Int {
 pub fn Allotment.extra_benefit(self, harm: Harm, from: Size?, to: Size) -> F64 {
   at = from else return @offers[to].benefit
   harm.avoided_by_trade(@home, @offers[at].upgrade.stove, @offers[to].upgrade.stove)
+}
+
+// The extra benefit, if the change is a swap: it costs no more, helps no less, and is better in one
+// of the two.
+pub fn Allotment.swap_benefit(self, harm: Harm, from: Size, to: Size) -> F64? {
+  cost = @extra_cost(from, to)
+  if from == to or cost > 0 or not @keeps_benefit(from, to) { return none }
+  benefit = @extra_benefit(harm, from, to)
+  if benefit > 0.0 or (benefit == 0.0 and cost < 0) { benefit } else { none }
+}
+
+// Huge benefits can agree to nine digits and still differ. If a run of swaps could lose enough that
+// way to be worth buying back, a plan would never end.
+pub fn Allotment.keeps_benefit(self, from: Size, to: Size) -> Bool {
+  (@offers[from].benefit - @offers[to].benefit) * F64(@offers.size) < least_benefit
 }
 
 fn Allotment.move(edit self, from: Size?, to: Size, limit: Int) -> Int {

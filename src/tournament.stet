@@ -4,13 +4,19 @@ part proofs/tournament
 
 import ./plan { Move }
 
-// `value` is the level of the move's extra benefit per extra cost.
-pub data Candidate { move: Move, value: Int }
+// `cost` is the move's extra cost for one household. `value` is the level of its extra benefit per
+// extra cost, or for a swap, of its extra benefit.
+pub data Candidate { move: Move, cost: Int, value: Int }
 
-// Ties go to the home that's listed first, then to the upgrade that is, and then to a household
-// that has no upgrade yet, or else has the one that's listed first.
+fn Candidate.is_swap(self) -> Bool { @cost <= 0 }
+
+// Swaps go first, and of two with the same value, the one that saves more. Other ties go to the
+// home that's listed first, then to the upgrade that is, and then to a household that has no
+// upgrade yet, or else has the one that's listed first.
 pub fn goes_before(a: Candidate, b: Candidate) -> Bool {
+  if a.is_swap() != b.is_swap() { return a.is_swap() }
   if a.value != b.value { return a.value > b.value }
+  if a.is_swap() and a.cost != b.cost { return a.cost < b.cost }
   (a.move.allotment, a.move.to, a.move.from else -1)
     < (b.move.allotment, b.move.to, b.move.from else -1)
 }

@@ -3,7 +3,7 @@ import ./samples { homes_csv, hourly, supply, valley_json, with_supplies }
 import ./valley
 
 fn worth(value: Int) -> Candidate {
-  Candidate { move: Move { allotment: 0, from: none, to: 0 }, value }
+  Candidate { move: Move { allotment: 0, from: none, to: 0 }, cost: 1, value }
 }
 
 test "the best move that fits comes first, and the others wait until there's room" {

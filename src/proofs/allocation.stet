@@ -1,20 +1,34 @@
 // Why the move that's made is always the best: every move that's wanted is on the waitlist, or its
-// row has one as good in the queue. A purchase changes no values or needs, and makes no other row
+// row has one as good in the queue. A move changes no values or needs, and makes no other row
 // want a new move.
 part of allocation
 
 spec fn has_true_value(harm: Harm, candidate: Candidate, plan: Plan) -> Bool {
   plan.allotments.get(candidate.move.allotment) is some(homes)
-    and is_step_up(harm, homes, candidate.move)
+    and is_improvement(harm, homes, candidate.move)
+    and candidate.cost == price(homes, candidate.move)
     and candidate.value == worth(harm, homes, candidate.move)
 }
 
-// The candidate is for the move's row, and the move wouldn't go before it.
-spec fn covers(harm: Harm, candidate: Candidate, plan: Plan, move: Move) -> Bool {
+// The move wouldn't go before the candidate.
+spec fn outranks(harm: Harm, candidate: Candidate, plan: Plan, move: Move) -> Bool {
   homes = plan.allotments.get(move.allotment) else return false
-  value = worth(harm, homes, move)
-  candidate.move.allotment == move.allotment
-    and (candidate.value > value or (candidate.value == value and candidate.move.to <= move.to))
+  is_improvement(harm, homes, move)
+    and is_no_worse(candidate, price(homes, move), worth(harm, homes, move), move)
+}
+
+spec fn is_no_worse(candidate: Candidate, cost: Int, value: Int, move: Move) -> Bool {
+  if (candidate.cost <= 0) != (cost <= 0) { return candidate.cost <= 0 }
+  if candidate.value != value { return candidate.value > value }
+  if cost <= 0 and candidate.cost != cost { return candidate.cost < cost }
+  candidate.move.allotment < move.allotment
+    or (candidate.move.allotment == move.allotment and candidate.move.to <= move.to)
+}
+
+spec fn costs_at_most(plan: Plan, cost: Int) -> Bool {
+  every homes in plan.allotments {
+    every offer in homes.offers { offer.upgrade.cost <= cost }
+  }
 }
 
 spec fn is_covered(
@@ -24,7 +38,7 @@ spec fn is_covered(
   plan: Plan,
   move: Move,
 ) -> Bool {
-  (queued is some(found) and covers(harm, found, plan, move))
+  (queued is some(found) and outranks(harm, found, plan, move))
     or any request: Request { waitlist.holds(request) and request.candidate.move == move }
 }
 
@@ -36,7 +50,7 @@ spec fn stands_for(
   row: Int,
 ) -> Bool {
   (if queued is some(found) { has_true_value(harm, found, plan) }) and every move: Move {
-    if move.allotment == row and is_wanted(harm, plan, move) {
+    if move.allotment == row and is_wanted(harm, plan, move, waitlist.waits_for_money) {
       is_covered(harm, queued, waitlist, plan, move)
     }
   }
@@ -53,27 +67,21 @@ spec fn is_in_order(harm: Harm, waitlist: Waitlist, plan: Plan) -> Bool {
 spec fn has_true_needs(request: Request, plan: Plan) -> Bool {
   move = request.candidate.move
   homes = plan.allotments[move.allotment]
-  are_needs_of(
-    request.needs,
-    plan.room.limits,
-    homes.home,
-    homes.upgrade(move.from),
-    homes.upgrade(move.to),
-  )
+  (limits, from, to) = (plan.room.limits, homes.upgrade(move.from), homes.upgrade(move.to))
+  every need in request.needs {
+    (need.limit < limits.all.size or need.amount == request.candidate.cost)
+      and every at in 0..limits.all.size {
+        if limits.feeds(at, need.limit) {
+          need.amount == extra_load(limits, at, homes.home, from, to)
+        }
+      }
+  }
 }
 
 spec fn has_all_of(waitlist: Waitlist, other: Waitlist) -> Bool {
   every request: Request {
     if other.holds(request) { waitlist.holds(request) }
   }
-}
-
-// The move wouldn't go before the candidate.
-spec fn outranks(harm: Harm, candidate: Candidate, plan: Plan, move: Move) -> Bool {
-  value = worth(harm, plan.allotments[move.allotment], move)
-  candidate.value > value
-    or (candidate.value == value and candidate.move.allotment < move.allotment)
-    or covers(harm, candidate, plan, move)
 }
 
 proof fn outranks_open_moves(
@@ -122,7 +130,11 @@ proof fn keeps_row_covered(
   queued: Candidate?,
   row: Size,
 ) {
-  require plan.has_offers_of(earlier), plan.budget == earlier.budget, plan.spent >= earlier.spent
+  require plan.has_offers_of(earlier), plan.budget == earlier.budget
+  require waitlist.waits_for_money == waited.waits_for_money
+  require waitlist.waits_for_money
+    or plan.spent >= earlier.spent
+    or costs_at_most(earlier, earlier.budget - earlier.spent)
   require row < plan.allotments.size, identical(plan.allotments[row], earlier.allotments[row])
   require every request: Request {
     move = request.candidate.move
