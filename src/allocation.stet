@@ -93,6 +93,10 @@ fn make_moves(valley: Valley, harm: Harm, edit chosen: Plan, waits_for_money: Bo
       freed.push(chosen.money_limit())
     }
 
+    prove every need: Need {
+      if earlier.lacks(need) and not freed.has(need.limit) { chosen.lacks(need) }
+    }
+
     waitlist.reopen(chosen, freed)
     proof keeps_order(harm, earlier, chosen, waited, waitlist)
     prove every at in 0..rows.slots.size {
@@ -154,21 +158,32 @@ fn best_move(harm: Harm, chosen: Plan, allotment: Size, edit waitlist: Waitlist)
       if best is some(leader) and not goes_before(candidate, leader) { continue }
       if waitlist.has(move) { continue }
 
-      var needs = chosen.needs(move)
+      needs = chosen.needs(move)
       if is_affordable and chosen.room.meets(needs) {
         best = candidate
-        continue
+      } else {
+        waitlist.add(to_request(chosen, candidate, needs, waitlist.waits_for_money))
       }
-
-      if waitlist.waits_for_money and cost > 0 {
-        needs.push(Need { limit: chosen.money_limit(), amount: cost })
-      }
-
-      waitlist.add(Request { candidate, needs })
     }
   }
 
   best
+}
+
+fn to_request(
+  chosen: Plan,
+  candidate: Candidate,
+  take needs: List<Need>,
+  waits_for_money: Bool,
+) -> Request {
+  proved require has_true_needs(candidate, needs, chosen)
+  claim result.candidate == candidate and has_true_needs(candidate, result.needs, chosen)
+
+  if waits_for_money and candidate.cost > 0 {
+    needs.push(Need { limit: chosen.money_limit(), amount: candidate.cost })
+  }
+
+  Request { candidate, needs }
 }
 
 // A candidate's value, if the move is a swap or a step up.
@@ -208,14 +223,16 @@ spec fn is_step_up(harm: Harm, homes: Allotment, move: Move) -> Bool {
     and gain(harm, homes, move) >= 0.000_999_999_999
 }
 
-// The same, but it costs no more, helps no less, and is better in one of the two.
+// The same, but it costs no more, helps no less, and is better in one of the two. Any benefit
+// that rounding hides is too little for a run of swaps to add up to 0.001.
 spec fn is_swap(harm: Harm, homes: Allotment, move: Move) -> Bool {
   move.to < homes.offers.size
     and move.from is some(from)
     and from < homes.offers.size
     and from != move.to
     and price(homes, move) <= 0
-    and homes.keeps_benefit(from, move.to)
+    and (homes.offers[from].benefit - homes.offers[move.to].benefit) * F64(homes.offers.size)
+      < 0.000_999_999_999
     and (gain(harm, homes, move) > 0.0
       or (gain(harm, homes, move) == 0.0 and price(homes, move) < 0))
 }

@@ -255,11 +255,8 @@ pub fn Plan.money_limit(self) -> Size { @room.left.size }
 
 // Whether too little is left of the need's own limit.
 pub fn Plan.lacks(self, need: Need) -> Bool {
-  if need.limit < @money_limit() {
-    @room.left[need.limit] < need.amount
-  } else {
-    @budget - @spent < need.amount
-  }
+  if need.limit == @money_limit() { return @budget - @spent < need.amount }
+  @room.left.get(need.limit) is some(left) and left < need.amount
 }
 
 // What one household needs of the supplies and the stock, to make the move.
@@ -366,7 +363,7 @@ pub fn Allotment.swap_benefit(self, harm: Harm, from: Size, to: Size) -> F64? {
 
 // Huge benefits can agree to nine digits and still differ. If a run of swaps could lose enough that
 // way to be worth buying back, a plan would never end.
-pub fn Allotment.keeps_benefit(self, from: Size, to: Size) -> Bool {
+fn Allotment.keeps_benefit(self, from: Size, to: Size) -> Bool {
   (@offers[from].benefit - @offers[to].benefit) * F64(@offers.size) < least_benefit
 }
 

@@ -59,17 +59,19 @@ spec fn stands_for(
 spec fn is_in_order(harm: Harm, waitlist: Waitlist, plan: Plan) -> Bool {
   waitlist.is_in_step(plan) and every request: Request {
     if waitlist.holds(request) {
-      has_true_value(harm, request.candidate, plan) and has_true_needs(request, plan)
+      has_true_value(harm, request.candidate, plan)
+        and has_true_needs(request.candidate, request.needs, plan)
     }
   }
 }
 
-spec fn has_true_needs(request: Request, plan: Plan) -> Bool {
-  move = request.candidate.move
-  homes = plan.allotments[move.allotment]
+spec fn has_true_needs(candidate: Candidate, needs: [Need], plan: Plan) -> Bool {
+  move = candidate.move
+  homes = plan.allotments.get(move.allotment) else return false
+  if move.to >= homes.offers.size or (move.from else 0) >= homes.offers.size { return false }
   (limits, from, to) = (plan.room.limits, homes.upgrade(move.from), homes.upgrade(move.to))
-  every need in request.needs {
-    (need.limit < limits.all.size or need.amount == request.candidate.cost)
+  every need in needs {
+    (need.limit != plan.money_limit() or need.amount == candidate.cost)
       and every at in 0..limits.all.size {
         if limits.feeds(at, need.limit) {
           need.amount == extra_load(limits, at, homes.home, from, to)
