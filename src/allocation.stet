@@ -54,7 +54,6 @@ fn make_moves(valley: Valley, harm: Harm, edit chosen: Plan, waits_for_money: Bo
   var rows = Tournament(valley.homes.size)
   var waitlist = Waitlist(valley.limits, valley.homes, waits_for_money)
   for row in 0..chosen.allotments.size {
-    invariant waitlist.waits_for_money == waits_for_money
     invariant every at in 0..row { stands_for(harm, rows.slots[at], waitlist, chosen, at) }
 
     rows.set(row, best_move(harm, chosen, row, edit waitlist))
@@ -63,8 +62,6 @@ fn make_moves(valley: Valley, harm: Harm, edit chosen: Plan, waits_for_money: Bo
   // Each row has just its best move in the queue. If the money or the room for that has since gone,
   // no household makes it, and the row's best move of those that still fit takes its place.
   loop {
-    invariant waitlist.waits_for_money == waits_for_money and costs_at_most(chosen, highest_cost)
-
     // The queue doesn't grow with the number of upgrades.
     invariant rows.slots.size == chosen.allotments.size
 

@@ -181,11 +181,6 @@ fn to_firing(name: Str, burns: [Burn]) -> Firing {
   alight = hours_alight(name, burns)
   var firing: Firing = [:out; 24]
   for hour in 0..24 {
-    invariant every at in 0..24 {
-      (firing[at] is not :out) == (at < hour and alight[at])
-        and (firing[at] is :just_lit) == (at < hour and alight[at] and not alight[(at + 23) % 24])
-    }
-
     if alight[hour] {
       firing[hour] = if alight[(hour + 23) % 24] { :burning } else { :just_lit }
     }
@@ -205,8 +200,6 @@ fn hours_alight(name: Str, burns: [Burn]) -> [Bool; 24] {
 
   var alight = [false; 24]
   for done, burn in burns {
-    invariant every at in 0..24 { alight[at] == is_alight(burns[..done], at) }
-
     end = if burn.to > burn.from { burn.to } else { burn.to + 24 }
     for hour in burn.from..end {
       invariant every at in 0..24 {

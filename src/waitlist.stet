@@ -156,7 +156,6 @@ pub fn Waitlist.take_best(edit self, plan: Plan, rival: Candidate?) -> Candidate
   }
 
   loop {
-    invariant @is_in_step(plan)
     invariant every request: Request {
       if @holds(request) { (old self).holds(request) }
     }

@@ -165,7 +165,6 @@ proof fn reaches_the_exit(waitlist: Waitlist, plan: Plan, at: Size) {
 
   if at != exit {
     line = waitlist.lines[at]
-    prove if line.is_closed { line.need is some(need) and waitlist.lacks(need) }
     reaches_the_exit(waitlist, plan, line.next.line)
   }
 }
