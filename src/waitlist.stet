@@ -6,8 +6,8 @@
 // lines merge early. A limit that's short closes its line, which holds back all that's behind it.
 //
 // Thousands of lines can stand at one limit, if their other needs differ, and reopening them all
-// would take too long as well. So only a line with a single need closes. The others are diverted
-// into that one, and each goes back to its own way when its leader has come through.
+// would take too long as well. So they don't close, but are diverted into the line that has just
+// that one need. Each goes back to its own way when its leader has come through.
 part proofs/waitlist
 
 import ./heating { Home }
@@ -229,11 +229,17 @@ fn Waitlist.line_for(edit self, needs: [Need]) -> Size {
     invariant at < @lines.size and @lines[at].needs == way[step]
 
     first = way[step][@first_need(way[step])]
-    detour = if way[step].size > 1 { @line_for([first]) } else { none }
+    detour = if @needs_detour(way[step]) { @line_for([first]) } else { none }
     at = @start_line(way[step], first, next: at, detour)
   }
 
   at
+}
+
+// Lines that only differ in their stock are few, so it's quicker just to close them.
+fn Waitlist.needs_detour(self, needs: [Need]) -> Bool {
+  stocks = needs.count(need => @limits.all.get(need.limit) is some(limit) and limit.hookup is none)
+  needs.size - stocks > 1
 }
 
 // Which need is passed first. The order of a home's hookups has no say in that.
