@@ -2,7 +2,7 @@ import ./heating { Home, Upgrade }
 import ./one_at_a_time
 import ./samples {
   homes_csv, hourly, random_limited_valley, random_swapping_valley, random_valley,
-  rounding_allowance, valley_json, with_upgrade,
+  rounding_allowance, supply, valley_json, with_supplies, with_upgrade,
 }
 import ./setup { BadInput }
 import ./simulation
@@ -217,6 +217,20 @@ test "what a swap saves pays for an upgrade that was passed over for want of mon
   homes = ["A,1,1,1,4,coal,always,5,power", "A,1,1,1,4,coal,always,5,", "A,1,1,1,4,coal,always,5,"]
   expect bought(homes, 3_500_000, json) == [[0, 0, 1], [0, 1], [1, 0]]
   expect bought(homes, 3_499_999, json) == [[0, 0, 1], [0, 1], [0, 0]]
+}
+
+test "a purchase that can be swapped at once is, before the rest of its row is bought for" {
+  // The two tie on value, so the pump is bought. The heater is 1 ₮ cheaper, and needs more kW.
+  pump = `"pump": { "heat_kw": 5, "smoke_g_per_hour": 0, "draws_kw": { "power": 2.5 }, "needs": [ "power" ] },`
+  json = with_upgrade(`"Pump": { "replaces": ["coal"], "stove": "pump", "cost": 2000000000001 }`)
+    .replace(`["coal"], "stove": "clean"`, `[], "stove": "clean"`)
+    .replace("3000000", "2000000000000")
+    .replace(`"stoves": {`, `"stoves": {` + pump)
+  expect bought(
+    ["A,1,1,4,16,coal,always,5,line"],
+    Int.max_value(),
+    with_supplies([supply("line", "10")], json),
+  ) == [[0, 2]]
 }
 
 test "benefits that only agree to nine digits don't send a household round and round" {
