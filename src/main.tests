@@ -679,7 +679,7 @@ test "a header spelled Promised is refused, so its contracts aren't lost" with s
     written = promised_homes_csv(cell.homes.map(row => row[..]))
     write_file("v/homes.csv", written.replace("promised", "Promised"))
     expect_all_commands_refuse(
-      `homes.csv: line 1: the header "Promised" in column 10 must be spelled "promised"`
+      `homes.csv: line 1: the header "Promised" in column 10 must be retyped as "promised"`
     )
   })
 }

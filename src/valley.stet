@@ -106,7 +106,7 @@ data MisspelledPromise { line: Int, column: Int, header: Text }
 
 MisspelledPromise is Shown {
   fn text(self) -> Text {
-    "line {@line}: the header \"{@header}\" in column {@column} must be spelled \"promised\""
+    "line {@line}: the header \"{@header}\" in column {@column} must be retyped as \"promised\""
   }
 }
 

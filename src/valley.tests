@@ -365,7 +365,7 @@ test "however a promise's header is written, it's read or refused, and others ar
   if meant.has(word) and trimmed != "promised" {
     expect refusal(homes, weather)
       == "homes.csv: line {blank_lines + 1}: the header \"{trimmed}\" in column {at + 1} must be "
-        + `spelled "promised"`
+        + `retyped as "promised"`
   } else {
     expect (parse(valley_json, homes, weather).homes[0].promised is not none) == meant.has(word)
   }
