@@ -12,9 +12,9 @@ None.
    the air, on the ground or blown out of the valley.
 5. An upgrade's benefit is the smoke that people stop breathing, counting everyone it would have
    reached, downwind too.
-6. Once the promises are paid for and no swap fits, money goes first to where it buys the most benefit, of the
-   changes that fit the money, the stock and every supply, as if one household at a time. Apart
-   from promises, none goes to a change that adds less than 0.001 of benefit for a household.
+6. Once the promises are paid for and no swap fits, money goes first to where it buys the most
+   benefit, of the changes that fit the money, the stock and every supply, as if one household at a
+   time. Apart from promises, none goes to a change that adds less than 0.001 for a household.
 7. A mistake in the input is refused, and we're told where it is. Nothing is guessed or skipped.
    Every line of homes or weather is counted, or we're told which line is wrong.
 8. A valley has at least one hour of weather, with no gaps, and every lid is below `top_m`.
@@ -50,7 +50,7 @@ None.
 - In a plan, a tie goes to the row that's first in homes.csv, and then to the upgrade that's first.
 - If households of one row tie for the same upgrade, one with no upgrade yet goes first, and then
   the one whose upgrade is first in valley.json.
-- A plan never makes a change that doesn't help, or takes an upgrade away, just to free room.
+- A plan never buys something that doesn't help, or takes an upgrade away, just to free room.
 - Promises are fitted to the supplies all together, so the kW that one frees can carry another,
   whatever their order in homes.csv. They may not count on kW that the rest of the plan frees.
 - A promise on a row with no households costs nothing and never stops a plan, but it still has to
@@ -84,4 +84,4 @@ None.
   cells a side, a cell is at least 50 m wide, and an upgrade costs at least 1 ₮.
 - A simulation with over 9 million tonnes of smoke is refused, since it can't be counted exactly.
 - CSV output starts with a byte-order mark only if it has non-ASCII text, and a name that a
-  spreadsheet would run as a formula gets a ' before it.
+  spreadsheet would run as a formula gets a ' before it. A row with a negative benefit is in quotes.

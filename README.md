@@ -86,8 +86,8 @@ clean stoves:
 
 An upgraded household adds its new stove's draw, less its original one's, to its supply and to all
 those above it, whatever its firing times. So what's used can be negative. A household is **waiting**
-for a limit that has no room for a dearer and more helpful upgrade that suits it, whatever the money
-and the other limits.
+for a limit that has no room for a first or dearer upgrade that suits it and adds a benefit of at
+least 0.001, whatever the money and the other limits.
 
 In the ranking, each row has all the stock and spare kW to itself. It tries its households once,
 highest benefit first, and counts those with no room as unfit.
@@ -147,7 +147,10 @@ a swap.
 A plan for 200,000 separate households, 3,200 cells and 120 days takes about 15 s and 80 MB. Small
 cells and strong winds need shorter steps, and take longer. A list of 24 upgrades can add 7 s and
 140 MB. With 500 supplies and stock that runs out, add up to 1 s and 80 MB. If they're all in one
-chain, that's 3 s, and with 24 upgrades that all have a stock, it's 7 s and 330 MB.
+chain, that's 3 s, and with 24 upgrades that all have a stock, it's 7 s and 330 MB. With 24 upgrades
+and 500 lines that all fill up, it's about 12 s and 1.2 GB. The order of a home's hookups doesn't
+matter. Swaps can double a plan's time and memory. Where they alternate with trades, even a large row
+goes one household at a time, at about 1.5 s for a million.
 
 ## What's proved, and what's tested
 The proofs cover every input. They start from the values that were read from the files, and stop
@@ -166,14 +169,19 @@ Proved of a plan:
 
 Proved of the rows that have no promise:
 - Every upgrade that suits a home and helps is considered, at its own price.
-- Each purchase is a step up: a household's first upgrade, or a dearer and more helpful one in its
-  place. Of all the steps up that fit the money, the stock and the supplies, it has the most extra
-  benefit per extra cost. A tie between rows goes to the first.
-- When several households of a row are bought for at once, that's proved for the first of them.
-- What's left over can't pay for any step up that fits. A better upgrade that costs the same or less
-  isn't a step up, so it may be left in stock.
+- Each change is a swap or a step up: a first upgrade, or a dearer one in its place, that adds at
+  least 0.001 for the household, to nine digits.
+- Nothing is bought while a swap fits. Of all the swaps that fit, the one that's made has the most
+  extra benefit, and then the greatest saving.
+- Of all the steps up that fit the money, the stock and the supplies, the one that's bought has the
+  most extra benefit per extra cost. A tie between rows goes to the first, for swaps too.
+- When several households of a row change at once, that order is proved for the first of them.
+- In the end no swap fits, and what's left over can't pay for any step up that fits. NOTES.md says
+  how rounding decides what's a swap.
 
 Proved of the smoke:
+- A firing that's accepted burns in just the hours that its times cover. It has a cold start just
+  when it was out the hour before, or if it's never out, at its lowest `from`.
 - What a simulation reports as given off is what the homes' stoves give off in the valley's hours,
   to the microgram. That holds before a plan and after it, unless the simulation is refused.
 - No smoke is made or lost. All that was given off is still in the air, on the ground or blown out.
@@ -194,15 +202,16 @@ Only tested:
 - That float noise isn't taken for a benefit, so nothing is spent on a change that removes no smoke.
 - That the rounding keeps values in order and treats equal ones as a tie, and that a tie within
   a row goes to the upgrade that's first in valley.json.
-- That buying for a row's households together gives the same plan as one at a time, and that the
+- That changing a row's households together gives the same plan as one at a time, and that the
   households waiting and the ranking's limits are right: against a plain model on random valleys.
+- That a plan stays quick with 70,000 swaps, or with two limited hookups in either order.
 - That a plan without limits or promises is as near the best possible as is said above, against an
   exact search.
 - That a promise is read as the upgrade of that name, at its usual cost, that promised households
   never count as waiting, and that `exposure` and `rank` take no notice of promises.
 - That good input is accepted and read rightly, including each home's cell, hookups and supplies.
-- That mistakes, such as a home outside the grid, are refused with their place, and that a simulation
-  is only refused for too much smoke.
+- That mistakes, such as a home outside the grid or a misspelled `promised`, are refused with their
+  place, and that a simulation is only refused for too much smoke.
 - That every line of homes.csv and weather.csv is counted, or a wrong one is named, and that a cell
   that spans lines is refused.
 - The ranking and the printed tables. Two tests check the printed plan for 200,000 households

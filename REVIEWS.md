@@ -1,5 +1,8 @@
 # Reviews
 
+These describe the program as it was. Since mended: the second review's bug 1 and question 1, and the
+first review's bug and questions 1, 3 and 4. README.md now gives the memory of bug 2.
+
 ## 2027-01-08, a second review, at 1c0e5db
 The code hasn't changed since the review below, so its bug and its questions are still open.
 
