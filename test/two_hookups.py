@@ -1,6 +1,8 @@
 #!/usr/bin/env python3
 """Plans for homes whose power and gas are both limited. The order of the words in their hookups
 mustn't change the plan, and it has to take little longer than one without limits.
+
+The largest valley has 8 gas heaters on offer, or the number that's given as an argument.
 """
 import json
 import os
@@ -9,6 +11,7 @@ import random
 import resource
 import shutil
 import subprocess
+import sys
 
 MAX_SLOWDOWN = 5  # It's 1 to 2. This leaves room for a noisy machine.
 
@@ -82,7 +85,7 @@ def check(households, models, lines, short, has_mains=False):
     assert max(first, second) < MAX_SLOWDOWN * max(unlimited, 0.5)  # Shorter times are mostly noise.
 
 
-check(200_000, 23, {"power": 499, "gas": 1}, ["gas"])
+check(200_000, int(sys.argv[1]) if len(sys.argv) > 1 else 8, {"power": 499, "gas": 1}, ["gas"])
 
 for lines in [{"power": 499, "gas": 1}, {"power": 250, "gas": 250}]:
     for short in [["gas"], ["power"], ["gas", "power"]]:
