@@ -1,11 +1,10 @@
 import ./heating { Home, Upgrade }
 import ./one_at_a_time
-import ./samples {
-  homes_csv, hourly, random_limited_valley, random_swapping_valley, random_valley,
-  rounding_allowance, supply, valley_json, with_supplies, with_upgrade,
-}
+import ./random_valleys { random_limited_valley, random_swapping_valley, random_valley }
+import ./samples { homes_csv, hourly, supply, valley_json, with_supplies, with_upgrade }
 import ./setup { BadInput }
 import ./simulation
+import ./tolerances { rounding_allowance }
 import ./valley
 
 const million = 1_000_000

@@ -1,7 +1,9 @@
-import ./samples { homes_csv, hourly, is_close, random_valley, rounding_allowance, valley_json }
+import ./heating { Stove }
+import ./random_valleys { random_valley }
+import ./samples { homes_csv, hourly, valley_json }
 import ./simulation
 import ./sources { Sources }
-import ./heating { Stove }
+import ./tolerances { is_close, rounding_allowance }
 import ./valley
 
 // What each home avoids by a heater with no smoke, per household.

@@ -1,6 +1,6 @@
 import ./allocation
 import ./one_at_a_time { exceeded, step_up }
-import ./samples { random_limited_valley }
+import ./random_valleys { random_limited_valley }
 import ./setup { BadInput }
 
 test "what's used and who's waiting match a count of each household" (seed: u32, budget: u8) {

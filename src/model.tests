@@ -2,7 +2,7 @@
 // keeps concentrations as floats, moves smoke through the faces between cells, and takes steps of
 // the same length as the simulation, so the two should differ only by rounding.
 import ./grid { Side }
-import ./samples { random_valley }
+import ./random_valleys { random_valley }
 import ./simulation { Exposure }
 import ./valley { Valley }
 import ./weather { Hour, Wind }

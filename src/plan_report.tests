@@ -1,7 +1,8 @@
 // The plan's rules are proved of a Plan. These check that the tables show that same plan.
 import ./allocation
 import ./harm { Harm }
-import ./samples { is_close, random_valley }
+import ./random_valleys { random_valley }
+import ./tolerances { is_close }
 
 fn Sheet.cell(self, row: [Cell], name: Str) -> Cell {
   row[@columns.find_where(each => each.name == name) else panic("there's no column {name}")]

@@ -1,8 +1,7 @@
 import random
 import ./one_at_a_time
-import ./samples {
-  homes_csv, hourly, random_limited_valley, supply, valley_json, with_supplies, with_upgrade,
-}
+import ./random_valleys { random_limited_valley }
+import ./samples { homes_csv, hourly, supply, valley_json, with_supplies, with_upgrade }
 import ./valley
 
 fn ranked(json: Str, homes: [Str], order: Order) -> List<Text> {

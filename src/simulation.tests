@@ -1,6 +1,7 @@
 // These compare the simulation with answers that can be worked out by hand. Ten coal stoves give
 // off 100,000 µg/s, and a cell has an area of 360,000 m².
-import ./samples { homes_csv, hourly, is_close, valley_json }
+import ./samples { homes_csv, hourly, valley_json }
+import ./tolerances { is_close }
 import ./valley
 
 const ten_stoves = "Ger,1,1,10,40,coal,always,5,"
