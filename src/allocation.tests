@@ -1,106 +1,121 @@
-import ./heating { Home, Upgrade }
+import ./heating { Grams, Home, Upgrade }
 import ./one_at_a_time
 import ./random_valleys { random_limited_valley, random_swapping_valley, random_valley }
-import ./samples { homes_csv, hourly, supply, valley_json, with_supplies, with_upgrade }
+import ./sample { Sample, SampleFire, SampleStove, SampleSupply, SampleUpgrade, three_cells }
 import ./setup { BadInput }
 import ./simulation
 import ./tolerances { rounding_allowance }
-import ./valley
 
 const million = 1_000_000
 
 // For each row, the households that get each of its offers.
-fn bought(homes: [Str], budget: Money, json: Str = valley_json) -> List<List<Int>> {
-  given = valley.parse(json, homes_csv(homes), hourly(["100,270,1,,"]))
+fn bought(sample: Sample, budget: Money) -> List<List<Int>> {
+  given = sample.parse()
   allocate(given, Harm.of(given), budget).allotments
     .map(each => { each.offers.map(offer => Int(offer.households)) })
 }
 
-const three_gers: [Str] = ["A,1,1,3,12,coal,always,5,power"]
+fn three_gers(residents: Int = 12) -> Sample {
+  three_cells(["A,1,1,3,{residents},coal,always,5,power"])
+}
+
+// A clean stove saves three quarters of what a heater does, and here it costs three quarters too.
+fn priced_by_benefit(unit: Int, residents: Int = 12) -> Sample {
+  var sample = three_gers(residents)
+  sample.upgrades["Clean stove"].cost = 3 * unit
+  sample.upgrades["Heater"].cost = 4 * unit
+  sample
+}
 
 test "money that's short of a whole household is left over" {
-  expect bought(three_gers, each(0, million - 1)) == [[0, 0]]
-  expect bought(three_gers, each(2 * million, 3 * million - 1)) == [[2, 0]]
+  expect bought(three_gers(), each(0, million - 1)) == [[0, 0]]
+  expect bought(three_gers(), each(2 * million, 3 * million - 1)) == [[2, 0]]
 }
 
 test "a larger budget trades cheap upgrades for better ones" {
-  expect bought(three_gers, 3 * million) == [[3, 0]]
-  expect bought(three_gers, 5 * million) == [[2, 1]]
-  expect bought(three_gers, each(9 * million, Int.max_value())) == [[0, 3]]
+  expect bought(three_gers(), 3 * million) == [[3, 0]]
+  expect bought(three_gers(), 5 * million) == [[2, 1]]
+  expect bought(three_gers(), each(9 * million, Int.max_value())) == [[0, 3]]
 }
 
 test "prices in proportion to benefits don't strand any money" (extra: u16) {
-  price = 1 + Int(extra)
-  json = valley_json.replace("1000000", "{3 * price}").replace("3000000", "{4 * price}")
-  expect bought(three_gers, 12 * price, json) == [[0, 3]]
+  unit = 1 + Int(extra)
+  expect bought(priced_by_benefit(unit), 12 * unit) == [[0, 3]]
 }
 
 test "a better upgrade upwind comes before a cheap one downwind" {
-  homes = [
+  sample = three_cells([
     "Up,1,1,1,0,coal,always,5,power", "Flats,2,1,9,900,electric,always,5,",
     "Down,3,1,5,5,coal,always,5,",
-  ]
-  expect bought(homes, 3 * million) == [[0, 1], [], [0]]
-  expect bought(homes, 2 * million) == [[1, 0], [], [1]]
+  ])
+  expect bought(sample, 3 * million) == [[0, 1], [], [0]]
+  expect bought(sample, 2 * million) == [[1, 0], [], [1]]
 }
 
 test "a trade competes on its extra benefit per extra cost" {
   // The homes share a cell, so benefits are in proportion to grams an hour. After the first home's
   // clean stove, a heater would save it 9 more for 2 million. That's less than the 27 for 3 million
   // of a boiler for the second home, though the heater's whole 36 for 3 million is more.
-  json = with_upgrade(`"Boiler": { "replaces": ["wood"], "stove": "clean", "cost": 3000000 }`)
-    .replace(
-      `"stoves": {`,
-      `"stoves": { "wood": { "heat_kw": 8, "smoke_g_per_hour": 36, "needs": [] },`,
-    )
-  homes = ["A,1,1,1,4,coal,always,5,power", "A,1,1,1,4,wood,always,5,"]
-  expect bought(homes, 4 * million, json) == [[1, 0], [1]]
+  var sample = three_cells(["A,1,1,1,4,coal,always,5,power", "A,1,1,1,4,wood,always,5,"])
+  sample.stoves["wood"] = SampleStove { smoke_g_per_hour: 36 }
+  sample.list_first("Boiler", SampleUpgrade {
+    replaces: ["wood"],
+    stove: "clean",
+    cost: 3 * million,
+  })
+
+  expect bought(sample, 4 * million) == [[1, 0], [1]]
 
   // For 7 million, the boiler is worse than the trade, but still better than no upgrade.
-  dearer = json.replace(`"clean", "cost": 3000000`, `"clean", "cost": 7000000`)
-  expect bought(homes, 8 * million, dearer) == [[0, 1], [0]]
-  expect bought(homes, 10 * million, dearer) == [[0, 1], [1]]
+  sample.upgrades["Boiler"].cost = 7 * million
+  expect bought(sample, 8 * million) == [[0, 1], [0]]
+  expect bought(sample, 10 * million) == [[0, 1], [1]]
 }
 
 test "money isn't spent on a dearer upgrade that helps no more" {
-  json = with_upgrade(`"Deluxe": { "replaces": ["coal"], "stove": "electric", "cost": 4000000 }`)
-  expect bought(three_gers, Int.max_value(), json) == [[0, 0, 3]]
+  var sample = three_gers()
+  sample.list_first("Deluxe", SampleUpgrade { stove: "electric", cost: 4 * million })
+  expect bought(sample, Int.max_value()) == [[0, 0, 3]]
 }
 
 // One home, in a steady wind that clears the valley between fires, so every gram does the same
-// harm. Its fire is lit at 6:00.
-fn bought_in_steady_wind(json: Str, fire_hours: Int, residents: Int) -> List<Text> {
-  given = valley.parse(
-    json.replace(`"from": 0, "to": 24`, "\"from\": 6, \"to\": {6 + fire_hours}"),
-    homes_csv(["A,1,1,1,{residents},coal,always,5,power"]),
-    hourly(List.filled(24, "100,270,1,,")),
-  )
+// harm. Its fire is lit at 6:00, and the two upgrades give it these stoves.
+fn bought_in_steady_wind(
+  clean: SampleStove,
+  heater: SampleStove,
+  fire_hours: Int,
+  residents: Int,
+) -> List<Text> {
+  var sample =
+    three_cells(["A,1,1,1,{residents},coal,always,5,power"], List.filled(24, "100,270,1,,"))
+  sample.firings["always"] = [SampleFire { from: 6, to: 6 + fire_hours }]
+  sample.stoves["clean"] = clean
+  sample.stoves["electric"] = heater
 
+  given = sample.parse()
   allocate(given, Harm.of(given), 100 * million).allotments[0].offers
     .filter(offer => offer.households > 0)
     .map(offer => offer.upgrade.name)
 }
 
-// Gives the two new stoves this much smoke in each hour, and when they're lit, in grams.
-fn with_smoke(clean: (Int, Int), heater: (Int, Int)) -> Text {
-  valley_json
-    .replace(`0, "needs": ["power"]`, "{heater.0}, \"lighting_smoke_g\": {heater.1}, \"needs\": []")
-    .replace(
-      `8, "smoke_g_per_hour": 9, "lighting_smoke_g": 0`,
-      "8, \"smoke_g_per_hour\": {clean.0}, \"lighting_smoke_g\": {clean.1}",
-    )
+fn stove_with(hourly_g: Int, lighting_g: Int) -> SampleStove {
+  SampleStove { smoke_g_per_hour: Grams(hourly_g), lighting_smoke_g: Grams(lighting_g) }
 }
 
 test "money isn't spent on a stove whose cold start undoes all that it saves" {
   // In four hours, coal gives off 4 × 36 g, and so does this: 4 × 29 g + 28 g.
-  json = with_smoke((29, 28), (36, 0))
-  for residents in 1..=40 { expect bought_in_steady_wind(json, 4, residents) == [] }
+  clean = stove_with(hourly_g: 29, lighting_g: 28)
+  heater = stove_with(hourly_g: 36, lighting_g: 0)
+  for residents in 1..=40 {
+    expect bought_in_steady_wind(clean, heater, fire_hours: 4, residents) == []
+  }
 }
 
 test "money isn't spent on a trade whose cold start undoes all that it saves" {
-  json = with_smoke((9, 0), (2, 28))
+  clean = stove_with(hourly_g: 9, lighting_g: 0)
+  heater = stove_with(hourly_g: 2, lighting_g: 28)
   for residents in 1..=40 {
-    expect bought_in_steady_wind(json, 4, residents) == ["Clean stove"]
+    expect bought_in_steady_wind(clean, heater, fire_hours: 4, residents) == ["Clean stove"]
   }
 }
 
@@ -116,10 +131,8 @@ test "where each gram does the same harm, money is spent just if it saves enough
   coal = 36 * fire_hours
   clean = coal + each(-1, 0, 1)
   heater = clean + each(-1, 0, 1)
-  json = with_smoke(
-    (clean_hourly, clean - clean_hourly * fire_hours),
-    (heater_hourly, heater - heater_hourly * fire_hours),
-  )
+  clean_stove = stove_with(clean_hourly, lighting_g: clean - clean_hourly * fire_hours)
+  heater_stove = stove_with(heater_hourly, lighting_g: heater - heater_hourly * fire_hours)
 
   // A gram gives each resident 0.000193 µg/m³, so it takes six to make 0.001.
   residents = 1 + Int(others)
@@ -133,7 +146,7 @@ test "where each gram does the same harm, money is spent just if it saves enough
     []
   }
 
-  expect bought_in_steady_wind(json, fire_hours, residents) == expected
+  expect bought_in_steady_wind(clean_stove, heater_stove, fire_hours, residents) == expected
 }
 
 test "a first upgrade or a trade is bought if it adds exactly 0.001, and not if it adds less" {
@@ -142,59 +155,56 @@ test "a first upgrade or a trade is bought if it adds exactly 0.001, and not if 
   (stove, short_by) = (each("coal", "clean"), each(0, 1))
   for residents in 1..=200 {
     if 112_320 % residents != 0 { continue }
-    grams = "0.{(112_320 / residents - short_by).zero_pad(6)}"
-    given = valley.parse(
-      valley_json.replace(`"smoke_g_per_hour": 9`, `"smoke_g_per_hour": ` + grams),
-      homes_csv(["A,1,1,1,{residents},{stove},always,5,power"]),
-      hourly(["169,270,0,,"]),
-    )
+    var sample = three_cells(["A,1,1,1,{residents},{stove},always,5,power"], ["169,270,0,,"])
+    sample.stoves["clean"].smoke_g_per_hour = Grams.units(112_320 / residents - short_by)
 
+    given = sample.parse()
     heaters = allocate(given, Harm.of(given), 9 * million).allotments[0].offers.last()?.households
     expect heaters == 1 - short_by
   }
 }
 
 test "a tie goes to the row that's listed first" {
-  homes = ["B,1,1,2,4,coal,always,5,", "A,1,1,2,4,coal,always,5,"]
-  expect bought(homes, 3 * million) == [[2], [1]]
+  sample = three_cells(["B,1,1,2,4,coal,always,5,", "A,1,1,2,4,coal,always,5,"])
+  expect bought(sample, 3 * million) == [[2], [1]]
 }
 
 test "a tie within a row goes to the upgrade that's listed first" {
-  json = with_upgrade(`"Twin": { "replaces": ["coal"], "stove": "clean", "cost": 1000000 }`)
-  expect bought(three_gers, 3 * million, json) == [[3, 0, 0]]
+  var sample = three_gers()
+  sample.list_first("Twin", SampleUpgrade { stove: "clean", cost: million })
+  expect bought(sample, 3 * million) == [[3, 0, 0]]
 }
 
 test "upgrades with prices in proportion to their benefits tie" {
-  for price in 1..=30 {
-    json = valley_json.replace("1000000", "{3 * price}").replace("3000000", "{4 * price}")
+  for unit in 1..=30 {
     for residents in 3..=14 {
-      expect bought(["A,1,1,3,{residents},coal,always,5,power"], 9 * price, json) == [[3, 0]]
+      expect bought(priced_by_benefit(unit, residents), 9 * unit) == [[3, 0]]
     }
   }
 }
 
 test "the row decides a tie before the upgrade does" {
   // The clean stove is the first row's second offer, and the second row's first.
-  json = with_upgrade(`"Dear": { "replaces": ["coal"], "stove": "electric", "cost": 9000000 }`)
-  homes = ["A,1,1,1,4,coal,always,5,power", "A,1,1,1,4,coal,always,5,"]
-  expect bought(homes, million, json) == [[0, 1, 0], [0]]
+  var sample = three_cells(["A,1,1,1,4,coal,always,5,power", "A,1,1,1,4,coal,always,5,"])
+  sample.list_first("Dear", SampleUpgrade { stove: "electric", cost: 9 * million })
+  expect bought(sample, million) == [[0, 1, 0], [0]]
 }
 
 // Two neighbors burn coal and wood, and there's money for a clean stove each and one trade of that
 // for a heater. The trade is the same for both. The smoke is in grams an hour. So many live
 // there that even a microgram is worth a trade.
-fn bought_for_neighbors(wood_smoke: Str, clean_smoke: Str, residents: Int) -> List<List<Int>> {
-  wood = "\"wood\": \{ \"heat_kw\": 8, \"smoke_g_per_hour\": {wood_smoke}, \"needs\": [] },"
-  json = valley_json
-    .replace(`"smoke_g_per_hour": 9`, `"smoke_g_per_hour": ` + clean_smoke)
-    .replace(`"stoves": {`, `"stoves": { ` + wood)
-    .replace(`["coal"`, `["wood", "coal"`)
-  homes = ["A,3,1,1,{residents},coal,always,5,power"[..], "A,3,1,1,300000,wood,always,5,power"]
-  bought(homes, 4 * million, json)
+fn bought_for_neighbors(wood_smoke: Grams, clean_smoke: Grams, residents: Int) -> List<List<Int>> {
+  var sample =
+    three_cells(["A,3,1,1,{residents},coal,always,5,power", "A,3,1,1,300000,wood,always,5,power"])
+  sample.stoves["wood"] = SampleStove { smoke_g_per_hour: wood_smoke }
+  sample.stoves["clean"].smoke_g_per_hour = clean_smoke
+  for _, edit upgrade in sample.upgrades { upgrade.replaces.push("wood") }
+  bought(sample, 4 * million)
 }
 
 test "a tie between two small trades goes to the row that's listed first" {
-  expect bought_for_neighbors("15", "0.0001", 68_640) == [[0, 1], [1, 0]]
+  expect bought_for_neighbors(wood_smoke: 15, clean_smoke: 0.0001, residents: 68_640)
+    == [[0, 1], [1, 0]]
 }
 
 test "a trade is worth the same, whatever stove the home began with" (
@@ -202,62 +212,48 @@ test "a trade is worth the same, whatever stove the home began with" (
   clean_micrograms: u8,
   residents: u16,
 ) {
-  (wood, clean) = ("{1 + Int(wood_grams)}", "0.{(1 + Int(clean_micrograms)).zero_pad(6)}")
+  (wood, clean) = (Grams(1 + Int(wood_grams)), Grams.units(1 + Int(clean_micrograms)))
   expect bought_for_neighbors(wood, clean, residents) == [[0, 1], [1, 0]]
 }
 
 test "what a swap saves pays for an upgrade that was passed over for want of money" {
   // The last row can't afford an imported stove. Then the first trades up for 100,000 ₮, and the
   // clean stove that it gives back saves the second 400,000 ₮.
-  json = with_upgrade(`"Imported": { "replaces": ["coal"], "stove": "clean", "cost": 1400000 }`)
-    .replace("1000000", `1000000, "stock": 1`)
-    .replace("3000000", "1100000")
-    .replace(`"smoke_g_per_hour": 0`, `"smoke_g_per_hour": 8`)
-  homes = ["A,1,1,1,4,coal,always,5,power", "A,1,1,1,4,coal,always,5,", "A,1,1,1,4,coal,always,5,"]
-  expect bought(homes, 3_500_000, json) == [[0, 0, 1], [0, 1], [1, 0]]
-  expect bought(homes, 3_499_999, json) == [[0, 0, 1], [0, 1], [0, 0]]
+  var sample = three_cells([
+    "A,1,1,1,4,coal,always,5,power", "A,1,1,1,4,coal,always,5,", "A,1,1,1,4,coal,always,5,",
+  ])
+  sample.list_first("Imported", SampleUpgrade { stove: "clean", cost: 1_400_000 })
+  sample.upgrades["Clean stove"].stock = 1
+  sample.upgrades["Heater"].cost = 1_100_000
+  sample.stoves["electric"].smoke_g_per_hour = 8
+  expect bought(sample, 3_500_000) == [[0, 0, 1], [0, 1], [1, 0]]
+  expect bought(sample, 3_499_999) == [[0, 0, 1], [0, 1], [0, 0]]
 }
 
 test "a purchase that can be swapped at once is, before the rest of its row is bought for" {
   // The two tie on value, so the pump is bought. The heater is 1 ₮ cheaper, and needs more kW.
-  pump = `"pump": { "heat_kw": 5, "smoke_g_per_hour": 0, "draws_kw": { "power": 2.5 }, "needs": [ "power" ] },`
-  json = with_upgrade(`"Pump": { "replaces": ["coal"], "stove": "pump", "cost": 2000000000001 }`)
-    .replace(`["coal"], "stove": "clean"`, `[], "stove": "clean"`)
-    .replace("3000000", "2000000000000")
-    .replace(`"stoves": {`, `"stoves": {` + pump)
-  expect bought(
-    ["A,1,1,4,16,coal,always,5,line"],
-    Int.max_value(),
-    with_supplies([supply("line", "10")], json),
-  ) == [[0, 2]]
+  var sample = three_cells(["A,1,1,4,16,coal,always,5,line"])
+  sample.supplies["line"] = SampleSupply { spare_kw: 10 }
+  sample.stoves["pump"] = SampleStove {}.drawing("power", kw: 2.5)
+  sample.list_first("Pump", SampleUpgrade { stove: "pump", cost: 2_000_000_000_001 })
+  sample.upgrades["Heater"].cost = 2_000_000_000_000
+  sample.upgrades["Clean stove"].replaces = []
+  expect bought(sample, Int.max_value()) == [[0, 2]]
 }
 
 test "benefits that only agree to nine digits don't send a household round and round" {
   // B is as good as A, and 1 µg an hour better than C. That's in the tenth digit of what a change
   // from B to C saves and adds, but with so many residents, it's worth a trade from C to A.
-  var stoves = "", upgrades = List<Text>()
-  for (name, hourly_g, lighting_g, cost) in [
-    ("A", "37000", 0, 3),
-    ("B", "0", 50_000, 2),
-    ("C", "37000.000001", 0, 1),
-  ] {
-    stoves += "\"{name}\": \{ \"heat_kw\": 8, \"smoke_g_per_hour\": {hourly_g}, "
-      + "\"lighting_smoke_g\": {lighting_g}, \"needs\": [] },"
-    upgrades.push(
-      "\"{name}\": \{ \"replaces\": [\"coal\"], \"stove\": \"{name}\", \"cost\": {cost} }"
-    )
+  var sample = three_cells(["A,1,1,1,10000000,coal,always,5,"], ["100,270,0,,", "100,270,0,,"])
+  sample.stoves["coal"].smoke_g_per_hour = 100_000
+  sample.stoves["A"] = SampleStove { smoke_g_per_hour: 37_000 }
+  sample.stoves["B"] = SampleStove { lighting_smoke_g: 50_000 }
+  sample.stoves["C"] = SampleStove { smoke_g_per_hour: 37_000.000_001 }
+  for (name, cost) in [("C", 1), ("B", 2), ("A", 3)] {
+    sample.list_first(name, SampleUpgrade { stove: name, cost })
   }
 
-  given = valley.parse(
-    with_upgrade(upgrades.join(", "))
-      .replace("36", "100000")
-      .replace(`"stoves": {`, `"stoves": {` + stoves),
-    homes_csv(["A,1,1,1,10000000,coal,always,5,"]),
-    hourly(["100,270,0,,", "100,270,0,,"]),
-  )
-
-  offers = allocate(given, Harm.of(given), 9).allotments[0].offers
-  expect offers.map(offer => offer.households) == [0, 1, 0, 0]
+  expect bought(sample, 9) == [[0, 1, 0, 0]]
 }
 
 // The rules, from the brief's words.
@@ -377,7 +373,7 @@ test "what's left over can't buy any household something better" (
   }
 }
 
-test "carrying out a plan avoids the exposure that it promised" (
+test "carrying out a plan avoids as much exposure as its benefits add up to" (
   seed: u32,
   prices: [SmallPrice; 3],
   budget: u8,
@@ -385,10 +381,10 @@ test "carrying out a plan avoids the exposure that it promised" (
   given = priced_valley(seed, prices)
   chosen = allocate(given, Harm.of(given), budget)
   offers = chosen.allotments.flat_map(each => each.offers)
-  promised = offers.map(offer => F64(offer.households) * offer.benefit).sum()
+  benefit = offers.map(offer => F64(offer.households) * offer.benefit).sum()
   before = simulation.today(given).whole_valley.mean
   after = simulation.after(given, chosen).whole_valley.mean
-  expect (before - after).is_near(promised, 1e-4 * before + rounding_allowance(given))
+  expect (before - after).is_near(benefit, 1e-4 * before + rounding_allowance(given))
 }
 
 fn expect_same_as_model(given: Valley, budget: Money) {
@@ -412,7 +408,7 @@ test "within limits, a plan is as if it went one household at a time" (seed: u32
   expect_same_as_model(random_limited_valley(seed), budget)
 }
 
-test "that holds for a thousand fixed valleys, wherever the money runs out" {
+test "a thousand fixed valleys with limits get the model's plan, wherever the money runs out" {
   set_time_limit(120s)
   for seed in 0..1000 {
     expect_same_as_model(random_limited_valley(u32(seed)), 5 + seed % 70)
@@ -426,7 +422,7 @@ test "swaps are made as the model makes them, and what they free is used" (seed:
   expect_same_as_model(random_swapping_valley(seed, unit), budget * unit)
 }
 
-test "that holds for a thousand fixed valleys, where the money often runs out between swaps" {
+test "a thousand fixed valleys get the model's swaps, though the money often runs out between them" {
   set_time_limit(120s)
   unit = each(1, 1_000_000_000_000)
   for seed in 0..1000 {
@@ -441,7 +437,7 @@ test "with promises, a plan is the model's, and is refused just if the model has
   expect_same_as_model(random_limited_valley(seed, has_promises: true), budget)
 }
 
-test "that holds for a thousand fixed valleys, with many promises kept and many refused" {
+test "a thousand fixed valleys with promises get the model's plan or its refusal, many of each" {
   set_time_limit(120s)
   var kept = 0, refused = 0
   for seed in 0..1000 {

@@ -1,20 +1,19 @@
 import ./heating { Stove }
 import ./random_valleys { random_valley }
-import ./samples { homes_csv, hourly, valley_json }
+import ./sample { three_cells }
 import ./simulation
 import ./sources { Sources }
 import ./tolerances { is_close, rounding_allowance }
-import ./valley
 
 // What each home avoids by a heater with no smoke, per household.
-fn avoided_by_heaters(homes: [Str], weather: [Text]) -> List<F64> {
-  given = valley.parse(valley_json, homes_csv(homes), hourly(weather))
+fn avoided_by_heaters(homes: [Text], weather: [Text]) -> List<F64> {
+  given = three_cells(homes, weather).parse()
   harm = Harm.of(given)
   given.homes.map(home => harm.avoided(home, given.upgrades[1].stove))
 }
 
 test "the same stove matters more upwind of people than downwind" {
-  homes = [
+  homes: List<Text> = [
     "West,1,1,1,0,coal,always,5,",
     "Flats,2,1,1,1000,electric,always,5,",
     "East,3,1,1,0,coal,always,5,",
@@ -28,7 +27,7 @@ test "the same stove matters more upwind of people than downwind" {
 
 test "twice the people downwind is twice the benefit" {
   benefits = [300, 600].map(people => {
-    homes = ["West,1,1,1,0,coal,always,5,", "Flats,3,1,1,{people},electric,always,5,"[..]]
+    homes: List<Text> = ["West,1,1,1,0,coal,always,5,", "Flats,3,1,1,{people},electric,always,5,"]
     avoided_by_heaters(homes, List.filled(4, "100,270,1,,"))[0]
   })
 
@@ -37,15 +36,17 @@ test "twice the people downwind is twice the benefit" {
 
 test "smoke that travels above the lid counts for the people it comes down on" {
   // The lower air never moves, so the only way east is through the upper air.
-  homes = ["West,1,1,1,0,coal,always,5,", "Flats,3,1,1,100,electric,always,5,"]
+  homes: List<Text> = ["West,1,1,1,0,coal,always,5,", "Flats,3,1,1,100,electric,always,5,"]
   expect avoided_by_heaters(homes, ["400,0,0,0,0", "50,0,0,270,0.3", "400,0,0,0,0"])[0] > 0.0
   expect avoided_by_heaters(homes, ["400,0,0,0,0", "50,0,0,270,0.3", "50,0,0,0,0"])[0] == 0.0
 }
 
 test "a wind that blows straight at a wall takes no smoke to the people along it" {
-  json = valley_json.replace(`"cell_m": 600`, `"cell_m": 50, "walls": ["north"]`)
-  homes = ["Sheds,2,1,1,0,coal,always,5,", "Flats,1,1,1,100,electric,always,5,"]
-  given = valley.parse(json, homes_csv(homes), hourly(["100,180,5,0,0"]))
+  homes: List<Text> = ["Sheds,2,1,1,0,coal,always,5,", "Flats,1,1,1,100,electric,always,5,"]
+  var sample = three_cells(homes, ["100,180,5,0,0"])
+  sample.grid.cell_m = 50
+  sample.grid.walls = [:north]
+  given = sample.parse()
   expect Harm.of(given).avoided(given.homes[0], given.upgrades[0].stove) == 0.0
 }
 
@@ -115,8 +116,9 @@ test "a trade gains the new upgrade's benefit, less that of the one given up" (s
 }
 
 test "trades match benefits where harm differs by hour and cell, and a cold start adds smoke" {
-  json = valley_json.replace(`"lighting_smoke_g": 0`, `"lighting_smoke_g": 40`)
-  homes = ["West,1,1,2,8,coal,night,5,power", "East,3,1,3,15,coal,always,5,power"]
+  homes: List<Text> = ["West,1,1,2,8,coal,night,5,power", "East,3,1,3,15,coal,always,5,power"]
   weather = List.filled_by(24, at => "{50 + 30 * at},270,0.2,,")
-  expect_trades_match(valley.parse(json, homes_csv(homes), hourly(weather)))
+  var sample = three_cells(homes, weather)
+  sample.stoves["clean"].lighting_smoke_g = 40
+  expect_trades_match(sample.parse())
 }

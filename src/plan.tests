@@ -1,17 +1,13 @@
-import ./samples { homes_csv, hourly, valley_json }
-import ./valley
+import ./sample { Sample, three_cells }
 
-fn valley_of(homes: [Str], json: Str = valley_json) -> Valley {
-  valley.parse(json, homes_csv(homes), hourly(["100,270,1,,"]))
-}
-
-fn offered(given: Valley) -> List<Text> {
+fn offered(sample: Sample) -> List<Text> {
+  given = sample.parse()
   plan = Plan.of_promises(given, Harm.of(given), 0)
   plan.allotments.map(each => each.offers.map(offer => offer.upgrade.name).join(", "))
 }
 
 test "a home is only offered what can heat it" {
-  given = valley_of([
+  sample = three_cells([
     "A,1,1,1,4,coal,always,5,gas power",
     "A,1,1,1,4,coal,always,5.001,power",
     "A,1,1,1,4,coal,always,5,gas",
@@ -19,19 +15,20 @@ test "a home is only offered what can heat it" {
     "A,1,1,1,4,clean,always,5,power",
   ])
 
-  expect offered(given) == ["Clean stove, Heater", "Clean stove", "Clean stove", "", "Heater"]
+  expect offered(sample) == ["Clean stove, Heater", "Clean stove", "Clean stove", "", "Heater"]
 }
 
 test "an upgrade that helps nobody isn't offered" {
-  expect offered(valley_of(["A,1,1,1,4,coal,always,5,", "Sheds,2,1,1,0,coal,always,5,"]))
+  expect offered(three_cells(["A,1,1,1,4,coal,always,5,", "Sheds,2,1,1,0,coal,always,5,"]))
     == ["Clean stove", ""]
 
-  smokier = valley_json.replace(`"lighting_smoke_g": 0`, `"lighting_smoke_g": 28`)
-  expect offered(valley_of(["A,1,1,1,4,coal,always,5,power"], smokier)) == ["Heater"]
+  var smokier = three_cells(["A,1,1,1,4,coal,always,5,power"])
+  smokier.stoves["clean"].lighting_smoke_g = 28
+  expect offered(smokier) == ["Heater"]
 }
 
 test "a move stops at the last household, or the last one that there's money for" {
-  given = valley_of(["A,1,1,3,12,coal,always,5,power"])
+  given = three_cells(["A,1,1,3,12,coal,always,5,power"]).parse()
   var plan = Plan.of_promises(given, Harm.of(given), 6_999_999)
   expect plan.make(Move { allotment: 0, from: none, to: 0 }) == 3
   expect plan.make(Move { allotment: 0, from: none, to: 1 }) == 0

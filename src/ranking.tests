@@ -1,32 +1,31 @@
 import random
 import ./one_at_a_time
 import ./random_valleys { random_limited_valley }
-import ./samples { homes_csv, hourly, supply, valley_json, with_supplies, with_upgrade }
-import ./valley
+import ./sample { Sample, SampleStove, SampleSupply, SampleUpgrade, three_cells }
 
-fn ranked(json: Str, homes: [Str], order: Order) -> List<Text> {
-  given = valley.parse(json, homes_csv(homes), hourly(["100,270,1,,"]))
+fn ranked(sample: Sample, order: Order) -> List<Text> {
+  given = sample.parse()
   rank(given, Harm.of(given), order).map(entry => {
     name = "{given.districts[entry.district]} {given.upgrades[entry.upgrade].name}"
     "{name} {entry.households}/{entry.unfit}"
   })
 }
 
-const big_and_small: [Str] = [
+const big_and_small: List<Text> = [
   "Big,1,1,100,400,coal,always,5,power", "Small,1,1,2,8,coal,always,5,power",
 ]
 
 test "upgrades are ranked by benefit, or by benefit per cost" {
-  expect ranked(valley_json, big_and_small, :benefit)
+  expect ranked(three_cells(big_and_small), :benefit)
     == ["Big Heater 100/0", "Big Clean stove 100/0", "Small Heater 2/0", "Small Clean stove 2/0"]
 
-  apart = ["Big,1,1,100,0,coal,always,5,power", "Small,2,1,2,8,coal,always,5,power"]
-  expect ranked(valley_json, apart, :value)
+  apart: List<Text> = ["Big,1,1,100,0,coal,always,5,power", "Small,2,1,2,8,coal,always,5,power"]
+  expect ranked(three_cells(apart), :value)
     == ["Small Clean stove 2/0", "Big Clean stove 100/0", "Small Heater 2/0", "Big Heater 100/0"]
 }
 
 test "homes that an upgrade couldn't heat are counted apart" {
-  mixed = [
+  mixed: List<Text> = [
     "A,1,1,1,4,coal,always,5,power",
     "A,1,1,20,80,coal,always,5.001,power",
     "A,1,1,300,1200,coal,always,5,gas",
@@ -34,44 +33,43 @@ test "homes that an upgrade couldn't heat are counted apart" {
     "B,1,1,7,28,clean,always,5,",
   ]
 
-  expect ranked(valley_json, mixed, each(Order.all))
+  expect ranked(three_cells(mixed), each(Order.all))
     == ["A Clean stove 321/0", "A Heater 1/320", "B Heater 0/7"]
 }
 
 test "an upgrade that makes more smoke comes last" {
-  json = valley_json.replace(`"smoke_g_per_hour": 9`, `"smoke_g_per_hour": 90`)
-  expect ranked(json, big_and_small, :benefit)[2..]
-    == ["Small Clean stove 2/0", "Big Clean stove 100/0"]
+  var sample = three_cells(big_and_small)
+  sample.stoves["clean"].smoke_g_per_hour = 90
+  expect ranked(sample, :benefit)[2..] == ["Small Clean stove 2/0", "Big Clean stove 100/0"]
 }
 
 test "upgrades that no home can take come after even those that make things worse" {
-  json = valley_json.replace(`"smoke_g_per_hour": 9`, `"smoke_g_per_hour": 90`)
-  expect ranked(json, ["A,1,1,2,8,coal,always,5,"], each(Order.all))
-    == ["A Clean stove 2/0", "A Heater 0/2"]
+  var sample = three_cells(["A,1,1,2,8,coal,always,5,"])
+  sample.stoves["clean"].smoke_g_per_hour = 90
+  expect ranked(sample, each(Order.all)) == ["A Clean stove 2/0", "A Heater 0/2"]
 }
 
 test "a tie goes to the district that's listed first, and then to the upgrade that is" {
-  json = with_upgrade(`"Twin": { "replaces": ["coal"], "stove": "clean", "cost": 1000000 }`)
-  homes = ["B,1,1,2,8,coal,always,5,", "A,1,1,2,8,coal,always,5,"]
-  expect ranked(json, homes, each(Order.all)) == [
+  var sample = three_cells(["B,1,1,2,8,coal,always,5,", "A,1,1,2,8,coal,always,5,"])
+  sample.list_first("Twin", SampleUpgrade { stove: "clean", cost: 1_000_000 })
+  expect ranked(sample, each(Order.all)) == [
     "B Twin 2/0", "B Clean stove 2/0", "A Twin 2/0", "A Clean stove 2/0", "B Heater 0/2",
     "A Heater 0/2",
   ]
 }
 
 test "like homes tie on benefit per cost, however many of them there are" {
-  json = valley_json.replace("1000000", each("1000000", "1200000", "7"))
-  homes = List.filled_by(30, at => "D{at},1,1,{at + 1},70,coal,always,5,")
-  expect ranked(json, homes.map(row => row[..]), :value)[..30]
-    == List.filled_by(30, at => "D{at} Clean stove {at + 1}/0")
+  var sample = three_cells(List.filled_by(30, at => "D{at},1,1,{at + 1},70,coal,always,5,"))
+  sample.upgrades["Clean stove"].cost = each(1_000_000, 1_200_000, 7)
+  expect ranked(sample, :value)[..30] == List.filled_by(30, at => "D{at} Clean stove {at + 1}/0")
 }
 
 // The clean stove's cost, as CSV gives it, for a district with one large row and many of one home.
 fn printed_cost(price: Int, large_row: Int, small_rows: Size) -> Text {
-  homes = ["A,1,1,{large_row},0,coal,always,5,"[..]]
-    + List.filled(small_rows, "A,1,1,1,4,coal,always,5,"[..])
-  json = valley_json.replace("1000000", "{price}")
-  given = valley.parse(json, homes_csv(homes), hourly(["100,270,1,,"]))
+  var sample = three_cells(["A,1,1,{large_row},0,coal,always,5,"])
+  sample.homes.grow_by(small_rows, "A,1,1,1,4,coal,always,5,")
+  sample.upgrades["Clean stove"].cost = price
+  given = sample.parse()
   to_sheet(given, Harm.of(given), :benefit).to_csv().lines()[1].split(',').list()[5]
 }
 
@@ -90,13 +88,15 @@ test "a cost is exactly the households times the price" (seed: u32) {
 
 test "each household is tried once, and a tie goes to the row that's listed first" {
   // A heater adds 5 kW in place of coal, and frees 5 kW in place of this, which is as smoky.
-  hybrid = `"hybrid": { "heat_kw": 8, "smoke_g_per_hour": 36, "needs": ["power"], "draws_kw": { "power": 10 } },`
-  json = with_supplies([supply("line", "0")])
-    .replace(`"stoves": {`, `"stoves": { ` + hybrid)
-    .replace(`["coal", "clean"]`, `["coal", "hybrid"]`)
-  homes = ["A,1,1,3,9,coal,always,5,line", "A,1,1,2,9,hybrid,always,5,line"]
-  expect ranked(json, homes, :value) == ["A Clean stove 3/0", "A Heater 2/3"]
-  expect ranked(json, homes.reversed(), :value) == ["A Clean stove 3/0", "A Heater 4/1"]
+  hybrid = SampleStove { smoke_g_per_hour: 36 }.drawing("power", kw: 10)
+  var sample = three_cells(["A,1,1,3,9,coal,always,5,line", "A,1,1,2,9,hybrid,always,5,line"])
+  sample.supplies["line"] = SampleSupply { spare_kw: 0 }
+  sample.stoves["hybrid"] = hybrid
+  sample.upgrades["Heater"].replaces = ["coal", "hybrid"]
+  expect ranked(sample, :value) == ["A Clean stove 3/0", "A Heater 2/3"]
+
+  sample.homes.reverse()
+  expect ranked(sample, :value) == ["A Clean stove 3/0", "A Heater 4/1"]
 }
 
 test "within limits, a row is as if its households were tried one at a time" (seed: u32) {

@@ -1,19 +1,13 @@
 // These compare the simulation with answers that can be worked out by hand. Ten coal stoves give
 // off 100,000 µg/s, and a cell has an area of 360,000 m².
-import ./samples { homes_csv, hourly, valley_json }
+import ./sample { three_cells }
 import ./tolerances { is_close }
-import ./valley
 
 const ten_stoves = "Ger,1,1,10,40,coal,always,5,"
 
-fn simulate_valley(json: Str, homes: [Str], weather: [Text]) -> Outcome {
-  given = valley.parse(json, homes_csv(homes), hourly(weather))
-  today(given)
-}
-
 test "in steady wind, the smoke downwind is the source divided by the air that passes" {
-  homes = ["Ger,2,1,10,10,coal,always,5,", "East,3,1,1,100,electric,always,5,"]
-  outcome = simulate_valley(valley_json, homes, List.filled(6, "100,270,2,,"))
+  homes: List<Text> = ["Ger,2,1,10,10,coal,always,5,", "East,3,1,1,100,electric,always,5,"]
+  outcome = today(three_cells(homes, List.filled(6, "100,270,2,,")).parse())
   expect is_close(outcome.hours[5], 110.0 * 100_000.0 / (2.0 * 600.0 * 100.0))
   expect is_close(outcome.districts[1].worst_hour, 100.0 * 100_000.0 / (2.0 * 600.0 * 100.0))
   expect outcome.cells[0] == 0.0
@@ -21,7 +15,7 @@ test "in steady wind, the smoke downwind is the source divided by the air that p
 
 test "in still air smoke builds up, and twice as fast under a lid that's half as high" {
   (lid_m, per_hour) = each((100, 10.0), (50, 20.0))
-  outcome = simulate_valley(valley_json, [ten_stoves], List.filled(3, "{lid_m},0,0,,"))
+  outcome = today(three_cells([ten_stoves], List.filled(3, "{lid_m},0,0,,")).parse())
   expect is_close(outcome.hours[2] - outcome.hours[1], 40.0 * per_hour)
   expect is_close(outcome.whole_valley.mean, outcome.hours[1])
   expect is_close(outcome.districts[0].mean, 40.0 * outcome.cells[0])
@@ -31,7 +25,7 @@ test "in still air smoke builds up, and twice as fast under a lid that's half as
 test "a rising lid thins the smoke, and a falling one leaves it as thick" {
   // The fire is out from 2:00 to 5:00.
   weather: List<Text> = ["100,0,0,,", "100,0,0,,", "100,0,0,,", "400,0,0,,", "50,0,0,,"]
-  outcome = simulate_valley(valley_json, ["Ger,1,1,10,10,coal,night,5,"], weather)
+  outcome = today(three_cells(["Ger,1,1,10,10,coal,night,5,"], weather).parse())
   expect is_close(outcome.hours[2], 10.0 * 20.0)
   expect is_close(outcome.hours[3], 10.0 * 5.0)
   expect is_close(outcome.hours[4], 10.0 * 5.0)
@@ -39,27 +33,26 @@ test "a rising lid thins the smoke, and a falling one leaves it as thick" {
 }
 
 test "settling balances the stoves in the end" {
-  json = valley_json.replace(`"settling_m_s": 0`, `"settling_m_s": 0.01`)
-  outcome = simulate_valley(json, [ten_stoves], List.filled(48, "50,0,0,,"))
+  var sample = three_cells([ten_stoves], List.filled(48, "50,0,0,,"))
+  sample.air.settling_m_s = 0.01
+  outcome = today(sample.parse())
   expect is_close(outcome.hours[47], 40.0 * 100_000.0 / (0.01 * 360_000.0))
 }
 
 test "a leaky lid evens out the layers" {
-  json = valley_json.replace(`"lid_leak_m_s": 0`, `"lid_leak_m_s": 0.1`)
-  outcome = simulate_valley(json, ["Ger,1,1,10,10,coal,night,5,"], List.filled(21, "100,0,0,,"))
+  var sample = three_cells(["Ger,1,1,10,10,coal,night,5,"], List.filled(21, "100,0,0,,"))
+  sample.air.lid_leak_m_s = 0.1
+  outcome = today(sample.parse())
   expect is_close(outcome.hours[20], 10.0 * 3.0 * 360_000_000.0 / (360_000.0 * 1000.0))
 }
 
 test "eddies spread a puff with a variance of 2Kt" {
-  json = valley_json
-    .replace(`"columns": 3`, `"columns": 41, "walls": ["north", "south"]`)
-    .replace(`"mixing_m2_s": 0`, `"mixing_m2_s": 50`)
   variances = [2, 5].map(hours => {
-    air = simulate_valley(
-      json,
-      ["Ger,21,1,10,10,coal,night,5,"],
-      List.filled(hours, "100,0,0,,"),
-    ).air
+    var sample = three_cells(["Ger,21,1,10,10,coal,night,5,"], List.filled(hours, "100,0,0,,"))
+    sample.grid.columns = 41
+    sample.grid.walls = [:north, :south]
+    sample.air.mixing_m2_s = 50.0
+    air = today(sample.parse()).air
     moments = List.filled_by(41, cell => F64(air.lower[cell]) * F64((cell - 20) * 600).powi(2))
     moments.sum() / F64(air.emitted)
   })
@@ -68,15 +61,22 @@ test "eddies spread a puff with a variance of 2Kt" {
 }
 
 test "every microgram is given off, even if the steps don't divide it" {
-  json = valley_json.replace("36", "0.000101")
-  outcome = simulate_valley(json, [ten_stoves], ["100,270,3.3,,", "70,90,7,,"])
+  var sample = three_cells([ten_stoves], ["100,270,3.3,,", "70,90,7,,"])
+  sample.stoves["coal"].smoke_g_per_hour = 0.000_101
+  outcome = today(sample.parse())
   expect outcome.air.emitted == 2 * 10 * 101
 }
 
-test "more smoke than can be counted is refused" {
-  json = valley_json.replace("36", "100000")
+// Each row gives off a million tonnes an hour.
+fn simulate_crowds(rows: Size, hours: Size) -> Outcome {
   crowd = "Ger,1,1,10000000,10000000,coal,always,5,"
-  expect simulate_valley(json, [crowd], List.filled(9, "100,270,1,,")).air.emitted == 9 * 10.pow(18)
-  expect simulate_valley(json, [crowd], List.filled(10, "100,270,1,,")) fails TooMuchSmoke {}
-  expect simulate_valley(json, List.filled(10, crowd), ["100,270,1,,"]) fails TooMuchSmoke {}
+  var sample = three_cells(List.filled(rows, crowd), List.filled(hours, "100,270,1,,"))
+  sample.stoves["coal"].smoke_g_per_hour = 100_000
+  today(sample.parse())
+}
+
+test "more smoke than can be counted is refused" {
+  expect simulate_crowds(rows: 1, hours: 9).air.emitted == 9 * 10.pow(18)
+  expect simulate_crowds(rows: 1, hours: 10) fails TooMuchSmoke {}
+  expect simulate_crowds(rows: 10, hours: 1) fails TooMuchSmoke {}
 }

@@ -1,18 +1,17 @@
 import ./harm { Harm }
-import ./samples { homes_csv, hourly, supply, valley_json, with_supplies }
-import ./valley
+import ./sample { SampleSupply, three_cells }
 
 fn worth(value: Int) -> Candidate {
   Candidate { move: Move { allotment: 0, from: none, to: 0 }, cost: 1, value }
 }
 
 test "the best move that fits comes first, and the others wait until there's room" {
-  given = valley.parse(
-    with_supplies([supply("east", "5", "sub"), supply("west", "9", "sub"), supply("sub", "8")])
-      .replace("1000000", "9000000"),
-    homes_csv(["A,1,1,4,4,coal,always,5,east"]),
-    hourly(["100,270,1,,"]),
-  )
+  var sample = three_cells(["A,1,1,4,4,coal,always,5,east"])
+  sample.supplies["east"] = SampleSupply { spare_kw: 5, fed_by: "sub" }
+  sample.supplies["west"] = SampleSupply { spare_kw: 9, fed_by: "sub" }
+  sample.supplies["sub"] = SampleSupply { spare_kw: 8 }
+  sample.upgrades["Clean stove"].cost = 9_000_000
+  given = sample.parse()
 
   // A heater fills `east`, and leaves 3 kW of `sub`.
   (east, west, sub) = (0, 1, 2)
@@ -39,8 +38,7 @@ test "the best move that fits comes first, and the others wait until there's roo
 }
 
 test "a move can wait for money" {
-  given =
-    valley.parse(valley_json, homes_csv(["A,1,1,4,4,coal,always,5,"]), hourly(["100,270,1,,"]))
+  given = three_cells(["A,1,1,4,4,coal,always,5,"]).parse()
   poor = Plan.of_promises(given, Harm.of(given), 999_999)
   rich = Plan.of_promises(given, Harm.of(given), 1_000_000)
   limit = poor.money_limit()
