@@ -1,10 +1,8 @@
 import random
 import ./grid { Side }
-import ./samples {
-  homes_csv, hourly, promised_homes_csv, supply, valley_json, weather_csv, with_supplies,
-  with_walls,
-}
+import ./sample { SampleSupply, homes_csv, three_cells, weather_csv }
 
+const valley_json = three_cells().valley_json()
 const good_home = "Ger,1,1,10,40,coal,always,5,power"
 const good_hour = "2027-01-07,23,100,270,1,,"
 
@@ -22,7 +20,7 @@ fn hour_refusal(row: Str) -> Text {
 }
 
 test "homes are read as a spreadsheet saves them" {
-  rows = [
+  rows: List<Text> = [
     "Чингэлтэй,3,1,10,40,coal,night,4.5,gas power\r",
     ",,,,,,,,\r",
     good_home,
@@ -46,7 +44,12 @@ test "a blank row is ignored wherever it is, however many cells it has" {
 }
 
 test "a row of blank cells in quotes is ignored, but a blank line inside a cell is refused" {
-  rows = [`""," ","","","","","","",""`, "\"A\n , \nB\",1,1,10,40,coal,always,5,", " ", good_home]
+  rows: List<Text> = [
+    `""," ","","","","","","",""`,
+    "\"A\n , \nB\",1,1,10,40,coal,always,5,",
+    " ",
+    good_home,
+  ]
   (homes, weather) = (homes_csv(rows), weather_csv([good_hour]))
   expect refusal(homes, weather).starts_with("homes.csv: line 3: a cell must stay on one line")
 
@@ -56,7 +59,7 @@ test "a row of blank cells in quotes is ignored, but a blank line inside a cell 
 }
 
 test "a note of over a megabyte is accepted" {
-  homes = homes_csv([good_home + "," + "a".repeat(1 << 20)]).replace("hookups", "hookups,notes")
+  homes = homes_csv([good_home + "," + "a".repeat(1 << 20)], ["notes"])
   expect refusal(homes, weather_csv([good_hour])) == "accepted"
 }
 
@@ -72,7 +75,7 @@ test "spaces around a quoted cell are ignored" {
 test "a short row of blank cells in quotes is ignored" { expect home_refusal(`""`) == "accepted" }
 
 test "two extra columns may have the same name" {
-  homes = homes_csv([good_home + ",a,b"]).replace("hookups", "hookups,note,note")
+  homes = homes_csv([good_home + ",a,b"], ["note", "note"])
   expect refusal(homes, weather_csv([good_hour])) == "accepted"
 }
 
@@ -144,7 +147,8 @@ test "whatever the notes, every line is counted, or the first wrong one is named
 ) {
   (file, ending) = (each("homes.csv", "weather.csv"), each("\n", "\r\n"))
   used = notes[..each(1..=6)]
-  var homes = homes_csv(List.filled(5, good_home)), weather = hourly(List.filled(5, "100,270,1,,"))
+  sample = three_cells(List.filled(5, good_home), List.filled(5, "100,270,1,,"))
+  var homes = sample.homes_csv(), weather = sample.weather_csv()
   edit noted = if file == "homes.csv" { homes } else { weather }
   noted = with_notes(noted, used, is_first, ending)
 
@@ -222,9 +226,9 @@ test "a row with any one needed cell left blank is refused, and not skipped or f
 }
 
 test "extra columns are ignored, but one that's repeated or misspelled is refused" {
-  (homes, weather) = (homes_csv([good_home + ",coal"]), weather_csv([good_hour]))
-  expect refusal(homes.replace("hookups", "hookups,notes"), weather) == "accepted"
-  expect refusal(homes.replace("hookups", "hookups,stove"), weather)
+  (home, weather) = (good_home + ",coal", weather_csv([good_hour]))
+  expect refusal(homes_csv([home], ["notes"]), weather) == "accepted"
+  expect refusal(homes_csv([home], ["stove"]), weather)
     == "homes.csv: two columns have the same name, on line 1"
   expect refusal(homes_csv([good_home]), weather.replace("upper_wind", "high_wind"))
     .starts_with("weather.csv: upper_wind_from_deg: there's no column with this name")
@@ -263,16 +267,18 @@ test "bad weather is refused, with its line" {
 
 test "a slanting lower wind is refused just if the walls would leave none of it" {
   walls = Side.all.filter(_ => each(false, true))
-  (json, homes) = (with_walls(valley_json, walls), homes_csv([good_home]))
   calm = "100,45,0,270,5"
-  weather = hourly([calm, "100,{each(45, 200)},{each("0.001", "100")},0,0"])
-  expect parse(json, homes, hourly([calm])) succeeds
+  var sample = three_cells([good_home], [calm])
+  sample.grid.walls = walls
+  expect sample.parse() succeeds
 
-  open = parse(valley_json, homes, weather)
+  sample.weather.push("100,{each(45, 200)},{each("0.001", "100")},0,0")
+  open = three_cells(sample.homes, sample.weather).parse()
   if open.hours[1].flow(Grid { ..open.grid, walls }, open.atmosphere).lower.sum() > 0 {
-    expect parse(json, homes, weather) succeeds
+    expect sample.parse() succeeds
   } else {
-    expect refusal(homes, weather, json).starts_with("weather.csv: line 3: the walls")
+    expect refusal(sample.homes_csv(), sample.weather_csv(), sample.valley_json())
+      .starts_with("weather.csv: line 3: the walls")
   }
 }
 
@@ -284,7 +290,10 @@ test "a file with no rows, or a missing column, is refused" {
 }
 
 fn two_lines() -> Text {
-  with_supplies([supply("sub", "9"), supply("east", "5", "sub")])
+  var sample = three_cells()
+  sample.supplies["sub"] = SampleSupply { spare_kw: 9 }
+  sample.supplies["east"] = SampleSupply { spare_kw: 5, fed_by: "sub" }
+  sample.valley_json()
 }
 
 test "a home's supply gives it that hookup" {
@@ -306,9 +315,13 @@ test "a bare hookup that has supplies is refused, and so is a second or unknown 
 }
 
 test "a promise names an upgrade, and a blank cell or no column is no promise" {
-  rows = ["{good_home}, Heater ", "{good_home},{each("", " ", `""`)}", "{good_home},Clean stove"]
+  rows: List<Text> = [
+    "{good_home}, Heater ",
+    "{good_home},{each("", " ", `""`)}",
+    "{good_home},Clean stove",
+  ]
   weather = weather_csv([good_hour])
-  valley = parse(valley_json, promised_homes_csv([rows[0], rows[1], rows[2]]), weather)
+  valley = parse(valley_json, homes_csv(rows, ["promised"]), weather)
   expect valley.homes.map(home => home.promised?.cost else 0) == [3_000_000, 0, 1_000_000]
   expect parse(valley_json, homes_csv([good_home]), weather).homes[0].promised is none
 }
@@ -321,12 +334,12 @@ test "a promise of an unknown upgrade, or of one for another stove, is refused w
     ("clean", "Clean stove", `the promised "Clean stove" doesn't replace "clean"`),
   )
 
-  homes = promised_homes_csv(["Ger,1,1,{each(0, 10)},0,{stove},always,5,power,{promised}"])
+  homes = homes_csv(["Ger,1,1,{each(0, 10)},0,{stove},always,5,power,{promised}"], ["promised"])
   expect refusal(homes, weather_csv([good_hour])) == "homes.csv: line 2: {reason}"
 }
 
 test "a second promised column is refused, even if it's blank" {
-  homes = homes_csv([good_home + ",,"]).replace("hookups", "hookups,promised, promised")
+  homes = homes_csv([good_home + ",,"], ["promised", " promised"])
   expect refusal(homes, weather_csv([good_hour]))
     == "homes.csv: two columns have the same name, on line 1"
 }
@@ -360,7 +373,7 @@ test "however a promise's header is written, it's read or refused, and others ar
   }
 
   // In weather.csv, it's always just an extra column.
-  weather = with_notes(weather_csv([good_hour]), [:words], false, "\n").replace("as above", header)
+  weather = weather_csv([good_hour + ","], [header])
   trimmed = unicode.trim(header)
   if meant.has(word) and trimmed != "promised" {
     expect refusal(homes, weather)
@@ -372,7 +385,6 @@ test "however a promise's header is written, it's read or refused, and others ar
 }
 
 test "a misspelled header is refused even beside the right one, or if it's repeated" {
-  headers = each("hookups,Promised,promised", "hookups,Promised,Promised")
-  homes = homes_csv([good_home + ",,"]).replace("hookups", headers)
+  homes = homes_csv([good_home + ",,"], ["Promised", each("promised", "Promised")])
   expect refusal(homes, weather_csv([good_hour])).contains(`"Promised" in column 10`)
 }
