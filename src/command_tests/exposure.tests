@@ -46,6 +46,34 @@ test "exposure by hour and by cell" with scenarios {
   })
 }
 
+test "a rising lid thins the smoke hour by hour, and a falling one doesn't thicken it"
+    with scenarios {
+  var sample = one_cell(["West,1,1,10,40,coal,early,4,"])
+  sample.weather = [200, 100, 550, 50].map(lid_m => "{lid_m},270,0,,")
+  with_valley(sample, () => {
+    expect printed("exposure v --by hour --csv").lines()[1..] == [
+      "2027-01-01 00:00,200,1.300000",
+      "2027-01-01 01:00,100,2.400000",
+      "2027-01-01 02:00,550,0.654545",
+      "2027-01-01 03:00,50,0.654545",
+    ]
+  })
+}
+
+test "smoke reaches the cell downwind, and not the one upwind" with scenarios {
+  var sample = three_cells([
+    "West,1,1,5,20,electric,always,4,power",
+    "Gers,2,1,10,40,coal,always,4,",
+    "Flats,3,1,100,300,electric,always,4,power",
+  ])
+
+  sample.stoves["coal"].smoke_g_per_hour = 48
+  with_valley(sample, () => {
+    expect printed("exposure v --by cell --csv").lines()[1..]
+      == ["1,1,20,0.000000", "2,1,40,2.037082", "3,1,300,1.667345"]
+  })
+}
+
 test "a valley with nobody in it has no averages" with scenarios {
   with_valley(three_cells(["Sheds,1,1,2,0,coal,always,5,"]), () => {
     expect printed("exposure v --csv").lines()[1] == "Sheds,0,,,"

@@ -32,6 +32,24 @@ test "a plan can be listed by its limits" with scenarios {
   })
 }
 
+test "a heater with two hookups uses both, and a household can wait for both" with scenarios {
+  var sample =
+    one_cell(["West,1,1,3,50,coal,early,4,west main", "East,1,1,3,50,coal,late,4,main east"])
+  sample.supplies["west"] = SampleSupply { spare_kw: 0.5 }
+  sample.supplies["east"] = SampleSupply { spare_kw: 5 }
+  sample.supplies["main"] = SampleSupply { hookup: "gas", spare_kw: 30 }
+  sample.stoves["boiler"] = SampleStove {}.drawing("power", kw: 0.2).drawing("gas", kw: 9)
+  sample.upgrades.clear()
+  sample.upgrades["Gas boiler"] = SampleUpgrade { stove: "boiler", cost: 5_000_000 }
+  with_valley(sample, () => {
+    expect printed("plan v --budget 100000000 --by limit --csv").lines()[1..] == [
+      "west,kW,0.500000,0.400000,0.100000,1",
+      "east,kW,5.000000,0.200000,4.800000,0",
+      "main,kW,30.000000,27.000000,3.000000,3",
+    ]
+  })
+}
+
 test "the limits are listed even if nothing was bought" with scenarios {
   with_valley(pumps_on_two_lines(), () => {
     expect printed("plan v --budget 9 --by limit").lines()[2..9] == [

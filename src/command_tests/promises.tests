@@ -170,6 +170,19 @@ test "a promise that adds smoke is kept, and listed with its true benefit" with 
   })
 }
 
+test "in CSV, only the row with a negative benefit is in quotes" with scenarios {
+  var sample =
+    with_promises(["East,1,1,2,50,coal,late,4,,Big stove", "West,1,1,3,50,coal,early,4,power,"])
+  sample.stoves["big"] = SampleStove { smoke_g_per_hour: 96 }
+  sample.upgrades["Big stove"] = SampleUpgrade { stove: "big", cost: 2_000_000 }
+  with_valley(sample, () => {
+    expect printed("plan v --budget 6000000 --csv").lines()[1..] == [
+      "West,Clean stove,2,2000000,55.500000,27.750000",
+      `"East","Big stove","2","4000000","-26.000000","-6.500000"`,
+    ]
+  })
+}
+
 test "a promise to a row with no households doesn't stop a plan" with scenarios {
   sample = with_promises(["West,1,1,3,50,coal,early,4,,", "East,1,1,0,0,coal,late,9,,Heater"])
   with_valley(sample, () => {
@@ -248,6 +261,20 @@ test "there's no plan if the promises together overload a supply, or run out of 
   sample.supplies["west"] = SampleSupply { spare_kw: 10, fed_by: "line" }
   sample.supplies["east"] = SampleSupply { spare_kw: 10, fed_by: "line" }
   expect_no_plan(sample, 100_000_000, "the promised upgrades {reason}")
+}
+
+test "a promise can't count on kW that the rest of the plan would free" with scenarios {
+  var sample = with_promises([
+    "West,1,1,1,50,coal,early,4,feeder,Heater", "East,1,1,3,50,hybrid,late,4,feeder,",
+  ])
+  sample.supplies["feeder"] = SampleSupply { spare_kw: 0 }
+  sample.stoves["hybrid"] = SampleStove { smoke_g_per_hour: 24 }.drawing("power", kw: 3)
+  sample.upgrades["Clean stove"].replaces.push("hybrid")
+  expect_no_plan(
+    sample,
+    100_000_000,
+    `the promised upgrades add 5.000 kW to "feeder", but it has 0.000 kW spare`,
+  )
 }
 
 test "a promise that isn't the name of an upgrade is refused" with scenarios {

@@ -1,7 +1,7 @@
 // What `rank` prints.
 import server/scenarios
 import ../main { gers_and_flats, printed, with_valley }
-import ../sample { SampleSupply, one_cell, three_cells }
+import ../sample { SampleStove, SampleSupply, SampleUpgrade, one_cell, three_cells }
 
 test "upgrades are ranked" with scenarios {
   with_valley(gers_and_flats(), () => {
@@ -30,6 +30,23 @@ test "upgrades are ranked" with scenarios {
 test "an upgrade that no home can take has no benefit per cost" with scenarios {
   with_valley(three_cells(["Gers,1,1,2,9,clean,always,5,"]), () => {
     expect printed("rank v --csv").lines()[1..] == ["1,Gers,Heater,0,2,0.000000,0.000000,"]
+  })
+}
+
+test "a harmful upgrade's row is in quotes, and comes before one that no home can take"
+    with scenarios {
+  var sample = one_cell(["West,1,1,2,100,coal,early,4,power"])
+  sample.stoves["big"] = SampleStove { smoke_g_per_hour: 96 }
+  sample.stoves["boiler"] = SampleStove {}.drawing("gas", kw: 9)
+  sample.list_first("Gas boiler", SampleUpgrade { stove: "boiler", cost: 5_000_000 })
+  sample.list_first("Big stove", SampleUpgrade { stove: "big", cost: 2_000_000 })
+  with_valley(sample, () => {
+    expect printed("rank v --by benefit-per-cost --csv").lines()[1..] == [
+      "1,West,Clean stove,2,0,2.000000,55.500000,27.750000",
+      "2,West,Heater,2,0,6.000000,74.000000,12.333333",
+      `"3","West","Big stove","2","0","4.000000","-74.000000","-18.500000"`,
+      "4,West,Gas boiler,0,2,0.000000,0.000000,",
+    ]
   })
 }
 

@@ -50,3 +50,23 @@ test "a swap may just save money, and a promised household never makes one" with
     ]
   })
 }
+
+test "what a swap saves buys an upgrade for a home that had none" with scenarios {
+  var sample = with_one_clean_stove([
+    "West,1,1,1,40,coal,early,4,power",
+    "East,1,1,1,30,coal,early,4,",
+    "South,1,1,1,30,coal,early,4,",
+  ])
+
+  sample.stoves["fan"] = SampleStove { smoke_g_per_hour: 9 }.drawing("power", kw: 0.1)
+  sample.upgrades["Imported stove"] = SampleUpgrade { stove: "clean", cost: 1_400_000 }
+  sample.upgrades["Fan stove"] = SampleUpgrade { stove: "fan", cost: 1_200_000 }
+  sample.upgrades.retain((name, _) => name != "Heater")
+  with_valley(sample, () => {
+    expect printed("plan v --budget 3600000 --by home --csv").lines()[1..] == [
+      "West,2,1,1,coal,Fan stove,1,1200000,30.062500,25.052083",
+      "East,3,1,1,coal,Clean stove,1,1000000,27.750000,27.750000",
+      "South,4,1,1,coal,Imported stove,1,1400000,27.750000,19.821429",
+    ]
+  })
+}
