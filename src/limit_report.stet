@@ -14,7 +14,7 @@ pub fn to_sheet(harm: Harm, plan: Plan) -> Sheet {
       column("Left", "left"),
       column("Households waiting", "households_waiting"),
     ],
-    bare_columns: 4,
+    quoting: :leading_words,  // What's used of a supply can be negative, and is never in quotes.
   }
 
   waiting = households_waiting(harm, plan)

@@ -7,9 +7,17 @@ pub type Cell = words(Text) | whole(Int) | thousandths(i128) | measure(F64) | bl
 // `title` is for the terminal, and `name` is for CSV.
 pub data Column { title: Text, name: Text }
 
-// In CSV, a negative number puts its whole row in quotes, unless it's in the last `bare_columns`.
-// Those are written as they are, so they may only hold numbers.
-pub data Sheet { columns: List<Column>, rows: List<List<Cell>> = [], bare_columns: Size = 0 }
+pub data Sheet { columns: List<Column>, rows: List<List<Cell>> = [], quoting: Quoting = :whole_row }
+
+// Which of a row's cells may be put in quotes, in CSV.
+//
+// Names come from the input, so they go through a writer that stops a spreadsheet from running them
+// as formulas. A formula can start with a minus sign, and if any cell starts like one, that writer
+// quotes the whole row. So a negative number does that too, unless it's kept from the writer.
+// Spreadsheets read both forms alike, but a script may rely on the one that each table has.
+pub type Quoting =
+  | whole_row      // as in "East","Big stove","-26.000000"
+  | leading_words  // as in east,kW,-2.000000
 
 pub fn column(title: Str, name: Str) -> Column { Column { title, name } }
 
@@ -28,19 +36,30 @@ pub fn Sheet.to_text(self, totals: [Cell] = []) -> Text {
 
 pub fn Sheet.to_csv(self) -> Text {
   var writer = csv.Writer.for_people(',', line_ending: :lf)
-  writer.write_row(@columns.map(each => each.name))
-  var text = writer.take_text()
+  var text = csv_line(edit writer, @columns.map(each => each.name))
   for row in @rows {
-    cells = row.map(cell => cell.for_csv())
-    writer.write_row(cells[..cells.size - @bare_columns])
-    text.add(writer.take_text().trim_suffix("\n"))
-    for number in cells.last_items(@bare_columns) { text.add(",{number}") }
-    text.add("\n")
+    text.add(match @quoting {
+      :whole_row => csv_line(edit writer, row.map(cell => cell.for_csv()))
+      :leading_words => csv_line_with_bare_numbers(edit writer, row)
+    })
   }
 
   // Excel needs this mark to show Cyrillic names. Other programs may trip on it, so it's only
   // there when it's needed.
   if text.is_ascii() { text } else { "\u{feff}{text}" }
+}
+
+fn csv_line(edit writer: csv.Writer, cells: [Text]) -> Text {
+  writer.write_row(cells)
+  writer.take_text()
+}
+
+fn csv_line_with_bare_numbers(edit writer: csv.Writer, row: [Cell]) -> Text {
+  word_count = (row.find_last_where(cell => cell is :words(_)) else panic("a row has a name")) + 1
+  cells = row.map(cell => cell.for_csv())
+  var line: Text = csv_line(edit writer, cells[..word_count]).trim_suffix("\n")
+  for number in cells[word_count..] { line.add(",{number}") }
+  line + "\n"
 }
 
 pub fn Cell.for_terminal(self) -> Text {
@@ -98,11 +117,11 @@ test "names can't break the table or run in a spreadsheet" {
   expect sheet.to_csv() == "\u{feff}district,people\n\"'=Зүүн,\n\",\"1200\"\n\"B\",\"-2.000000\"\n"
 }
 
-test "a bare column's number is never quoted, and a name beside it is still made safe" {
+test "if only leading words are quoted, numbers stay bare, and a name is still made safe" {
   sheet = Sheet {
     columns: [column("Limit", "limit"), column("Used", "used")],
     rows: [[:words("A"), :whole(-2)], [:words("=B,\n"), :whole(-2)]],
-    bare_columns: 1,
+    quoting: :leading_words,
   }
 
   expect sheet.to_csv() == "limit,used\nA,-2\n\"'=B,\n\",-2\n"
