@@ -1,6 +1,9 @@
+import csv
 import random
+import unicode
 import ./grid { Side }
 import ./sample { SampleSupply, homes_csv, three_cells, weather_csv }
+import ./weather { Wind }
 
 const valley_json = three_cells().valley_json()
 const good_home = "Ger,1,1,10,40,coal,always,5,power"
