@@ -98,7 +98,8 @@ fn to_hookups_and_supplies(listed: Str, given: Setup) -> (List<Text>, List<Size>
   for word in listed.words() {
     if given.supplies.get(word) is some(supply) {
       if supplies.has(supply) { continue }
-      hookup = given.hookups[given.limits.all[supply].hookup else panic("a supply has a hookup")]
+      :supply(at) = given.limits.all[supply].kind else panic("a supply isn't a stock")
+      hookup = given.hookups[at]
       if hookups.has(hookup) {
         fail BadRow { reason: "\"{word}\" is a second supply of \"{hookup}\"" }
       }

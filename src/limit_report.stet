@@ -22,7 +22,7 @@ pub fn to_sheet(harm: Harm, plan: Plan) -> Sheet {
     left = plan.room.left[at]
     sheet.rows.push([
       :words(limit.name),
-      :words(if limit.hookup is none { "units" } else { "kW" }),
+      :words(if limit.kind is :stock { "units" } else { "kW" }),
       amount_of(limit, limit.available),
       amount_of(limit, limit.available - left),
       amount_of(limit, left),
@@ -34,7 +34,7 @@ pub fn to_sheet(harm: Harm, plan: Plan) -> Sheet {
 }
 
 fn amount_of(limit: Limit, amount: i128) -> Cell {
-  if limit.hookup is none { :whole(Int(amount)) } else { :thousandths(amount) }
+  if limit.kind is :stock { :whole(Int(amount)) } else { :thousandths(amount) }
 }
 
 // For each limit, the households with a step up that it has no room for.

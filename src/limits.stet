@@ -3,11 +3,13 @@
 // A supply's is in watts, and a stock's is in units.
 pub type Amount = Int where it >= 0
 
-// A supply, or an upgrade's stock.
+// A supply's hookup is a position in the valley's hookups. A stock is an upgrade's.
+pub type LimitKind = supply(hookup: Size) | stock
+
 pub data Limit {
   name: Text,
+  kind: LimitKind,
   available: Amount,
-  hookup: Size? = none,  // a position in the valley's hookups, or none for a stock
   fed_by: Size? = none,  // a position in the valley's limits
   depth: Size = 0,       // how many supplies are above it
 }
@@ -19,13 +21,13 @@ pub data Limits { all: List<Limit> } where all.all(limit => is_fed_rightly(limit
 fn is_fed_rightly(limit: Limit, all: [Limit]) -> Bool {
   at = limit.fed_by else return true
   above = all.get(at) else return false
-  limit.hookup is not none and above.hookup == limit.hookup and above.depth < limit.depth
+  limit.kind is :supply(_) and above.kind == limit.kind and above.depth < limit.depth
 }
 
 // `upper` is the limit `lower`, or a supply anywhere above it.
 pub spec fn Limits.feeds(self, upper: Int, lower: Int) -> Bool {
   claim if result {
-    0 <= upper < @all.size and 0 <= lower < @all.size and @all[upper].hookup == @all[lower].hookup
+    0 <= upper < @all.size and 0 <= lower < @all.size and @all[upper].kind == @all[lower].kind
   }
 
   claim if result { @all[upper].depth <= @all[lower].depth }

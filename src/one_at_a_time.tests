@@ -22,7 +22,7 @@ pub fn used(given: Valley, households: [Household]) -> List<Int> {
     if upgrade.stock is some(at) { totals[at] += 1 }
     for supply in home.supplies {
       var next: Size? = supply
-      while next is some(at) and limits[at].hookup is some(hookup) {
+      while next is some(at) and limits[at].kind is :supply(hookup) {
         totals[at] += upgrade.stove.draws_kw[hookup].units - home.stove.draws_kw[hookup].units
         next = limits[at].fed_by
       }

@@ -70,7 +70,7 @@ pub fn room_left(valley: Valley) -> Room {
 }
 
 fn overuse(limit: Limit, used: i128) -> Text {
-  if limit.hookup is none {
+  if limit.kind is :stock {
     return "use {with_commas(used)} of \"{limit.name}\", but its stock is {limit.available.with_commas()}"
   }
 

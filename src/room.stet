@@ -20,7 +20,8 @@ pub type Room { pub readonly limits: read Limits, pub readonly left: List<i128> 
 // and on its supply and all above that, its new stove's draw less its original one's.
 pub spec fn load(limits: Limits, at: Int, home: Home, upgrade: read Upgrade?) -> Int {
   (some(limit), some(given)) = (limits.all.get(at), upgrade) else return 0
-  hookup = limit.hookup else return if given.stock is some(stock) and stock == at { 1 } else { 0 }
+  :supply(hookup) = limit.kind
+    else return if given.stock is some(stock) and stock == at { 1 } else { 0 }
   is_fed = any supply in home.supplies { limits.feeds(at, supply) }
   if is_fed { draw(given.stove, hookup) - draw(home.stove, hookup) } else { 0 }
 }
@@ -130,13 +131,13 @@ pub fn Room.after_promises(limits: Limits, homes: [Home]) -> Room {
 
 // What a change uses more of. What it frees is what the opposite change needs.
 pub fn needs(limits: Limits, home: Home, from: read Upgrade?, to: read Upgrade?) -> List<Need> {
-  require if to?.stock is some(stock) { limits.all[stock].hookup is none }
+  require if to?.stock is some(stock) { limits.all[stock].kind is :stock }
   claim are_needs_of(result, limits, home, from, to)
 
   var found = List<Need>()
   if to?.stock is some(limit) and from?.stock != limit { found.push(Need { limit, amount: 1 }) }
   for limit in home.supplies {
-    hookup = limits.all[limit].hookup else panic("a supply has a hookup")
+    :supply(hookup) = limits.all[limit].kind else panic("a home's supply isn't a stock")
     amount = watts(home, to, hookup) - watts(home, from, hookup)
     if amount > 0 { found.push(Need { limit, amount }) }
   }
@@ -238,7 +239,7 @@ fn add_each(limits: Limits, edit left: List<i128>, needed: [Need], times: Int) {
   // A home has one supply of each hookup, so no limit is reached twice.
   require every later in 0..needed.size {
     every earlier in 0..later {
-      limits.all[needed[earlier].limit].hookup != limits.all[needed[later].limit].hookup
+      limits.all[needed[earlier].limit].kind != limits.all[needed[later].limit].kind
     }
   }
 

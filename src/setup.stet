@@ -74,7 +74,7 @@ pub fn parse(text: Str) -> Setup {
   var upgrades = List<Upgrade>()
   for name, entry in file.upgrades {
     upgrades.push(to_upgrade(name, entry, stoves, stock: entry.stock.map(_ => all.size)))
-    if entry.stock is some(available) { all.push(Limit { name, available }) }
+    if entry.stock is some(available) { all.push(Limit { name, kind: :stock, available }) }
   }
 
   Setup {
@@ -102,7 +102,7 @@ fn to_supply(name: Str, entry: SupplyEntry, file: SetupFile, positions: Map<Text
   hookup = file.hookups.find_where(each => each == entry.hookup)
     else fail mistake("\"supplies.{name}.hookup\": there's no hookup called \"{entry.hookup}\"")
 
-  supply = Limit { name, available: entry.spare_kw.units, hookup }
+  supply = Limit { name, kind: :supply(hookup), available: entry.spare_kw.units }
   above = entry.fed_by else return supply
   place = "\"supplies.{name}.fed_by\""
   fed_by = positions.get(above) else fail mistake("{place}: there's no supply called \"{above}\"")

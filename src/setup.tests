@@ -180,9 +180,9 @@ test "the limits are the supplies, in watts, and then the stocks" {
   sample.upgrades["Heater"].stock = 7
   setup = parse(sample.valley_json())
   expect setup.limits.all == [
-    Limit { name: "east", available: 1, hookup: 0, fed_by: 1, depth: 1 },
-    Limit { name: "sub", available: 900_000, hookup: 0 },
-    Limit { name: "Heater", available: 7 },
+    Limit { name: "east", kind: :supply(0), available: 1, fed_by: 1, depth: 1 },
+    Limit { name: "sub", kind: :supply(0), available: 900_000 },
+    Limit { name: "Heater", kind: :stock, available: 7 },
   ]
 
   expect setup.upgrades.map(upgrade => upgrade.stock) == [none, 2]

@@ -98,7 +98,7 @@ pub fn Waitlist.new(limits: Limits, homes: [Home], waits_for_money: Bool) -> Wai
 // A supply is shared by the rows on it or below it, and a stock or the money by all of them.
 fn count_sharers(limits: Limits, homes: [Home]) -> List<Int> {
   var sharers: List<Int> =
-    limits.all.map(limit => if limit.hookup is none { homes.size } else { 0 })
+    limits.all.map(limit => if limit.kind is :stock { homes.size } else { 0 })
   for home in homes {
     for supply in home.supplies { sharers[supply] += 1 }
   }
@@ -238,7 +238,7 @@ fn Waitlist.line_for(edit self, needs: [Need]) -> Size {
 
 // Lines that only differ in their stock are few, so it's quicker just to close them.
 fn Waitlist.needs_detour(self, needs: [Need]) -> Bool {
-  stocks = needs.count(need => @limits.all.get(need.limit) is some(limit) and limit.hookup is none)
+  stocks = needs.count(need => @limits.all.get(need.limit) is some(limit) and limit.kind is :stock)
   needs.size - stocks > 1
 }
 
