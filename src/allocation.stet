@@ -8,11 +8,13 @@
 part proofs/allocation
 
 import ./harm { Harm }
-import ./plan { Allotment, Money, Move, Plan, is_worth_buying }
+import ./moves {
+  Candidate, goes_before, is_as_good, is_improvement, is_judged_rightly, price, worth,
+}
+import ./plan { Allotment, Money, Move, Plan }
 import ./promises
 import ./room { Need, extra_load }
-import ./ties
-import ./tournament { Candidate, Tournament, goes_before, is_as_good }
+import ./tournament { Tournament }
 import ./valley { Valley }
 import ./waitlist { Request, Waitlist }
 
@@ -114,7 +116,9 @@ fn may_lead_to_new_swap(harm: Harm, chosen: Plan, move: Move) -> Bool {
   homes = chosen.allotments[move.allotment]
   if homes.home.households == 1 or homes.offers[move.to].households > 0 { return false }
   for next in 0..homes.offers.size {
-    if homes.swap_benefit(harm, move.to, next) is not none { return true }
+    if moves.swap_benefit(harm, homes, Move { ..move, from: move.to, to: next }) is not none {
+      return true
+    }
   }
 
   false
@@ -151,7 +155,7 @@ fn best_move(harm: Harm, chosen: Plan, allotment: Size, edit waitlist: Waitlist)
       if not (is_affordable or waitlist.waits_for_money) { continue }
 
       move = Move { allotment, from, to }
-      candidate = Candidate { move, cost, value: value_of(harm, homes, move) else continue }
+      candidate = moves.to_candidate(harm, homes, move) else continue
       if best is some(leader) and not goes_before(candidate, leader) { continue }
       if waitlist.has(move) { continue }
 
@@ -176,78 +180,16 @@ fn to_request(
   proved require has_true_needs(candidate, needs, chosen)
   claim result.candidate == candidate and has_true_needs(candidate, result.needs, chosen)
 
-  if waits_for_money and candidate.cost > 0 {
-    needs.push(Need { limit: chosen.money_limit(), amount: candidate.cost })
+  cost =
+    chosen.allotments[candidate.move.allotment].extra_cost(candidate.move.from, candidate.move.to)
+  if waits_for_money and cost > 0 {
+    needs.push(Need { limit: chosen.money_limit(), amount: cost })
   }
 
   Request { candidate, needs }
 }
 
-// A candidate's value, if the move is a swap or a step up.
-fn value_of(harm: Harm, homes: Allotment, move: Move) -> Int? {
-  claim (result is not none) == is_improvement(harm, homes, move)
-  claim if result is some(value) { value == worth(harm, homes, move) }
-
-  cost = homes.extra_cost(move.from, move.to)
-  if cost <= 0 {
-    return ties.level(try homes.swap_benefit(harm, try move.from, move.to))
-  }
-
-  benefit = homes.extra_benefit(harm, move.from, move.to)
-  if is_worth_buying(benefit) { ties.level(benefit / F64(cost)) } else { none }
-}
-
 // The rest is for the claims. It says what the best move is, apart from the code that finds it.
-
-// What the move adds to one household's cost, and to its benefit.
-spec fn price(homes: Allotment, move: Move) -> Int {
-  paid = if move.from is some(from) { homes.offers[from].upgrade.cost } else { 0 }
-  homes.offers[move.to].upgrade.cost - paid
-}
-
-spec fn gain(harm: Harm, homes: Allotment, move: Move) -> F64 {
-  offer = homes.offers[move.to]
-  from = move.from else return offer.benefit
-  harm.avoided_by_trade(homes.home, homes.offers[from].upgrade.stove, offer.upgrade.stove)
-}
-
-// The move is between offers that the homes have, costs more, and adds a benefit of at least 0.001,
-// to nine digits.
-spec fn is_step_up(harm: Harm, homes: Allotment, move: Move) -> Bool {
-  move.to < homes.offers.size
-    and (if move.from is some(from) { from < homes.offers.size })
-    and price(homes, move) > 0
-    and gain(harm, homes, move) >= 0.000_999_999_999
-}
-
-// The same, but it costs no more, helps no less, and is better in one of the two. Any benefit
-// that rounding hides is too little for a run of swaps to add up to 0.001.
-spec fn is_swap(harm: Harm, homes: Allotment, move: Move) -> Bool {
-  move.to < homes.offers.size
-    and move.from is some(from)
-    and from < homes.offers.size
-    and from != move.to
-    and price(homes, move) <= 0
-    and (homes.offers[from].benefit - homes.offers[move.to].benefit) * F64(homes.offers.size)
-      < 0.000_999_999_999
-    and (gain(harm, homes, move) > 0.0
-      or (gain(harm, homes, move) == 0.0 and price(homes, move) < 0))
-}
-
-spec fn is_improvement(harm: Harm, homes: Allotment, move: Move) -> Bool {
-  is_step_up(harm, homes, move) or is_swap(harm, homes, move)
-}
-
-// The level of a step up's extra benefit per extra cost, or of a swap's extra benefit.
-spec fn worth(harm: Harm, homes: Allotment, move: Move) -> Int {
-  if is_step_up(harm, homes, move) {
-    ties.level(gain(harm, homes, move) / F64(price(homes, move)))
-  } else if is_swap(harm, homes, move) {
-    ties.level(gain(harm, homes, move))
-  } else {
-    0
-  }
-}
 
 // Some household could make the swap or step up, and there's money for it or it may wait for some.
 spec fn is_wanted(harm: Harm, plan: Plan, move: Move, waits_for_money: Bool) -> Bool {

@@ -1,7 +1,8 @@
 // The table of `plan --by limit`: what a plan uses of each supply and stock, and who's waiting.
 import ./harm { Harm }
 import ./limits { Limit }
-import ./plan { Move, Plan, is_worth_buying }
+import ./moves
+import ./plan { Move, Plan }
 import ./sheet { Cell, Sheet, column }
 
 pub fn to_sheet(harm: Harm, plan: Plan) -> Sheet {
@@ -53,18 +54,15 @@ fn households_waiting(harm: Harm, plan: Plan) -> List<Int> {
   waiting
 }
 
-// The most that any dearer and more helpful upgrade needs of each stock, and of each of the home's
-// own supplies.
+// The most that any step up needs of each stock, and of each of the home's own supplies.
 fn largest_needs(harm: Harm, plan: Plan, allotment: Size, from: Size?) -> Map<Size, Int> {
   homes = plan.allotments[allotment]
   var largest = Map<Size, Int>()
   for to in 0..homes.offers.size {
-    if not (homes.extra_cost(from, to) > 0
-        and is_worth_buying(homes.extra_benefit(harm, from, to))) {
-      continue
-    }
+    move = Move { allotment, from, to }
+    if moves.step_up_benefit(harm, homes, move) is none { continue }
 
-    for need in plan.needs(Move { allotment, from, to }) {
+    for need in plan.needs(move) {
       edit amount = largest.get_or_insert(need.limit, 0)
       amount = max(amount, need.amount)
     }

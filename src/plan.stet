@@ -11,12 +11,6 @@ import ./valley { Valley }
 
 pub type Money = Int where it >= 0
 
-// What a first upgrade or a dearer trade has to add for one household, to count as helping. That's
-// 0.001, less an allowance for float noise.
-const least_benefit = 0.000_999_999_999
-
-pub fn is_worth_buying(extra_benefit: F64) -> Bool { extra_benefit >= least_benefit }
-
 // An upgrade that's open to a home, and how many of its households get it. The benefit is for one.
 pub data Offer { upgrade: read Upgrade, benefit: F64, households: Headcount = 0 }
 
@@ -345,26 +339,6 @@ pub fn Allotment.held_offers(self) -> List<Size?> {
 
 pub fn Allotment.extra_cost(self, from: Size?, to: Size) -> Int {
   @offers[to].upgrade.cost - if from is some(at) { @offers[at].upgrade.cost } else { 0 }
-}
-
-pub fn Allotment.extra_benefit(self, harm: Harm, from: Size?, to: Size) -> F64 {
-  at = from else return @offers[to].benefit
-  harm.avoided_by_trade(@home, @offers[at].upgrade.stove, @offers[to].upgrade.stove)
-}
-
-// The extra benefit, if the change is a swap: it costs no more, helps no less, and is better in one
-// of the two.
-pub fn Allotment.swap_benefit(self, harm: Harm, from: Size, to: Size) -> F64? {
-  cost = @extra_cost(from, to)
-  if from == to or cost > 0 or not @keeps_benefit(from, to) { return none }
-  benefit = @extra_benefit(harm, from, to)
-  if benefit > 0.0 or (benefit == 0.0 and cost < 0) { benefit } else { none }
-}
-
-// Huge benefits can agree to nine digits and still differ. If a run of swaps could lose enough that
-// way to be worth buying back, a plan would never end.
-fn Allotment.keeps_benefit(self, from: Size, to: Size) -> Bool {
-  (@offers[from].benefit - @offers[to].benefit) * F64(@offers.size) < least_benefit
 }
 
 fn Allotment.move(edit self, from: Size?, to: Size, limit: Int) -> Int {

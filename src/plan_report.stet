@@ -2,7 +2,8 @@
 import ./exposure_report { per_resident, percent }
 import ./harm { Harm }
 import ./limit_report
-import ./plan { Move, Offer, Plan, is_worth_buying }
+import ./moves
+import ./plan { Move, Offer, Plan }
 import ./sheet { Cell, Column, Sheet, column }
 import ./simulation { Exposure, Outcome }
 import ./ties
@@ -22,7 +23,7 @@ pub fn to_text(
   """
     Upgrades for a budget of {plan.budget.with_commas()} ₮
 
-    {if grouping is :limit { limits(listed) } else { purchases(plan, listed) }}
+    {if grouping is :limit { limits(listed) } else { purchases(harm, plan, listed) }}
     Left over: {(plan.budget - plan.spent).with_commas()} ₮
 
     Smoke that residents breathe, in µg/m³, {valley.period()}
@@ -69,8 +70,8 @@ fn limits(listed: Sheet) -> Text {
   listed.to_text()
 }
 
-fn purchases(plan: Plan, listed: Sheet) -> Text {
-  if plan.spent == 0 { return "None: {why_nothing_was_bought(plan)}.\n" }
+fn purchases(harm: Harm, plan: Plan, listed: Sheet) -> Text {
+  if plan.spent == 0 { return "None: {why_nothing_was_bought(harm, plan)}.\n" }
 
   var total = Tally {}
   for allotment in plan.allotments {
@@ -81,14 +82,14 @@ fn purchases(plan: Plan, listed: Sheet) -> Text {
   listed.to_text([Cell.words("Total")] + padding + total.cells())
 }
 
-fn why_nothing_was_bought(plan: Plan) -> Text {
+fn why_nothing_was_bought(harm: Harm, plan: Plan) -> Text {
   var some_fit = false, some_lack_room = false
   for allotment, homes in plan.allotments {
     if homes.home.households == 0 { continue }
-    for to, offer in homes.offers {
-      if not is_worth_buying(offer.benefit) { continue }
-      needs = plan.needs(Move { allotment, from: none, to })
-      if plan.room.meets(needs) { some_fit = true } else { some_lack_room = true }
+    for to in 0..homes.offers.size {
+      move = Move { allotment, from: none, to }
+      if moves.step_up_benefit(harm, homes, move) is none { continue }
+      if plan.room.meets(plan.needs(move)) { some_fit = true } else { some_lack_room = true }
     }
   }
 

@@ -2,29 +2,7 @@
 // can be replaced or withdrawn.
 part proofs/tournament
 
-import ./plan { Move }
-
-// `cost` is the move's extra cost for one household. `value` is the level of its extra benefit per
-// extra cost, or for a swap, of its extra benefit.
-pub data Candidate { move: Move, cost: Int, value: Int }
-
-fn Candidate.is_swap(self) -> Bool { @cost <= 0 }
-
-// Swaps go first, and of two with the same value, the one that saves more. Other ties go to the
-// home that's listed first, then to the upgrade that is, and then to a household that has no
-// upgrade yet, or else has the one that's listed first.
-pub fn goes_before(a: Candidate, b: Candidate) -> Bool {
-  if a.is_swap() != b.is_swap() { return a.is_swap() }
-  if a.value != b.value { return a.value > b.value }
-  if a.is_swap() and a.cost != b.cost { return a.cost < b.cost }
-  (a.move.allotment, a.move.to, a.move.from else -1)
-    < (b.move.allotment, b.move.to, b.move.from else -1)
-}
-
-// `b` wouldn't go before `a`, where none is worse than any candidate.
-pub spec fn is_as_good(a: Candidate?, b: Candidate?) -> Bool {
-  if b is some(theirs) { a is some(ours) and not goes_before(theirs, ours) }
-}
+import ./moves { Candidate, goes_before, is_as_good }
 
 pub data Winner { slot: Size, candidate: Candidate }
 

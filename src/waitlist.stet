@@ -12,9 +12,10 @@ part proofs/waitlist
 
 import ./heating { Home }
 import ./limits { Limits }
+import ./moves { Candidate, goes_before, is_as_good }
 import ./plan { Move, Plan }
 import ./room { Need }
-import ./tournament { Candidate, Tournament, goes_before, is_as_good }
+import ./tournament { Tournament }
 
 // A line, and a place among its feeders.
 data Link { line: Size, slot: Size }

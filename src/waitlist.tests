@@ -2,7 +2,7 @@ import ./harm { Harm }
 import ./sample { SampleSupply, three_cells }
 
 fn worth(value: Int) -> Candidate {
-  Candidate { move: Move { allotment: 0, from: none, to: 0 }, cost: 1, value }
+  Candidate { move: Move { allotment: 0, from: none, to: 0 }, kind: :step_up, value }
 }
 
 test "the best move that fits comes first, and the others wait until there's room" {
@@ -23,7 +23,10 @@ test "the best move that fits comes first, and the others wait until there's roo
   }
 
   expect waitlist.has(worth(7).move) and waitlist.take_best(plan, worth(7)) is none
-  for expected in [some(7), 6, none] { expect waitlist.take_best(plan, none)?.value == expected }
+  for expected in [some(worth(7)), worth(6), none] {
+    expect waitlist.take_best(plan, none) == expected
+  }
+
   expect waitlist.holds_better([east], worth(8))
   expect not waitlist.holds_better([west, sub], worth(8))
 

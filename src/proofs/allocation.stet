@@ -5,9 +5,7 @@ part of allocation
 
 spec fn has_true_value(harm: Harm, candidate: Candidate, plan: Plan) -> Bool {
   plan.allotments.get(candidate.move.allotment) is some(homes)
-    and is_improvement(harm, homes, candidate.move)
-    and candidate.cost == price(homes, candidate.move)
-    and candidate.value == worth(harm, homes, candidate.move)
+    and is_judged_rightly(harm, homes, candidate)
 }
 
 // The move wouldn't go before the candidate.
@@ -18,9 +16,9 @@ spec fn outranks(harm: Harm, candidate: Candidate, plan: Plan, move: Move) -> Bo
 }
 
 spec fn is_no_worse(candidate: Candidate, cost: Int, value: Int, move: Move) -> Bool {
-  if (candidate.cost <= 0) != (cost <= 0) { return candidate.cost <= 0 }
+  if (candidate.kind is :swap(_)) != (cost <= 0) { return cost > 0 }
   if candidate.value != value { return candidate.value > value }
-  if cost <= 0 and candidate.cost != cost { return candidate.cost < cost }
+  if candidate.kind is :swap(saving) and saving != -cost { return saving > -cost }
   candidate.move.allotment < move.allotment
     or (candidate.move.allotment == move.allotment and candidate.move.to <= move.to)
 }
@@ -71,7 +69,7 @@ spec fn has_true_needs(candidate: Candidate, needs: [Need], plan: Plan) -> Bool 
   if move.to >= homes.offers.size or (move.from else 0) >= homes.offers.size { return false }
   (limits, from, to) = (plan.room.limits, homes.upgrade(move.from), homes.upgrade(move.to))
   every need in needs {
-    (need.limit != plan.money_limit() or need.amount == candidate.cost)
+    (need.limit != plan.money_limit() or need.amount == price(homes, move))
       and every at in 0..limits.all.size {
         if limits.feeds(at, need.limit) {
           need.amount == extra_load(limits, at, homes.home, from, to)
