@@ -67,7 +67,7 @@ fn make_moves(valley: Valley, harm: Harm, edit chosen: Plan, waits_for_money: Bo
     // The queue doesn't grow with the number of upgrades.
     invariant rows.slots.size == chosen.allotments.size
 
-    // The waitlist has each move's true value and needs, and has closed no line that has room.
+    // The waitlist has each move's true value and needs, and has closed no lane that has room.
     invariant is_in_order(harm, waitlist, chosen)
 
     // Each move that a row wants is waiting, or is no better than the one in the queue.

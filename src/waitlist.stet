@@ -1,13 +1,25 @@
 // Holds the moves that didn't fit, and finds the best of them that does once room is freed.
 //
 // Trying them all again after each trade would take far too long. So moves with the same needs wait
-// in one line, and each line stands at one limit. Its leader passes on to the line at the next
-// limit that it needs, and last to the exit. The limits that fewest rows share come first, so that
-// lines merge early. A limit that's short closes its line, which holds back all that's behind it.
+// in one lane, which ends at a gate for one of those needs. A lane's best move is its leader. That
+// is passed on to the lane for the needs that are left, and so on to the exit. The limits that
+// fewest rows share come first, so that lanes merge early.
 //
-// Thousands of lines can stand at one limit, if their other needs differ, and reopening them all
-// would take too long as well. So they don't close, but are diverted into the line that has just
-// that one need. Each goes back to its own way when its leader has come through.
+// Say that the supply `sub` feeds `east` and `west`, and three heaters of 5 kW are waiting. Their
+// values are 9 and 6 on `east`, and 8 on `west`:
+//
+//     9, 6 -> [5 kW of east] -9-> |
+//                                 | [5 kW of sub] -9-> exit
+//        8 -> [5 kW of west] -8-> |
+//
+// Gates are only tried when a move is asked for. The exit's leader, 9, is then traced back through
+// `sub` and `east`. If `east` is short, its lane closes, which holds back 9 and 6 in one step, and
+// 8 becomes the exit's leader. When a trade frees kW of `east`, just that lane reopens.
+//
+// Thousands of lanes can end at one limit, if their other needs differ, and reopening them all
+// would take too long as well. So a lane for, say, 5 kW of `east` and 9 kW of gas doesn't close.
+// It takes a detour into the lane for just 5 kW of `east`, which closes for them all. Once its
+// leader has come through there, it leaves the detour, so that the gas is tried too.
 part proofs/waitlist
 
 import ./heating { Home }
@@ -17,79 +29,85 @@ import ./plan { Move, Plan }
 import ./room { Need }
 import ./tournament { Tournament }
 
-// A line, and a place among its feeders.
-data Link { line: Size, slot: Size }
+// A lane, and a place among its inlets.
+data Link { lane: Size, slot: Size }
 
-type Line {
+type Lane {
   needs: List<Need>,  // those that are still to be passed
-  need: Need?,        // the one of them that it stands at
-  next: Link,         // where its leader passes on to
-  spare: Link?,       // where it would if it were diverted, or if it no longer were
-  is_diverted: Bool = false,
+  gate: Need?,        // the one of them that this lane checks
+  onward: Link,       // to the lane for the needs that are left after the gate
+  detour: Link?,      // to the lane for just the gate's need
+  is_on_detour: Bool = false,
   is_closed: Bool = false,
   waiting: Heap<Candidate> = Heap(),
-  feeders: List<Size> = [],
-  passed_on: Tournament = Tournament(0),  // the leader of each feeder that's open
+  inlets: List<Size> = [],                // the lanes that link to this one
+  passed_on: Tournament = Tournament(0),  // the leaders that they now pass on to it
 }
 
 pub type Waitlist {
   pub readonly limits: read Limits,
   pub readonly waits_for_money: Bool,  // if not, moves that can't be afforded are dropped
   sharers: List<Int>,                  // how many rows share each limit
-  lines: List<Line>,
+  lanes: List<Lane>,
   by_needs: Map<List<Need>, Size>,
-  closed: List<List<Size>>,  // the closed lines at each limit, and at the money
+  closed: List<List<Size>>,  // the closed lanes at each limit, and at the money
   by_row: List<List<Move>>,  // the moves that wait, for each row of homes.csv
 }
-  claim are_linked(@lines) and are_passed_on(@lines, except: exit)
-  claim every at in 1..@lines.size { leads_to_no_more(@limits, @lines, @lines[at]) }
-  claim every line in @lines {
-    if line.need is some(need) { line.needs.has(need) }
+  claim are_linked(@lanes) and are_passed_on(@lanes, except: exit)
+  claim every at in 1..@lanes.size { leads_to_no_more(@limits, @lanes, @lanes[at]) }
+  claim every lane in @lanes {
+    if lane.gate is some(need) { lane.needs.has(need) }
   }
-  claim every line in @lines { is_heap(line.waiting.items(), goes_before) }
-  // The three indexes agree with the lines.
-  claim every needs, at in @by_needs { at < @lines.size and @lines[at].needs == needs }
-  claim every at, line in @lines {
-    if line.is_closed { is_listed(@closed, line.need, at) }
+  claim every lane in @lanes { is_heap(lane.waiting.items(), goes_before) }
+  // The three indexes agree with the lanes.
+  claim every needs, at in @by_needs { at < @lanes.size and @lanes[at].needs == needs }
+  claim every at, lane in @lanes {
+    if lane.is_closed { is_listed(@closed, lane.gate, at) }
   }
   claim every row, moves in @by_row {
-    every move in moves { move.allotment == row and is_waiting(@lines, move) }
+    every move in moves { move.allotment == row and is_waiting(@lanes, move) }
   }
 
-// The line that needs nothing more.
+// The lane that needs nothing more.
 const exit = 0
 
 // A candidate, and what it needs.
 pub data Request { candidate: Candidate, needs: List<Need> }
 
 pub spec fn Waitlist.holds(self, request: Request) -> Bool {
-  any line in @lines {
-    line.needs == request.needs and line.waiting.items().has(request.candidate)
+  any lane in @lanes {
+    lane.needs == request.needs and lane.waiting.items().has(request.candidate)
   }
 }
 
-// Some line has been closed for lack of this.
-pub spec fn Waitlist.lacks(self, need: Need) -> Bool {
-  any line in @lines { line.is_closed and line.need == need }
+// Some lane has been closed for lack of this.
+pub spec fn Waitlist.is_closed_at(self, need: Need) -> Bool {
+  any lane in @lanes { lane.is_closed and lane.gate == need }
 }
 
-// No line is closed that has room.
+spec fn Waitlist.closes_no_more_than(self, other: Waitlist) -> Bool {
+  every need: Need {
+    if @is_closed_at(need) { other.is_closed_at(need) }
+  }
+}
+
+// No lane is closed that has room.
 pub spec fn Waitlist.is_in_step(self, plan: Plan) -> Bool {
   identical(@limits, plan.room.limits) and every need: Need {
-    if @lacks(need) { plan.lacks(need) }
+    if @is_closed_at(need) { plan.lacks(need) }
   }
 }
 
 pub fn Waitlist.new(limits: Limits, homes: [Home], waits_for_money: Bool) -> Waitlist {
   claim identical(result.limits, limits) and result.waits_for_money == waits_for_money
   claim every request: Request { not result.holds(request) }
-  claim every need: Need { not result.lacks(need) }
+  claim every need: Need { not result.is_closed_at(need) }
 
   Waitlist {
     limits,
     waits_for_money,
     sharers: count_sharers(limits, homes),
-    lines: [Line { needs: [], need: none, next: Link { line: exit, slot: 0 }, spare: none }],
+    lanes: [Lane { needs: [], gate: none, onward: Link { lane: exit, slot: 0 }, detour: none }],
     by_needs: Map.of_pairs([(List<Need>(), Size(exit))]),
     closed: List.filled(limits.all.size + 1, []),
     by_row: List.filled(homes.size, []),
@@ -127,11 +145,9 @@ pub fn Waitlist.add(edit self, request: Request) {
     @holds(other) == ((old self).holds(other) or other == request)
   }
 
-  claim every need: Need {
-    if @lacks(need) { (old self).lacks(need) }
-  }
+  claim @closes_no_more_than(old self)
 
-  at = @line_for(request.needs)
+  at = @lane_for(request.needs)
   @join(at, request.candidate)
 }
 
@@ -162,17 +178,17 @@ pub fn Waitlist.take_best(edit self, plan: Plan, rival: Candidate?) -> Candidate
     }
 
     proof exit_has_the_best(self, plan)
-    best = try @lines[exit].leader()
+    best = try @lanes[exit].leader()
     if rival is some(other) and not goes_before(best, other) { return none }
 
     at = @trace_leader(plan)
-    if @lines[at].is_short(plan) and @lines[at].spare is none {
-      @close(at)
-    } else if @lines[at].stops(plan) {
-      @switch(at)
+    if @lanes[at].is_on_detour {
+      @set_detour(at, is_on_detour: false)
+    } else if @lanes[at].is_short(plan) {
+      if @lanes[at].detour is none { @close(at) } else { @set_detour(at, is_on_detour: true) }
     } else {
-      prove (old self).holds(Request { candidate: best, needs: @lines[at].needs }) by {
-        prove @holds(Request { candidate: best, needs: @lines[at].needs })
+      prove (old self).holds(Request { candidate: best, needs: @lanes[at].needs }) by {
+        prove @holds(Request { candidate: best, needs: @lanes[at].needs })
       }
 
       @advance(plan, at)
@@ -181,12 +197,12 @@ pub fn Waitlist.take_best(edit self, plan: Plan, rival: Candidate?) -> Candidate
   }
 }
 
-// Reopens the lines that now have room. It has to be called whenever some is freed.
+// Reopens the lanes that now have room. It has to be called whenever some is freed.
 pub fn Waitlist.reopen(edit self, plan: Plan, freed: [Size]) {
   claim @has_requests_of(old self)
   claim every need: Need {
-    if @lacks(need) {
-      (old self).lacks(need) and if freed.has(need.limit) { plan.lacks(need) }
+    if @is_closed_at(need) {
+      (old self).is_closed_at(need) and if freed.has(need.limit) { plan.lacks(need) }
     }
   }
 
@@ -204,17 +220,15 @@ pub spec fn Waitlist.has_requests_of(self, other: Waitlist) -> Bool {
 // Whether any of these limits holds back a better move than the best one that fits, `best`.
 pub fn Waitlist.holds_better(self, limits: [Size], best: Candidate) -> Bool {
   limits.any(limit => @closed[limit].any(at => {
-    @lines[at].leader() is some(leader) and goes_before(leader, best)
+    @lanes[at].leader() is some(leader) and goes_before(leader, best)
   }))
 }
 
-// Finds the line for these needs, or starts it and any that are missing on its ways to the exit.
-fn Waitlist.line_for(edit self, needs: [Need]) -> Size {
-  claim result < @lines.size and @lines[result].needs == needs
+// Finds the lane for these needs, or starts it and any that are missing on its ways to the exit.
+fn Waitlist.lane_for(edit self, needs: [Need]) -> Size {
+  claim result < @lanes.size and @lanes[result].needs == needs
   claim @has_requests_of(old self)
-  claim every need: Need {
-    if @lacks(need) { (old self).lacks(need) }
-  }
+  claim @closes_no_more_than(old self)
 
   if @by_needs.get(needs) is some(found) { return found }
 
@@ -227,17 +241,17 @@ fn Waitlist.line_for(edit self, needs: [Need]) -> Size {
 
   var at = @by_needs[way[way.size - 1]]
   for step in reverse 0..way.size - 1 {
-    invariant at < @lines.size and @lines[at].needs == way[step]
+    invariant at < @lanes.size and @lanes[at].needs == way[step]
 
-    first = way[step][@first_need(way[step])]
-    detour = if @needs_detour(way[step]) { @line_for([first]) } else { none }
-    at = @start_line(way[step], first, next: at, detour)
+    gate = way[step][@first_need(way[step])]
+    detour = if @needs_detour(way[step]) { @lane_for([gate]) } else { none }
+    at = @start_lane(way[step], gate, onward: at, detour)
   }
 
   at
 }
 
-// Lines that only differ in their stock are few, so it's quicker just to close them.
+// Lanes that only differ in their stock are few, so it's quicker just to close them.
 fn Waitlist.needs_detour(self, needs: [Need]) -> Bool {
   stocks = needs.count(need => @limits.all.get(need.limit) is some(limit) and limit.kind is :stock)
   needs.size - stocks > 1
@@ -265,44 +279,42 @@ fn Waitlist.pass_first(self, take needs: List<Need>) -> List<Need> {
   needs
 }
 
-fn Waitlist.start_line(edit self, needs: [Need], first: Need, next: Size, detour: Size?) -> Size {
-  proved require needs.has(first)
-  proved require is_on_the_way(@limits, @lines, next, needs)
-  proved require if detour is some(other) { is_on_the_way(@limits, @lines, other, needs) }
-  claim result < @lines.size and @lines[result].needs == needs
+fn Waitlist.start_lane(edit self, needs: [Need], gate: Need, onward: Size, detour: Size?) -> Size {
+  proved require needs.has(gate)
+  proved require is_on_the_way(@limits, @lanes, onward, needs)
+  proved require if detour is some(other) { is_on_the_way(@limits, @lanes, other, needs) }
+  claim result < @lanes.size and @lanes[result].needs == needs
   claim @has_requests_of(old self)
-  claim every need: Need {
-    if @lacks(need) { (old self).lacks(need) }
-  }
+  claim @closes_no_more_than(old self)
 
-  at = @lines.size
-  link(edit @lines, needs, first, next, detour)
+  at = @lanes.size
+  link(edit @lanes, needs, gate, onward, detour)
   @by_needs[needs] = at
   at
 }
 
-fn link(edit lines: List<Line>, needs: [Need], need: Need, next: Size, detour: Size?) {
-  proved require are_linked(lines) and are_passed_on(lines, except: exit)
-  claim are_linked(lines) and are_passed_on(lines, except: exit)
-  claim lines.size == old lines.size + 1
-  claim every at in 0..old lines.size { lines[at].is_like((old lines)[at]) }
-  claim lines.last() is some(new)
+fn link(edit lanes: List<Lane>, needs: [Need], gate: Need, onward: Size, detour: Size?) {
+  proved require are_linked(lanes) and are_passed_on(lanes, except: exit)
+  claim are_linked(lanes) and are_passed_on(lanes, except: exit)
+  claim lanes.size == old lanes.size + 1
+  claim every at in 0..old lanes.size { lanes[at].is_like((old lanes)[at]) }
+  claim lanes.last() is some(new)
     and new.needs == needs
-    and new.need == need
-    and new.next.line == next
-    and new.spare?.line == detour
+    and new.gate == gate
+    and new.onward.lane == onward
+    and new.detour?.lane == detour
     and not new.is_closed
     and new.waiting.items().is_empty()
 
-  onward = add_feeder(edit lines, next)
-  spare = if detour is some(line) { add_feeder(edit lines, line) } else { none }
-  lines.push(Line { needs, need, next: onward, spare })
+  onward_link = add_inlet(edit lanes, onward)
+  detour_link = if detour is some(lane) { add_inlet(edit lanes, lane) } else { none }
+  lanes.push(Lane { needs, gate, onward: onward_link, detour: detour_link })
 }
 
-// Makes a place for the line that's about to be added.
-fn add_feeder(edit lines: List<Line>, line: Size) -> Link {
-  lines[line].feeders.push(lines.size)
-  Link { line, slot: lines[line].passed_on.add_slot() }
+// Makes a place for the lane that's about to be added.
+fn add_inlet(edit lanes: List<Lane>, lane: Size) -> Link {
+  lanes[lane].inlets.push(lanes.size)
+  Link { lane, slot: lanes[lane].passed_on.add_slot() }
 }
 
 fn Waitlist.join(edit self, at: Size, candidate: Candidate) {
@@ -310,28 +322,26 @@ fn Waitlist.join(edit self, at: Size, candidate: Candidate) {
   claim every other: Request {
     @holds(other)
       == ((old self).holds(other)
-        or (other.candidate == candidate and other.needs == (old @lines)[at].needs))
+        or (other.candidate == candidate and other.needs == (old @lanes)[at].needs))
   }
 
-  claim every need: Need {
-    if @lacks(need) { (old self).lacks(need) }
-  }
+  claim @closes_no_more_than(old self)
 
-  @lines[at].waiting.push(candidate, goes_before)
+  @lanes[at].waiting.push(candidate, goes_before)
   @by_row[candidate.move.allotment].push(candidate.move)
-  pass_on(edit @lines, at)
+  pass_on(edit @lanes, at)
 }
 
-// Follows the exit's leader back to its own line, or to the first one that stops it.
+// Follows the exit's leader back to its own lane, or to the first one that stops it.
 fn Waitlist.trace_leader(self, plan: Plan) -> Size {
-  claim result < @lines.size
-  claim @lines[result].stops(plan) or @lines[result].waiting.peek() == @lines[exit].leader()
+  claim result < @lanes.size
+  claim @lanes[result].stops(plan) or @lanes[result].waiting.peek() == @lanes[exit].leader()
 
   var at: Size = exit
-  while not @lines[at].stops(plan) and @lines[at].leading_slot() is some(slot) {
-    invariant at < @lines.size and @lines[at].leader() == @lines[exit].leader()
+  while not @lanes[at].stops(plan) and @lanes[at].leading_slot() is some(slot) {
+    invariant at < @lanes.size and @lanes[at].leader() == @lanes[exit].leader()
 
-    at = @lines[at].feeders[slot]
+    at = @lanes[at].inlets[slot]
   }
 
   at
@@ -340,76 +350,72 @@ fn Waitlist.trace_leader(self, plan: Plan) -> Size {
 fn Waitlist.close(edit self, at: Size) {
   claim @has_requests_of(old self)
   claim every other: Need {
-    if @lacks(other) { (old self).lacks(other) or (old @lines)[at].need == other }
+    if @is_closed_at(other) {
+      (old self).is_closed_at(other) or (old @lanes)[at].gate == other
+    }
   }
 
-  need = @lines[at].need else panic("the exit never closes")
+  need = @lanes[at].gate else panic("the exit never closes")
   @closed[need.limit].push(at)
-  @lines[at].is_closed = true
-  pass_on(edit @lines, at)
+  @lanes[at].is_closed = true
+  pass_on(edit @lanes, at)
 }
 
-// Diverts a line, or puts it back on its own way.
-fn Waitlist.switch(edit self, at: Size) {
+fn Waitlist.set_detour(edit self, at: Size, is_on_detour: Bool) {
   claim @has_requests_of(old self)
-  claim every need: Need {
-    if @lacks(need) { (old self).lacks(need) }
-  }
+  claim @closes_no_more_than(old self)
 
-  swap_links(edit @lines, at)
+  set_lane_detour(edit @lanes, at, is_on_detour)
 }
 
-fn swap_links(edit lines: List<Line>, at: Size) {
+fn set_lane_detour(edit lanes: List<Lane>, at: Size, is_on_detour: Bool) {
   require at != exit
-  proved require are_linked(lines) and are_passed_on(lines, except: exit)
-  claim are_linked(lines) and are_passed_on(lines, except: exit)
-  claim lines.size == old lines.size
-  claim every other in 0..lines.size { other == at or lines[other].is_like((old lines)[other]) }
-  claim lines[at].is_switched_from((old lines)[at])
+  proved require are_linked(lanes) and are_passed_on(lanes, except: exit)
+  claim are_linked(lanes) and are_passed_on(lanes, except: exit)
+  claim lanes.size == old lanes.size
+  claim every other in 0..lanes.size { other == at or lanes[other].is_like((old lanes)[other]) }
+  claim lanes[at].has_queue_of((old lanes)[at]) and not lanes[at].is_closed
+  claim lanes[at].is_on_detour == is_on_detour
 
-  // Closing it for a moment withdraws its leader from the old way.
-  lines[at].is_closed = true
-  pass_on(edit lines, at)
-  spare = lines[at].spare else panic("only a line with two ways is switched")
-  lines[at].spare = replace(edit lines[at].next, spare)
-  lines[at].is_diverted = not lines[at].is_diverted
-  lines[at].is_closed = false
-  pass_on(edit lines, at)
+  // Closing it for a moment withdraws its leader from the link that it was using.
+  lanes[at].is_closed = true
+  pass_on(edit lanes, at)
+  lanes[at].is_on_detour = is_on_detour
+  lanes[at].is_closed = false
+  pass_on(edit lanes, at)
 }
 
 fn Waitlist.reopen_at(edit self, plan: Plan, limit: Size) {
   claim @has_requests_of(old self)
   claim every need: Need {
-    if @lacks(need) {
-      (old self).lacks(need) and if need.limit == limit { plan.lacks(need) }
+    if @is_closed_at(need) {
+      (old self).is_closed_at(need) and if need.limit == limit { plan.lacks(need) }
     }
   }
 
   for done, at in @closed[limit] {
-    invariant every other, line in @lines {
-      line.has_queue_of((old @lines)[other])
-        and if line.is_closed {
-          (old @lines)[other].is_closed
+    invariant every other, lane in @lanes {
+      lane.has_queue_of((old @lanes)[other])
+        and if lane.is_closed {
+          (old @lanes)[other].is_closed
             and if @closed[limit][..done].has(other) {
-              line.need is some(need) and plan.lacks(need)
+              lane.gate is some(need) and plan.lacks(need)
             }
         }
     }
 
-    if @lines[at].is_short(plan) { continue }
-    @lines[at].is_closed = false
-    pass_on(edit @lines, at)
+    if @lanes[at].is_short(plan) { continue }
+    @lanes[at].is_closed = false
+    pass_on(edit @lanes, at)
   }
 
-  @closed[limit].retain(at => @lines[at].is_closed)
+  @closed[limit].retain(at => @lanes[at].is_closed)
 }
 
-// Removes a line's first candidate, and any just behind it that are out of reach.
+// Removes a lane's first candidate, and any just behind it that are out of reach.
 fn Waitlist.advance(edit self, plan: Plan, at: Size) {
   claim @has_terms_of(old self)
-  claim every need: Need {
-    if @lacks(need) { (old self).lacks(need) }
-  }
+  claim @closes_no_more_than(old self)
 
   claim every request: Request {
     if @holds(request) { (old self).holds(request) }
@@ -417,12 +423,12 @@ fn Waitlist.advance(edit self, plan: Plan, at: Size) {
 
   claim every request: Request {
     if (old self).holds(request) and plan.is_in_reach(request.candidate.move, @waits_for_money) {
-      @holds(request) or (old @lines)[at].waiting.peek() == request.candidate
+      @holds(request) or (old @lanes)[at].waiting.peek() == request.candidate
     }
   }
 
-  drop_first(plan, @waits_for_money, edit @lines[at].waiting, edit @by_row)
-  pass_on(edit @lines, at)
+  drop_first(plan, @waits_for_money, edit @lanes[at].waiting, edit @by_row)
+  pass_on(edit @lanes, at)
 }
 
 fn drop_first(
@@ -447,38 +453,43 @@ fn drop_first(
   }
 }
 
-// Brings the lines on the way to the exit up to date, after one has changed.
-fn pass_on(edit lines: List<Line>, changed: Size) {
-  proved require are_linked(lines) and are_passed_on(lines, except: changed)
-  claim are_linked(lines) and are_passed_on(lines, except: exit)
-  claim lines.size == old lines.size
-  claim every other in 0..lines.size { lines[other].is_like((old lines)[other]) }
+// Brings the lanes on the way to the exit up to date, after one has changed.
+fn pass_on(edit lanes: List<Lane>, changed: Size) {
+  proved require are_linked(lanes) and are_passed_on(lanes, except: changed)
+  claim are_linked(lanes) and are_passed_on(lanes, except: exit)
+  claim lanes.size == old lanes.size
+  claim every other in 0..lanes.size { lanes[other].is_like((old lanes)[other]) }
 
   var at = changed
   while at != exit {
-    invariant are_linked(lines) and are_passed_on(lines, except: at)
+    invariant are_linked(lanes) and are_passed_on(lanes, except: at)
 
-    Line { next, is_closed, .. } = lines[at]
-    leader = if is_closed { none } else { lines[at].leader() }
-    if lines[next.line].passed_on.slots[next.slot] == leader { return }
-    lines[next.line].passed_on.set(next.slot, leader)
-    at = next.line
+    next = lanes[at].next()
+    leader = if lanes[at].is_closed { none } else { lanes[at].leader() }
+    if lanes[next.lane].passed_on.slots[next.slot] == leader { return }
+    lanes[next.lane].passed_on.set(next.slot, leader)
+    at = next.lane
   }
 }
 
-// A diverted line's leader has yet to pass its other needs.
-fn Line.stops(self, plan: Plan) -> Bool { @is_diverted or @is_short(plan) }
+// Where the lane now passes its leader on to.
+fn Lane.next(self) -> Link {
+  if @is_on_detour and @detour is some(detour) { detour } else { @onward }
+}
 
-fn Line.is_short(self, plan: Plan) -> Bool { @need is some(need) and plan.lacks(need) }
+// The leader of a lane that's on its detour has yet to pass its other needs.
+fn Lane.stops(self, plan: Plan) -> Bool { @is_on_detour or @is_short(plan) }
 
-// The best of those that wait in the line, and those that are passed on to it.
-fn Line.leader(self) -> Candidate? {
+fn Lane.is_short(self, plan: Plan) -> Bool { @gate is some(need) and plan.lacks(need) }
+
+// The best of those that wait in the lane, and those that are passed on to it.
+fn Lane.leader(self) -> Candidate? {
   slot = @leading_slot() else return @waiting.peek()
   @passed_on.slots[slot]
 }
 
-// Which feeder the leader comes from, if any.
-fn Line.leading_slot(self) -> Size? {
+// Which inlet the leader comes from, if any.
+fn Lane.leading_slot(self) -> Size? {
   winner = try @passed_on.first()
   if @waiting.peek() is some(own) and goes_before(own, winner.candidate) { return none }
   winner.slot

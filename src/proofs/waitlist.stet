@@ -1,52 +1,52 @@
-// Why the exit's leader is as good as every waiting move that fits: no line on such a move's way is
-// closed, and each line's leader is as good as all that are passed on to it.
+// Why the exit's leader is as good as every waiting move that fits: no lane on such a move's way is
+// closed, and each lane's leader is as good as all that are passed on to it.
 part of waitlist
 
-// Each of a line's links is to a slot of its own, in an earlier line.
-spec fn are_linked(lines: [Line]) -> Bool {
-  lead_on = every at in 1..lines.size {
-    is_link_of(lines, lines[at].next, at)
-      and if lines[at].spare is some(spare) {
-        spare != lines[at].next and is_link_of(lines, spare, at)
+// Each of a lane's links is to a slot of its own, in an earlier lane.
+spec fn are_linked(lanes: [Lane]) -> Bool {
+  lead_on = every at in 1..lanes.size {
+    is_link_of(lanes, lanes[at].onward, at)
+      and if lanes[at].detour is some(detour) {
+        detour != lanes[at].onward and is_link_of(lanes, detour, at)
       }
   }
 
-  lead_back = every at, line in lines {
-    line.feeders.size == line.passed_on.slots.size and every slot, feeder in line.feeders {
-      0 < feeder < lines.size
-        and (line.passed_on.slots[slot] is none
-          or (lines[feeder].next.line == at and lines[feeder].next.slot == slot))
+  lead_back = every at, lane in lanes {
+    lane.inlets.size == lane.passed_on.slots.size and every slot, inlet in lane.inlets {
+      0 < inlet < lanes.size
+        and (lane.passed_on.slots[slot] is none
+          or (lanes[inlet].next().lane == at and lanes[inlet].next().slot == slot))
     }
   }
 
-  lines.size > 0 and lead_on and lead_back
+  lanes.size > 0 and lead_on and lead_back
 }
 
-spec fn is_link_of(lines: [Line], link: Link, at: Int) -> Bool {
-  link.line < at <= lines.size
-    and lines[link.line].feeders.get(link.slot) is some(feeder)
-    and feeder == at
+spec fn is_link_of(lanes: [Lane], link: Link, at: Int) -> Bool {
+  link.lane < at <= lanes.size
+    and lanes[link.lane].inlets.get(link.slot) is some(inlet)
+    and inlet == at
 }
 
-spec fn are_passed_on(lines: [Line], except: Int) -> Bool {
-  every at in 1..lines.size { at == except or is_passed_on(lines, lines[at]) }
+spec fn are_passed_on(lanes: [Lane], except: Int) -> Bool {
+  every at in 1..lanes.size { at == except or is_passed_on(lanes, lanes[at]) }
 }
 
-spec fn is_passed_on(lines: [Line], line: Line) -> Bool {
-  line.next.line < lines.size
-    and line.next.slot < lines[line.next.line].passed_on.slots.size
-    and lines[line.next.line].passed_on.slots[line.next.slot]
-      == if line.is_closed { none } else { line.leader() }
+spec fn is_passed_on(lanes: [Lane], lane: Lane) -> Bool {
+  lane.next().lane < lanes.size
+    and lane.next().slot < lanes[lane.next().lane].passed_on.slots.size
+    and lanes[lane.next().lane].passed_on.slots[lane.next().slot]
+      == if lane.is_closed { none } else { lane.leader() }
 }
 
-// Neither of a line's ways asks for anything that it doesn't need.
-spec fn leads_to_no_more(limits: Limits, lines: [Line], line: Line) -> Bool {
-  is_on_the_way(limits, lines, line.next.line, line.needs)
-    and if line.spare is some(spare) { is_on_the_way(limits, lines, spare.line, line.needs) }
+// Neither of a lane's ways asks for anything that it doesn't need.
+spec fn leads_to_no_more(limits: Limits, lanes: [Lane], lane: Lane) -> Bool {
+  is_on_the_way(limits, lanes, lane.onward.lane, lane.needs)
+    and if lane.detour is some(detour) { is_on_the_way(limits, lanes, detour.lane, lane.needs) }
 }
 
-spec fn is_on_the_way(limits: Limits, lines: [Line], at: Size, needs: [Need]) -> Bool {
-  at < lines.size and follow_from(limits, lines[at].needs, needs)
+spec fn is_on_the_way(limits: Limits, lanes: [Lane], at: Size, needs: [Need]) -> Bool {
+  at < lanes.size and follow_from(limits, lanes[at].needs, needs)
 }
 
 // Each of the later needs is one of the earlier ones, at its own limit or the one just above.
@@ -59,39 +59,28 @@ spec fn follow_from(limits: Limits, later: [Need], earlier: [Need]) -> Bool {
   }
 }
 
-spec fn is_listed(closed: [List<Size>], lacking: Need?, at: Int) -> Bool {
-  lacking is some(need)
-    and need.limit < closed.size
-    and any line in closed[need.limit] { line == at }
+spec fn is_listed(closed: [List<Size>], gate: Need?, at: Int) -> Bool {
+  gate is some(need) and need.limit < closed.size and any lane in closed[need.limit] { lane == at }
 }
 
-spec fn is_waiting(lines: [Line], move: Move) -> Bool {
-  any line in lines { has_move(line.waiting, move) }
+spec fn is_waiting(lanes: [Lane], move: Move) -> Bool {
+  any lane in lanes { has_move(lane.waiting, move) }
 }
 
 spec fn has_move(waiting: Heap<Candidate>, move: Move) -> Bool {
   any candidate in waiting.items() { candidate.move == move }
 }
 
-spec fn Line.has_queue_of(self, other: Line) -> Bool {
+spec fn Lane.has_queue_of(self, other: Lane) -> Bool {
   identical(@needs, other.needs)
-    and @need == other.need
+    and @gate == other.gate
     and identical(@waiting, other.waiting)
-    and @next == other.next
-    and @spare == other.spare
+    and @onward == other.onward
+    and @detour == other.detour
 }
 
-spec fn Line.is_switched_from(self, other: Line) -> Bool {
-  identical(@needs, other.needs)
-    and @need == other.need
-    and identical(@waiting, other.waiting)
-    and other.spare == @next
-    and @spare == other.next
-    and not @is_closed
-}
-
-spec fn Line.is_like(self, other: Line) -> Bool {
-  @has_queue_of(other) and @is_closed == other.is_closed
+spec fn Lane.is_like(self, other: Lane) -> Bool {
+  @has_queue_of(other) and @is_closed == other.is_closed and @is_on_detour == other.is_on_detour
 }
 
 // Only the first candidate has gone, and some that can't be funded.
@@ -110,7 +99,7 @@ spec fn is_advanced(
     }
 }
 
-// The moves that have gone from a line aren't listed under their rows any more.
+// The moves that have gone from a lane aren't listed under their rows any more.
 spec fn is_unlisted(
   before: Heap<Candidate>,
   after: Heap<Candidate>,
@@ -126,13 +115,13 @@ spec fn is_unlisted(
 }
 
 proof fn has_a_request(waitlist: Waitlist, move: Move) {
-  claim if is_waiting(waitlist.lines, move) {
+  claim if is_waiting(waitlist.lanes, move) {
     any request: Request { waitlist.holds(request) and request.candidate.move == move }
   }
 
-  if waitlist.lines.first_where(each => has_move(each.waiting, move)) is some(line) {
-    if line.waiting.items().first_where(each => each.move == move) is some(candidate) {
-      prove waitlist.holds(Request { candidate, needs: line.needs })
+  if waitlist.lanes.first_where(each => has_move(each.waiting, move)) is some(lane) {
+    if lane.waiting.items().first_where(each => each.move == move) is some(candidate) {
+      prove waitlist.holds(Request { candidate, needs: lane.needs })
     }
   }
 }
@@ -141,14 +130,14 @@ proof fn exit_has_the_best(waitlist: Waitlist, plan: Plan) {
   require waitlist.is_in_step(plan)
   claim every request: Request {
     if waitlist.holds(request) and plan.has_enough(request.needs) {
-      is_as_good(waitlist.lines[exit].leader(), request.candidate)
+      is_as_good(waitlist.lanes[exit].leader(), request.candidate)
     }
   }
 
-  prove every at, line in waitlist.lines {
-    if plan.has_enough(line.needs) {
-      every candidate in line.waiting.items() {
-        is_as_good(waitlist.lines[exit].leader(), candidate)
+  prove every at, lane in waitlist.lanes {
+    if plan.has_enough(lane.needs) {
+      every candidate in lane.waiting.items() {
+        is_as_good(waitlist.lanes[exit].leader(), candidate)
       }
     }
   } by {
@@ -158,13 +147,13 @@ proof fn exit_has_the_best(waitlist: Waitlist, plan: Plan) {
 
 proof fn reaches_the_exit(waitlist: Waitlist, plan: Plan, at: Size) {
   require waitlist.is_in_step(plan),
-    at < waitlist.lines.size,
-    plan.has_enough(waitlist.lines[at].needs)
-  claim is_as_good(waitlist.lines[exit].leader(), waitlist.lines[at].leader())
+    at < waitlist.lanes.size,
+    plan.has_enough(waitlist.lanes[at].needs)
+  claim is_as_good(waitlist.lanes[exit].leader(), waitlist.lanes[at].leader())
   decreases at
 
   if at != exit {
-    line = waitlist.lines[at]
-    reaches_the_exit(waitlist, plan, line.next.line)
+    lane = waitlist.lanes[at]
+    reaches_the_exit(waitlist, plan, lane.next().lane)
   }
 }
