@@ -4,7 +4,7 @@
 // least 0.001. A swap replaces its upgrade with one that costs no more, helps no less, and is
 // better in one of the two.
 import ./harm { Harm }
-import ./plan { Allotment, Money, Move }
+import ./plan { Allotment, Money, Move, Plan }
 import ./ties
 
 // That's 0.001, less an allowance for float noise.
@@ -142,4 +142,37 @@ pub spec fn is_judged_rightly(harm: Harm, homes: Allotment, candidate: Candidate
   }
 
   has_true_kind and candidate.value == worth(harm, homes, move)
+}
+
+// Some household could make the swap or step up with this much money, whatever the limits.
+pub spec fn is_wanted(harm: Harm, plan: Plan, move: Move, money: Int) -> Bool {
+  plan.allotments.get(move.allotment) is some(homes)
+    and is_improvement(harm, homes, move)
+    and homes.holders(move.from) > 0
+    and price(homes, move) <= money
+}
+
+// There's money for it now, and the supplies and the stock have room for it too.
+pub spec fn is_open(harm: Harm, plan: Plan, move: Move) -> Bool {
+  is_wanted(harm, plan, move, plan.budget - plan.spent) and plan.has_room(move, 1)
+}
+
+// A swap goes before a step up. After that, it's by worth, by a swap's saving, and as listed.
+spec fn may_go_first(harm: Harm, plan: Plan, move: Move, other: Move) -> Bool {
+  (homes, others) = (plan.allotments[move.allotment], plan.allotments[other.allotment])
+  (our_price, their_price) = (price(homes, move), price(others, other))
+  (ours, theirs) = (worth(harm, homes, move), worth(harm, others, other))
+  if (our_price <= 0) != (their_price <= 0) { return our_price <= 0 }
+  if ours != theirs { return ours > theirs }
+  if our_price <= 0 and our_price != their_price { return our_price < their_price }
+  move.allotment < other.allotment or (move.allotment == other.allotment and move.to <= other.to)
+}
+
+// The move is a swap or a step up, and no open move should go before it.
+pub spec fn is_best(harm: Harm, plan: Plan, move: Move) -> Bool {
+  plan.allotments.get(move.allotment) is some(homes)
+    and is_improvement(harm, homes, move)
+    and every other: Move {
+      if is_open(harm, plan, other) { may_go_first(harm, plan, move, other) }
+    }
 }

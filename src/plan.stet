@@ -177,6 +177,8 @@ pub fn Plan.of_promises(valley: Valley, harm: Harm, budget: Money) -> Plan {
   Plan { allotments, budget, spent: promises.cost(valley.homes, budget), room: left }
 }
 
+pub fn Plan.money_left(self) -> Money { @budget - @spent }
+
 // Makes the move for as many households as there's money and room for, up to `most`, and returns
 // how many that was.
 pub fn Plan.make(edit self, move: Move, most: Int = Int.max_value()) -> Int {
@@ -210,7 +212,7 @@ pub fn Plan.make(edit self, move: Move, most: Int = Int.max_value()) -> Int {
   claim @allotments[move.allotment].is_after_move(before, move.from, move.to, result)
 
   extra_cost = @allotments[move.allotment].extra_cost(move.from, move.to)
-  affordable = if extra_cost > 0 { min(most, (@budget - @spent) / extra_cost) } else { most }
+  affordable = if extra_cost > 0 { min(most, @money_left() / extra_cost) } else { most }
   homes = @allotments[move.allotment]
   wanted = min(affordable, homes.households_with(move.from))
   fitting = @room.change(homes.home, homes.upgrade(move.from), homes.upgrade(move.to), wanted)

@@ -24,7 +24,7 @@ pub fn to_text(
     Upgrades for a budget of {plan.budget.with_commas()} ₮
 
     {if grouping is :limit { limits(listed) } else { purchases(harm, plan, listed) }}
-    Left over: {(plan.budget - plan.spent).with_commas()} ₮
+    Left over: {plan.money_left().with_commas()} ₮
 
     Smoke that residents breathe, in µg/m³, {valley.period()}
 
