@@ -13,7 +13,7 @@ import ./plan { Money, Move, Plan }
 import ./room { Need, extra_load }
 import ./tournament { Tournament }
 import ./valley { Valley }
-import ./waitlist { Request, Waitlist }
+import ./waitlist { Gate, Needs, Request, Waitlist }
 
 pub type MoveQueue {
   valley: read Valley,
@@ -21,6 +21,7 @@ pub type MoveQueue {
   highest_cost: Int,  // of any move
   rows: Tournament,
   waitlist: Waitlist,
+  keeps_unaffordable: Bool = false,  // see `catch_up`
 }
 
 pub fn MoveQueue.new(valley: Valley, harm: Harm, plan: Plan) -> MoveQueue {
@@ -34,7 +35,7 @@ pub fn MoveQueue.new(valley: Valley, harm: Harm, plan: Plan) -> MoveQueue {
     harm,
     highest_cost: plan.highest_cost(),
     rows: Tournament(valley.homes.size),
-    waitlist: Waitlist(valley.limits, valley.homes, waits_for_money: false),
+    waitlist: Waitlist(valley.limits, valley.homes),
   }
 
   queue.look_at_every_row(plan)
@@ -74,32 +75,31 @@ pub fn MoveQueue.catch_up(edit self, plan: Plan, row: Size, freed: [Size], money
   claim @is_for(old @valley, old @harm) and @is_current(plan)
 
   if plan.money_left() > money_before {
-    if not @waitlist.waits_for_money and money_before < @highest_cost {
-      @waitlist = Waitlist(@valley.limits, @valley.homes, waits_for_money: true)
+    if not @keeps_unaffordable and money_before < @highest_cost {
+      @keeps_unaffordable = true
+      @waitlist = Waitlist(@valley.limits, @valley.homes)
       @look_at_every_row(plan)
       return
     }
 
-    @waitlist.reopen(plan, [plan.money_limit()])
+    @waitlist.reopen_for_money(plan)
   }
 
-  @waitlist.reopen(plan, freed)
+  @waitlist.reopen_for_room(plan, freed)
   @look_at_row(plan, row)
 }
 
 // Moves that cost more than this are dropped.
 fn MoveQueue.cost_ceiling(self, money_left: Money) -> Money {
-  if @waitlist.waits_for_money { Int.max_value() } else { money_left }
+  if @keeps_unaffordable { Int.max_value() } else { money_left }
 }
 
 fn MoveQueue.look_at_every_row(edit self, plan: Plan) {
-  proved require @has_shape_of(plan) and is_in_order(@harm, @waitlist, plan)
+  proved require @has_shape_of(plan) and @is_in_order(plan)
   claim @is_for(old @valley, old @harm) and @is_current(plan)
 
   for row in 0..plan.allotments.size {
-    invariant @is_for(old @valley, old @harm)
-      and @has_shape_of(plan)
-      and is_in_order(@harm, @waitlist, plan)
+    invariant @is_for(old @valley, old @harm) and @has_shape_of(plan) and @is_in_order(plan)
     invariant every at in 0..row { @covers(plan, at, plan.money_left()) }
 
     @look_at_row(plan, row)
@@ -107,47 +107,40 @@ fn MoveQueue.look_at_every_row(edit self, plan: Plan) {
 }
 
 fn MoveQueue.look_at_row(edit self, plan: Plan, row: Size) {
-  proved require @has_shape_of(plan) and is_in_order(@harm, @waitlist, plan)
-  claim @is_for(old @valley, old @harm)
-    and @has_shape_of(plan)
-    and is_in_order(@harm, @waitlist, plan)
+  proved require @has_shape_of(plan) and @is_in_order(plan)
+  claim @is_for(old @valley, old @harm) and @has_shape_of(plan) and @is_in_order(plan)
   claim every at in 0..plan.allotments.size {
     if at == row or (old self).covers(plan, at, plan.money_left()) {
       @covers(plan, at, plan.money_left())
     }
   }
 
-  ceiling = @cost_ceiling(plan.money_left())
-  @rows.set(row, best_move(@harm, plan, row, ceiling, edit @waitlist))
+  best = @best_move(plan, row)
+  @rows.set(row, best)
 }
 
 // The best of a row's swaps and steps up that can be afforded and fit, apart from those on the
-// waitlist. Any better ones join them there, unless they cost more than `ceiling`.
-fn best_move(
-  harm: Harm,
-  plan: Plan,
-  allotment: Size,
-  ceiling: Money,
-  edit waitlist: Waitlist,
-) -> Candidate? {
-  proved require is_in_order(harm, waitlist, plan)
-  claim is_in_order(harm, waitlist, plan) and has_all_of(waitlist, old waitlist)
-  claim stands_for(harm, result, waitlist, plan, allotment, ceiling)
+// waitlist. Any better ones join them there, unless they're dropped for their cost.
+fn MoveQueue.best_move(edit self, plan: Plan, allotment: Size) -> Candidate? {
+  proved require @is_in_order(plan)
+  claim @is_in_order(plan) and @only_adds_requests_to(old self)
+  claim stands_for(@harm, result, @waitlist, plan, allotment, @cost_ceiling(plan.money_left()))
 
+  ceiling = @cost_ceiling(plan.money_left())
   homes = plan.allotments[allotment]
   held = homes.held_offers()
   var best: Candidate? = none
   for at, from in held {
-    invariant is_in_order(harm, waitlist, plan) and has_all_of(waitlist, old waitlist)
+    invariant @is_in_order(plan) and @only_adds_requests_to(old self)
     invariant if best is some(found) {
-      found.move.allotment == allotment and has_true_value(harm, found, plan)
+      found.move.allotment == allotment and has_true_value(@harm, found, plan)
     }
 
     for to in 0..homes.offers.size {
       invariant every other: Move {
         is_tried = held[..at].has(other.from) or (other.from == from and other.to < to)
-        if other.allotment == allotment and is_wanted(harm, plan, other, ceiling) and is_tried {
-          is_covered(harm, best, waitlist, plan, other)
+        if other.allotment == allotment and is_wanted(@harm, plan, other, ceiling) and is_tried {
+          is_covered(@harm, best, @waitlist, plan, other)
         }
       }
 
@@ -155,15 +148,15 @@ fn best_move(
       if cost > ceiling { continue }
 
       move = Move { allotment, from, to }
-      candidate = moves.to_candidate(harm, homes, move) else continue
+      candidate = moves.to_candidate(@harm, homes, move) else continue
       if best is some(leader) and not goes_before(candidate, leader) { continue }
-      if waitlist.has(move) { continue }
+      if @waitlist.has(move) { continue }
 
       needs = plan.needs(move)
       if cost <= plan.money_left() and plan.room.meets(needs) {
         best = candidate
       } else {
-        waitlist.add(to_request(plan, candidate, needs, waitlist.waits_for_money))
+        @add_to_waitlist(plan, candidate, needs)
       }
     }
   }
@@ -171,18 +164,20 @@ fn best_move(
   best
 }
 
-fn to_request(
-  plan: Plan,
-  candidate: Candidate,
-  take needs: List<Need>,
-  waits_for_money: Bool,
-) -> Request {
-  proved require has_true_needs(candidate, needs, plan)
-  claim result.candidate == candidate and has_true_needs(candidate, result.needs, plan)
+fn MoveQueue.add_to_waitlist(edit self, plan: Plan, candidate: Candidate, take room: List<Need>) {
+  proved require @is_in_order(plan)
+  proved require has_true_value(@harm, candidate, plan)
+    and has_true_needs(candidate.move, room, plan)
+  claim @is_in_order(plan) and @only_adds_requests_to(old self)
+  claim any request: Request { @waitlist.holds(request) and request.candidate == candidate }
 
-  cost =
-    plan.allotments[candidate.move.allotment].extra_cost(candidate.move.from, candidate.move.to)
-  if waits_for_money and cost > 0 { needs.push(Need { limit: plan.money_limit(), amount: cost }) }
+  move = candidate.move
+  waits_for_money = @keeps_unaffordable and candidate.kind is :step_up
+  money = if waits_for_money {
+    plan.allotments[move.allotment].extra_cost(move.from, move.to)
+  } else {
+    0
+  }
 
-  Request { candidate, needs }
+  @waitlist.add(Request { candidate, needs: Needs { room, money } })
 }

@@ -145,18 +145,11 @@ pub spec fn Plan.has_room(self, move: Move, count: Int) -> Bool {
   @room.allows(homes.home, homes.upgrade(move.from), homes.upgrade(move.to), count)
 }
 
-pub spec fn Plan.is_in_reach(self, move: Move, waits_for_money: Bool) -> Bool {
+pub spec fn Plan.is_in_reach(self, move: Move, money: Int) -> Bool {
   @allotments.get(move.allotment) is some(homes)
     and homes.has_offers_for(move)
     and homes.holders(move.from) > 0
-    and (waits_for_money
-      or homes.offers[move.to].upgrade.cost - (homes.upgrade(move.from)?.cost else 0)
-        <= @budget - @spent)
-}
-
-// There's enough for each need, of its supplies, its stock or the money.
-pub spec fn Plan.has_enough(self, needs: [Need]) -> Bool {
-  @room.has_enough(needs) and every need in needs { not @lacks(need) }
+    and homes.offers[move.to].upgrade.cost - (homes.upgrade(move.from)?.cost else 0) <= money
 }
 
 spec fn Allotment.has_offers_for(self, move: Move) -> Bool {
@@ -236,23 +229,12 @@ pub fn Plan.make(edit self, move: Move, most: Int = Int.max_value()) -> Int {
   count
 }
 
-// Whether some household could make the move, whatever the limits, and there's money for it or it
-// may wait for some.
-pub fn Plan.can_reach(self, move: Move, waits_for_money: Bool) -> Bool {
-  claim result == @is_in_reach(move, waits_for_money)
+// Whether some household could make the move with this much money, whatever the limits.
+pub fn Plan.can_reach(self, move: Move, money: Money) -> Bool {
+  claim result == @is_in_reach(move, money)
 
   homes = @allotments[move.allotment]
-  cost = homes.extra_cost(move.from, move.to)
-  homes.households_with(move.from) > 0 and (waits_for_money or cost <= @budget - @spent)
-}
-
-// A move can wait for the money as for one more limit, after the supplies and the stocks.
-pub fn Plan.money_limit(self) -> Size { @room.left.size }
-
-// Whether too little is left of the need's own limit.
-pub fn Plan.lacks(self, need: Need) -> Bool {
-  if need.limit == @money_limit() { return @budget - @spent < need.amount }
-  @room.left.get(need.limit) is some(left) and left < need.amount
+  homes.households_with(move.from) > 0 and homes.extra_cost(move.from, move.to) <= money
 }
 
 // What one household needs of the supplies and the stock, to make the move.

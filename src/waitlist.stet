@@ -1,9 +1,10 @@
-// Holds the moves that didn't fit, and finds the best of them that does once room is freed.
+// Holds the moves that didn't fit, and finds the best of them that does once room or money is
+// freed.
 //
 // Trying them all again after each trade would take far too long. So moves with the same needs wait
 // in one lane, which ends at a gate for one of those needs. A lane's best move is its leader. That
 // is passed on to the lane for the needs that are left, and so on to the exit. The limits that
-// fewest rows share come first, so that lanes merge early.
+// fewest rows share come first, so that lanes merge early. All rows share the money, so it's last.
 //
 // Say that the supply `sub` feeds `east` and `west`, and three heaters of 5 kW are waiting. Their
 // values are 9 and 6 on `east`, and 8 on `west`:
@@ -25,18 +26,45 @@ part proofs/waitlist
 import ./heating { Home }
 import ./limits { Limits }
 import ./moves { Candidate, goes_before, is_as_good }
-import ./plan { Move, Plan }
+import ./plan { Money, Move, Plan }
 import ./room { Need }
 import ./tournament { Tournament }
+
+// A candidate, and what it waits for.
+pub data Request { candidate: Candidate, needs: Needs }
+
+pub spec fn Request.is_in_reach(self, plan: Plan) -> Bool {
+  plan.is_in_reach(@candidate.move, max(plan.budget - plan.spent, @needs.money))
+}
+
+// `money` is the move's cost if it waits for that too, and otherwise 0.
+pub data Needs { room: List<Need> = [], money: Money = 0 }
+
+// A waiting move is dropped if it costs more than this, so one that waits for its money never is.
+fn Needs.money_in_reach(self, plan: Plan) -> Money { max(plan.money_left(), @money) }
+
+pub spec fn Needs.are_met(self, plan: Plan) -> Bool {
+  plan.room.has_enough(@room) and @money <= plan.budget - plan.spent
+}
+
+// One of a move's needs. A gate for room checks just its own limit, and not the supplies above it.
+pub type Gate = room(Need) | money(Money)
+
+pub fn Gate.is_short(self, plan: Plan) -> Bool {
+  match self {
+    :room(need) => plan.room.left.get(need.limit) is some(left) and left < need.amount
+    :money(cost) => plan.money_left() < cost
+  }
+}
 
 // A lane, and a place among its inlets.
 data Link { lane: Size, slot: Size }
 
 type Lane {
-  needs: List<Need>,  // those that are still to be passed
-  gate: Need?,        // the one of them that this lane checks
-  onward: Link,       // to the lane for the needs that are left after the gate
-  detour: Link?,      // to the lane for just the gate's need
+  needs: Needs,   // those that are still to be passed
+  gate: Gate?,    // the one of them that this lane checks
+  onward: Link,   // to the lane for the needs that are left after the gate
+  detour: Link?,  // to the lane for just the gate's need
   is_on_detour: Bool = false,
   is_closed: Bool = false,
   waiting: Heap<Candidate> = Heap(),
@@ -46,23 +74,25 @@ type Lane {
 
 pub type Waitlist {
   pub readonly limits: read Limits,
-  pub readonly waits_for_money: Bool,  // if not, moves that can't be afforded are dropped
-  sharers: List<Int>,                  // how many rows share each limit
+  sharers: List<Int>,  // how many rows share each limit
   lanes: List<Lane>,
-  by_needs: Map<List<Need>, Size>,
-  closed: List<List<Size>>,  // the closed lanes at each limit, and at the money
+  by_needs: Map<Needs, Size>,
+  closed_for_room: List<List<Size>>,  // the lanes that are closed at each limit
+  closed_for_money: List<Size> = [],
   by_row: List<List<Move>>,  // the moves that wait, for each row of homes.csv
 }
   claim are_linked(@lanes) and are_passed_on(@lanes, except: exit)
   claim every at in 1..@lanes.size { leads_to_no_more(@limits, @lanes, @lanes[at]) }
   claim every lane in @lanes {
-    if lane.gate is some(need) { lane.needs.has(need) }
+    if lane.gate is some(gate) { lane.needs.include(gate) }
   }
   claim every lane in @lanes { is_heap(lane.waiting.items(), goes_before) }
-  // The three indexes agree with the lanes.
+  // The indexes agree with the lanes.
   claim every needs, at in @by_needs { at < @lanes.size and @lanes[at].needs == needs }
   claim every at, lane in @lanes {
-    if lane.is_closed { is_listed(@closed, lane.gate, at) }
+    if lane.is_closed {
+      is_listed(@closed_for_room, @closed_for_money, lane.gate, at)
+    }
   }
   claim every row, moves in @by_row {
     every move in moves { move.allotment == row and is_waiting(@lanes, move) }
@@ -71,50 +101,48 @@ pub type Waitlist {
 // The lane that needs nothing more.
 const exit = 0
 
-// A candidate, and what it needs.
-pub data Request { candidate: Candidate, needs: List<Need> }
-
 pub spec fn Waitlist.holds(self, request: Request) -> Bool {
   any lane in @lanes {
     lane.needs == request.needs and lane.waiting.items().has(request.candidate)
   }
 }
 
-// Some lane has been closed for lack of this.
-pub spec fn Waitlist.is_closed_at(self, need: Need) -> Bool {
-  any lane in @lanes { lane.is_closed and lane.gate == need }
+// Some lane with this gate has been closed.
+pub spec fn Waitlist.is_closed_at(self, gate: Gate) -> Bool {
+  any lane in @lanes { lane.is_closed and lane.gate == gate }
 }
 
 spec fn Waitlist.closes_no_more_than(self, other: Waitlist) -> Bool {
-  every need: Need {
-    if @is_closed_at(need) { other.is_closed_at(need) }
+  every gate: Gate {
+    if @is_closed_at(gate) { other.is_closed_at(gate) }
   }
 }
 
-// No lane is closed that has room.
+// Only lanes that are short are closed.
 pub spec fn Waitlist.is_in_step(self, plan: Plan) -> Bool {
-  identical(@limits, plan.room.limits) and every need: Need {
-    if @is_closed_at(need) { plan.lacks(need) }
+  identical(@limits, plan.room.limits) and every gate: Gate {
+    if @is_closed_at(gate) { gate.is_short(plan) }
   }
 }
 
-pub fn Waitlist.new(limits: Limits, homes: [Home], waits_for_money: Bool) -> Waitlist {
-  claim identical(result.limits, limits) and result.waits_for_money == waits_for_money
+pub fn Waitlist.new(limits: Limits, homes: [Home]) -> Waitlist {
+  claim identical(result.limits, limits)
   claim every request: Request { not result.holds(request) }
-  claim every need: Need { not result.is_closed_at(need) }
+  claim every gate: Gate { not result.is_closed_at(gate) }
 
   Waitlist {
     limits,
-    waits_for_money,
     sharers: count_sharers(limits, homes),
-    lanes: [Lane { needs: [], gate: none, onward: Link { lane: exit, slot: 0 }, detour: none }],
-    by_needs: Map.of_pairs([(List<Need>(), Size(exit))]),
-    closed: List.filled(limits.all.size + 1, []),
+    lanes: [
+      Lane { needs: Needs {}, gate: none, onward: Link { lane: exit, slot: 0 }, detour: none },
+    ],
+    by_needs: Map.of_pairs([(Needs {}, Size(exit))]),
+    closed_for_room: List.filled(limits.all.size, []),
     by_row: List.filled(homes.size, []),
   }
 }
 
-// A supply is shared by the rows on it or below it, and a stock or the money by all of them.
+// A supply is shared by the rows on it or below it, and a stock by all of them.
 fn count_sharers(limits: Limits, homes: [Home]) -> List<Int> {
   var sharers: List<Int> =
     limits.all.map(limit => if limit.kind is :stock { homes.size } else { 0 })
@@ -127,7 +155,7 @@ fn count_sharers(limits: Limits, homes: [Home]) -> List<Int> {
     if limits.all[at].fed_by is some(above) { sharers[above] += sharers[at] }
   }
 
-  sharers + [homes.size]
+  sharers
 }
 
 pub fn Waitlist.has(self, move: Move) -> Bool {
@@ -140,7 +168,7 @@ pub fn Waitlist.has(self, move: Move) -> Bool {
 }
 
 pub fn Waitlist.add(edit self, request: Request) {
-  claim @has_terms_of(old self)
+  claim identical(@limits, old @limits)
   claim every other: Request {
     @holds(other) == ((old self).holds(other) or other == request)
   }
@@ -151,11 +179,11 @@ pub fn Waitlist.add(edit self, request: Request) {
   @join(at, request.candidate)
 }
 
-// Removes and returns the best candidate that there's room for, if it goes before `rival`. On the
+// Removes and returns the best candidate whose needs are met, if it goes before `rival`. On the
 // way, it drops some whose money or households have gone.
 pub fn Waitlist.take_best(edit self, plan: Plan, rival: Candidate?) -> Candidate? {
   proved require @is_in_step(plan)
-  claim @is_in_step(plan) and @has_terms_of(old self)
+  claim @is_in_step(plan) and identical(@limits, old @limits)
   claim if result is some(taken) {
     is_as_good(taken, rival)
       and any request: Request { (old self).holds(request) and request.candidate == taken }
@@ -166,9 +194,9 @@ pub fn Waitlist.take_best(edit self, plan: Plan, rival: Candidate?) -> Candidate
   }
 
   claim every request: Request {
-    if (old self).holds(request) and plan.is_in_reach(request.candidate.move, @waits_for_money) {
+    if (old self).holds(request) and request.is_in_reach(plan) {
       (@holds(request) or result == request.candidate)
-        and if plan.has_enough(request.needs) { is_as_good(result else rival, request.candidate) }
+        and if request.needs.are_met(plan) { is_as_good(result else rival, request.candidate) }
     }
   }
 
@@ -191,48 +219,56 @@ pub fn Waitlist.take_best(edit self, plan: Plan, rival: Candidate?) -> Candidate
         prove @holds(Request { candidate: best, needs: @lanes[at].needs })
       }
 
+      money = @lanes[at].needs.money_in_reach(plan)
       @advance(plan, at)
-      if plan.can_reach(best.move, @waits_for_money) { return best }
+      if plan.can_reach(best.move, money) { return best }
     }
   }
 }
 
 // Reopens the lanes that now have room. It has to be called whenever some is freed.
-pub fn Waitlist.reopen(edit self, plan: Plan, freed: [Size]) {
+pub fn Waitlist.reopen_for_room(edit self, plan: Plan, freed: [Size]) {
   claim @has_requests_of(old self)
-  claim every need: Need {
-    if @is_closed_at(need) {
-      (old self).is_closed_at(need) and if freed.has(need.limit) { plan.lacks(need) }
-    }
+  claim @closes_no_more_than(old self)
+  claim every gate: Gate {
+    if @is_closed_at(gate) and gate is :room(need) and freed.has(need.limit) { gate.is_short(plan) }
   }
 
   for limit in freed { @reopen_at(plan, limit) }
 }
 
-pub spec fn Waitlist.has_terms_of(self, other: Waitlist) -> Bool {
-  identical(@limits, other.limits) and @waits_for_money == other.waits_for_money
+// The same, for when money comes back.
+pub fn Waitlist.reopen_for_money(edit self, plan: Plan) {
+  claim @has_requests_of(old self)
+  claim @closes_no_more_than(old self)
+  claim every gate: Gate {
+    if @is_closed_at(gate) and gate is :money(_) { gate.is_short(plan) }
+  }
+
+  reopen(plan, edit @lanes, edit @closed_for_money)
 }
 
 pub spec fn Waitlist.has_requests_of(self, other: Waitlist) -> Bool {
-  @has_terms_of(other) and every request: Request { @holds(request) == other.holds(request) }
+  identical(@limits, other.limits)
+    and every request: Request { @holds(request) == other.holds(request) }
 }
 
 // Whether any of these limits holds back a better move than the best one that fits, `best`.
 pub fn Waitlist.holds_better(self, limits: [Size], best: Candidate) -> Bool {
-  limits.any(limit => @closed[limit].any(at => {
+  limits.any(limit => @closed_for_room[limit].any(at => {
     @lanes[at].leader() is some(leader) and goes_before(leader, best)
   }))
 }
 
 // Finds the lane for these needs, or starts it and any that are missing on its ways to the exit.
-fn Waitlist.lane_for(edit self, needs: [Need]) -> Size {
+fn Waitlist.lane_for(edit self, needs: Needs) -> Size {
   claim result < @lanes.size and @lanes[result].needs == needs
   claim @has_requests_of(old self)
   claim @closes_no_more_than(old self)
 
   if @by_needs.get(needs) is some(found) { return found }
 
-  var way: List<List<Need>> = [needs]
+  var way: List<Needs> = [needs]
   while not @by_needs.has(way[way.size - 1]) {
     invariant every step in 1..way.size { follow_from(@limits, way[step], way[step - 1]) }
 
@@ -243,8 +279,13 @@ fn Waitlist.lane_for(edit self, needs: [Need]) -> Size {
   for step in reverse 0..way.size - 1 {
     invariant at < @lanes.size and @lanes[at].needs == way[step]
 
-    gate = way[step][@first_need(way[step])]
-    detour = if @needs_detour(way[step]) { @lane_for([gate]) } else { none }
+    gate = @first_gate(way[step])
+    detour = if gate is :room(need) and @needs_detour(way[step]) {
+      @lane_for(Needs { room: [need] })
+    } else {
+      none
+    }
+
     at = @start_lane(way[step], gate, onward: at, detour)
   }
 
@@ -252,35 +293,40 @@ fn Waitlist.lane_for(edit self, needs: [Need]) -> Size {
 }
 
 // Lanes that only differ in their stock are few, so it's quicker just to close them.
-fn Waitlist.needs_detour(self, needs: [Need]) -> Bool {
-  stocks = needs.count(need => @limits.all.get(need.limit) is some(limit) and limit.kind is :stock)
-  needs.size - stocks > 1
+fn Waitlist.needs_detour(self, needs: Needs) -> Bool {
+  supplies = needs.room.count(need => @limits.all[need.limit].kind is :supply(_))
+  supplies > 1 or (supplies == 1 and needs.money > 0)
 }
 
-// Which need is passed first. The order of a home's hookups has no say in that.
-fn Waitlist.first_need(self, needs: [Need]) -> Size {
-  claim result < needs.size
+fn Waitlist.first_gate(self, needs: Needs) -> Gate {
+  claim needs.include(result)
 
-  needs.find_min_by(need => (@sharers[need.limit], need.limit))
-    else panic("only the exit has no needs")
+  if @least_shared(needs.room) is some(at) { :room(needs.room[at]) } else { :money(needs.money) }
 }
 
-// The needs that are left, once the first one's own limit has been passed.
-fn Waitlist.pass_first(self, take needs: List<Need>) -> List<Need> {
+// The needs that are left, once the first gate has been passed.
+fn Waitlist.pass_first(self, take needs: Needs) -> Needs {
   claim follow_from(@limits, result, old needs)
 
-  at = @first_need(needs)
-  if @limits.all.get(needs[at].limit)?.fed_by is some(above) {
-    needs[at].limit = above
+  at = @least_shared(needs.room) else return Needs {}
+  if @limits.all[needs.room[at].limit].fed_by is some(above) {
+    needs.room[at].limit = above
   } else {
-    _ = needs.remove(at)
+    _ = needs.room.remove(at)
   }
 
   needs
 }
 
-fn Waitlist.start_lane(edit self, needs: [Need], gate: Need, onward: Size, detour: Size?) -> Size {
-  proved require needs.has(gate)
+// Which need for room is passed first. The order of a home's hookups has no say in that.
+fn Waitlist.least_shared(self, needs: [Need]) -> Size? {
+  claim if result is some(at) { at < needs.size }
+
+  needs.find_min_by(need => (@sharers[need.limit], need.limit))
+}
+
+fn Waitlist.start_lane(edit self, needs: Needs, gate: Gate, onward: Size, detour: Size?) -> Size {
+  proved require needs.include(gate)
   proved require is_on_the_way(@limits, @lanes, onward, needs)
   proved require if detour is some(other) { is_on_the_way(@limits, @lanes, other, needs) }
   claim result < @lanes.size and @lanes[result].needs == needs
@@ -293,7 +339,7 @@ fn Waitlist.start_lane(edit self, needs: [Need], gate: Need, onward: Size, detou
   at
 }
 
-fn link(edit lanes: List<Lane>, needs: [Need], gate: Need, onward: Size, detour: Size?) {
+fn link(edit lanes: List<Lane>, needs: Needs, gate: Gate, onward: Size, detour: Size?) {
   proved require are_linked(lanes) and are_passed_on(lanes, except: exit)
   claim are_linked(lanes) and are_passed_on(lanes, except: exit)
   claim lanes.size == old lanes.size + 1
@@ -318,7 +364,7 @@ fn add_inlet(edit lanes: List<Lane>, lane: Size) -> Link {
 }
 
 fn Waitlist.join(edit self, at: Size, candidate: Candidate) {
-  claim @has_terms_of(old self)
+  claim identical(@limits, old @limits)
   claim every other: Request {
     @holds(other)
       == ((old self).holds(other)
@@ -349,14 +395,18 @@ fn Waitlist.trace_leader(self, plan: Plan) -> Size {
 
 fn Waitlist.close(edit self, at: Size) {
   claim @has_requests_of(old self)
-  claim every other: Need {
+  claim every other: Gate {
     if @is_closed_at(other) {
       (old self).is_closed_at(other) or (old @lanes)[at].gate == other
     }
   }
 
-  need = @lanes[at].gate else panic("the exit never closes")
-  @closed[need.limit].push(at)
+  gate = @lanes[at].gate else panic("the exit never closes")
+  match gate {
+    :room(need) => @closed_for_room[need.limit].push(at)
+    :money(_) => @closed_for_money.push(at)
+  }
+
   @lanes[at].is_closed = true
   pass_on(edit @lanes, at)
 }
@@ -387,34 +437,37 @@ fn set_lane_detour(edit lanes: List<Lane>, at: Size, is_on_detour: Bool) {
 
 fn Waitlist.reopen_at(edit self, plan: Plan, limit: Size) {
   claim @has_requests_of(old self)
-  claim every need: Need {
-    if @is_closed_at(need) {
-      (old self).is_closed_at(need) and if need.limit == limit { plan.lacks(need) }
-    }
+  claim @closes_no_more_than(old self)
+  claim every gate: Gate {
+    if @is_closed_at(gate) and gate is :room(need) and need.limit == limit { gate.is_short(plan) }
   }
 
-  for done, at in @closed[limit] {
-    invariant every other, lane in @lanes {
-      lane.has_queue_of((old @lanes)[other])
-        and if lane.is_closed {
-          (old @lanes)[other].is_closed
-            and if @closed[limit][..done].has(other) {
-              lane.gate is some(need) and plan.lacks(need)
-            }
-        }
-    }
+  reopen(plan, edit @lanes, edit @closed_for_room[limit])
+}
 
-    if @lanes[at].is_short(plan) { continue }
-    @lanes[at].is_closed = false
-    pass_on(edit @lanes, at)
+// Reopens those of the `closed` lanes that are no longer short, and takes them off that list.
+fn reopen(plan: Plan, edit lanes: List<Lane>, edit closed: List<Size>) {
+  proved require are_linked(lanes) and are_passed_on(lanes, except: exit)
+  claim are_linked(lanes) and are_passed_on(lanes, except: exit)
+  claim are_reopened(plan, old lanes, lanes, old closed)
+  claim every at in old closed {
+    if at < lanes.size and lanes[at].is_closed { closed.has(at) }
   }
 
-  @closed[limit].retain(at => @lanes[at].is_closed)
+  for done, at in closed {
+    invariant are_reopened(plan, old lanes, lanes, closed[..done])
+
+    if lanes[at].is_short(plan) { continue }
+    lanes[at].is_closed = false
+    pass_on(edit lanes, at)
+  }
+
+  closed.retain(at => lanes[at].is_closed)
 }
 
 // Removes a lane's first candidate, and any just behind it that are out of reach.
 fn Waitlist.advance(edit self, plan: Plan, at: Size) {
-  claim @has_terms_of(old self)
+  claim identical(@limits, old @limits)
   claim @closes_no_more_than(old self)
 
   claim every request: Request {
@@ -422,34 +475,36 @@ fn Waitlist.advance(edit self, plan: Plan, at: Size) {
   }
 
   claim every request: Request {
-    if (old self).holds(request) and plan.is_in_reach(request.candidate.move, @waits_for_money) {
-      @holds(request) or (old @lanes)[at].waiting.peek() == request.candidate
+    if (old self).holds(request) and request.is_in_reach(plan) {
+      lane = (old @lanes)[at]
+      @holds(request) or (lane.waiting.peek() == request.candidate and lane.needs == request.needs)
     }
   }
 
-  drop_first(plan, @waits_for_money, edit @lanes[at].waiting, edit @by_row)
+  money = @lanes[at].needs.money_in_reach(plan)
+  drop_first(plan, money, edit @lanes[at].waiting, edit @by_row)
   pass_on(edit @lanes, at)
 }
 
 fn drop_first(
   plan: Plan,
-  waits_for_money: Bool,
+  money: Money,
   edit waiting: Heap<Candidate>,
   edit by_row: List<List<Move>>,
 ) {
   proved require is_heap(waiting.items(), goes_before)
-  claim is_advanced(plan, waits_for_money, old waiting, waiting)
+  claim is_advanced(plan, money, old waiting, waiting)
   claim is_unlisted(old waiting, waiting, old by_row, by_row)
 
   while waiting.pop(goes_before) is some(first) {
-    invariant is_advanced(plan, waits_for_money, old waiting, waiting)
+    invariant is_advanced(plan, money, old waiting, waiting)
     invariant is_unlisted(old waiting, waiting, old by_row, by_row)
     invariant if waiting.peek() is some(next) {
-      (old waiting).peek() == next or not plan.is_in_reach(next.move, waits_for_money)
+      (old waiting).peek() == next or not plan.is_in_reach(next.move, money)
     }
 
     by_row[first.move.allotment].retain(move => move != first.move)
-    if waiting.peek() is some(second) and plan.can_reach(second.move, waits_for_money) { break }
+    if waiting.peek() is some(second) and plan.can_reach(second.move, money) { break }
   }
 }
 
@@ -480,7 +535,7 @@ fn Lane.next(self) -> Link {
 // The leader of a lane that's on its detour has yet to pass its other needs.
 fn Lane.stops(self, plan: Plan) -> Bool { @is_on_detour or @is_short(plan) }
 
-fn Lane.is_short(self, plan: Plan) -> Bool { @gate is some(need) and plan.lacks(need) }
+fn Lane.is_short(self, plan: Plan) -> Bool { @gate is some(gate) and gate.is_short(plan) }
 
 // The best of those that wait in the lane, and those that are passed on to it.
 fn Lane.leader(self) -> Candidate? {

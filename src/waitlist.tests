@@ -5,7 +5,9 @@ fn worth(value: Int) -> Candidate {
   Candidate { move: Move { allotment: 0, from: none, to: 0 }, kind: :step_up, value }
 }
 
-fn request(value: Int, needs: [Need]) -> Request { Request { candidate: worth(value), needs } }
+fn request(value: Int, room: [Need], money: Money = 0) -> Request {
+  Request { candidate: worth(value), needs: Needs { room, money } }
+}
 
 test "the best move that fits comes first, and the others wait until there's room" {
   var sample = three_cells(["A,1,1,4,4,coal,always,5,east"])
@@ -18,7 +20,7 @@ test "the best move that fits comes first, and the others wait until there's roo
   // A heater fills `east`, and leaves 3 kW of `sub`.
   (east, west, sub) = (0, 1, 2)
   var plan = Plan.of_promises(given, Harm.of(given), 20_000_000)
-  var waitlist = Waitlist(given.limits, given.homes, waits_for_money: false)
+  var waitlist = Waitlist(given.limits, given.homes)
   expect plan.make(Move { allotment: 0, from: none, to: 1 }) == 1
   for (limit, amount, value) in [(east, 1, 9), (west, 3001, 8), (west, 3000, 6), (west, 1, 7)] {
     waitlist.add(request(value, [Need { limit, amount }]))
@@ -30,7 +32,7 @@ test "the best move that fits comes first, and the others wait until there's roo
   expect not waitlist.holds_better([west, sub], worth(8))
 
   expect plan.make(Move { allotment: 0, from: 1, to: 0 }) == 1
-  waitlist.reopen(plan, [east, sub])
+  waitlist.reopen_for_room(plan, [east, sub])
   expect waitlist.take_best(plan, none) == worth(9)
 
   // This leaves too little money for the last one.
@@ -43,12 +45,11 @@ test "a move can wait for money" {
   given = three_cells(["A,1,1,4,4,coal,always,5,"]).parse()
   poor = Plan.of_promises(given, Harm.of(given), 999_999)
   rich = Plan.of_promises(given, Harm.of(given), 1_000_000)
-  limit = poor.money_limit()
 
-  var waitlist = Waitlist(given.limits, given.homes, waits_for_money: true)
-  waitlist.add(Request { candidate: worth(1), needs: [Need { limit, amount: 1_000_000 }] })
+  var waitlist = Waitlist(given.limits, given.homes)
+  waitlist.add(request(1, room: [], money: 1_000_000))
   expect waitlist.take_best(poor, none) is none
-  waitlist.reopen(rich, [limit])
+  waitlist.reopen_for_money(rich)
   expect waitlist.take_best(rich, none) == worth(1)
 }
 
@@ -63,7 +64,7 @@ test "a full supply holds back the moves that need it, by a detour if they need 
   // This is the example at the top of waitlist.stet, with two moves that also need gas.
   (east, west, sub, gas) = (0, 1, 2, 3)
   on_east = Need { limit: east, amount: 5000 }
-  var waitlist = Waitlist(given.limits, given.homes, waits_for_money: false)
+  var waitlist = Waitlist(given.limits, given.homes)
   waitlist.add(request(9, [on_east]))
   waitlist.add(request(6, [on_east]))
   waitlist.add(request(8, [Need { limit: west, amount: 5000 }]))
@@ -81,6 +82,6 @@ test "a full supply holds back the moves that need it, by a detour if they need 
 
   // Once it's given back, only the move that needs too much gas still waits.
   expect plan.make(Move { allotment: 0, from: 1, to: 0 }) == 1
-  waitlist.reopen(plan, [east, sub])
+  waitlist.reopen_for_room(plan, [east, sub])
   for expected in [some(9), 7, 6, none] { expect waitlist.take_best(plan, none)?.value == expected }
 }

@@ -13,7 +13,7 @@ pub spec fn MoveQueue.is_current(self, plan: Plan) -> Bool { @is_current_except(
 // row but this one is covered.
 pub spec fn MoveQueue.is_current_except(self, plan: Plan, row: Size?) -> Bool {
   @has_shape_of(plan)
-    and is_in_order(@harm, @waitlist, plan)
+    and @is_in_order(plan)
     and every at in 0..plan.allotments.size { row == at or @covers(plan, at, plan.money_left()) }
 }
 
@@ -26,13 +26,17 @@ pub spec fn MoveQueue.is_behind(
   freed: [Size],
   money_before: Money,
 ) -> Bool {
-  are_closed_rightly = every need: Need {
-    is_refunded = need.limit == plan.money_limit() and plan.money_left() > money_before
-    if @waitlist.is_closed_at(need) { plan.lacks(need) or freed.has(need.limit) or is_refunded }
+  are_closed_rightly = every gate: Gate {
+    has_more = match gate {
+      :room(need) => freed.has(need.limit)
+      :money(_) => plan.money_left() > money_before
+    }
+
+    if @waitlist.is_closed_at(gate) { gate.is_short(plan) or has_more }
   }
 
   @has_shape_of(plan)
-    and has_true_requests(@harm, @waitlist, plan)
+    and @has_true_requests(plan)
     and are_closed_rightly
     and every at in 0..plan.allotments.size { at == row or @covers(plan, at, money_before) }
 }
@@ -103,39 +107,40 @@ spec fn stands_for(
   }
 }
 
-spec fn is_in_order(harm: Harm, waitlist: Waitlist, plan: Plan) -> Bool {
-  waitlist.is_in_step(plan) and has_true_requests(harm, waitlist, plan)
+spec fn MoveQueue.is_in_order(self, plan: Plan) -> Bool {
+  @waitlist.is_in_step(plan) and @has_true_requests(plan)
 }
 
-spec fn has_true_requests(harm: Harm, waitlist: Waitlist, plan: Plan) -> Bool {
+spec fn MoveQueue.has_true_requests(self, plan: Plan) -> Bool {
   every request: Request {
-    if waitlist.holds(request) { is_true(harm, request, plan) }
+    if @waitlist.holds(request) { is_true(@harm, request, plan, @keeps_unaffordable) }
   }
 }
 
-spec fn is_true(harm: Harm, request: Request, plan: Plan) -> Bool {
+spec fn is_true(harm: Harm, request: Request, plan: Plan, with_money: Bool) -> Bool {
+  move = request.candidate.move
   has_true_value(harm, request.candidate, plan)
-    and has_true_needs(request.candidate, request.needs, plan)
+    and has_true_needs(move, request.needs.room, plan)
+    and request.needs.money
+      == if with_money { max(price(plan.allotments[move.allotment], move), 0) } else { 0 }
 }
 
-spec fn has_true_needs(candidate: Candidate, needs: [Need], plan: Plan) -> Bool {
-  move = candidate.move
+spec fn has_true_needs(move: Move, needs: [Need], plan: Plan) -> Bool {
   homes = plan.allotments.get(move.allotment) else return false
   if move.to >= homes.offers.size or (move.from else 0) >= homes.offers.size { return false }
   (limits, from, to) = (plan.room.limits, homes.upgrade(move.from), homes.upgrade(move.to))
   every need in needs {
-    (need.limit != plan.money_limit() or need.amount == price(homes, move))
-      and every at in 0..limits.all.size {
-        if limits.feeds(at, need.limit) {
-          need.amount == extra_load(limits, at, homes.home, from, to)
-        }
+    every at in 0..limits.all.size {
+      if limits.feeds(at, need.limit) {
+        need.amount == extra_load(limits, at, homes.home, from, to)
       }
+    }
   }
 }
 
-spec fn has_all_of(waitlist: Waitlist, other: Waitlist) -> Bool {
-  every request: Request {
-    if other.holds(request) { waitlist.holds(request) }
+spec fn MoveQueue.only_adds_requests_to(self, other: MoveQueue) -> Bool {
+  identical(self, MoveQueue { ..other, waitlist: @waitlist }) and every request: Request {
+    if other.waitlist.holds(request) { @waitlist.holds(request) }
   }
 }
 
@@ -143,9 +148,7 @@ proof fn outranks_open_moves(queue: MoveQueue, plan: Plan, next: Candidate?) {
   require queue.is_current(plan)
   require every at in 0..queue.rows.slots.size { is_as_good(next, queue.rows.slots[at]) }
   require every request: Request {
-    if queue.waitlist.holds(request)
-        and plan.is_in_reach(request.candidate.move, queue.waitlist.waits_for_money)
-        and plan.has_enough(request.needs) {
+    if queue.waitlist.holds(request) and request.is_in_reach(plan) and request.needs.are_met(plan) {
       is_as_good(next, request.candidate)
     }
   }
@@ -159,7 +162,7 @@ proof fn outranks_open_moves(queue: MoveQueue, plan: Plan, next: Candidate?) {
     prove is_wanted(queue.harm, plan, move, queue.cost_ceiling(plan.money_left()))
     prove every request: Request {
       if queue.waitlist.holds(request) and request.candidate.move == move {
-        plan.has_enough(request.needs)
+        request.needs.are_met(plan)
       }
     }
   }
@@ -180,9 +183,11 @@ pub proof fn falls_behind(queue: MoveQueue, earlier: Plan, plan: Plan, row: Size
   claim queue.is_behind(plan, row, freed, earlier.money_left())
 
   prove every request: Request {
-    if queue.waitlist.holds(request) { is_true(queue.harm, request, plan) }
+    if queue.waitlist.holds(request) {
+      is_true(queue.harm, request, plan, queue.keeps_unaffordable)
+    }
   } by {
-    stays_true(queue.harm, request, earlier, plan)
+    stays_true(queue, earlier, plan, request)
   }
 
   prove every at in 0..plan.allotments.size {
@@ -192,10 +197,10 @@ pub proof fn falls_behind(queue: MoveQueue, earlier: Plan, plan: Plan, row: Size
   }
 }
 
-proof fn stays_true(harm: Harm, request: Request, earlier: Plan, plan: Plan) {
+proof fn stays_true(queue: MoveQueue, earlier: Plan, plan: Plan, request: Request) {
   require plan.has_offers_of(earlier), identical(plan.room.limits, earlier.room.limits)
-  require is_true(harm, request, earlier)
-  claim is_true(harm, request, plan)
+  require is_true(queue.harm, request, earlier, queue.keeps_unaffordable)
+  claim is_true(queue.harm, request, plan, queue.keeps_unaffordable)
 }
 
 proof fn stays_covered(queue: MoveQueue, earlier: Plan, plan: Plan, row: Size) {

@@ -45,22 +45,45 @@ spec fn leads_to_no_more(limits: Limits, lanes: [Lane], lane: Lane) -> Bool {
     and if lane.detour is some(detour) { is_on_the_way(limits, lanes, detour.lane, lane.needs) }
 }
 
-spec fn is_on_the_way(limits: Limits, lanes: [Lane], at: Size, needs: [Need]) -> Bool {
+spec fn is_on_the_way(limits: Limits, lanes: [Lane], at: Size, needs: Needs) -> Bool {
   at < lanes.size and follow_from(limits, lanes[at].needs, needs)
 }
 
 // Each of the later needs is one of the earlier ones, at its own limit or the one just above.
-spec fn follow_from(limits: Limits, later: [Need], earlier: [Need]) -> Bool {
-  every need in later {
-    any own in earlier {
+spec fn follow_from(limits: Limits, later: Needs, earlier: Needs) -> Bool {
+  (later.money == 0 or later.money == earlier.money) and every need in later.room {
+    any own in earlier.room {
       own.amount == need.amount
         and (own.limit == need.limit or limits.all.get(own.limit)?.fed_by == need.limit)
     }
   }
 }
 
-spec fn is_listed(closed: [List<Size>], gate: Need?, at: Int) -> Bool {
-  gate is some(need) and need.limit < closed.size and any lane in closed[need.limit] { lane == at }
+spec fn Needs.include(self, gate: Gate) -> Bool {
+  match gate {
+    :room(need) => @room.has(need)
+    :money(cost) => cost == @money
+  }
+}
+
+spec fn is_listed(for_room: [List<Size>], for_money: [Size], gate: Gate?, at: Int) -> Bool {
+  match gate {
+    some(:room(need)) => need.limit < for_room.size
+      and any lane in for_room[need.limit] { lane == at }
+    some(:money(_)) => any lane in for_money { lane == at }
+    none => false
+  }
+}
+
+// No lane has been closed or otherwise changed, and those that were tried are open unless short.
+spec fn are_reopened(plan: Plan, before: [Lane], after: [Lane], tried: [Size]) -> Bool {
+  after.size == before.size and every at, lane in after {
+    lane.has_queue_of(before[at])
+      and if lane.is_closed {
+        before[at].is_closed
+          and if tried.has(at) { lane.gate is some(gate) and gate.is_short(plan) }
+      }
+  }
 }
 
 spec fn is_waiting(lanes: [Lane], move: Move) -> Bool {
@@ -86,7 +109,7 @@ spec fn Lane.is_like(self, other: Lane) -> Bool {
 // Only the first candidate has gone, and some that can't be funded.
 spec fn is_advanced(
   plan: Plan,
-  waits_for_money: Bool,
+  money: Int,
   before: Heap<Candidate>,
   after: Heap<Candidate>,
 ) -> Bool {
@@ -95,7 +118,7 @@ spec fn is_advanced(
     and every candidate in before.items() {
       after.items().has(candidate)
         or before.peek() == candidate
-        or not plan.is_in_reach(candidate.move, waits_for_money)
+        or not plan.is_in_reach(candidate.move, money)
     }
 }
 
@@ -129,13 +152,13 @@ proof fn has_a_request(waitlist: Waitlist, move: Move) {
 proof fn exit_has_the_best(waitlist: Waitlist, plan: Plan) {
   require waitlist.is_in_step(plan)
   claim every request: Request {
-    if waitlist.holds(request) and plan.has_enough(request.needs) {
+    if waitlist.holds(request) and request.needs.are_met(plan) {
       is_as_good(waitlist.lanes[exit].leader(), request.candidate)
     }
   }
 
   prove every at, lane in waitlist.lanes {
-    if plan.has_enough(lane.needs) {
+    if lane.needs.are_met(plan) {
       every candidate in lane.waiting.items() {
         is_as_good(waitlist.lanes[exit].leader(), candidate)
       }
@@ -148,7 +171,7 @@ proof fn exit_has_the_best(waitlist: Waitlist, plan: Plan) {
 proof fn reaches_the_exit(waitlist: Waitlist, plan: Plan, at: Size) {
   require waitlist.is_in_step(plan),
     at < waitlist.lanes.size,
-    plan.has_enough(waitlist.lanes[at].needs)
+    waitlist.lanes[at].needs.are_met(plan)
   claim is_as_good(waitlist.lanes[exit].leader(), waitlist.lanes[at].leader())
   decreases at
 
