@@ -19,9 +19,15 @@ pub data Candidate { move: Move, kind: MoveKind, value: Int }
 
 // The order of buying: swaps go first, then the higher value, and then the greater saving.
 pub fn goes_before(a: Candidate, b: Candidate) -> Bool {
-  if (a.kind is :swap(_)) != (b.kind is :swap(_)) { return a.kind is :swap(_) }
-  if a.value != b.value { return a.value > b.value }
-  if a.kind is :swap(ours) and b.kind is :swap(theirs) and ours != theirs { return ours > theirs }
+  match (a.kind, b.kind) {
+    (:step_up, :step_up) => if a.value != b.value { return a.value > b.value }
+    (:swap(_), :step_up) => return true
+    (:step_up, :swap(_)) => return false
+    (:swap(our_saving), :swap(their_saving)) => {
+      if a.value != b.value { return a.value > b.value }
+      if our_saving != their_saving { return our_saving > their_saving }
+    }
+  }
 
   // A tie goes to the row that's listed first, then to the upgrade that is, and then to a household
   // that has no upgrade yet, or else has the one that's listed first.
