@@ -43,17 +43,15 @@
 
 ### The smoke
 - Weather holds for its whole hour, and the lid moves at the start of the hour.
-- A wall on the north or the south stops the lower wind's north-south part in the whole grid, and
-  likewise for east and west. Eddies still cross the valley, and the upper wind passes over.
-- Air that blows in is clean, and smoke that blows out never comes back or counts as exposure.
+- In a valley with walls, eddies still cross it, and the upper wind passes over them.
+- Air that blows in is clean.
 - Smoke moves in whole micrograms, rounded down, so a trace may stay behind in a cell.
 - A simulation with over 9 million tonnes of smoke is refused, since it can't be counted exactly.
 - Benefit counts outdoor smoke where people live, at all hours, and every resident counts the same.
 
 ### Upgrades
 - "Without heat" covers a heater's size, its hookups and the supplies that valley.json lists, and
-  not outages or the price of fuel. A home whose stove is already too small only gets an upgrade
-  that meets its whole need.
+  not outages or the price of fuel.
 - An upgraded home keeps its firing times.
 - A plan never buys something that doesn't help, or takes an upgrade away, just to free room.
 - A home whose present stove draws on a hookup that it lists no supply for frees no kW there.
@@ -73,9 +71,9 @@
   - A swap may lose a trace of benefit, but never as much as 0.001 divided by the number of upgrades
     that suit and help the home. Otherwise huge benefits could be swapped away and bought back
     forever.
-- A tie goes to the row that's first in homes.csv (in the ranking, the district), and then to the
-  upgrade that's first in valley.json. If households of one row still tie, one with no upgrade yet
-  goes first, and then the one whose present upgrade is first.
+- In the ranking, a tie goes to the district that's first in homes.csv. Within a district there, or
+  within a row in a plan, it goes to the upgrade that's first in valley.json. If a row's households
+  still tie, one with no upgrade yet goes first, and then the one whose present upgrade is first.
 
 ### The output
 - A district's mean and worst hour are averages over its residents, and are blank if it has none.

@@ -18,7 +18,16 @@ expect_text() {
   grep -qF -- "$2" "$1" || { echo "expected '$2' in $1, but got: $(cat "$1")"; exit 1; }
 }
 
+# Checks that README.md shows every line that the last command printed.
+expect_in_readme() {
+  grep . out | while IFS= read -r line; do expect_text "$readme" "$line"; done
+}
+
 example=$(dirname "$0")/../example
+readme=$(dirname "$0")/../README.md
+
+expect_exit 0 "$PROGRAM" plan "$example" --budget 20000000000
+expect_in_readme
 
 expect_exit 0 "$PROGRAM" exposure "$example"
 expect_text out 'Whole valley'
