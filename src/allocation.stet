@@ -29,6 +29,7 @@ pub fn allocate(valley: Valley, harm: Harm, budget: Money) -> Plan {
   var chosen = Plan.of_promises(valley, harm, budget)
   var queue = MoveQueue(valley, harm, chosen)
   loop {
+    // The queue knows of every move that the plan could now make, or of a better one in its row.
     invariant queue.is_for(valley, harm) and queue.is_current(chosen)
 
     best = queue.take_best(chosen) else return chosen

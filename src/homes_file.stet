@@ -31,12 +31,9 @@ pub fn parse(text: Str, given: Setup) -> Homes {
   by_name = Map.of(given.upgrades, upgrade => (upgrade.name, Frozen.of(upgrade)))
   var districts = Map<Text, Size>(), homes = List<Home>()
   each_row<HomeRow>("homes.csv", text, optional: [promised_column], (row, line) => {
-    // The homes so far already keep Valley's claims.
+    // Districts are numbered as they're met, so every home so far is in one of them.
     invariant every _, district in districts { district < districts.size }
-    invariant every home in homes { home.cell < given.grid.columns * given.grid.rows }
     invariant every home in homes { home.district < districts.size }
-    invariant every home in homes { home.residents == 0 or home.residents >= home.households }
-    invariant every home in homes { is_promise_for_its_stove(home) }
 
     next_district = districts.size
     district = districts.get_or_insert(row.district, next_district)

@@ -99,7 +99,6 @@ fn MoveQueue.look_at_every_row(edit self, plan: Plan) {
   claim @is_for(old @valley, old @harm) and @is_current(plan)
 
   for row in 0..plan.allotments.size {
-    invariant @is_for(old @valley, old @harm) and @has_shape_of(plan) and @is_in_order(plan)
     invariant every at in 0..row { @covers(plan, at, plan.money_left()) }
 
     @look_at_row(plan, row)

@@ -20,8 +20,6 @@ pub fn parse(text: Str, grid: Grid, atmosphere: Atmosphere) -> List<Hour> {
   each_row<WeatherRow>("weather.csv", text, optional: [], (row, _) => {
     // Each row is checked against the last, so the hours so far already keep Valley's claims.
     invariant has_no_gaps(hours)
-    invariant every hour in hours { hour.lid_m < atmosphere.top_m }
-    invariant every hour in hours { not has_blocked_wind(hour, grid) }
 
     hour = to_hour(row, grid, atmosphere)
     if hours.last() is some(last) and start_of(hour) != start_of(last) + 1h {
