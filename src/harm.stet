@@ -63,9 +63,11 @@ pub fn Harm.avoided_by_trade(self, home: Home, from: Stove, to: Stove) -> F64 {
   var saved = 0.0, added = 0.0
   for clock in 0..24 {
     less = from.smoke_in_hour(home.firing, clock) - to.smoke_in_hour(home.firing, clock)
-    if less == 0 { continue }
-    exposure = F64(less.abs()) * @by_clock[clock][home.cell]
-    if less > 0 { saved += exposure } else { added += exposure }
+    if less > 0 {
+      saved += F64(less) * @by_clock[clock][home.cell]
+    } else if less < 0 {
+      added += F64(-less) * @by_clock[clock][home.cell]
+    }
   }
 
   ties.difference(saved, added)
